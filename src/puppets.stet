@@ -1,0 +1,27 @@
+// A puppet, and the replacement mouths that it owns.
+
+pub const max_mouths = 1_000
+
+// The name of a puppet, a mouth, a shot or a sound. Names are compared exactly.
+pub type Name = Text where 1 <= it.size <= 64, "must be 1 to 64 bytes long"
+
+pub data Mouth {
+  name: Name,
+  sounds: List<Name> = [],  // The sounds that it was sculpted for.
+  near: List<Name> = [],    // The sounds that it can pass for.
+  closed: Bool = false,     // Whether its lips are closed.
+  available: Bool = true,   // A lost or broken mouth is still owned, but is never chosen.
+}
+
+pub type Mouths = List<Mouth>
+  where it.size <= max_mouths, "must have at most 1000 mouths",
+    has_distinct_names(it), "can't have two mouths with the same name",
+    it.any(mouth => mouth.available), "must have an available mouth"
+
+pub data Puppet { mouths: Mouths }
+
+fn has_distinct_names(mouths: [Mouth]) -> Bool {
+  every later in 0..mouths.size {
+    every earlier in 0..later { mouths[earlier].name != mouths[later].name }
+  }
+}

@@ -1,0 +1,12 @@
+// Why a call wasn't carried out.
+
+pub type Code =
+  | bad_request  // The line isn't a call, or its arguments are malformed or out of range.
+  | full         // One of the server's quotas is used up.
+  | not_saved    // The disk or memory is full, and nothing has changed.
+  | maybe_saved  // The disk failed, and the edit may or may not have been saved.
+
+// The code is for the client's software, and the message for its user.
+pub data Refusal { code: Code, message: Text }
+
+pub fn refuse(code: Code, take message: Text) -> never { fail Refusal { code, message } }
