@@ -1,0 +1,110 @@
+// A shot's timed sounds, and the frames on which they fall.
+import ./puppets { Name }
+
+pub const max_frames = 20_000  // Nearly 14 minutes, at 24 frames a second.
+pub const max_sounds = 20_000
+
+// Frames are numbered from 1, as on an exposure sheet.
+pub type Frame = Int where 1 <= it <= max_frames
+
+// Times count from the start of the shot's first frame.
+pub type Milliseconds = Int where 0 <= it <= max_frames * 1_000
+
+type Thousandths = Decimal(3)
+pub type Fps = Thousandths where 1 <= it <= 240
+
+// A time in milliseconds, multiplied by an Fps's units, is in millionths of a frame.
+const ticks_per_frame = 1_000_000
+
+// The sound of a frame on which nobody speaks.
+pub const silence: Name = "rest"
+
+pub data Sound {
+  name: Name,
+  start_ms: Milliseconds,
+  end_ms: Milliseconds,
+  closed: Bool = false,  // Whether it needs closed lips.
+} where start_ms < end_ms, "must end after it starts"
+
+pub data Dialogue { fps: Fps, frames: Frame, sounds: List<Sound> }
+  where sounds.size <= max_sounds, "must have at most 20000 sounds",
+    are_in_order(sounds), "must have its sounds in order, with no overlaps",
+    sounds.all(sound => sound.start_ms * fps.units < frames * ticks_per_frame),
+    "can't have a sound that starts after its last frame"
+
+fn are_in_order(sounds: [Sound]) -> Bool {
+  every at in 1..sounds.size { sounds[at - 1].end_ms <= sounds[at].start_ms }
+}
+
+// A range of frames, which includes both ends.
+pub data Span { first: Frame, last: Frame } where first <= last
+
+// Whether the middle of the frame falls within the sound.
+pub spec fn Dialogue.is_heard_on(self, sound: Sound, frame: Int) -> Bool {
+  middle = frame * ticks_per_frame - ticks_per_frame / 2
+  sound.start_ms * @fps.units <= middle < sound.end_ms * @fps.units
+}
+
+// Whether any part of the frame falls within the sound.
+pub spec fn Dialogue.overlaps(self, sound: Sound, frame: Int) -> Bool {
+  sound.start_ms * @fps.units < frame * ticks_per_frame
+    and (frame - 1) * ticks_per_frame < sound.end_ms * @fps.units
+}
+
+// Returns the frames whose middles fall within one of the shot's sounds. A sound that's too short
+// to reach any gets the frame that has most of it, so a quick "p" is never lost.
+pub fn Dialogue.span(self, at: Size) -> Span {
+  require at < @sounds.size
+  claim result.last <= @frames
+  claim every frame in 1..@frames + 1 {
+    if @is_heard_on(@sounds[at], frame) { result.first <= frame <= result.last }
+  }
+
+  claim every frame in result.first..result.last + 1 { @overlaps(@sounds[at], frame) }
+
+  start = @sounds[at].start_ms * @fps.units
+  end = @sounds[at].end_ms * @fps.units
+  first = middles_before(start) + 1
+  last = min(middles_before(end), @frames)  // A cut may come in the middle of a sound.
+  if first <= last { return Span { first, last } }
+
+  nearest = min((start + end) / (2 * ticks_per_frame) + 1, @frames)
+  Span { first: nearest, last: nearest }
+}
+
+fn middles_before(ticks: Size) -> Size { (ticks + ticks_per_frame / 2 - 1) / ticks_per_frame }
+
+// What the mouth has to do on one frame.
+pub data Cue { sound: Name, closed: Bool }
+
+pub spec fn Dialogue.needs_closed_lips(self, frame: Int) -> Bool {
+  any at in 0..@sounds.size {
+    @sounds[at].closed and @span(at).first <= frame <= @span(at).last
+  }
+}
+
+// Returns a cue for each frame. Where short sounds share a frame, it goes to one that needs closed
+// lips, and otherwise to the longest.
+pub fn Dialogue.cues(self) -> List<Cue> {
+  claim result.size == @frames
+  claim every index in 0..@frames { result[index].closed == @needs_closed_lips(index + 1) }
+
+  var owners = List<Sound?>.filled(@frames, none)
+  for at, sound in @sounds {
+    span = @span(at)
+    for index in span.first - 1..span.last {
+      if owners[index] is some(owner) and not sound.outranks(owner) { continue }
+      owners[index] = sound
+    }
+  }
+
+  owners.map(owner => match owner {
+    some(sound) => Cue { sound: sound.name, closed: sound.closed }
+    none => Cue { sound: silence, closed: false }
+  })
+}
+
+fn Sound.outranks(self, other: Sound) -> Bool {
+  if @closed != other.closed { return @closed }
+  @end_ms - @start_ms > other.end_ms - other.start_ms
+}
