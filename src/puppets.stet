@@ -13,6 +13,13 @@ pub data Mouth {
   available: Bool = true,   // A lost or broken mouth is still owned, but is never chosen.
 }
 
+// How well a mouth shows a sound.
+pub type Fit = exact | near | wrong
+
+pub fn Mouth.fit(self, sound: Name) -> Fit {
+  if @sounds.has(sound) { :exact } else if @near.has(sound) { :near } else { :wrong }
+}
+
 pub type Mouths = List<Mouth>
   where it.size <= max_mouths, "must have at most 1000 mouths",
     has_distinct_names(it), "can't have two mouths with the same name",
