@@ -10,7 +10,7 @@ pub type Frame = Int where 1 <= it <= max_frames
 // Times count from the start of the shot's first frame.
 pub type Milliseconds = Int where 0 <= it <= max_frames * 1_000
 
-type Thousandths = Decimal(3)
+pub type Thousandths = Decimal(3)
 pub type Fps = Thousandths where 1 <= it <= 240
 
 // A time in milliseconds, multiplied by an Fps's units, is in millionths of a frame.

@@ -27,6 +27,11 @@ pub type Mouths = List<Mouth>
 
 pub data Puppet { mouths: Mouths }
 
+pub fn Puppet.owns(self, name: Name) -> Bool { @mouths.any(mouth => mouth.name == name) }
+
+// Whether there's a closed mouth that can be chosen.
+pub fn Puppet.can_close(self) -> Bool { @mouths.any(mouth => mouth.available and mouth.closed) }
+
 fn has_distinct_names(mouths: [Mouth]) -> Bool {
   every later in 0..mouths.size {
     every earlier in 0..later { mouths[earlier].name != mouths[later].name }

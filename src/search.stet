@@ -19,7 +19,7 @@ pub type Choice = only(Size) | any_closed | any_available
 
 pub data Slot { sound: Name, choice: Choice }
 
-pub data Search { mouths: [Mouth], slots: [Slot], swap_cost: SwapCost }
+pub data Search { mouths: [Mouth], slots: List<Slot>, swap_cost: SwapCost }
   where slots.size <= max_frames
 
 pub fn Search.allows(self, frame: Size, mouth: Size) -> Bool {

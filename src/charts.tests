@@ -1,0 +1,105 @@
+import ./dialogue { Sound }
+import ./puppets { Mouth }
+
+fn fox(has_shut: Bool = true) -> Puppet {
+  Puppet {
+    mouths: [
+      Mouth { name: "shut", sounds: ["rest", "M"], closed: true, available: has_shut },
+      Mouth { name: "wide", sounds: ["AA"], near: ["rest"] },
+      Mouth { name: "round", sounds: ["OO"] },
+    ],
+  }
+}
+
+// "Ah-moo", at 25 frames a second. The M is too short to reach the middle of frame 4.
+fn ah_moo(fixed: List<(Frame, Fixed)> = [], puppet: Puppet = fox()) -> Chart {
+  sounds: List<Sound> = [
+    Sound { name: "AA", start_ms: 0, end_ms: 125 },
+    Sound { name: "M", start_ms: 125, end_ms: 135, closed: true },
+    Sound { name: "OO", start_ms: 135, end_ms: 240 },
+  ]
+  lines = Dialogue { fps: 25, frames: 8, sounds }
+  Scene { puppet, dialogue: lines, swap_ms: default_swap_ms, fixed: Map.of_pairs(fixed) }.chart()
+}
+
+fn Chart.mouths(self) -> Text { @frames.map(row => row.mouth).join(" ") }
+
+test "the mouths follow the sounds, and close for even a short M" {
+  chart = ah_moo()
+  expect chart.mouths() == "wide wide wide shut round round shut shut"
+  expect chart.frames[3] == Row { frame: 4, sound: "M", mouth: "shut", fixed: none }
+  expect chart.swaps == 3 and chart.conflicts == [] and chart.unmatched == []
+  expect chart.bring == ["wide", "shut", "round"]
+}
+
+test "the rest of a chart is planned around its fixed frames" {
+  chart = ah_moo([(6, Fixed { mouth: "shut", by: :pinned })])
+  expect chart.mouths() == "wide wide wide shut shut shut shut shut"
+  expect chart.frames[5].fixed == :pinned and chart.bring == ["wide", "shut"]
+}
+
+test "a mouth needn't be brought once its frames are shot, but a pinned one has to be" {
+  shot = Fixed { mouth: "wide", by: :shot }
+  expect ah_moo([(1, shot), (2, shot), (3, shot)]).bring == ["shut", "round"]
+  expect ah_moo([(1, shot), (2, shot), (3, Fixed { ..shot, by: :pinned })]).bring
+    == ["wide", "shut", "round"]
+}
+
+test "a frame that's fixed open on an M is named as a conflict" {
+  (by, cause) = each((Fixing.pinned, Cause.pinned), (Fixing.shot, Cause.shot))
+  expect ah_moo([(4, Fixed { mouth: "wide", by })]).conflicts
+    == [Conflict { frame: 4, sound: "M", start_ms: 125, mouth: "wide", cause }]
+  expect ah_moo([(4, Fixed { mouth: "shut", by })]).conflicts == []
+}
+
+test "a broken mouth isn't chosen, but stays on its fixed frames" {
+  chart = ah_moo([(8, Fixed { mouth: "shut", by: :shot })], fox(has_shut: false))
+  expect chart.mouths() == "wide wide wide round round round round shut"
+  expect chart.conflicts
+    == [Conflict { frame: 4, sound: "M", start_ms: 125, mouth: "round", cause: :no_closed_mouth }]
+  expect chart.unmatched == ["M"]
+}
+
+type Phone = aa | oo | m | unknown
+type Length = Int where 1 <= it <= 150
+data Spoken { phone: Phone, gap: Bool, length: Length }
+type Speech = List<Spoken> where it.size <= 12
+type SmallFrame = Int where 1 <= it <= 30
+type SmallSwapMs = Int where 1 <= it <= 8
+
+fn dialogue_of(speech: Speech) -> Dialogue {
+  var sounds = List<Sound>(), now = 0
+  for spoken in speech {
+    if spoken.gap { now += 60 }
+    sounds.push(Sound {
+      name: spoken.phone.name.upper_ascii(),
+      start_ms: now,
+      end_ms: now + spoken.length,
+      closed: spoken.phone is :m,
+    })
+
+    now += spoken.length
+  }
+
+  Dialogue { fps: 25, frames: 64, sounds }
+}
+
+// Multiples of 20 ms are half a frame, so many sequences cost the same.
+test "shooting any frames to the chart doesn't change it" (
+  speech: Speech,
+  pinned: List<SmallFrame>,
+  shot: List<SmallFrame>,
+  swap: SmallSwapMs,
+  has_shut: Bool,
+) {
+  var fixed = Map<Frame, Fixed>()
+  for frame in pinned.first_items(3) { fixed[frame] = Fixed { mouth: "round", by: :pinned } }
+  scene = Scene { puppet: fox(has_shut), dialogue: dialogue_of(speech), swap_ms: 20 * swap, fixed }
+  before = scene.chart()
+
+  for frame in shot {
+    fixed[frame] = Fixed { mouth: before.frames[frame - 1].mouth, by: :shot }
+  }
+
+  expect Scene { ..scene, fixed }.chart().mouths() == before.mouths()
+}
