@@ -1,4 +1,5 @@
 // A shot's timed sounds, and the frames on which they fall.
+import json { Json }
 import ./puppets { Name }
 
 pub const max_frames = 20_000  // Nearly 14 minutes, at 24 frames a second.
@@ -31,6 +32,8 @@ pub data Dialogue { fps: Fps, frames: Frame, sounds: List<Sound> }
     are_in_order(sounds), "must have its sounds in order, with no overlaps",
     sounds.all(sound => sound.start_ms * fps.units < frames * ticks_per_frame),
     "can't have a sound that starts after its last frame"
+
+pub Dialogue is Json
 
 fn are_in_order(sounds: [Sound]) -> Bool {
   every at in 1..sounds.size { sounds[at - 1].end_ms <= sounds[at].start_ms }

@@ -1,5 +1,6 @@
 // These tests run the real main on a simulated network, disk and clock.
-import server/scenarios { checkpoint, send_sigterm, set_disk_fault, write_bytes }
+import json
+import server/scenarios { checkpoint, power_loss, send_sigterm, set_disk_fault, start, write_bytes }
 
 with scenarios
 
@@ -24,6 +25,86 @@ fn send(connection: Str, text: Str) -> Text {
 fn call(name: Str, args: Str) -> Text { send("ann", call_line(1, name, args)) }
 
 fn is_refused(reply: Str, code: Str) -> Bool { reply.contains("\"error\":\{\"code\":\"{code}\"") }
+
+// "Ah-moo", in four frames.
+fn ah_moo(shot: Str) -> Text {
+  sounds = `[{"name":"AA","start_ms":0,"end_ms":125},`
+    + `{"name":"M","start_ms":125,"end_ms":135,"closed":true},`
+    + `{"name":"OO","start_ms":200,"end_ms":400}]`
+  shot_with(shot, "\{\"fps\":10,\"frames\":4,\"sounds\":{sounds}}")
+}
+
+fn shot_with(shot: Str, dialogue: Str) -> Text {
+  "\{\"shot\":\"{shot}\",\"puppet\":\"fox\",\"dialogue\":{dialogue}}"
+}
+
+fn only(shot: Str) -> Text { "\{\"shot\":\"{shot}\"}" }
+
+fn is_result(reply: Str) -> Bool { reply.contains(`,"result":`) }
+
+fn set_up(shots: [Str]) {
+  expect call("put_puppet", fox) == done
+  for shot in shots { expect is_result(call("put_shot", ah_moo(shot))) }
+}
+
+// Returns the mouths in a reply to `chart`, or the reply itself if it has none.
+fn mouths_in(reply: Str) -> Text {
+  {
+    rows = json.parse(reply).at("result").at("chart").at("frames").items()
+    rows.map(row => row.at("mouth").text()).join(" ")
+  } catch _ {
+    reply
+  }
+}
+
+test "a chart has a row for each frame, and survives a power failure" {
+  with_server(() => {
+    expect call("put_puppet", fox) == done
+    expect is_refused(call("chart", only("s1")), "no_such_shot")
+    expect call("put_shot", ah_moo("s1")) == `{"id":1,"result":{"revision":1}}`
+
+    chart = `{"id":1,"result":{"shot":"s1","puppet":"fox","revision":1,"chart":{"frames":[`
+      + `{"frame":1,"sound":"AA","mouth":"wide"},{"frame":2,"sound":"M","mouth":"shut"},`
+      + `{"frame":3,"sound":"OO","mouth":"round"},{"frame":4,"sound":"OO","mouth":"round"}],`
+      + `"swaps":2,"conflicts":[],"bring":["wide","shut","round"],"unmatched":[]}}}`
+    expect call("chart", only("s1")) == chart
+
+    power_loss()
+    start([])
+    expect send("after", call_line(1, "chart", only("s1"))) == chart
+  })
+}
+
+test "a chart is planned again when its puppet changes" {
+  with_server(() => {
+    set_up(["s1"])
+    expect mouths_in(call("chart", only("s1"))) == "wide shut round round"
+    expect call("put_puppet", fox.replace("round", "pucker")) == done
+    expect mouths_in(call("chart", only("s1"))) == "wide shut pucker pucker"
+  })
+}
+
+test "dialogue that can't be timed is refused" {
+  with_server(() => {
+    set_up([])
+    early = `{"name":"A","start_ms":0,"end_ms":100}`
+    late = `{"name":"A","start_ms":99,"end_ms":200}`
+    for (fps, frames, sounds, reason) in [
+      ("0", 4, "", "fps"),
+      ("24", 0, "", "frames"),
+      ("24", 20_001, "", "frames"),
+      ("24", 4, "{early},{late}", "no overlaps"),
+      ("24", 4, "{late},{early}", "in order"),
+      ("24", 2, "{late}", "after its last frame"),
+      ("24", 4, `{"name":"A","start_ms":5,"end_ms":5}`, "end after it starts"),
+      ("24", 4, `{"name":"A","start_ms":-1,"end_ms":5}`, "start_ms"),
+    ] {
+      dialogue = "\{\"fps\":{fps},\"frames\":{frames},\"sounds\":[{sounds}]}"
+      reply = call("put_shot", shot_with("s1", dialogue))
+      expect is_refused(reply, "bad_request") and reply.contains(reason)
+    }
+  })
+}
 
 test "a call with bad arguments is told why, and the connection stays open" {
   with_server(() => {

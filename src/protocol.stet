@@ -1,5 +1,7 @@
 // The wire format: one JSON object on each line. README.md lists the calls.
 import json { Json }
+import ./charts { Chart, default_swap_ms, SwapMs }
+import ./dialogue { Dialogue }
 import ./puppets { Mouths, Name }
 import ./refusals { Refusal, refuse }
 
@@ -13,7 +15,16 @@ pub data Envelope is Json { id: CallId, call: Text, args: json.RawJson }
 
 pub data PutPuppet is Json { puppet: Name, mouths: Mouths }
 
-pub type Call = put_puppet(PutPuppet)
+pub data PutShot is Json {
+  shot: Name,
+  puppet: Name,
+  dialogue: Dialogue,
+  swap_ms: SwapMs = default_swap_ms,
+}
+
+pub data OneShot is Json { shot: Name }
+
+pub type Call = put_puppet(PutPuppet) | put_shot(PutShot) | chart(OneShot)
 
 pub fn parse_envelope(line: [u8]) -> Envelope {
   json.decode_strict<Envelope>(line) catch e { refuse(:bad_request, e.public_message()) }
@@ -23,6 +34,9 @@ pub fn parse_call(envelope: Envelope) -> Call {
   args = envelope.args
   match envelope.call {
     "put_puppet" => :put_puppet(parse_args<PutPuppet>(args))
+    // allow(mass-assignment): a dialogue is all the client's to set
+    "put_shot" => :put_shot(parse_args<PutShot>(args))
+    "chart" => :chart(parse_args<OneShot>(args))
     else => refuse(:bad_request, "there's no such call")
   }
 }
@@ -34,6 +48,9 @@ fn parse_args<T: Json + Owned>(args: json.RawJson) -> T {
 
 // The result of a call that has nothing more to say.
 pub data Done is Json {}
+
+pub data Revised is Json { revision: Int }
+pub data Charted is Json { shot: Name, puppet: Name, revision: Int, chart: Chart }
 
 data Failure is Json { id: CallId?, error: Refusal }
 

@@ -2,6 +2,8 @@
 
 pub type Code =
   | bad_request  // The line isn't a call, or its arguments are malformed or out of range.
+  | no_such_puppet
+  | no_such_shot
   | full         // One of the server's quotas is used up.
   | not_saved    // The disk or memory is full, and nothing has changed.
   | maybe_saved  // The disk failed, and the edit may or may not have been saved.

@@ -4,7 +4,7 @@ import net
 import tasks
 import server/listener
 import server/rules
-import ./protocol { Done, Envelope, error_line, max_line_size, result_line }
+import ./protocol { Charted, Done, Envelope, error_line, max_line_size, result_line, Revised }
 import ./puppets
 import ./refusals { Refusal, refuse }
 import ./studio { database, Studio }
@@ -39,6 +39,21 @@ fn respond(envelope: Envelope) -> Text {
     :put_puppet(args) => {
       save(studio => studio.put_puppet(args.puppet, puppets.Puppet { mouths: args.mouths }))
       result_line(envelope.id, Done {})
+    }
+    :put_shot(args) => {
+      revision =
+        save(studio => studio.put_shot(args.shot, args.puppet, args.swap_ms, args.dialogue))
+      result_line(envelope.id, Revised { revision })
+    }
+    :chart(args) => {
+      studio = database.state()
+      shot = studio.shot(args.shot)
+      result_line(envelope.id, Charted {
+        shot: args.shot,
+        puppet: shot.puppet,
+        revision: shot.revision,
+        chart: studio.scene(args.shot).chart(),
+      })
     }
   }
 }
