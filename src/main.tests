@@ -1,5 +1,6 @@
 // These tests run the real main on a simulated network, disk and clock.
 import json
+import tasks
 import server/scenarios { checkpoint, power_loss, send_sigterm, set_disk_fault, start, write_bytes }
 
 with scenarios
@@ -39,6 +40,11 @@ fn shot_with(shot: Str, dialogue: Str) -> Text {
 }
 
 fn only(shot: Str) -> Text { "\{\"shot\":\"{shot}\"}" }
+
+fn placing(shot: Str, placements: [(Int, Str)]) -> Text {
+  frames = placements.map(((frame, mouth)) => "\{\"frame\":{frame},\"mouth\":\"{mouth}\"}")
+  "\{\"shot\":\"{shot}\",\"frames\":[{frames.join(",")}]}"
+}
 
 fn is_result(reply: Str) -> Bool { reply.contains(`,"result":`) }
 
@@ -81,6 +87,56 @@ test "a chart is planned again when its puppet changes" {
     expect mouths_in(call("chart", only("s1"))) == "wide shut round round"
     expect call("put_puppet", fox.replace("round", "pucker")) == done
     expect mouths_in(call("chart", only("s1"))) == "wide shut pucker pucker"
+  })
+}
+
+test "a pin that opens the lips on an M is a conflict until it's taken out" {
+  with_server(() => {
+    set_up(["s1"])
+    expect is_result(call("pin", placing("s1", [(2, "wide")])))
+    chart = call("chart", only("s1"))
+    expect chart.contains(`{"frame":2,"sound":"M","mouth":"wide","fixed":"pinned"}`)
+    expect chart.contains(
+      `[{"frame":2,"sound":"M","start_ms":125,"mouth":"wide","cause":"pinned"}]`
+    )
+
+    expect is_result(call("unpin", `{"shot":"s1","frames":[2]}`))
+    expect mouths_in(call("chart", only("s1"))) == "wide shut round round"
+  })
+}
+
+test "a call that's refused partway changes nothing" {
+  with_server(() => {
+    set_up(["s1"])
+    expect is_refused(call("shoot", placing("s1", [(1, "round"), (1, "shut")])), "frame_shot")
+    expect mouths_in(call("chart", only("s1"))) == "wide shut round round"
+  })
+}
+
+test "when animators shoot one frame at once with different mouths, just one succeeds" {
+  with_server(() => {
+    set_up(["s1"])
+    mouths = ["shut", "wide", "round"]
+    replies = simulate(only: [], () => tasks.map(mouths, mouth => {
+      send(mouth, call_line(1, "shoot", placing("s1", [(1, mouth)])))
+    }))
+
+    winner = replies.find_where(reply => is_result(reply)) else panic("nobody succeeded")
+    expect replies.count(reply => is_refused(reply, "frame_shot")) == 2
+    expect mouths_in(call("chart", only("s1"))) == "{mouths[winner]} shut round round"
+  })
+}
+
+test "whatever fails, frames are shot all together or not at all, and confirmed ones are kept" {
+  with_server(() => {
+    set_up(["s1"])
+    reply = simulate(() => call("shoot", placing("s1", [(1, "shut"), (4, "wide")])))
+
+    mouths = mouths_in(send("after", call_line(1, "chart", only("s1"))))
+    was_saved = mouths == "shut shut round wide"
+    was_dropped = mouths == "wide shut round round"
+    expect (was_saved and not is_refused(reply, "not_saved"))
+      or (was_dropped and not is_result(reply))
   })
 }
 

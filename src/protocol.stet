@@ -1,9 +1,10 @@
 // The wire format: one JSON object on each line. README.md lists the calls.
 import json { Json }
-import ./charts { Chart, default_swap_ms, SwapMs }
-import ./dialogue { Dialogue }
+import ./charts { Chart, default_swap_ms, Fixing, SwapMs }
+import ./dialogue { Dialogue, Frame }
 import ./puppets { Mouths, Name }
 import ./refusals { Refusal, refuse }
+import ./studio { Placement, Revision }
 
 pub const max_line_size = 4 << 20
 
@@ -22,9 +23,16 @@ pub data PutShot is Json {
   swap_ms: SwapMs = default_swap_ms,
 }
 
+pub data FixFrames is Json { shot: Name, frames: List<Placement> }
+pub data Unpin is Json { shot: Name, frames: List<Frame> }
 pub data OneShot is Json { shot: Name }
 
-pub type Call = put_puppet(PutPuppet) | put_shot(PutShot) | chart(OneShot)
+pub type Call =
+  | put_puppet(PutPuppet)
+  | put_shot(PutShot)
+  | fix_frames(Fixing, FixFrames)
+  | unpin(Unpin)
+  | chart(OneShot)
 
 pub fn parse_envelope(line: [u8]) -> Envelope {
   json.decode_strict<Envelope>(line) catch e { refuse(:bad_request, e.public_message()) }
@@ -36,6 +44,9 @@ pub fn parse_call(envelope: Envelope) -> Call {
     "put_puppet" => :put_puppet(parse_args<PutPuppet>(args))
     // allow(mass-assignment): a dialogue is all the client's to set
     "put_shot" => :put_shot(parse_args<PutShot>(args))
+    "pin" => :fix_frames(:pinned, parse_args<FixFrames>(args))
+    "shoot" => :fix_frames(:shot, parse_args<FixFrames>(args))
+    "unpin" => :unpin(parse_args<Unpin>(args))
     "chart" => :chart(parse_args<OneShot>(args))
     else => refuse(:bad_request, "there's no such call")
   }
@@ -49,8 +60,8 @@ fn parse_args<T: Json + Owned>(args: json.RawJson) -> T {
 // The result of a call that has nothing more to say.
 pub data Done is Json {}
 
-pub data Revised is Json { revision: Int }
-pub data Charted is Json { shot: Name, puppet: Name, revision: Int, chart: Chart }
+pub data Revised is Json { revision: Revision }
+pub data Charted is Json { shot: Name, puppet: Name, revision: Revision, chart: Chart }
 
 data Failure is Json { id: CallId?, error: Refusal }
 

@@ -29,6 +29,8 @@ pub data Puppet { mouths: Mouths }
 
 pub fn Puppet.owns(self, name: Name) -> Bool { @mouths.any(mouth => mouth.name == name) }
 
+pub fn Puppet.mouth_names(self) -> Set<Name> { Set.of(@mouths.map(mouth => mouth.name)) }
+
 // Whether there's a closed mouth that can be chosen.
 pub fn Puppet.can_close(self) -> Bool { @mouths.any(mouth => mouth.available and mouth.closed) }
 

@@ -4,9 +4,13 @@ pub type Code =
   | bad_request  // The line isn't a call, or its arguments are malformed or out of range.
   | no_such_puppet
   | no_such_shot
-  | full         // One of the server's quotas is used up.
-  | not_saved    // The disk or memory is full, and nothing has changed.
-  | maybe_saved  // The disk failed, and the edit may or may not have been saved.
+  | no_such_mouth
+  | no_such_frame
+  | frame_pinned  // The edit would change a pinned frame.
+  | frame_shot    // The edit would change a frame that has been shot.
+  | full          // One of the server's quotas is used up.
+  | not_saved     // The disk or memory is full, and nothing has changed.
+  | maybe_saved   // The disk failed, and the edit may or may not have been saved.
 
 // The code is for the client's software, and the message for its user.
 pub data Refusal { code: Code, message: Text }

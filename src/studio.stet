@@ -2,8 +2,8 @@
 // discarded if the edit is refused.
 import server/saved_state
 import server/store
-import ./charts { Scene, SwapMs }
-import ./dialogue { Dialogue }
+import ./charts { Fixed, Fixing, Scene, SwapMs }
+import ./dialogue { Dialogue, Frame }
 import ./puppets { Name, Puppet }
 import ./refusals { refuse }
 
@@ -16,11 +16,14 @@ pub type Revision = Int
 
 pub data Shot { puppet: Name, swap_ms: SwapMs, revision: Revision }
 
-// A shot's dialogue has a table of its own, so that it isn't written again for each revision.
+pub data Placement { frame: Frame, mouth: Name }
+
+// A shot is spread over three tables, so that shooting a frame writes only a few bytes.
 pub type Studio {
   pub readonly puppets: store.Table<Name, Puppet> = store.Table(),
   pub readonly shots: store.Table<Name, Shot> = store.Table(),
   dialogues: store.Table<Name, Dialogue> = store.Table(),
+  fixed: store.Table<(Name, Frame), Fixed> = store.Table(),
   total_frames: Int = 0,
   last_revision: Revision = 0,
 }
@@ -28,7 +31,17 @@ pub type Studio {
 pub Studio is store.Tables
 
 pub Studio is saved_state.Stored {
-  fn rules(_before: Studio, _after: Studio, edit _tx: saved_state.Tx) {}
+  // This runs after every change, and nothing is saved if a rule is broken.
+  fn rules(before: Studio, after: Studio, edit tx: saved_state.Tx) {
+    shot_frames_stay = after.fixed.all_old_rows(before.fixed, fix => fix.by is :pinned)
+    tx.guard_rule("a shot frame is never changed or removed", shot_frames_stay)
+
+    pins_stay = after.fixed.all_changes(before.fixed, (_, old_fix, new_fix) => {
+      old_fix is none or new_fix is none or old_fix?.mouth == new_fix?.mouth
+    })
+
+    tx.guard_rule("a pinned frame keeps its mouth until it's unpinned", pins_stay)
+  }
 }
 
 pub const database = saved_state.Database<Studio>.new()
@@ -56,13 +69,19 @@ fn Studio.dialogue(self, shot: Name) -> Dialogue {
   @dialogues.get(shot) else panic("every shot has a dialogue")
 }
 
+fn Studio.fixed_frames(self, shot: Name) -> Map<Frame, Fixed> {
+  var fixed = Map<Frame, Fixed>()
+  for row in @fixed.all().under(shot) { fixed[row.key().1] = row.value() }
+  fixed
+}
+
 pub fn Studio.scene(self, name: Name) -> Scene {
   shot = @shot(name)
   Scene {
     puppet: @puppet(shot.puppet),
     dialogue: @dialogue(name),
     swap_ms: shot.swap_ms,
-    fixed: Map(),
+    fixed: @fixed_frames(name),
   }
 }
 
@@ -75,8 +94,14 @@ pub fn Studio.put_puppet(edit self, name: Name, puppet: Puppet) {
     refuse(:full, "the server has room for {max_puppets} puppets")
   }
 
+  shots = @shots_of(name)
+  names = puppet.mouth_names()
+  if @puppets.get(name) is some(previous) and not names.has_all(previous.mouth_names()) {
+    for shot in shots { @keep_fixed_frames(shot, (_, fix) => names.has(fix.mouth)) }
+  }
+
   @puppets.put(name, puppet)
-  for shot in @shots_of(name) { _ = @revise(shot) }
+  for shot in shots { _ = @revise(shot) }
 }
 
 // Adds a shot, or replaces its dialogue and settings.
@@ -94,6 +119,9 @@ pub fn Studio.put_shot(
       return shot.revision
     }
 
+    // With another puppet or frame rate, a fixed frame would be a different picture or moment.
+    is_same_take = shot.puppet == puppet and old_lines.fps == lines.fps
+    @keep_fixed_frames(name, (frame, _) => is_same_take and frame <= lines.frames)
     @total_frames -= old_lines.frames
   } else if @shots.size() >= max_shots {
     refuse(:full, "the server has room for {max_shots} shots")
@@ -114,4 +142,66 @@ fn Studio.revise(edit self, name: Name) -> Revision {
   @last_revision += 1
   @shots.put(name, Shot { ..@shot(name), revision: @last_revision })
   @last_revision
+}
+
+// ## Pinned and shot frames
+
+// Pins frames, or records that they've been shot. A pinned frame can be shot with its own mouth.
+pub fn Studio.fix_frames(edit self, name: Name, by: Fixing, placements: [Placement]) -> Revision {
+  shot = @shot(name)
+  mouths = @puppet(shot.puppet).mouth_names()
+  frames = @dialogue(name).frames
+  var has_changed = false
+  for placement in placements {
+    Placement { frame, mouth } = placement
+    check_frame(name, frame, frames)
+    if not mouths.has(mouth) {
+      refuse(:no_such_mouth, "{shot.puppet} has no mouth named {mouth}")
+    }
+
+    if @fixed.get((name, frame)) is some(fix) {
+      if fix.mouth != mouth { refuse_to_change(name, frame, fix) }
+      if fix.by is :shot or by is :pinned { continue }
+    }
+
+    @fixed.put((name, frame), Fixed { mouth, by })
+    has_changed = true
+  }
+
+  if has_changed { @revise(name) } else { shot.revision }
+}
+
+pub fn Studio.unpin(edit self, name: Name, to_unpin: [Frame]) -> Revision {
+  shot = @shot(name)
+  frames = @dialogue(name).frames
+  var has_changed = false
+  for frame in to_unpin {
+    check_frame(name, frame, frames)
+    fix = @fixed.get((name, frame)) else continue
+    if fix.by is :shot { refuse_to_change(name, frame, fix) }
+    @fixed.remove((name, frame))
+    has_changed = true
+  }
+
+  if has_changed { @revise(name) } else { shot.revision }
+}
+
+fn check_frame(shot: Name, frame: Frame, frames: Frame) {
+  if frame > frames {
+    refuse(:no_such_frame, "{shot} ends at frame {frames}, before frame {frame}")
+  }
+}
+
+// Refuses the edit unless all of the shot's fixed frames survive it.
+fn Studio.keep_fixed_frames(self, shot: Name, survives: fn(Frame, Fixed) -> Bool) {
+  for frame, fix in @fixed_frames(shot) {
+    if not survives(frame, fix) { refuse_to_change(shot, frame, fix) }
+  }
+}
+
+fn refuse_to_change(shot: Name, frame: Frame, fix: Fixed) -> never {
+  match fix.by {
+    :pinned => refuse(:frame_pinned, "frame {frame} of {shot} is pinned to {fix.mouth}")
+    :shot => refuse(:frame_shot, "frame {frame} of {shot} was shot with {fix.mouth}")
+  }
 }

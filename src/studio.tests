@@ -47,3 +47,95 @@ test "there's a quota of puppets, and one of shots" {
   expect studio.put_puppet("over", puppet_with(["a"])) fails Refusal { code: :full, .. }
   expect studio.put_shot("over", "fox", 50, silent(1)) fails Refusal { code: :full, .. }
 }
+
+// Frame 3 of s1 is pinned to a, and frame 5 was shot with b.
+fn busy_studio() -> Studio {
+  var studio = small_studio()
+  _ = studio.fix_frames("s1", :pinned, [Placement { frame: 3, mouth: "a" }])
+  _ = studio.fix_frames("s1", :shot, [Placement { frame: 5, mouth: "b" }])
+  studio
+}
+
+// Returns the code that an edit of the busy studio is refused with, or "ok".
+fn outcome(make_edit: fn(edit Studio) fails Refusal) -> Text {
+  var studio = busy_studio()
+  make_edit(edit studio) catch refusal { return refusal.code.name }
+  "ok"
+}
+
+fn fixing(by: Fixing, frame: Frame, mouth: Name) -> Text {
+  outcome(studio => _ = studio.fix_frames("s1", by, [Placement { frame, mouth }]))
+}
+
+test fixing {
+  :pinned, 10, "b" => "ok"
+  :pinned, 11, "b" => "no_such_frame"
+  :shot, 1, "c"    => "no_such_mouth"
+  :pinned, 3, "b"  => "frame_pinned"
+  :shot, 3, "b"    => "frame_pinned"
+  :shot, 3, "a"    => "ok"
+  :pinned, 5, "a"  => "frame_shot"
+  :shot, 5, "a"    => "frame_shot"
+}
+
+test "only a pin can be taken out" {
+  expect outcome(studio => _ = studio.unpin("s1", [3, 4])) == "ok"
+  expect outcome(studio => _ = studio.unpin("s1", [5])) == "frame_shot"
+  expect outcome(studio => _ = studio.unpin("s1", [11])) == "no_such_frame"
+}
+
+test "repeating what's already so changes nothing, and pinning doesn't undo a shoot" {
+  var studio = busy_studio()
+  before = studio.scene("s1")
+  both = [Placement { frame: 3, mouth: "a" }, Placement { frame: 5, mouth: "b" }]
+  expect studio.fix_frames("s1", :pinned, both) == 3
+  expect studio.fix_frames("s1", :shot, both[1..]) == 3
+  expect studio.unpin("s1", [4]) == 3
+  expect studio.scene("s1") == before
+}
+
+test "a puppet keeps the mouths of its fixed frames" {
+  expect outcome(studio => studio.put_puppet("fox", puppet_with(["b"]))) == "frame_pinned"
+  expect outcome(studio => studio.put_puppet("fox", puppet_with(["a", "c"]))) == "frame_shot"
+  expect outcome(studio => studio.put_puppet("fox", puppet_with(["c", "b", "a"]))) == "ok"
+}
+
+test "a shot keeps its fixed frames, and so its puppet and its frame rate" {
+  expect outcome(studio => _ = studio.put_shot("s1", "fox", 50, silent(5))) == "ok"
+  expect outcome(studio => _ = studio.put_shot("s1", "fox", 50, silent(4))) == "frame_shot"
+
+  slower = Dialogue { ..silent(10), fps: 12 }
+  expect outcome(studio => _ = studio.put_shot("s1", "fox", 50, slower)) == "frame_pinned"
+  recast = outcome(studio => {
+    studio.put_puppet("owl", puppet_with(["a", "b"]))
+    _ = studio.put_shot("s1", "owl", 50, silent(10))
+  })
+
+  expect recast == "frame_pinned"
+}
+
+test "shots whose names begin alike don't share frames" {
+  var studio = busy_studio()
+  _ = studio.put_shot("s", "fox", 50, silent(10))
+  expect studio.scene("s").fixed.is_empty()
+}
+
+fn keeps_rules(before: Studio, make_edit: fn(edit Studio) fails Refusal) -> Bool {
+  var after = copy before, tx = saved_state.fake_tx("", Moment.epoch())
+  make_edit(edit after)
+  saved_state.run_rules(before, after, edit tx)
+  tx.broken_rule is none
+}
+
+test "the store's rules stop a bug from changing a fixed frame" {
+  busy = busy_studio()
+  expect keeps_rules(busy, studio => _ = studio.unpin("s1", [3]))
+  expect not keeps_rules(busy, studio => studio.fixed.remove(("s1", 5)))
+  for (frame, fix) in [
+    (Frame(5), Fixed { mouth: "a", by: :shot }),
+    (Frame(5), Fixed { mouth: "b", by: :pinned }),
+    (Frame(3), Fixed { mouth: "b", by: :pinned }),
+  ] {
+    expect not keeps_rules(busy, studio => studio.fixed.put(("s1", frame), fix))
+  }
+}

@@ -45,6 +45,14 @@ fn respond(envelope: Envelope) -> Text {
         save(studio => studio.put_shot(args.shot, args.puppet, args.swap_ms, args.dialogue))
       result_line(envelope.id, Revised { revision })
     }
+    :fix_frames(by, args) => {
+      revision = save(studio => studio.fix_frames(args.shot, by, args.frames))
+      result_line(envelope.id, Revised { revision })
+    }
+    :unpin(args) => {
+      revision = save(studio => studio.unpin(args.shot, args.frames))
+      result_line(envelope.id, Revised { revision })
+    }
     :chart(args) => {
       studio = database.state()
       shot = studio.shot(args.shot)
