@@ -7,6 +7,8 @@ import system
 import tasks
 import server/listener
 import server/saved_state
+import ./charts { Chart, Scene }
+import ./planner
 import ./studio { database }
 import ./talk
 
@@ -15,7 +17,7 @@ data Options is cli.Cli {
   data: cli.File?,      // the folder that holds the puppets and shots (data by default)
 }
 
-fn serve(address: net.Address) {
+fn listen(address: net.Address, plan: concurrent fn(Scene) -> Chart?) {
   has_listened = listener.serve(
     address.host,
     address.port,
@@ -23,15 +25,18 @@ fn serve(address: net.Address) {
     port => Console.line("listening on {address.line_with_port(port)}"),
     connection => talk.handle_connection(edit connection),
     talk.send_goodbye,
+    background: () => planner.run(plan),
   )
   if not has_listened { tasks.quit(1) }
 }
 
-fn main() {
+fn serve(plan: concurrent fn(Scene) -> Chart?) {
   system.private_file_modes()  // so that this machine's other users can't read what it saves
   options = cli.read<Options>("mouth-charts")
   folder: Path = options.data?.path() else "data"
   with saved_state.Store = database.open_in(folder) {
-    database.upkeep().run(() => serve(options.listen))
+    database.upkeep().run(() => listen(options.listen, plan))
   }
 }
+
+fn main() { serve(planner.plan_aside) }

@@ -1,7 +1,10 @@
 // These tests run the real main on a simulated network, disk and clock.
 import json
+import sim
 import tasks
-import server/scenarios { checkpoint, power_loss, send_sigterm, set_disk_fault, start, write_bytes }
+import server/scenarios {
+  checkpoint, power_loss, send_sigterm, set_disk_fault, start, wait, write_bytes, write_bytes_until,
+}
 
 with scenarios
 
@@ -205,5 +208,105 @@ test "a shutdown doesn't wait for an idle client" {
     send_sigterm()
     expect since.exit_codes() == [0]
     expect checkpoint().at - since.at < 1000
+  })
+}
+
+// ## Waiting for the planner
+
+// Planning takes no time in a scene, so these tests make each plan take ten seconds.
+fn plan_slowly(scene: Scene) -> Chart? {
+  if tasks.sleep(10s) is not :woke { return none }
+  if scene.dialogue.frames == 13 { panic("this shot is unlucky") }
+  scene.chart()
+}
+
+fn with_slow_server(scenario: fn()) {
+  scenarios.run(
+    () => {
+      serve(plan_slowly) catch _ { return 1 }
+      0
+    },
+    settings: ["--listen", "127.0.0.1:8090"],
+    scenario,
+  )
+}
+
+// Sends the lines together, and returns the next `count` replies.
+fn exchange(connection: Str, lines: [Text], count: Int) -> List<Text> {
+  reply = write_bytes_until(connection, lines.join(""), 5m, reply => {
+    reply.bytes().count(byte => byte == '\n') >= count
+  })
+
+  reply.bytes().utf8_lossy().lines().map(line => Text(line))
+}
+
+fn ids(replies: [Text]) -> List<Int> { replies.map(reply => json.parse(reply).at("id").int()) }
+
+test "a call that waits for a chart doesn't hold up later calls, and gets their edits" {
+  with_slow_server(() => {
+    set_up(["s1"])
+    replies = exchange(
+      "ann",
+      [
+        call_line(1, "chart", only("s1")),
+        call_line(2, "shoot", placing("s1", [(1, "shut")])),
+        call_line(3, "chart", only("missing")),
+      ],
+      3,
+    )
+    expect ids(replies) == [2, 3, 1]
+    expect mouths_in(replies[2]) == "shut shut round round"
+  })
+}
+
+test "shots are planned before anyone asks for them" {
+  with_slow_server(() => {
+    set_up(["s1", "s2"])
+    wait(25s)
+    since = checkpoint()
+    for shot in ["s2", "s1"] { expect is_result(call("chart", only(shot))) }
+    expect checkpoint().at - since.at < 1000
+  })
+}
+
+test "a panic in planning fails just that shot, until it's edited" {
+  sim.allow_panics(1)
+  with_slow_server(() => {
+    set_up(["s1"])
+    expect is_result(call("put_shot", shot_with("s2", `{"fps":24,"frames":13,"sounds":[]}`)))
+    replies =
+      exchange("ann", [call_line(1, "chart", only("s1")), call_line(2, "chart", only("s2"))], 2)
+    expect is_result(replies[0]) and is_refused(replies[1], "internal_error")
+
+    expect is_result(call("put_shot", ah_moo("s2")))
+    expect is_result(exchange("ann", [call_line(1, "chart", only("s2"))], 1)[0])
+  })
+}
+
+test "a shutdown doesn't wait for the planner" {
+  with_slow_server(() => {
+    set_up(["s1"])
+    expect exchange(
+      "ann",
+      [call_line(1, "chart", only("s1")), call_line(2, "dance", "\{}")],
+      1,
+    ).size == 1
+    since = checkpoint()
+    send_sigterm()
+    expect since.exit_codes() == [0]
+    expect checkpoint().at - since.at < 1000
+  })
+}
+
+test "a chart that's asked for after a shoot has that frame, whatever else is being shot" {
+  with_server(() => {
+    set_up(["s1"])
+    charts = simulate(only: [], () => tasks.map_index(3, at => {
+      shoot = call_line(1, "shoot", placing("s1", [(at + 1, "wide")]))
+      exchange("client-{at}", [shoot, call_line(2, "chart", only("s1"))], 2)[1]
+    }))
+
+    for at, chart in charts { expect mouths_in(chart).words().get(at) == "wide" }
+    expect mouths_in(call("chart", only("s1"))) == "wide wide wide round"
   })
 }

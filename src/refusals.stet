@@ -6,11 +6,12 @@ pub type Code =
   | no_such_shot
   | no_such_mouth
   | no_such_frame
-  | frame_pinned  // The edit would change a pinned frame.
-  | frame_shot    // The edit would change a frame that has been shot.
-  | full          // One of the server's quotas is used up.
-  | not_saved     // The disk or memory is full, and nothing has changed.
-  | maybe_saved   // The disk failed, and the edit may or may not have been saved.
+  | frame_pinned    // The edit would change a pinned frame.
+  | frame_shot      // The edit would change a frame that has been shot.
+  | full            // One of the server's quotas is used up.
+  | not_saved       // The disk or memory is full, and nothing has changed.
+  | maybe_saved     // The disk failed, and the edit may or may not have been saved.
+  | internal_error  // Planning was stopped by a bug or for lack of memory.
 
 // The code is for the client's software, and the message for its user.
 pub data Refusal { code: Code, message: Text }

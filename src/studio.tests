@@ -139,3 +139,15 @@ test "the store's rules stop a bug from changing a fixed frame" {
     expect not keeps_rules(busy, studio => studio.fixed.put(("s1", frame), fix))
   }
 }
+
+test "the store's rules stop a bug from leaving an old plan in place" {
+  var planned = busy_studio()
+  planned.keep_plan("s1", 3, :failed)
+  expect keeps_rules(planned, studio => _ = studio.unpin("s1", [3]))
+  expect not keeps_rules(planned, studio => studio.fixed.remove(("s1", 3)))
+  expect not keeps_rules(planned, studio => studio.dialogues.put("s1", silent(9)))
+  expect not keeps_rules(planned, studio => studio.puppets.put("fox", puppet_with(["b", "a"])))
+  expect not keeps_rules(planned, studio => {
+    studio.shots.put("s1", Shot { puppet: "fox", swap_ms: 1, revision: 3 })
+  })
+}

@@ -1,13 +1,16 @@
-// Handles one connection. An edit gets its reply only once it's on disk.
+// Handles one connection. An edit gets its reply only once it's on disk. A call for a chart
+// waits for the planner without holding up the calls after it, so replies can be out of order.
 import error
 import net
 import tasks
 import server/listener
 import server/rules
-import ./protocol { Charted, Done, Envelope, error_line, max_line_size, result_line, Revised }
+import server/saved_state
+import ./protocol { CallId, Done, Envelope, error_line, max_line_size, result_line, Revised }
 import ./puppets
 import ./refusals { Refusal, refuse }
-import ./studio { database, Studio }
+import ./sessions { Session }
+import ./studio { database, Revision, Studio }
 
 pub const options: listener.Options = listener.Options {
   idle_timeout: forever,  // One frame can take an animator a long while.
@@ -20,54 +23,76 @@ pub const options: listener.Options = listener.Options {
 }
 
 pub fn handle_connection(edit connection: listener.Connection) {
+  var session = Session()
   loop {
-    connection.mark_idle()  // A shutdown doesn't wait for a connection that is between calls.
-    line = connection.read_line(max_line_size)
+    send_replies(edit connection, edit session)
+    news = watch_for_reply(session)
+
+    // A shutdown doesn't wait for charts, since the client can just ask again.
+    connection.mark_idle()
+    line = connection.read_line_or(max_line_size, news.key, () => news.is_due()) catch :closed {
+      return send_last_replies(edit connection, edit session)
+    }
 
     // The client may be speaking another protocol, so its later lines mustn't run as calls.
-    envelope = protocol.parse_envelope(line) catch refusal {
+    envelope = protocol.parse_envelope(line else continue) catch refusal {
       return connection.send(error_line(none, refusal))
     }
 
-    reply = respond(envelope) catch refusal { error_line(envelope.id, refusal) }
-    connection.send(reply)
+    reply = respond(edit session, envelope) catch refusal { error_line(envelope.id, refusal) }
+    connection.send(reply else continue)
   }
 }
 
-fn respond(envelope: Envelope) -> Text {
+// Returns none if the call has joined those that are waiting.
+fn respond(edit session: Session, envelope: Envelope) -> Text? {
+  id = envelope.id
   match protocol.parse_call(envelope) {
     :put_puppet(args) => {
       save(studio => studio.put_puppet(args.puppet, puppets.Puppet { mouths: args.mouths }))
-      result_line(envelope.id, Done {})
+      result_line(id, Done {})
     }
-    :put_shot(args) => {
-      revision =
-        save(studio => studio.put_shot(args.shot, args.puppet, args.swap_ms, args.dialogue))
-      result_line(envelope.id, Revised { revision })
-    }
-    :fix_frames(by, args) => {
-      revision = save(studio => studio.fix_frames(args.shot, by, args.frames))
-      result_line(envelope.id, Revised { revision })
-    }
-    :unpin(args) => {
-      revision = save(studio => studio.unpin(args.shot, args.frames))
-      result_line(envelope.id, Revised { revision })
-    }
+    :put_shot(args) =>
+      revise(id, studio => studio.put_shot(args.shot, args.puppet, args.swap_ms, args.dialogue))
+    :fix_frames(by, args) => revise(id, studio => studio.fix_frames(args.shot, by, args.frames))
+    :unpin(args) => revise(id, studio => studio.unpin(args.shot, args.frames))
     :chart(args) => {
-      studio = database.state()
-      shot = studio.shot(args.shot)
-      result_line(envelope.id, Charted {
-        shot: args.shot,
-        puppet: shot.puppet,
-        revision: shot.revision,
-        chart: studio.scene(args.shot).chart(),
-      })
+      session.ask(id, args.shot)
+      none
     }
   }
 }
 
+// A send can take a while, so each reply reads the studio afresh.
+fn send_replies(edit connection: listener.Connection, edit session: Session) {
+  while session.next_reply(database.state()) is some(reply) { connection.send(reply) }
+}
+
+// A client that has closed its sending side may still be reading.
+fn send_last_replies(edit connection: listener.Connection, edit session: Session) {
+  while session.is_waiting() {
+    connection.flush()
+    news = watch_for_reply(session)
+    if not news.key.wait_until(forever, () => news.is_due()) { fail listener.EndReason.aborted }
+    send_replies(edit connection, edit session)
+  }
+}
+
+fn watch_for_reply(session: Session) -> saved_state.Watch {
+  database.watch(studio => session.has_reply(studio)) catch e {
+    Log.line("can't wait for a chart: {e}")
+    fail listener.EndReason.aborted
+  }
+}
+
+type Edit<T> = pure fn(edit Studio) -> T fails Refusal uses nothing
+
+fn revise(id: CallId, apply: Edit<Revision>) -> Text {
+  result_line(id, Revised { revision: save(apply) })
+}
+
 // Runs `apply` on a draft of the studio, and waits until its edits are on disk.
-fn save<T: Copy + Owned>(apply: pure fn(edit Studio) -> T fails Refusal uses nothing) -> T {
+fn save<T: Copy + Owned>(apply: Edit<T>) -> T {
   database.change(rules.no_caller(), (studio, _) => apply(edit studio)) catch error.Error(failure) {
     Log.line("can't save an edit: {failure}")
     if failure.had_no_effect() { refuse(:not_saved, "the server can't save edits just now") }
