@@ -7,6 +7,7 @@ import system
 import tasks
 import server/listener
 import server/saved_state
+import ./attention { Audience, Seats }
 import ./charts { Chart, Scene }
 import ./planner
 import ./studio { database }
@@ -34,7 +35,7 @@ fn serve(plan: concurrent fn(Scene) -> Chart?) {
   system.private_file_modes()  // so that this machine's other users can't read what it saves
   options = cli.read<Options>("mouth-charts")
   folder: Path = options.data?.path() else "data"
-  with saved_state.Store = database.open_in(folder) {
+  with saved_state.Store = database.open_in(folder), Audience = Seats() {
     database.upkeep().run(() => listen(options.listen, plan))
   }
 }

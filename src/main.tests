@@ -3,7 +3,8 @@ import json
 import sim
 import tasks
 import server/scenarios {
-  checkpoint, power_loss, send_sigterm, set_disk_fault, start, wait, write_bytes, write_bytes_until,
+  checkpoint, close, power_loss, send_sigterm, set_disk_fault, start, wait, write_bytes,
+  write_bytes_until,
 }
 
 with scenarios
@@ -266,6 +267,44 @@ test "shots are planned before anyone asks for them" {
     since = checkpoint()
     for shot in ["s2", "s1"] { expect is_result(call("chart", only(shot))) }
     expect checkpoint().at - since.at < 1000
+  })
+}
+
+// The planner is busy with s1 when these calls arrive. Each chart call's id is its shot's number.
+fn ask_for(numbers: [Int]) -> List<Text> {
+  numbers.map(number => call_line(number, "chart", only("s{number}")))
+}
+
+test "the viewed shot is planned first, then those that are asked for, and then the rest" {
+  with_slow_server(() => {
+    set_up(["s1", "s2", "s3", "s4", "s5"])
+    since = checkpoint()
+    replies = exchange("ann", ask_for([3, 4, 5]) + [call_line(0, "view", only("s5"))], 4)
+    expect ids(replies) == [0, 5, 3, 4]
+    expect checkpoint().at - since.at < 41_000  // That's four plans, so s2 wasn't among them.
+  })
+}
+
+test "scrubbing to another shot moves that one to the front" {
+  with_slow_server(() => {
+    set_up(["s1", "s2", "s3", "s4", "s5"])
+    expect ids(exchange("ann", ask_for([1, 2, 3, 4, 5]) + [call_line(0, "view", only("s4"))], 2))
+      == [0, 1]
+    expect ids(exchange("ann", [call_line(0, "view", only("s5"))], 2)) == [0, 4]
+    expect ids(exchange("ann", [], 3)) == [5, 2, 3]
+  })
+}
+
+test "one animator's viewed shot comes before another's background shots, while it's viewed" {
+  ending = each("still viewing", "stops viewing", "disconnects")
+  with_slow_server(() => {
+    set_up(["s1", "s2", "s3"])
+    expect is_refused(send("bo", call_line(1, "view", only("s9"))), "no_such_shot")
+    expect send("bo", call_line(1, "view", only("s3"))) == done
+    if ending == "stops viewing" { expect send("bo", call_line(1, "view", "\{}")) == done }
+    if ending == "disconnects" { close("bo") }
+    expect ids(exchange("ann", ask_for([2, 3]), 2))
+      == if ending == "still viewing" { [3, 2] } else { [2, 3] }
   })
 }
 

@@ -1,7 +1,9 @@
-// The background task, which plans the shots that have no chart, one at a time.
+// The background task, which plans the shots that have no chart, one at a time. A plan that has
+// begun isn't interrupted for a more urgent one, since even the largest takes only a moment.
 import cores
 import tasks
 import server/rules
+import ./attention { Audience }
 import ./charts { Chart, Scene }
 import ./studio { database, Plan }
 
@@ -26,8 +28,8 @@ pub fn run(plan: concurrent fn(Scene) -> Chart?) {
 // Returns false if there's nothing to plan, or the task is canceled.
 fn plan_next(plan: concurrent fn(Scene) -> Chart?) -> Bool {
   studio = database.state()
-  name = studio.first_unplanned() else return false
-  revision = studio.shots.get(name)?.revision else panic("an unplanned shot exists")
+  name = attention.next_shot(studio, Audience.interests()) else return false
+  revision = studio.revision(name)
 
   // One shot's panic mustn't end the server, or it would end it again after each restart.
   outcome: Plan = {

@@ -25,6 +25,7 @@ pub data PutShot is Json {
 
 pub data FixFrames is Json { shot: Name, frames: List<Placement> }
 pub data Unpin is Json { shot: Name, frames: List<Frame> }
+pub data View is Json { shot: Name? }
 pub data OneShot is Json { shot: Name }
 
 pub type Call =
@@ -32,6 +33,7 @@ pub type Call =
   | put_shot(PutShot)
   | fix_frames(Fixing, FixFrames)
   | unpin(Unpin)
+  | view(View)
   | chart(OneShot)
 
 pub fn parse_envelope(line: [u8]) -> Envelope {
@@ -47,6 +49,7 @@ pub fn parse_call(envelope: Envelope) -> Call {
     "pin" => :fix_frames(:pinned, parse_args<FixFrames>(args))
     "shoot" => :fix_frames(:shot, parse_args<FixFrames>(args))
     "unpin" => :unpin(parse_args<Unpin>(args))
+    "view" => :view(parse_args<View>(args))
     "chart" => :chart(parse_args<OneShot>(args))
     else => refuse(:bad_request, "there's no such call")
   }

@@ -1,4 +1,5 @@
-// One connection's calls that are waiting for the planner.
+// The shot that one client is viewing, and its calls that are waiting for the planner.
+import ./attention { Interest }
 import ./protocol { CallId, Charted, error_line, result_line }
 import ./puppets { Name }
 import ./refusals { refuse }
@@ -8,11 +9,20 @@ const max_waiting = 1_000
 
 data Waiting { id: CallId, shot: Name }
 
-pub type Session { waiting: List<Waiting> = [] }
+pub type Session { viewed: Name? = none, waiting: List<Waiting> = [] }
 
 pub fn Session.new() -> Session { Session {} }
 
 pub fn Session.is_waiting(self) -> Bool { not @waiting.is_empty() }
+
+pub fn Session.interest(self) -> Interest {
+  Interest { viewed: @viewed, awaited: @waiting.map(call => call.shot) }
+}
+
+pub fn Session.view(edit self, studio: Studio, shot: Name?) {
+  if shot is some(name) { _ = studio.shot(name) }
+  @viewed = shot
+}
 
 pub fn Session.ask(edit self, id: CallId, shot: Name) {
   if @waiting.size >= max_waiting { refuse(:full, "{max_waiting} calls are already waiting") }

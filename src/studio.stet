@@ -72,6 +72,10 @@ pub fn Studio.shot(self, name: Name) -> Shot {
   @shots.get(name) else refuse(:no_such_shot, "there's no shot named {name}")
 }
 
+pub fn Studio.revision(self, shot: Name) -> Revision {
+  @shots.get(shot)?.revision else panic("only a shot that exists is planned")
+}
+
 fn Studio.shots_of(self, puppet: Name) -> List<Name> {
   var names = List<Name>()
   for row in @shots.all() {

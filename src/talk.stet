@@ -6,6 +6,7 @@ import tasks
 import server/listener
 import server/rules
 import server/saved_state
+import ./attention { Audience }
 import ./protocol { CallId, Done, Envelope, error_line, max_line_size, result_line, Revised }
 import ./puppets
 import ./refusals { Refusal, refuse }
@@ -23,8 +24,10 @@ pub const options: listener.Options = listener.Options {
 }
 
 pub fn handle_connection(edit connection: listener.Connection) {
+  seat = Audience.take_seat()
   var session = Session()
   loop {
+    Audience.set_interest(seat.number, session.interest())
     send_replies(edit connection, edit session)
     news = watch_for_reply(session)
 
@@ -56,6 +59,10 @@ fn respond(edit session: Session, envelope: Envelope) -> Text? {
       revise(id, studio => studio.put_shot(args.shot, args.puppet, args.swap_ms, args.dialogue))
     :fix_frames(by, args) => revise(id, studio => studio.fix_frames(args.shot, by, args.frames))
     :unpin(args) => revise(id, studio => studio.unpin(args.shot, args.frames))
+    :view(args) => {
+      session.view(database.state(), args.shot)
+      result_line(id, Done {})
+    }
     :chart(args) => {
       session.ask(id, args.shot)
       none
