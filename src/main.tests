@@ -308,6 +308,45 @@ test "one animator's viewed shot comes before another's background shots, while 
   })
 }
 
+test "a canceled call gets one reply, and stops being urgent" {
+  with_slow_server(() => {
+    set_up(["s1", "s2", "s3"])
+    since = checkpoint()
+    cancel = call_line(0, "cancel", `{"id":2}`)
+    replies = exchange("ann", ask_for([2, 3]) + [cancel, cancel], 4)
+    expect ids(replies) == [2, 0, 0, 3] and is_refused(replies[0], "canceled")
+    expect checkpoint().at - since.at < 21_000
+    wait(20s)
+    expect send("ann", "") == ""
+  })
+}
+
+test "the list to bring waits for all of its shots, and leaves out what's been shot" {
+  with_slow_server(() => {
+    set_up(["s1", "s2"])
+    expect call("put_puppet", fox.replace("fox", "owl")) == done
+    expect is_result(call("put_shot", ah_moo("s3").replace("fox", "owl")))
+    expect is_result(call("shoot", placing("s1", [(1, "wide"), (2, "shut")])))
+    expect is_result(call("shoot", placing("s2", [(1, "wide")])))
+
+    expect exchange("ann", [call_line(1, "bring", `{"shots":["s1","s3","s2","s1"]}`)], 1) == [
+      `{"id":1,"result":{"puppets":[{"puppet":"fox","mouths":["round","shut"]},`
+        + `{"puppet":"owl","mouths":["wide","shut","round"]}]}}`,
+    ]
+    expect call("bring", `{"shots":[]}`) == `{"id":1,"result":{"puppets":[]}}`
+    expect is_refused(call("bring", `{"shots":["s1","s9"]}`), "no_such_shot")
+  })
+}
+
+test "a connection can wait for 1,000 shots at a time" {
+  with_slow_server(() => {
+    set_up(["s1"])
+    bring = call_line(7, "bring", "\{\"shots\":{json.encode(List<Text>.filled(999, "s1"))}}")
+    replies = exchange("ann", [bring] + ask_for([1, 1]), 3)
+    expect is_refused(replies[0], "full") and is_result(replies[1]) and is_result(replies[2])
+  })
+}
+
 test "a panic in planning fails just that shot, until it's edited" {
   sim.allow_panics(1)
   with_slow_server(() => {

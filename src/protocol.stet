@@ -27,6 +27,18 @@ pub data FixFrames is Json { shot: Name, frames: List<Placement> }
 pub data Unpin is Json { shot: Name, frames: List<Frame> }
 pub data View is Json { shot: Name? }
 pub data OneShot is Json { shot: Name }
+pub data Bring is Json { shots: List<Name> }
+pub data Cancel is Json { id: CallId }
+
+// A call whose answer needs the plans of some shots.
+pub type Question = chart(Name) | bring(List<Name>)
+
+pub fn Question.shots(self) -> List<Name> {
+  match self {
+    :chart(shot) => [shot]
+    :bring(shots) => shots
+  }
+}
 
 pub type Call =
   | put_puppet(PutPuppet)
@@ -34,7 +46,8 @@ pub type Call =
   | fix_frames(Fixing, FixFrames)
   | unpin(Unpin)
   | view(View)
-  | chart(OneShot)
+  | ask(Question)
+  | cancel(Cancel)
 
 pub fn parse_envelope(line: [u8]) -> Envelope {
   json.decode_strict<Envelope>(line) catch e { refuse(:bad_request, e.public_message()) }
@@ -50,7 +63,9 @@ pub fn parse_call(envelope: Envelope) -> Call {
     "shoot" => :fix_frames(:shot, parse_args<FixFrames>(args))
     "unpin" => :unpin(parse_args<Unpin>(args))
     "view" => :view(parse_args<View>(args))
-    "chart" => :chart(parse_args<OneShot>(args))
+    "chart" => :ask(:chart(parse_args<OneShot>(args).shot))
+    "bring" => :ask(:bring(parse_args<Bring>(args).shots))
+    "cancel" => :cancel(parse_args<Cancel>(args))
     else => refuse(:bad_request, "there's no such call")
   }
 }
@@ -65,6 +80,8 @@ pub data Done is Json {}
 
 pub data Revised is Json { revision: Revision }
 pub data Charted is Json { shot: Name, puppet: Name, revision: Revision, chart: Chart }
+pub data Kit { puppet: Name, mouths: List<Name> }
+pub data PackingList is Json { puppets: List<Kit> }
 
 data Failure is Json { id: CallId?, error: Refusal }
 

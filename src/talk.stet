@@ -63,9 +63,14 @@ fn respond(edit session: Session, envelope: Envelope) -> Text? {
       session.view(database.state(), args.shot)
       result_line(id, Done {})
     }
-    :chart(args) => {
-      session.ask(id, args.shot)
+    :ask(question) => {
+      session.ask(database.state(), id, question)
       none
+    }
+    :cancel(args) => {
+      if not session.cancel(args.id) { return result_line(id, Done {}) }
+      canceled = Refusal { code: :canceled, message: "the call was canceled" }
+      error_line(args.id, canceled) + result_line(id, Done {})
     }
   }
 }
