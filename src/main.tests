@@ -144,6 +144,18 @@ test "whatever fails, frames are shot all together or not at all, and confirmed 
   })
 }
 
+test "puppets and shots are listed until they're removed" {
+  with_server(() => {
+    set_up(["s2", "s1"])
+    expect call("remove_shot", only("s2")) == done
+    expect call("list", "\{}")
+      == `{"id":1,"result":{"puppets":["fox"],"shots":[{"shot":"s1","puppet":"fox","revision":2}]}}`
+    expect call("remove_shot", only("s1")) == done
+    expect call("remove_puppet", `{"puppet":"fox"}`) == done
+    expect call("list", "\{}") == `{"id":1,"result":{"puppets":[],"shots":[]}}`
+  })
+}
+
 test "dialogue that can't be timed is refused" {
   with_server(() => {
     set_up([])
@@ -344,6 +356,14 @@ test "a connection can wait for 1,000 shots at a time" {
     bring = call_line(7, "bring", "\{\"shots\":{json.encode(List<Text>.filled(999, "s1"))}}")
     replies = exchange("ann", [bring] + ask_for([1, 1]), 3)
     expect is_refused(replies[0], "full") and is_result(replies[1]) and is_result(replies[2])
+  })
+}
+
+test "a call that's waiting for a shot is refused when the shot is removed" {
+  with_slow_server(() => {
+    set_up(["s1"])
+    replies = exchange("ann", ask_for([1]) + [call_line(0, "remove_shot", only("s1"))], 2)
+    expect ids(replies) == [0, 1] and is_refused(replies[1], "no_such_shot")
   })
 }
 

@@ -27,6 +27,8 @@ pub data FixFrames is Json { shot: Name, frames: List<Placement> }
 pub data Unpin is Json { shot: Name, frames: List<Frame> }
 pub data View is Json { shot: Name? }
 pub data OneShot is Json { shot: Name }
+pub data OnePuppet is Json { puppet: Name }
+pub data NoArgs is Json {}
 pub data Bring is Json { shots: List<Name> }
 pub data Cancel is Json { id: CallId }
 
@@ -45,6 +47,9 @@ pub type Call =
   | put_shot(PutShot)
   | fix_frames(Fixing, FixFrames)
   | unpin(Unpin)
+  | remove_puppet(OnePuppet)
+  | remove_shot(OneShot)
+  | list(NoArgs)
   | view(View)
   | ask(Question)
   | cancel(Cancel)
@@ -62,6 +67,9 @@ pub fn parse_call(envelope: Envelope) -> Call {
     "pin" => :fix_frames(:pinned, parse_args<FixFrames>(args))
     "shoot" => :fix_frames(:shot, parse_args<FixFrames>(args))
     "unpin" => :unpin(parse_args<Unpin>(args))
+    "remove_puppet" => :remove_puppet(parse_args<OnePuppet>(args))
+    "remove_shot" => :remove_shot(parse_args<OneShot>(args))
+    "list" => :list(parse_args<NoArgs>(args))
     "view" => :view(parse_args<View>(args))
     "chart" => :ask(:chart(parse_args<OneShot>(args).shot))
     "bring" => :ask(:bring(parse_args<Bring>(args).shots))
@@ -80,6 +88,8 @@ pub data Done is Json {}
 
 pub data Revised is Json { revision: Revision }
 pub data Charted is Json { shot: Name, puppet: Name, revision: Revision, chart: Chart }
+pub data ListedShot { shot: Name, puppet: Name, revision: Revision }
+pub data Listing is Json { puppets: List<Name>, shots: List<ListedShot> }
 pub data Kit { puppet: Name, mouths: List<Name> }
 pub data PackingList is Json { puppets: List<Kit> }
 

@@ -8,6 +8,7 @@ pub type Code =
   | no_such_frame
   | frame_pinned    // The edit would change a pinned frame.
   | frame_shot      // The edit would change a frame that has been shot.
+  | puppet_in_use   // The puppet is in a shot.
   | canceled        // The client canceled the call.
   | full            // One of the server's quotas is used up.
   | not_saved       // The disk or memory is full, and nothing has changed.

@@ -184,6 +184,21 @@ pub fn Studio.put_shot(
   @revise(name)
 }
 
+pub fn Studio.remove_puppet(edit self, name: Name) {
+  _ = @puppet(name)
+  if @shots_of(name).first() is some(shot) { refuse(:puppet_in_use, "{name} is in {shot}") }
+  @puppets.remove(name)
+}
+
+pub fn Studio.remove_shot(edit self, name: Name) {
+  _ = @shot(name)
+  @keep_fixed_frames(name, (_, _) => false)
+  @total_frames -= @dialogue(name).frames
+  @shots.remove(name)
+  @dialogues.remove(name)
+  @plans.remove(name)
+}
+
 // Every edit that could change a shot's chart ends with this.
 fn Studio.revise(edit self, name: Name) -> Revision {
   @plans.remove(name)

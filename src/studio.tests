@@ -34,6 +34,8 @@ test "the quota of frames counts each shot once" {
   for number in 1..=50 { _ = studio.put_shot("s{number}", "fox", 50, silent(20_000)) }
   _ = studio.put_shot("s1", "fox", 50, silent(19_999))
   _ = studio.put_shot("last", "fox", 50, silent(1))
+  studio.remove_shot("s2")
+  _ = studio.put_shot("s2", "fox", 50, silent(20_000))
   expect studio.put_shot("over", "fox", 50, silent(1)) fails Refusal { code: :full, .. }
 }
 
@@ -112,6 +114,29 @@ test "a shot keeps its fixed frames, and so its puppet and its frame rate" {
   })
 
   expect recast == "frame_pinned"
+}
+
+test "a shot with fixed frames can't be removed, and nor can a puppet that's in a shot" {
+  expect outcome(studio => studio.remove_shot("s1")) == "frame_pinned"
+  expect outcome(studio => studio.remove_puppet("fox")) == "puppet_in_use"
+  unpinned = outcome(studio => {
+    _ = studio.unpin("s1", [3])
+    studio.remove_shot("s1")
+  })
+
+  expect unpinned == "frame_shot"
+}
+
+test "a plan of a removed shot isn't kept for a new one with its name" {
+  var studio = small_studio()
+  revision = studio.revision("s1")
+  studio.remove_shot("s1")
+  studio.keep_plan("s1", revision, :failed)
+  expect studio.is_all_planned()
+
+  _ = studio.put_shot("s1", "fox", 50, silent(3))
+  studio.keep_plan("s1", revision, :failed)
+  expect studio.is_unplanned("s1")
 }
 
 test "shots whose names begin alike don't share frames" {

@@ -7,7 +7,9 @@ import server/listener
 import server/rules
 import server/saved_state
 import ./attention { Audience }
-import ./protocol { CallId, Done, Envelope, error_line, max_line_size, result_line, Revised }
+import ./protocol {
+  CallId, Done, Envelope, error_line, ListedShot, Listing, max_line_size, result_line, Revised,
+}
 import ./puppets
 import ./refusals { Refusal, refuse }
 import ./sessions { Session }
@@ -59,6 +61,15 @@ fn respond(edit session: Session, envelope: Envelope) -> Text? {
       revise(id, studio => studio.put_shot(args.shot, args.puppet, args.swap_ms, args.dialogue))
     :fix_frames(by, args) => revise(id, studio => studio.fix_frames(args.shot, by, args.frames))
     :unpin(args) => revise(id, studio => studio.unpin(args.shot, args.frames))
+    :remove_puppet(args) => {
+      save(studio => studio.remove_puppet(args.puppet))
+      result_line(id, Done {})
+    }
+    :remove_shot(args) => {
+      save(studio => studio.remove_shot(args.shot))
+      result_line(id, Done {})
+    }
+    :list(_) => result_line(id, listing(database.state()))
     :view(args) => {
       session.view(database.state(), args.shot)
       result_line(id, Done {})
@@ -73,6 +84,14 @@ fn respond(edit session: Session, envelope: Envelope) -> Text? {
       error_line(args.id, canceled) + result_line(id, Done {})
     }
   }
+}
+
+fn listing(studio: Studio) -> Listing {
+  shots = studio.shots.all().to_list().map(((name, shot)) => {
+    ListedShot { shot: name, puppet: shot.puppet, revision: shot.revision }
+  })
+
+  Listing { puppets: studio.puppets.all().keys(), shots }
 }
 
 // A send can take a while, so each reply reads the studio afresh.
