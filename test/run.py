@@ -1,0 +1,187 @@
+#!/usr/bin/env python3
+"""Tries the built server on real sockets, at the largest sizes that it allows.
+
+The test runner sets PROGRAM and PORT, and starts this in an empty folder.
+"""
+import json
+import os
+import random
+import socket
+import subprocess
+import time
+from concurrent.futures import ThreadPoolExecutor
+from contextlib import contextmanager
+
+PORT = int(os.environ["PORT"])
+MOUTHS, FRAMES, MAX_LINE = 1_000, 20_000, 4 << 20
+
+
+class Client:
+    def __init__(self):
+        self.socket = socket.create_connection(("127.0.0.1", PORT), timeout=120)
+        self.lines = self.socket.makefile("rb")
+
+    def send(self, *calls):
+        lines = (json.dumps({"id": id, "call": call, "args": args}) + "\n" for id, call, args in calls)
+        self.socket.sendall("".join(lines).encode())
+
+    def receive(self):
+        return json.loads(self.lines.readline())
+
+    def call(self, call, **args):
+        self.send((0, call, args))
+        reply = self.receive()
+        assert reply["id"] == 0 and "result" in reply, reply
+        return reply["result"]
+
+
+@contextmanager
+def server():
+    command = [os.environ["PROGRAM"], "--listen", f"127.0.0.1:{PORT}", "--data", "data"]
+    process = subprocess.Popen(command, stdout=subprocess.PIPE)
+    try:
+        assert process.stdout.readline().startswith(b"listening"), "the server didn't start"
+        yield process
+    finally:
+        process.kill()
+        process.wait()
+
+
+@contextmanager
+def timed(what):
+    start = time.monotonic()
+    yield
+    print(f"{time.monotonic() - start:6.3f} s  {what}", flush=True)
+
+
+def mouth_name(number):
+    return f"mouth-{number:058}"
+
+
+def largest_puppet(rng):
+    def sounds():
+        return [f"sound-{rng.randrange(FRAMES)}" for _ in range(100)]
+
+    return [
+        {"name": mouth_name(n), "closed": n % 10 == 0, "sounds": sounds(), "near": sounds()}
+        for n in range(MOUTHS)
+    ]
+
+
+def largest_dialogue():
+    """Has a different sound on each frame, and every seventh needs closed lips."""
+    sounds = [
+        {"name": f"sound-{n}", "start_ms": 40 * n, "end_ms": 40 * n + 40, "closed": n % 7 == 0}
+        for n in range(FRAMES)
+    ]
+    return {"fps": 25, "frames": FRAMES, "sounds": sounds}
+
+
+def check_chart(chart, mouths, fixed):
+    """Checks a chart of the largest dialogue against the spec's rules."""
+    is_closed = {mouth["name"]: mouth["closed"] for mouth in mouths}
+    rows = chart["frames"]
+    assert [row["frame"] for row in rows] == list(range(1, FRAMES + 1))
+    assert all(row["mouth"] in is_closed for row in rows)
+    assert all(rows[place["frame"] - 1]["mouth"] == place["mouth"] for place in fixed)
+    left_open = [row["frame"] for row in rows[::7] if not is_closed[row["mouth"]]]
+    assert [conflict["frame"] for conflict in chart["conflicts"]] == left_open
+    assert set(left_open) <= {place["frame"] for place in fixed}
+    assert set(chart["bring"]) == {row["mouth"] for row in rows if row.get("fixed") != "shot"}
+
+
+def try_largest_shot(client, mouths):
+    with timed("put the largest puppet and shot"):
+        client.call("put_puppet", puppet="fox", mouths=mouths)
+        client.call("put_shot", shot="long", puppet="fox", dialogue=largest_dialogue())
+    with timed("chart it"):
+        check_chart(client.call("chart", shot="long")["chart"], mouths, [])
+
+    fixed = [{"frame": n + 1, "mouth": mouth_name(MOUTHS - 1 - n % 20)} for n in range(FRAMES)]
+    with timed("pin every frame"):
+        client.call("pin", shot="long", frames=fixed)
+    with timed("chart it"):
+        check_chart(client.call("chart", shot="long")["chart"], mouths, fixed)
+    with timed("shoot half of it, and unpin the rest"):
+        client.call("shoot", shot="long", frames=fixed[: FRAMES // 2])
+        client.call("unpin", shot="long", frames=list(range(FRAMES // 2 + 1, FRAMES + 1)))
+    with timed("chart it"):
+        chart = client.call("chart", shot="long")["chart"]
+    check_chart(chart, mouths, fixed[: FRAMES // 2])
+    return chart
+
+
+def try_viewing(client, mouths):
+    shots = [f"take-{n:02}" for n in range(20)]
+    for shot in shots:
+        client.call("put_shot", shot=shot, puppet="fox", dialogue=largest_dialogue())
+
+    # A new order of mouths makes every chart out of date, and the last shot would be planned last.
+    client.call("view", shot=shots[-1])
+    client.call("put_puppet", puppet="fox", mouths=mouths[::-1])
+    with timed("chart the viewed shot, with 19 more to plan"):
+        client.send(*((n, "chart", {"shot": shot}) for n, shot in enumerate(reversed(shots))))
+        assert client.receive()["id"] == 0
+    with timed("chart the rest"):
+        assert sorted(client.receive()["id"] for _ in shots[1:]) == list(range(1, len(shots)))
+    with timed("list the mouths for them all"):
+        assert len(client.call("bring", shots=shots)["puppets"]) == 1
+    for shot in shots:
+        client.call("remove_shot", shot=shot)
+    client.call("put_puppet", puppet="fox", mouths=mouths)
+
+
+def try_half_close():
+    client = Client()
+    shot = {"shot": "last-word", "puppet": "fox", "dialogue": largest_dialogue()}
+    client.send((1, "put_shot", shot), (2, "chart", {"shot": "last-word"}))
+    client.socket.shutdown(socket.SHUT_WR)
+    replies = [json.loads(line) for line in client.lines]
+    assert [(reply["id"], "result" in reply) for reply in replies] == [(1, True), (2, True)]
+
+
+def try_long_lines():
+    client = Client()
+    call = b'{"id":1,"call":"view","args":{}}'
+    client.socket.sendall(call.ljust(MAX_LINE) + b"\n")
+    assert "result" in client.receive()
+    client.socket.sendall(call.ljust(MAX_LINE + 1) + b"\n")
+    assert client.receive()["error"]["code"] == "bad_request"
+    assert client.lines.readline() == b""
+
+
+def try_many_animators(client):
+    client.call("put_puppet", puppet="owl", mouths=[{"name": "shut"}, {"name": "wide"}])
+    client.call("put_shot", shot="crowd", puppet="owl", dialogue={"fps": 24, "frames": 50, "sounds": []})
+
+    def animate(frame):
+        animator, mouth = Client(), ["shut", "wide"][frame % 2]
+        animator.call("view", shot="crowd")
+        animator.call("shoot", shot="crowd", frames=[{"frame": frame, "mouth": mouth}])
+        row = animator.call("chart", shot="crowd")["chart"]["frames"][frame - 1]
+        assert (row["mouth"], row["fixed"]) == (mouth, "shot")
+
+    with timed("50 animators shoot at once"), ThreadPoolExecutor(50) as pool:
+        list(pool.map(animate, range(1, 51)))
+    assert client.call("bring", shots=["crowd"]) == {"puppets": []}
+
+
+def main():
+    mouths = largest_puppet(random.Random(1))
+    with server():
+        client = Client()
+        chart = try_largest_shot(client, mouths)
+        try_viewing(client, mouths)
+        try_half_close()
+        try_long_lines()
+        try_many_animators(client)
+
+    # That server was killed, and this one has to carry on from it.
+    with server() as process:
+        assert Client().call("chart", shot="long")["chart"] == chart
+        process.terminate()
+        assert process.wait(30) == 0
+
+
+if __name__ == "__main__":
+    main()
