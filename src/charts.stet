@@ -18,7 +18,14 @@ pub const default_swap_ms: SwapMs = 35
 
 // All that a chart depends on.
 pub data Scene { puppet: Puppet, dialogue: Dialogue, swap_ms: SwapMs, fixed: Map<Frame, Fixed> }
-  where every frame, fix in fixed { frame <= dialogue.frames and puppet.owns(fix.mouth) }
+  where can_fix(puppet, dialogue.frames, fixed)
+
+fn can_fix(puppet: Puppet, frames: Frame, fixed: Map<Frame, Fixed>) -> Bool {
+  claim result == every frame, fix in fixed { frame <= frames and puppet.owns(fix.mouth) }
+
+  positions = puppet.positions()
+  fixed.all((frame, fix) => frame <= frames and positions.has(fix.mouth))
+}
 
 pub data Row { frame: Frame, sound: Name, mouth: Name, fixed: Fixing? }
 
@@ -56,9 +63,10 @@ pub fn Scene.chart(self) -> Chart {
 
 fn Scene.search(self, cues: [Cue]) -> Search {
   can_close = @puppet.can_close()
+  positions = @puppet.positions()
   slots = List.filled_by(cues.size, at => Slot {
     sound: cues[at].sound,
-    choice: @choice(at + 1, cues[at].closed and can_close),
+    choice: choose(@fixed.get(at + 1), positions, cues[at].closed and can_close),
   })
 
   // An Fps's units, multiplied by milliseconds, are millionths of a frame.
@@ -66,10 +74,9 @@ fn Scene.search(self, cues: [Cue]) -> Search {
   Search { mouths: @puppet.mouths, slots, swap_cost }
 }
 
-fn Scene.choice(self, frame: Frame, should_close: Bool) -> Choice {
-  if @fixed.get(frame) is some(fix) {
-    position = @puppet.mouths.find_where(mouth => mouth.name == fix.mouth)
-    return :only(position else panic("the puppet owns every fixed mouth"))
+fn choose(fixed: Fixed?, positions: Map<Name, Size>, should_close: Bool) -> Choice {
+  if fixed is some(fix) {
+    return :only(positions.get(fix.mouth) else panic("the puppet owns every fixed mouth"))
   }
 
   if should_close { :any_closed } else { :any_available }

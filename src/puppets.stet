@@ -27,9 +27,19 @@ pub type Mouths = List<Mouth>
 
 pub data Puppet { mouths: Mouths }
 
-pub fn Puppet.owns(self, name: Name) -> Bool { @mouths.any(mouth => mouth.name == name) }
+pub spec fn Puppet.owns(self, name: Name) -> Bool {
+  any mouth in @mouths { mouth.name == name }
+}
 
-pub fn Puppet.mouth_names(self) -> Set<Name> { Set.of(@mouths.map(mouth => mouth.name)) }
+// Returns each mouth's place in the list, by its name.
+pub fn Puppet.positions(self) -> Map<Name, Size> {
+  claim every name: Name { result.has(name) == @owns(name) }
+  claim every name, at in result { at < @mouths.size and @mouths[at].name == name }
+
+  var positions = Map<Name, Size>()
+  for at, mouth in @mouths { positions[mouth.name] = at }
+  positions
+}
 
 // Whether there's a closed mouth that can be chosen.
 pub fn Puppet.can_close(self) -> Bool { @mouths.any(mouth => mouth.available and mouth.closed) }

@@ -142,9 +142,10 @@ pub fn Studio.put_puppet(edit self, name: Name, puppet: Puppet) {
   }
 
   shots = @shots_of(name)
-  names = puppet.mouth_names()
-  if @puppets.get(name) is some(previous) and not names.has_all(previous.mouth_names()) {
-    for shot in shots { @keep_fixed_frames(shot, (_, fix) => names.has(fix.mouth)) }
+  kept = puppet.positions()
+  if @puppets.get(name) is some(previous)
+      and not previous.mouths.all(mouth => kept.has(mouth.name)) {
+    for shot in shots { @keep_fixed_frames(shot, (_, fix) => kept.has(fix.mouth)) }
   }
 
   @puppets.put(name, puppet)
@@ -212,7 +213,7 @@ fn Studio.revise(edit self, name: Name) -> Revision {
 // Pins frames, or records that they've been shot. A pinned frame can be shot with its own mouth.
 pub fn Studio.fix_frames(edit self, name: Name, by: Fixing, placements: [Placement]) -> Revision {
   shot = @shot(name)
-  mouths = @puppet(shot.puppet).mouth_names()
+  mouths = @puppet(shot.puppet).positions()
   frames = @dialogue(name).frames
   var has_changed = false
   for placement in placements {
