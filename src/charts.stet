@@ -1,7 +1,7 @@
 // Plans one shot's chart.
 import json { Json }
-import ./dialogue { Cue, Dialogue, Frame, Milliseconds }
-import ./puppets { Name, Puppet }
+import ./dialogue { Cue, Dialogue, Frame, Milliseconds, Sound }
+import ./puppets { Mouth, Name, Puppet }
 import ./search { Choice, Search, Slot, wrong_frame_cost }
 
 // Why the planner may not choose a frame's mouth.
@@ -42,7 +42,64 @@ pub data Chart is Json {
   unmatched: List<Name>,  // The sounds that no available mouth shows or passes for.
 }
 
+// Whether the frame is fixed with that mouth, or isn't fixed and may be given it.
+spec fn Scene.permits(self, row: Row) -> Bool {
+  match @fixed.get(row.frame) {
+    some(fix) => row.mouth == fix.mouth and row.fixed == some(fix.by)
+    none => row.fixed is none and @puppet.is_available(row.mouth)
+  }
+}
+
+// Whether each frame of the sound at `at` has closed lips, or else a conflict that names the sound.
+spec fn Scene.closes_or_reports(self, at: Size, frames: [Row], conflicts: [Conflict]) -> Bool {
+  sound = @dialogue.sounds[at]
+  every frame in @dialogue.span(at).first..@dialogue.span(at).last + 1 {
+    @puppet.is_closed(frames[frame - 1].mouth)
+      or any conflict in conflicts { conflict.is_for(sound, frame) }
+  }
+}
+
+spec fn Conflict.is_for(self, sound: Sound, frame: Int) -> Bool {
+  @frame == frame and @sound == sound.name and @start_ms == sound.start_ms
+}
+
+// Whether the lips really are needed and open there, and the cause really prevents closing them.
+spec fn Scene.is_real(self, conflict: Conflict, frames: [Row]) -> Bool {
+  @dialogue.needs_closed_lips(conflict.frame)
+    and conflict.frame <= frames.size
+    and frames[conflict.frame - 1].mouth == conflict.mouth
+    and not @puppet.is_closed(conflict.mouth)
+    and match conflict.cause {
+      :pinned => @fixed.get(conflict.frame)?.by is some(:pinned)
+      :shot => @fixed.get(conflict.frame)?.by is some(:shot)
+      :no_closed_mouth => every mouth in @puppet.mouths { not (mouth.closed and mouth.available) }
+    }
+}
+
+spec fn is_still_needed(mouth: Name, frames: [Row]) -> Bool {
+  any row in frames { row.mouth == mouth and row.fixed is not some(:shot) }
+}
+
 pub fn Scene.chart(self) -> Chart {
+  // Every frame gets exactly one mouth that the puppet owns.
+  claim result.frames.size == @dialogue.frames
+  claim every at, row in result.frames { row.frame == at + 1 and @puppet.owns(row.mouth) }
+
+  // Shot and pinned frames never change, and the others never get a mouth that's unavailable.
+  claim every row in result.frames { @permits(row) }
+
+  // A sound that needs closed lips gets them, or the chart names the conflict that prevents it.
+  claim every at, sound in @dialogue.sounds {
+    if sound.closed { @closes_or_reports(at, result.frames, result.conflicts) }
+  }
+
+  claim every conflict in result.conflicts { @is_real(conflict, result.frames) }
+
+  // The list has every mouth that's needed on the set, and no others.
+  claim every mouth: Name {
+    result.bring.has(mouth) == is_still_needed(mouth, result.frames)
+  }
+
   cues = @dialogue.cues()
   sequence = @search(cues).cheapest()
   frames = List.filled_by(cues.size, at => Row {
@@ -83,24 +140,79 @@ fn choose(fixed: Fixed?, positions: Map<Name, Size>, should_close: Bool) -> Choi
 }
 
 fn Scene.conflicts(self, sequence: [Size]) -> List<Conflict> {
-  var conflicts = List<Conflict>()
-  for at, sound in @dialogue.sounds {
-    if not sound.closed { continue }
-    span = @dialogue.span(at)
-    for frame in span.first..span.last + 1 {
-      mouth = @puppet.mouths[sequence[frame - 1]]
-      if mouth.closed { continue }
-      conflicts.push(Conflict {
-        frame,
-        sound: sound.name,
-        start_ms: sound.start_ms,
-        mouth: mouth.name,
-        cause: cause_of(@fixed.get(frame)?.by),
-      })
+  claim every at, sound in @dialogue.sounds {
+    if sound.closed {
+      @reports_open_frames(at, @dialogue.span(at).last + 1, sequence, result)
     }
   }
 
+  claim every conflict in result { @was_found(conflict, sequence) }
+
+  var conflicts = List<Conflict>()
+  for at, sound in @dialogue.sounds {
+    invariant every done in 0..at {
+      if @dialogue.sounds[done].closed {
+        @reports_open_frames(done, @dialogue.span(done).last + 1, sequence, conflicts)
+      }
+    }
+
+    invariant every conflict in conflicts { @was_found(conflict, sequence) }
+
+    if sound.closed { conflicts.append(@conflicts_of(at, sequence)) }
+  }
+
   conflicts
+}
+
+fn Scene.conflicts_of(self, at: Size, sequence: [Size]) -> List<Conflict> {
+  require at < @dialogue.sounds.size and @dialogue.sounds[at].closed
+  claim @reports_open_frames(at, @dialogue.span(at).last + 1, sequence, result)
+  claim every conflict in result { @was_found(conflict, sequence) }
+
+  sound = @dialogue.sounds[at]
+  span = @dialogue.span(at)
+  var conflicts = List<Conflict>()
+  for frame in span.first..span.last + 1 {
+    invariant @reports_open_frames(at, frame, sequence, conflicts)
+    invariant every conflict in conflicts { @was_found(conflict, sequence) }
+
+    mouth = @puppet.mouths[sequence[frame - 1]]
+    if mouth.closed { continue }
+    conflicts.push(Conflict {
+      frame,
+      sound: sound.name,
+      start_ms: sound.start_ms,
+      mouth: mouth.name,
+      cause: cause_of(@fixed.get(frame)?.by),
+    })
+  }
+
+  conflicts
+}
+
+spec fn Scene.mouth_on(self, frame: Int, sequence: [Size]) -> Mouth? {
+  @puppet.mouths.get(try sequence.get(frame - 1))
+}
+
+spec fn Scene.reports_open_frames(
+  self,
+  at: Size,
+  end: Int,
+  sequence: [Size],
+  conflicts: [Conflict],
+) -> Bool {
+  every frame in @dialogue.span(at).first..end {
+    @mouth_on(frame, sequence)?.closed == true
+      or any conflict in conflicts { conflict.is_for(@dialogue.sounds[at], frame) }
+  }
+}
+
+spec fn Scene.was_found(self, conflict: Conflict, sequence: [Size]) -> Bool {
+  @dialogue.needs_closed_lips(conflict.frame)
+    and conflict.cause == cause_of(@fixed.get(conflict.frame)?.by)
+    and @mouth_on(conflict.frame, sequence) is some(mouth)
+    and mouth.name == conflict.mouth
+    and not mouth.closed
 }
 
 table cause_of(fixing: Fixing?) -> Cause {
@@ -119,6 +231,8 @@ fn count_swaps(sequence: [Size]) -> Size {
 }
 
 fn mouths_to_bring(frames: [Row]) -> List<Name> {
+  claim every mouth: Name { result.has(mouth) == is_still_needed(mouth, frames) }
+
   var mouths = Set<Name>()
   for row in frames {
     if row.fixed is not some(:shot) { mouths.add(row.mouth) }

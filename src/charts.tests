@@ -1,6 +1,3 @@
-import ./dialogue { Sound }
-import ./puppets { Mouth }
-
 fn fox(has_shut: Bool = true) -> Puppet {
   Puppet {
     mouths: [

@@ -31,6 +31,14 @@ pub spec fn Puppet.owns(self, name: Name) -> Bool {
   any mouth in @mouths { mouth.name == name }
 }
 
+pub spec fn Puppet.is_closed(self, name: Name) -> Bool {
+  any mouth in @mouths { mouth.name == name and mouth.closed }
+}
+
+pub spec fn Puppet.is_available(self, name: Name) -> Bool {
+  any mouth in @mouths { mouth.name == name and mouth.available }
+}
+
 // Returns each mouth's place in the list, by its name.
 pub fn Puppet.positions(self) -> Map<Name, Size> {
   claim every name: Name { result.has(name) == @owns(name) }
