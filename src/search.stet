@@ -1,5 +1,7 @@
 // Finds the cheapest sequence of mouths, where each swap and each ill-fitting frame has a cost.
 // Mouths are positions in the puppet's list, and frames are counted from 0.
+part proofs/search
+
 import ./dialogue { max_frames }
 import ./puppets { Fit, Mouth, Name }
 
@@ -41,13 +43,22 @@ pub spec fn Search.is_solution(self, sequence: [Size]) -> Bool {
   sequence.size == @slots.size and every frame in 0..@slots.size { @allows(frame, sequence[frame]) }
 }
 
+spec fn Search.misfit(self, frame: Int, mouth: Size) -> Int {
+  slot = @slots.get(frame) else return 0
+  chosen = @mouths.get(mouth) else return 0
+  frame_cost(chosen.fit(slot.sound))
+}
+
+// The cost of a sequence's first `end` frames. Putting in the first mouth counts as a swap.
+pub spec fn Search.cost_to(self, sequence: [Size], end: Int) -> Int {
+  mouth = sequence.get(end - 1) else return 0
+  swap = if sequence.get(end - 2) == some(mouth) { 0 } else { @swap_cost }
+  @cost_to(sequence, end - 1) + swap + @misfit(end - 1, mouth)
+}
+
 // The end of a sequence, which holds `mouth` from the frame `start` on. Before that it goes the
 // cheapest way. `total` is the cost of the whole sequence.
 data Hold { mouth: Size, start: Size, total: Int }
-
-spec fn Search.can_hold(self, hold: Hold, end: Int) -> Bool {
-  hold.start < end <= @slots.size and every frame in hold.start..end { @allows(frame, hold.mouth) }
-}
 
 // This is Viterbi's algorithm. Every swap costs the same, so a mouth is either held over from the
 // last frame or swapped in after that frame's best sequence, and the work is frames × mouths.
@@ -58,31 +69,61 @@ spec fn Search.can_hold(self, hold: Hold, end: Int) -> Bool {
 pub fn Search.cheapest(self) -> List<Size> {
   proved require @is_solvable()
   claim @is_solution(result)
+  claim every other: List<Size> {
+    if @is_solution(other) {
+      @cost_to(result, @slots.size) <= @cost_to(other, @slots.size)
+    }
+  }
 
   fits = fit_table(@mouths, @slots)
   var holds = List<Hold?>.filled(@mouths.size, none)  // the best that ends with each mouth
   var bests = List<Hold>()                            // the best that ends at each frame
   for frame, slot in @slots {
-    invariant bests.size == frame and holds.size == @mouths.size
-    invariant every last in 0..frame { @can_hold(bests[last], last + 1) }
+    invariant bests.size == frame and holds.size == @mouths.size and @are_sound(bests)
     invariant every mouth in 0..@mouths.size {
-      if holds[mouth] is some(hold) { hold.mouth == mouth and @can_hold(hold, frame) }
+      if holds[mouth] is some(hold) { hold.mouth == mouth and @is_sound(bests, hold, frame) }
     }
 
-    row = fits.get(slot.sound) else panic("the table has every slot's sound")
-    swapped_total = (bests.last()?.total else 0) + @swap_cost
-    for mouth, edit hold in holds {
-      hold = if @allows(frame, mouth) {
-        extended(hold, Hold { mouth, start: frame, total: swapped_total }, row[mouth])
-      } else {
-        none
+    invariant every other: List<Size> {
+      if @is_solution(other) and frame > 0 {
+        holds[other[frame - 1]] is some(hold)
+          and bests[frame - 1].total <= hold.total <= @cost_to(other, frame)
       }
     }
 
+    row = fits.get(slot.sound) else panic("the table has every slot's sound")
+    @add_frame(edit holds, frame, row, (bests.last()?.total else 0) + @swap_cost)
     bests.push(best_of(holds) else panic("every slot allows a mouth"))
   }
 
-  @trace_back(bests)
+  sequence = @trace_back(bests)
+  proof tracing_costs(self, bests, sequence, bests.size)
+  sequence
+}
+
+fn Search.add_frame(self, edit holds: [Hold?], frame: Size, fits: [Fit], swapped_total: Int) {
+  require fits.size == holds.size
+  claim every mouth in 0..holds.size {
+    if @allows(frame, mouth) {
+      holds[mouth] == some(
+        extended(
+          (old holds)[mouth],
+          Hold { mouth, start: frame, total: swapped_total },
+          fits[mouth],
+        )
+      )
+    } else {
+      holds[mouth] is none
+    }
+  }
+
+  for mouth, edit hold in holds {
+    hold = if @allows(frame, mouth) {
+      extended(hold, Hold { mouth, start: frame, total: swapped_total }, fits[mouth])
+    } else {
+      none
+    }
+  }
 }
 
 // Adds a frame to whichever is cheaper: holding the mouth over, or swapping it in.
@@ -92,8 +133,19 @@ fn extended(held: Hold?, swapped: Hold, fit: Fit) -> Hold {
 }
 
 fn best_of(holds: [Hold?]) -> Hold? {
+  claim if result is some(best) {
+    holds.has(best) and every candidate in holds {
+      if candidate is some(hold) { best.total <= hold.total }
+    }
+  }
+
   var best: Hold? = none
-  for candidate in holds {
+  for at, candidate in holds {
+    invariant if best is some(leader) { holds.has(leader) }
+    invariant every seen in holds[..at] {
+      if seen is some(hold) { best is some(leader) and leader.total <= hold.total }
+    }
+
     hold = candidate else continue
     if best is some(leader) and leader.total <= hold.total { continue }
     best = hold
@@ -104,13 +156,18 @@ fn best_of(holds: [Hold?]) -> Hold? {
 
 fn Search.trace_back(self, bests: [Hold]) -> List<Size> {
   proved require bests.size == @slots.size
-  proved require every last in 0..bests.size { @can_hold(bests[last], last + 1) }
+  proved require @are_sound(bests)
   claim @is_solution(result)
+  claim every frame in 0..bests.size { result[frame] == traced(bests, bests.size, frame) }
 
   var sequence = List<Size>.filled(bests.size, 0), end = bests.size
   while end > 0 {
     invariant end <= bests.size and sequence.size == bests.size
     invariant every frame in end..bests.size { @allows(frame, sequence[frame]) }
+    invariant every frame in end..bests.size { sequence[frame] == traced(bests, bests.size, frame) }
+    invariant every frame in 0..end {
+      traced(bests, bests.size, frame) == traced(bests, end, frame)
+    }
 
     hold = bests[end - 1]
     for frame in hold.start..end { sequence[frame] = hold.mouth }
@@ -123,20 +180,41 @@ fn Search.trace_back(self, bests: [Hold]) -> List<Size> {
 // Returns every mouth's fit for each of the slots' sounds. Asking each mouth about each sound would
 // take minutes for the largest puppet and shot.
 fn fit_table(mouths: [Mouth], slots: [Slot]) -> Map<Name, List<Fit>> {
+  claim every sound, row in result {
+    row.size == mouths.size and every at in 0..mouths.size { row[at] == mouths[at].fit(sound) }
+  }
+
   var fits = Map<Name, List<Fit>>()
   for slot in slots {
     if not fits.has(slot.sound) { fits[slot.sound] = List.filled(mouths.size, Fit.wrong) }
   }
 
   for at, mouth in mouths {
-    for sound in mouth.near {
-      if edit fits.get(sound) is some(row) { row[at] = :near }
+    invariant every sound, row in fits {
+      row.size == mouths.size and every other in 0..mouths.size {
+        row[other] == if other < at { mouths[other].fit(sound) } else { Fit.wrong }
+      }
     }
 
-    for sound in mouth.sounds {
-      if edit fits.get(sound) is some(row) { row[at] = :exact }
-    }
+    mark(edit fits, at, mouth.near, :near)
+    mark(edit fits, at, mouth.sounds, :exact)
   }
 
   fits
+}
+
+fn mark(edit fits: Map<Name, List<Fit>>, mouth: Size, sounds: [Name], fit: Fit) {
+  claim every sound, row in fits {
+    (old fits).get(sound) is some(was)
+      and row == if sounds.has(sound) { was.with_item_at(mouth, fit) } else { was }
+  }
+
+  for done, name in sounds {
+    invariant every sound, row in fits {
+      (old fits).get(sound) is some(was)
+        and row == if sounds[..done].has(sound) { was.with_item_at(mouth, fit) } else { was }
+    }
+
+    if edit fits.get(name) is some(row) { row[mouth] = fit }
+  }
 }
