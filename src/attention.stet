@@ -28,6 +28,15 @@ pub fn Seats.interests(self) -> List<Interest> { @taken.values() }
 
 // Viewed shots come first, then those that a call is waiting for, and then the rest.
 pub fn next_shot(studio: Studio, interests: [Interest]) -> Name? {
+  // While a shot that someone is viewing has no chart, no background shot is chosen.
+  claim every interest in interests {
+    if interest.viewed is some(viewed) and studio.is_unplanned(viewed) {
+      result is some(chosen)
+        and studio.is_unplanned(chosen)
+        and interests.any(other => other.viewed == chosen)
+    }
+  }
+
   longest_unplanned(studio, interests.filter_map(interest => interest.viewed))
     else longest_unplanned(studio, interests.flat_map(interest => interest.awaited))
     else studio.first_unplanned()

@@ -38,13 +38,15 @@ pub Studio is saved_state.Stored {
   // This runs after every change, and nothing is saved if a rule is broken.
   fn rules(before: Studio, after: Studio, edit tx: saved_state.Tx) {
     shot_frames_stay = after.fixed.all_old_rows(before.fixed, fix => fix.by is :pinned)
-    tx.guard_rule("a shot frame is never changed or removed", shot_frames_stay)
+    kept_shot_frames = tx.keeps_rule("a shot frame is never changed or removed", shot_frames_stay)
+    proved require kept_shot_frames
 
     pins_stay = after.fixed.all_changes(before.fixed, (_, old_fix, new_fix) => {
       old_fix is none or new_fix is none or old_fix?.mouth == new_fix?.mouth
     })
 
-    tx.guard_rule("a pinned frame keeps its mouth until it's unpinned", pins_stay)
+    kept_pins = tx.keeps_rule("a pinned frame keeps its mouth until it's unpinned", pins_stay)
+    proved require kept_pins
 
     plans_are_current = after.shots.all_changes(
       before.shots,
@@ -210,13 +212,30 @@ fn Studio.revise(edit self, name: Name) -> Revision {
 
 // ## Pinned and shot frames
 
+// Whether each frame that was shot is as it was, and each that was pinned still has its mouth. With
+// `may_unpin`, a pinned frame may have been freed instead.
+spec fn Studio.has_kept_frames(self, before: Studio, may_unpin: Bool) -> Bool {
+  every key: (Name, Frame) {
+    if before.fixed.row(key) is some(was) {
+      match @fixed.row(key) {
+        some(fix) => fix.mouth == was.mouth and (was.by is :pinned or fix.by is :shot)
+        none => may_unpin and was.by is :pinned
+      }
+    }
+  }
+}
+
 // Pins frames, or records that they've been shot. A pinned frame can be shot with its own mouth.
 pub fn Studio.fix_frames(edit self, name: Name, by: Fixing, placements: [Placement]) -> Revision {
+  claim @has_kept_frames(old self, may_unpin: false)
+
   shot = @shot(name)
   mouths = @puppet(shot.puppet).positions()
   frames = @dialogue(name).frames
   var has_changed = false
   for placement in placements {
+    invariant @has_kept_frames(old self, may_unpin: false)
+
     Placement { frame, mouth } = placement
     check_frame(name, frame, frames)
     if not mouths.has(mouth) {
@@ -236,10 +255,14 @@ pub fn Studio.fix_frames(edit self, name: Name, by: Fixing, placements: [Placeme
 }
 
 pub fn Studio.unpin(edit self, name: Name, to_unpin: [Frame]) -> Revision {
+  claim @has_kept_frames(old self, may_unpin: true)
+
   shot = @shot(name)
   frames = @dialogue(name).frames
   var has_changed = false
   for frame in to_unpin {
+    invariant @has_kept_frames(old self, may_unpin: true)
+
     check_frame(name, frame, frames)
     fix = @fixed.get((name, frame)) else continue
     if fix.by is :shot { refuse_to_change(name, frame, fix) }
