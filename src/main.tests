@@ -408,3 +408,141 @@ test "a chart that's asked for after a shoot has that frame, whatever else is be
     expect mouths_in(call("chart", only("s1"))) == "wide wide wide round"
   })
 }
+
+// ## The server against a model of the spec's rules
+
+type Shape = shut | wide | round
+type SmallFrame = Int where 1 <= it <= 4
+
+type Action =
+  | pin(SmallFrame, Shape)
+  | shoot(SmallFrame, Shape)
+  | unpin(SmallFrame)
+  | own_all
+  | give_away(Shape)
+  | lose_shut
+  | cut_to(SmallFrame)
+  | power_cut
+
+type Actions = List<Action> where it.size <= 12
+
+// One shot, which is an M on frame 1 and then an AA.
+data Model {
+  owned: List<Shape> = [:shut, :wide, :round],
+  has_lost_shut: Bool = false,
+  frames: Int = 4,
+  pinned: Map<Int, Shape> = Map(),
+  shot: Map<Int, Shape> = Map(),
+}
+
+fn Model.fixed(self, frame: Int) -> Shape? { @shot.get(frame) else @pinned.get(frame) }
+
+// Returns the model after an action, or none if that has to be refused.
+fn Model.after(self, action: Action) -> Model? {
+  var next = copy self
+  match action {
+    :pin(frame, shape) | :shoot(frame, shape) => {
+      if @fixed(frame) is some(was) and was != shape { return none }
+      if action is :pin(_, _) { next.pinned[frame] = shape } else { next.shot[frame] = shape }
+    }
+    :unpin(frame) => {
+      if frame > @frames or @shot.has(frame) { return none }
+      next.pinned.swap_remove(frame)
+    }
+    :own_all => next = Model { ..next, owned: [:shut, :wide, :round], has_lost_shut: false }
+    :give_away(shape) => next.owned = Shape.all.filter(other => other != shape)
+    :lose_shut => next.has_lost_shut = true
+    :cut_to(frames) => next.frames = frames
+    :power_cut => {}
+  }
+
+  for frame in 1..=4 {
+    if next.fixed(frame) is some(shape) and (frame > next.frames or not next.owned.has(shape)) {
+      return none
+    }
+  }
+
+  next
+}
+
+fn Model.puppet_args(self) -> Text {
+  mouths = @owned.map(shape => Text(match shape {
+    :shut => "\{\"name\":\"shut\",\"closed\":true,\"available\":{not @has_lost_shut}}"
+    :wide => `{"name":"wide","sounds":["AA","M"]}`
+    :round => `{"name":"round"}`
+  }))
+
+  "\{\"puppet\":\"fox\",\"mouths\":[{mouths.join(",")}]}"
+}
+
+fn m_ah(frames: Int) -> Text {
+  sounds =
+    `[{"name":"M","start_ms":0,"end_ms":9,"closed":true},{"name":"AA","start_ms":9,"end_ms":900}]`
+  shot_with("s1", "\{\"fps\":24,\"frames\":{frames},\"sounds\":{sounds}}")
+}
+
+// Returns whether the server accepted the action.
+fn Model.perform(self, action: Action) -> Bool {
+  is_result(match action {
+    :pin(frame, shape) => call("pin", placing("s1", [(frame, shape.name)]))
+    :shoot(frame, shape) => call("shoot", placing("s1", [(frame, shape.name)]))
+    :unpin(frame) => call("unpin", "\{\"shot\":\"s1\",\"frames\":[{frame}]}")
+    :own_all => call("put_puppet", Model {}.puppet_args())
+    :give_away(shape) => call(
+      "put_puppet",
+      Model { ..self, owned: Shape.all.filter(other => other != shape) }.puppet_args(),
+    )
+    :lose_shut => call("put_puppet", Model { ..self, has_lost_shut: true }.puppet_args())
+    :cut_to(frames) => call("put_shot", m_ah(frames))
+    :power_cut => {
+      close("ann")
+      power_loss()
+      start([])
+      return true
+    }
+  })
+}
+
+fn Model.check_chart(self, reply: Str) {
+  shapes = mouths_in(reply).words().map(name => Shape.from_name(name) else panic("{reply}"))
+  expect shapes.size == @frames and shapes.all(shape => @owned.has(shape))
+
+  var needed = Set<Text>()
+  for at, shape in shapes {
+    if @fixed(at + 1) is some(fixed) {
+      expect shape == fixed
+    } else {
+      expect shape != :shut or not @has_lost_shut
+    }
+
+    if not @shot.has(at + 1) { needed.add(shape.name) }
+  }
+
+  document = json.parse(reply)
+  chart = document.at("result").at("chart")
+  expect Set.of(chart.at("bring").items().map(mouth => mouth.text())) == needed
+  expect chart.at("swaps").int() == shapes.chunks_by(shape => shape).size - 1
+
+  causes = chart.at("conflicts").items().map(conflict => conflict.at("cause").text()).join(" ")
+  if shapes[0] is :shut {
+    expect causes == ""
+  } else if @fixed(1) is none {
+    expect causes == "no_closed_mouth" and (@has_lost_shut or not @owned.has(:shut))
+  } else {
+    expect causes == if @shot.has(1) { "shot" } else { "pinned" }
+  }
+}
+
+test "whatever is done to a shot, its chart keeps the rules" (actions: Actions) {
+  with_server(() => {
+    var model = Model {}
+    expect call("put_puppet", model.puppet_args()) == done
+    expect is_result(call("put_shot", m_ah(4)))
+    for action in actions {
+      next = model.after(action)
+      expect model.perform(action) == (next is not none)
+      if next is some(changed) { model = changed }
+      model.check_chart(call("chart", only("s1")))
+    }
+  })
+}
