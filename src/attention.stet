@@ -1,4 +1,5 @@
 // What each client is looking at and waiting for, and so which shot is planned next.
+import ./plans { Plans }
 import ./puppets { Name }
 import ./studio { Studio }
 
@@ -27,22 +28,22 @@ pub fn Seats.leave(edit self, number: Int) { @taken.swap_remove(number) }
 pub fn Seats.interests(self) -> List<Interest> { @taken.values() }
 
 // Viewed shots come first, then those that a call is waiting for, and then the rest.
-pub fn next_shot(studio: Studio, interests: [Interest]) -> Name? {
+pub fn next_shot(plans: Plans, studio: Studio, interests: [Interest]) -> Name? {
   // While a shot that someone is viewing has no chart, no background shot is chosen.
   claim every interest in interests {
-    if interest.viewed is some(viewed) and studio.is_unplanned(viewed) {
+    if interest.viewed is some(viewed) and plans.is_due(studio, viewed) {
       result is some(chosen)
-        and studio.is_unplanned(chosen)
+        and plans.is_due(studio, chosen)
         and interests.any(other => other.viewed == chosen)
     }
   }
 
-  longest_unplanned(studio, interests.filter_map(interest => interest.viewed))
-    else longest_unplanned(studio, interests.flat_map(interest => interest.awaited))
-    else studio.first_unplanned()
+  longest_due(plans, studio, interests.filter_map(interest => interest.viewed))
+    else longest_due(plans, studio, interests.flat_map(interest => interest.awaited))
+    else plans.first_due(studio)
 }
 
 // Going by revision means that a shot that's edited over and over can't shut out its equals.
-fn longest_unplanned(studio: Studio, shots: [Name]) -> Name? {
-  shots.filter(shot => studio.is_unplanned(shot)).min_by(shot => studio.revision(shot))
+fn longest_due(plans: Plans, studio: Studio, shots: [Name]) -> Name? {
+  shots.filter(shot => plans.is_due(studio, shot)).min_by(shot => studio.revision(shot))
 }

@@ -214,6 +214,16 @@ test "an edit that can't be saved is refused, and works once there's room" {
   })
 }
 
+test "charts are still planned while the disk is full" {
+  with_server(() => {
+    set_up(["s1"])
+    power_loss()
+    set_disk_fault(:full)
+    start([])
+    expect mouths_in(send("after", call_line(1, "chart", only("s1")))) == "wide shut round round"
+  })
+}
+
 test "a shutdown doesn't wait for an idle client" {
   with_server(() => {
     expect call("put_puppet", fox) == done
@@ -364,6 +374,15 @@ test "a call that's waiting for a shot is refused when the shot is removed" {
     set_up(["s1"])
     replies = exchange("ann", ask_for([1]) + [call_line(0, "remove_shot", only("s1"))], 2)
     expect ids(replies) == [0, 1] and is_refused(replies[1], "no_such_shot")
+  })
+}
+
+test "a call that's waiting for a shot is refused when another animator removes it" {
+  with_slow_server(() => {
+    set_up(["s1", "s2"])
+    expect write_bytes("bo", call_line(1, "chart", only("s2")), 1s).bytes() == ""
+    expect call("remove_shot", only("s2")) == done
+    expect is_refused(exchange("bo", [], 1)[0], "no_such_shot")
   })
 }
 

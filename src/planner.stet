@@ -1,13 +1,13 @@
 // The background task, which plans the shots that have no chart, one at a time. A plan that has
 // begun isn't interrupted for a more urgent one, since even the largest takes only a moment.
 import cores
+import shared_state
 import tasks
-import server/rules
 import ./attention { Audience }
 import ./charts { Chart, Scene }
-import ./studio { database, Plan }
-
-const retry_delay = 1s
+import ./plans { Plan, progress, Shelf }
+import ./puppets { Name }
+import ./studio { database, Revision, Studio }
 
 // Plans on another thread, so that calls are answered meanwhile. Returns none if it's canceled.
 pub fn plan_aside(scene: Scene) -> Chart? { cores.compute(() => scene.chart()) }
@@ -15,35 +15,37 @@ pub fn plan_aside(scene: Scene) -> Chart? { cores.compute(() => scene.chart()) }
 // Runs until it's canceled. Tests pass a `plan` that takes time.
 pub fn run(plan: concurrent fn(Scene) -> Chart?) {
   while tasks.yield_now() {
-    {
-      if not plan_next(plan) { wait_for_edit() }
-    } catch e {
-      if tasks.is_canceled() { return }
-      Log.line("can't keep a chart: {e}")
-      _ = tasks.sleep(retry_delay)
+    studio = database.state()
+    shared_state.change(Shelf, (kept, tx) => {
+      kept.drop_removed_shots(studio)
+      tx.wake_all(progress)
+    })
+
+    interests = Audience.interests()
+    match shared_state.read(Shelf, kept => attention.next_shot(kept, studio, interests)) {
+      some(shot) => plan_shot(studio, shot, plan)
+      none => wait_for_edit(studio.last_revision)
     }
   }
 }
 
-// Returns false if there's nothing to plan, or the task is canceled.
-fn plan_next(plan: concurrent fn(Scene) -> Chart?) -> Bool {
-  studio = database.state()
-  name = attention.next_shot(studio, Audience.interests()) else return false
-  revision = studio.revision(name)
-
+fn plan_shot(studio: Studio, shot: Name, plan: concurrent fn(Scene) -> Chart?) {
   // One shot's panic mustn't end the server, or it would end it again after each restart.
   outcome: Plan = {
-    :ready(tasks.isolated(() => plan(studio.scene(name))) else return false)
+    :ready(Frozen.of(tasks.isolated(() => plan(studio.scene(shot))) else return))
   } catch tasks.StopReport(report) {
-    Log.line("planning {name} was stopped: {report}")
+    Log.line("planning {shot} was stopped: {report}")
     :failed
   }
 
-  database.change(rules.no_caller(), (latest, _) => latest.keep_plan(name, revision, outcome))
-  true
+  shared_state.change(Shelf, (kept, _) => kept.keep(shot, studio.revision(shot), outcome))
 }
 
-fn wait_for_edit() {
-  news = database.watch(studio => not studio.is_all_planned())
+fn wait_for_edit(seen: Revision) {
+  news = database.watch(studio => studio.last_revision != seen) catch e {
+    if not tasks.is_canceled() { panic("can't watch the store: {e}") }
+    return
+  }
+
   _ = news.key.wait_until(forever, () => news.is_due())
 }

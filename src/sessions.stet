@@ -1,5 +1,7 @@
 // The shot that one client is viewing, and its calls that are waiting for the planner.
+import shared_state
 import ./attention { Interest }
+import ./plans { Plans, Shelf }
 import ./protocol { CallId, Charted, error_line, Kit, PackingList, Question, result_line }
 import ./puppets { Name }
 import ./refusals { refuse }
@@ -41,35 +43,41 @@ pub fn Session.cancel(edit self, id: CallId) -> Bool {
   true
 }
 
-pub fn Session.has_reply(self, studio: Studio) -> Bool { @find_ready(studio) is not none }
+pub fn Session.has_reply(self, studio: Studio) -> Bool {
+  shared_state.read(Shelf, plans => @find_ready(plans, studio) is not none)
+}
 
 // Returns the reply to a call that has nothing more to wait for.
 pub fn Session.next_reply(edit self, studio: Studio) -> Text? {
-  call = @waiting.remove(try @find_ready(studio))
-  call.answer(studio) catch refusal { error_line(call.id, refusal) }
+  call = @waiting.remove(try shared_state.read(Shelf, plans => @find_ready(plans, studio)))
+  shared_state.read(Shelf, plans => call.answer(plans, studio)) catch refusal {
+    error_line(call.id, refusal)
+  }
 }
 
-fn Session.find_ready(self, studio: Studio) -> Size? {
-  @waiting.find_where(call => not call.question.shots().any(shot => studio.is_unplanned(shot)))
+fn Session.find_ready(self, plans: Plans, studio: Studio) -> Size? {
+  @waiting.find_where(call => not call.question.shots().any(shot => plans.is_due(studio, shot)))
 }
 
-fn Waiting.answer(self, studio: Studio) -> Text {
+fn Waiting.answer(self, plans: Plans, studio: Studio) -> Text {
   match @question {
     :chart(name) => {
       shot = studio.shot(name)
-      chart = studio.chart(name)
+      chart = plans.chart(name, shot.revision)
       result_line(@id, Charted { shot: name, puppet: shot.puppet, revision: shot.revision, chart })
     }
-    :bring(shots) => result_line(@id, packing_list(studio, shots))
+    :bring(shots) => result_line(@id, packing_list(plans, studio, shots))
   }
 }
 
 // Two puppets may have mouths of the same name, so each gets a list of its own.
-fn packing_list(studio: Studio, shots: [Name]) -> PackingList {
+fn packing_list(plans: Plans, studio: Studio, shots: [Name]) -> PackingList {
   var kits = Map<Name, Set<Name>>()
   for name in Set.of(shots) {
-    puppet = studio.shot(name).puppet
-    for mouth in studio.chart(name).bring { kits.get_or_insert(puppet, Set()).add(mouth) }
+    shot = studio.shot(name)
+    for mouth in plans.chart(name, shot.revision).bring {
+      kits.get_or_insert(shot.puppet, Set()).add(mouth)
+    }
   }
 
   PackingList { puppets: kits.map((puppet, mouths) => Kit { puppet, mouths: mouths.keys() }) }

@@ -2,7 +2,7 @@
 // discarded if the edit is refused.
 import server/saved_state
 import server/store
-import ./charts { Chart, Fixed, Fixing, Scene, SwapMs }
+import ./charts { Fixed, Fixing, Scene, SwapMs }
 import ./dialogue { Dialogue, Frame }
 import ./puppets { Name, Puppet }
 import ./refusals { refuse }
@@ -18,18 +18,14 @@ pub data Shot { puppet: Name, swap_ms: SwapMs, revision: Revision }
 
 pub data Placement { frame: Frame, mouth: Name }
 
-pub type Plan = ready(Chart) | failed
-
-// A shot is spread over three tables, so that shooting a frame writes only a few bytes. Its plan
-// is removed by the very change that makes it out of date, and is made again after a restart.
+// A shot is spread over three tables, so that shooting a frame writes only a few bytes.
 pub type Studio {
   pub readonly puppets: store.Table<Name, Puppet> = store.Table(),
   pub readonly shots: store.Table<Name, Shot> = store.Table(),
   dialogues: store.Table<Name, Dialogue> = store.Table(),
   fixed: store.Table<(Name, Frame), Fixed> = store.Table(),
-  plans: store.Table<Name, Plan, store.Unsaved> = store.Table(),
   total_frames: Int = 0,
-  last_revision: Revision = 0,
+  pub readonly last_revision: Revision = 0,
 }
 
 pub Studio is store.Tables
@@ -48,21 +44,34 @@ pub Studio is saved_state.Stored {
     kept_pins = tx.keeps_rule("a pinned frame keeps its mouth until it's unpinned", pins_stay)
     proved require kept_pins
 
-    plans_are_current = after.shots.all_changes(
+    edits_are_revisions = after.shots.all_changes(
       before.shots,
-      (shot, _, _) => not after.plans.has(shot),
+      (shot, _, _) => after.is_revised(before, shot),
     )
-      and after.dialogues.all_changes(before.dialogues, (shot, _, _) => not after.plans.has(shot))
-      and after.fixed.all_changes(before.fixed, (key, _, _) => not after.plans.has(key.0))
+      and after.dialogues.all_changes(
+        before.dialogues,
+        (shot, _, _) => after.is_revised(before, shot),
+      )
+      and after.fixed.all_changes(before.fixed, (key, _, _) => after.is_revised(before, key.0))
       and after.puppets.all_changes(before.puppets, (puppet, _, _) => {
-        after.shots_of(puppet).all(shot => not after.plans.has(shot))
+        after.shots_of(puppet).all(shot => after.is_revised(before, shot))
       })
 
-    tx.guard_rule("no plan outlives an edit to its shot or its puppet", plans_are_current)
+    tx.guard_rule(
+      "an edit to a shot or its puppet gives the shot a new revision",
+      edits_are_revisions,
+    )
   }
 }
 
+fn Studio.is_revised(self, before: Studio, name: Name) -> Bool {
+  shot = @shots.get(name) else return @last_revision > before.last_revision
+  before.last_revision < shot.revision <= @last_revision
+}
+
 pub const database = saved_state.Database<Studio>.new()
+
+pub fn Studio.new() -> Studio { Studio {} }
 
 // ## Reading
 
@@ -104,33 +113,6 @@ pub fn Studio.scene(self, name: Name) -> Scene {
     dialogue: @dialogue(name),
     swap_ms: shot.swap_ms,
     fixed: @fixed_frames(name),
-  }
-}
-
-// ## Plans
-
-pub fn Studio.is_unplanned(self, name: Name) -> Bool { @shots.has(name) and not @plans.has(name) }
-
-pub fn Studio.is_all_planned(self) -> Bool { @plans.size() == @shots.size() }
-
-pub fn Studio.first_unplanned(self) -> Name? {
-  if @is_all_planned() { return none }
-  for row in @shots.all() {
-    if not @plans.has(row.key()) { return row.key() }
-  }
-
-  none
-}
-
-// Drops the plan if the shot was edited while it was being made.
-pub fn Studio.keep_plan(edit self, name: Name, revision: Revision, plan: Plan) {
-  if @shots.get(name)?.revision == revision { @plans.put(name, plan) }
-}
-
-pub fn Studio.chart(self, name: Name) -> Chart {
-  match @plans.get(name) else panic("a call waits until its shots are planned") {
-    :ready(chart) => chart
-    :failed => refuse(:internal_error, "{name} couldn't be planned, and the server's log says why")
   }
 }
 
@@ -199,12 +181,11 @@ pub fn Studio.remove_shot(edit self, name: Name) {
   @total_frames -= @dialogue(name).frames
   @shots.remove(name)
   @dialogues.remove(name)
-  @plans.remove(name)
+  @last_revision += 1  // This tells the planner.
 }
 
 // Every edit that could change a shot's chart ends with this.
 fn Studio.revise(edit self, name: Name) -> Revision {
-  @plans.remove(name)
   @last_revision += 1
   @shots.put(name, Shot { ..@shot(name), revision: @last_revision })
   @last_revision

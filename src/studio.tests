@@ -127,18 +127,6 @@ test "a shot with fixed frames can't be removed, and nor can a puppet that's in 
   expect unpinned == "frame_shot"
 }
 
-test "a plan of a removed shot isn't kept for a new one with its name" {
-  var studio = small_studio()
-  revision = studio.revision("s1")
-  studio.remove_shot("s1")
-  studio.keep_plan("s1", revision, :failed)
-  expect studio.is_all_planned()
-
-  _ = studio.put_shot("s1", "fox", 50, silent(3))
-  studio.keep_plan("s1", revision, :failed)
-  expect studio.is_unplanned("s1")
-}
-
 test "shots whose names begin alike don't share frames" {
   var studio = busy_studio()
   _ = studio.put_shot("s", "fox", 50, silent(10))
@@ -155,24 +143,29 @@ fn keeps_rules(before: Studio, make_edit: fn(edit Studio) fails Refusal) -> Bool
 test "the store's rules stop a bug from changing a fixed frame" {
   busy = busy_studio()
   expect keeps_rules(busy, studio => _ = studio.unpin("s1", [3]))
-  expect not keeps_rules(busy, studio => studio.fixed.remove(("s1", 5)))
+  expect not keeps_rules(busy, studio => {
+    studio.fixed.remove(("s1", 5))
+    _ = studio.revise("s1")
+  })
+
   for (frame, fix) in [
     (Frame(5), Fixed { mouth: "a", by: :shot }),
     (Frame(5), Fixed { mouth: "b", by: :pinned }),
     (Frame(3), Fixed { mouth: "b", by: :pinned }),
   ] {
-    expect not keeps_rules(busy, studio => studio.fixed.put(("s1", frame), fix))
+    expect not keeps_rules(busy, studio => {
+      studio.fixed.put(("s1", frame), fix)
+      _ = studio.revise("s1")
+    })
   }
 }
 
-test "the store's rules stop a bug from leaving an old plan in place" {
-  var planned = busy_studio()
-  planned.keep_plan("s1", 3, :failed)
-  expect keeps_rules(planned, studio => _ = studio.unpin("s1", [3]))
-  expect not keeps_rules(planned, studio => studio.fixed.remove(("s1", 3)))
-  expect not keeps_rules(planned, studio => studio.dialogues.put("s1", silent(9)))
-  expect not keeps_rules(planned, studio => studio.puppets.put("fox", puppet_with(["b", "a"])))
-  expect not keeps_rules(planned, studio => {
+test "the store's rules stop a bug from editing a shot and leaving its old plan in force" {
+  busy = busy_studio()
+  expect not keeps_rules(busy, studio => studio.fixed.remove(("s1", 3)))
+  expect not keeps_rules(busy, studio => studio.dialogues.put("s1", silent(9)))
+  expect not keeps_rules(busy, studio => studio.puppets.put("fox", puppet_with(["b", "a"])))
+  expect not keeps_rules(busy, studio => {
     studio.shots.put("s1", Shot { puppet: "fox", swap_ms: 1, revision: 3 })
   })
 }

@@ -5,8 +5,8 @@ import net
 import tasks
 import server/listener
 import server/rules
-import server/saved_state
 import ./attention { Audience }
+import ./plans { progress }
 import ./protocol {
   CallId, Done, Envelope, error_line, ListedShot, Listing, max_line_size, result_line, Revised,
 }
@@ -31,11 +31,14 @@ pub fn handle_connection(edit connection: listener.Connection) {
   loop {
     Audience.set_interest(seat.number, session.interest())
     send_replies(edit connection, edit session)
-    news = watch_for_reply(session)
 
     // A shutdown doesn't wait for charts, since the client can just ask again.
     connection.mark_idle()
-    line = connection.read_line_or(max_line_size, news.key, () => news.is_due()) catch :closed {
+    line = connection.read_line_or(
+      max_line_size,
+      progress,
+      () => session.has_reply(database.state()),
+    ) catch :closed {
       return send_last_replies(edit connection, edit session)
     }
 
@@ -103,16 +106,11 @@ fn send_replies(edit connection: listener.Connection, edit session: Session) {
 fn send_last_replies(edit connection: listener.Connection, edit session: Session) {
   while session.is_waiting() {
     connection.flush()
-    news = watch_for_reply(session)
-    if not news.key.wait_until(forever, () => news.is_due()) { fail listener.EndReason.aborted }
-    send_replies(edit connection, edit session)
-  }
-}
+    if not progress.wait_until(forever, () => session.has_reply(database.state())) {
+      fail listener.EndReason.aborted
+    }
 
-fn watch_for_reply(session: Session) -> saved_state.Watch {
-  database.watch(studio => session.has_reply(studio)) catch e {
-    Log.line("can't wait for a chart: {e}")
-    fail listener.EndReason.aborted
+    send_replies(edit connection, edit session)
   }
 }
 

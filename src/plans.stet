@@ -1,0 +1,57 @@
+// The latest plan of each shot. These are kept in memory and not in the store, so that charts can
+// still be made when nothing can be saved. A plan only counts while its revision is the shot's.
+import shared_state { SharedState, Table, Visitor }
+import tasks
+import ./charts { Chart }
+import ./puppets { Name }
+import ./refusals { refuse }
+import ./studio { Revision, Studio }
+
+pub type Plan = ready(Frozen<Chart>) | failed
+
+data Kept { revision: Revision, plan: Plan }
+
+pub type Plans { kept: Table<Name, Kept> = Table() }
+
+pub shared port Shelf = SharedState<Plans>
+
+// The planner wakes this whenever a call may have nothing more to wait for.
+pub const progress = tasks.Notify.new()
+
+fn Plans.visit_tables(edit self, edit visitor: Visitor) { @kept.visit(edit visitor) }
+
+pub fn new() -> SharedState<Plans> { shared_state.new(Plans {}, Plans.visit_tables) }
+
+pub fn Plans.keep(edit self, shot: Name, revision: Revision, take plan: Plan) {
+  @kept.put(shot, Kept { revision, plan })
+}
+
+// Once every shot has a plan, the counts differ exactly when some shot has been removed.
+pub fn Plans.drop_removed_shots(edit self, studio: Studio) {
+  if @kept.size() > studio.shots.size() { @kept.retain((shot, _) => studio.shots.has(shot)) }
+}
+
+fn Plans.has_revision(self, shot: Name, revision: Revision) -> Bool {
+  @kept.get(shot)?.revision == revision
+}
+
+pub fn Plans.is_due(self, studio: Studio, name: Name) -> Bool {
+  studio.shots.get(name) is some(shot) and not @has_revision(name, shot.revision)
+}
+
+pub fn Plans.first_due(self, studio: Studio) -> Name? {
+  for row in studio.shots.all() {
+    if not @has_revision(row.key(), row.value().revision) { return row.key() }
+  }
+
+  none
+}
+
+pub fn Plans.chart(self, shot: Name, revision: Revision) -> Frozen<Chart> {
+  require @has_revision(shot, revision)
+
+  match @kept.at(shot).plan {
+    :ready(chart) => chart
+    :failed => refuse(:internal_error, "{shot} couldn't be planned, and the server's log says why")
+  }
+}
