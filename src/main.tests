@@ -197,6 +197,14 @@ test "a call with bad arguments is told why, and the connection stays open" {
   })
 }
 
+test "a call with no arguments can leave them out" {
+  with_server(() => {
+    expect send("ann", `{"id":1,"call":"view"}` + "\n") == done
+    reply = send("ann", `{"id":1,"call":"chart"}` + "\n")
+    expect reply.starts_with(`{"id":1,`) and is_refused(reply, "bad_request")
+  })
+}
+
 test "a line that isn't a call closes the connection, and the lines after it aren't run" {
   with_server(() => {
     reply = write_bytes("stranger", "HELLO\n" + call_line(1, "put_puppet", fox), 1s)

@@ -12,7 +12,7 @@ pub const max_line_size = 4 << 20
 pub type CallId = Int
 
 // A call whose arguments haven't been read yet, so that a fault in them can be sent to its id.
-pub data Envelope is Json { id: CallId, call: Text, args: json.RawJson }
+pub data Envelope is Json { id: CallId, call: Text, args: json.RawJson? }
 
 pub data PutPuppet is Json { puppet: Name, mouths: Mouths }
 
@@ -59,7 +59,7 @@ pub fn parse_envelope(line: [u8]) -> Envelope {
 }
 
 pub fn parse_call(envelope: Envelope) -> Call {
-  args = envelope.args
+  args = envelope.args?.text() else "\{}"
   match envelope.call {
     "put_puppet" => :put_puppet(parse_args<PutPuppet>(args))
     // allow(mass-assignment): a dialogue is all the client's to set
@@ -79,8 +79,8 @@ pub fn parse_call(envelope: Envelope) -> Call {
 }
 
 // Unknown fields are refused, since a misspelled "closed" would otherwise be dropped unnoticed.
-fn parse_args<T: Json + Owned>(args: json.RawJson) -> T {
-  json.decode_strict<T>(args.text()) catch e { refuse(:bad_request, e.public_message()) }
+fn parse_args<T: Json + Owned>(args: Str) -> T {
+  json.decode_strict<T>(args) catch e { refuse(:bad_request, e.public_message()) }
 }
 
 // The result of a call that has nothing more to say.

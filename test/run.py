@@ -13,7 +13,7 @@ from concurrent.futures import ThreadPoolExecutor
 from contextlib import contextmanager
 
 PORT = int(os.environ["PORT"])
-MOUTHS, FRAMES, MAX_LINE = 1_000, 20_000, 4 << 20
+MOUTHS, FRAMES, SOUNDS, MAX_LINE = 1_000, 20_000, 20_000, 4 << 20
 
 
 class Client:
@@ -140,8 +140,16 @@ def try_half_close():
     assert [(reply["id"], "result" in reply) for reply in replies] == [(1, True), (2, True)]
 
 
-def try_long_lines():
+def try_oversized_calls():
     client = Client()
+    mouths = [{"name": mouth_name(n)} for n in range(MOUTHS + 1)]
+    sounds = [{"name": "A", "start_ms": n, "end_ms": n + 1} for n in range(SOUNDS + 1)]
+    dialogue = {"fps": 25, "frames": FRAMES, "sounds": sounds}
+    client.send((1, "put_puppet", {"puppet": "hydra", "mouths": mouths}))
+    assert "at most 1000 mouths" in client.receive()["error"]["message"]
+    client.send((1, "put_shot", {"shot": "babble", "puppet": "fox", "dialogue": dialogue}))
+    assert "at most 20000 sounds" in client.receive()["error"]["message"]
+
     call = b'{"id":1,"call":"view","args":{}}'
     client.socket.sendall(call.ljust(MAX_LINE) + b"\n")
     assert "result" in client.receive()
@@ -173,7 +181,7 @@ def main():
         chart = try_largest_shot(client, mouths)
         try_viewing(client, mouths)
         try_half_close()
-        try_long_lines()
+        try_oversized_calls()
         try_many_animators(client)
 
     # That server was killed, and this one has to carry on from it.
