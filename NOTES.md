@@ -19,3 +19,27 @@
 6. I'm never sent a chart from before an edit that the server has confirmed to me.
 7. The shot that I'm viewing is planned before background shots, and waiting for one chart doesn't
    hold up my other calls.
+
+## Other rules
+- A sound falls on the frames whose middles it covers. If there are none, it gets the frame that has
+  most of it. A shared frame goes to a sound that needs closed lips, and otherwise to the longest.
+- A sound may run past the shot's last frame, but can't start after it.
+- Where costs tie, the swap comes earlier, and then the mouth that's listed first wins.
+- A mouth that isn't available can still be pinned or shot. If it's pinned, it's listed to bring.
+- A pinned frame can only be shot with its own mouth. Pinning a shot frame to its own mouth, or
+  unpinning a free frame, does nothing.
+- While a shot has fixed frames, it can't change its puppet or frame rate, or be cut short of them,
+  and its puppet can't give up their mouths.
+- A puppet needs at least one available mouth.
+- Every connection's viewed shot comes first, then the shots that calls are waiting for, and then
+  the rest by name. Within the first two groups, the one that was edited longest ago goes first.
+- A plan that has begun is finished, even if a more urgent shot turns up.
+- A waiting call gets the chart as of its reply, with any edits that were made meanwhile. So it goes
+  on waiting for as long as its shot is edited faster than it can be planned.
+- If planning a shot panics or runs out of memory, calls for it get `internal_error` until it's
+  edited or the server restarts.
+- Charts are still planned and sent while the disk is full.
+- Unknown fields are refused. A line that isn't a call, or is too long, gets an error with no `id`,
+  and closes the connection.
+- A client that closes its sending side still gets its waiting replies. A shutdown drops them.
+- An idle connection is never timed out.
