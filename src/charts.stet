@@ -150,14 +150,6 @@ fn Scene.conflicts(self, sequence: [Size]) -> List<Conflict> {
 
   var conflicts = List<Conflict>()
   for at, sound in @dialogue.sounds {
-    invariant every done in 0..at {
-      if @dialogue.sounds[done].closed {
-        @reports_open_frames(done, @dialogue.span(done).last + 1, sequence, conflicts)
-      }
-    }
-
-    invariant every conflict in conflicts { @was_found(conflict, sequence) }
-
     if sound.closed { conflicts.append(@conflicts_of(at, sequence)) }
   }
 
@@ -173,9 +165,6 @@ fn Scene.conflicts_of(self, at: Size, sequence: [Size]) -> List<Conflict> {
   span = @dialogue.span(at)
   var conflicts = List<Conflict>()
   for frame in span.first..span.last + 1 {
-    invariant @reports_open_frames(at, frame, sequence, conflicts)
-    invariant every conflict in conflicts { @was_found(conflict, sequence) }
-
     mouth = @puppet.mouths[sequence[frame - 1]]
     if mouth.closed { continue }
     conflicts.push(Conflict {

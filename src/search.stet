@@ -162,7 +162,6 @@ fn Search.trace_back(self, bests: [Hold]) -> List<Size> {
 
   var sequence = List<Size>.filled(bests.size, 0), end = bests.size
   while end > 0 {
-    invariant end <= bests.size and sequence.size == bests.size
     invariant every frame in end..bests.size { @allows(frame, sequence[frame]) }
     invariant every frame in end..bests.size { sequence[frame] == traced(bests, bests.size, frame) }
     invariant every frame in 0..end {

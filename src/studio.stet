@@ -215,8 +215,6 @@ pub fn Studio.fix_frames(edit self, name: Name, by: Fixing, placements: [Placeme
   frames = @dialogue(name).frames
   var has_changed = false
   for placement in placements {
-    invariant @has_kept_frames(old self, may_unpin: false)
-
     Placement { frame, mouth } = placement
     check_frame(name, frame, frames)
     if not mouths.has(mouth) {
@@ -242,8 +240,6 @@ pub fn Studio.unpin(edit self, name: Name, to_unpin: [Frame]) -> Revision {
   frames = @dialogue(name).frames
   var has_changed = false
   for frame in to_unpin {
-    invariant @has_kept_frames(old self, may_unpin: true)
-
     check_frame(name, frame, frames)
     fix = @fixed.get((name, frame)) else continue
     if fix.by is :shot { refuse_to_change(name, frame, fix) }

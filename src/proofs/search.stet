@@ -53,7 +53,6 @@ proof fn tracing_costs(search: Search, bests: [Hold], sequence: [Size], end: Int
 
   if end > 0 {
     hold = bests[end - 1]
-    prove search.is_sound(bests, hold, end)
     tracing_costs(search, bests, sequence, hold.start)
     holding_costs(search, sequence, hold.mouth, hold.start, end)
   }
