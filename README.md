@@ -79,14 +79,15 @@ name 1,000 shots in all.
 Of every chart that the planner makes:
 - Every frame has exactly one mouth, which the puppet owns. Pinned and shot frames have their own
   mouths, and the others have available ones.
-- Each frame of a sound that needs closed lips has them, or a conflict that names the sound. Each
-  conflict is real, and so is its cause. A sound has at least one frame, however short it is. It has
-  every frame whose middle it covers, and none that it doesn't touch.
+- Each frame of a sound that needs closed lips has them, or a conflict that names the sound. A
+  conflict is only reported where the lips are open and shouldn't be, and its cause is true.
+- A sound has at least one frame, however short it is. It has every frame whose middle it covers,
+  and none that it doesn't touch.
 - Its `bring` has every mouth of a frame that's still to be shot, and no others.
 
 Of the rest:
-- No allowed sequence is cheaper than the one that the search finds. Giving the search each frame's
-  sound and the cost of a swap is only tested.
+- No allowed sequence is cheaper than the one that the search finds. That it's given the right
+  sounds, and that its costs are the ones above, is only tested.
 - No call changes or removes a stored shot frame, or gives a pinned frame another mouth. That only
   `unpin` removes a pin, and that a shot keeps its puppet and frame rate, is only tested.
 - While a viewed shot needs planning, the planner picks a viewed shot. Keeping track of what's being
