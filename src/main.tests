@@ -94,6 +94,55 @@ test "a chart is planned again when its puppet changes" {
   })
 }
 
+// An AA for a second, and then an OO up to the cut. `settings` has any further arguments.
+fn ah_oo(fps: Int, frames: Int, settings: Str) -> Text {
+  sounds = `[{"name":"AA","start_ms":0,"end_ms":1000},{"name":"OO","start_ms":1000,"end_ms":9000}]`
+  dialogue = "\{\"fps\":{fps},\"frames\":{frames},\"sounds\":{sounds}}"
+  "\{\"shot\":\"s1\",\"puppet\":\"fox\",\"dialogue\":{dialogue}{settings}}"
+}
+
+fn swaps_for_oo(connection: Str) -> Bool {
+  reply = send(connection, call_line(1, "chart", only("s1")))
+  expect is_result(reply)
+  mouths_in(reply).ends_with("round")
+}
+
+test "a swap is made only if it saves more than the shot's swap_ms, at the shot's frame rate" {
+  with_server(() => {
+    set_up([])
+    for (fps, frames, settings, is_swapped) in [
+      (10, 11, `,"swap_ms":99`, true),  // The OO lasts 100 ms.
+      (10, 11, `,"swap_ms":101`, false),
+      (50, 55, `,"swap_ms":101`, false),
+      (50, 55, `,"swap_ms":99`, true),
+      (240, 241, `,"swap_ms":1`, true),
+      (28, 29, `,"swap_ms":10000`, false),
+      (28, 29, "", true),   // The default is under 35.7 ms,
+      (29, 30, "", false),  // and over 34.5 ms.
+    ] {
+      expect is_result(call("put_shot", ah_oo(fps, frames, settings)))
+      expect swaps_for_oo("ann") == is_swapped
+    }
+  })
+}
+
+test "a shot keeps its swap_ms through other edits, refused values and a power failure" {
+  with_server(() => {
+    set_up([])
+    expect is_result(call("put_shot", ah_oo(10, 11, `,"swap_ms":101`)))
+    expect is_result(call("shoot", placing("s1", [(1, "wide")])))
+    expect call("put_puppet", fox.replace("EH", "AE")) == done
+    for bad in ["0", "10001", "35.5"] {
+      reply = call("put_shot", ah_oo(10, 11, ",\"swap_ms\":{bad}"))
+      expect is_refused(reply, "bad_request") and reply.contains("swap_ms")
+    }
+
+    power_loss()
+    start([])
+    expect not swaps_for_oo("after")
+  })
+}
+
 test "a pin that opens the lips on an M is a conflict until it's taken out" {
   with_server(() => {
     set_up(["s1"])
