@@ -85,6 +85,9 @@ pub fn Scene.chart(self) -> Chart {
   claim result.frames.size == @dialogue.frames
   claim every at, row in result.frames { row.frame == at + 1 and @puppet.owns(row.mouth) }
 
+  // Each row names the sound that has its frame.
+  claim every row in result.frames { @dialogue.is_sound_of(row.frame, row.sound) }
+
   // Shot and pinned frames never change, and the others never get a mouth that's unavailable.
   claim every row in result.frames { @permits(row) }
 

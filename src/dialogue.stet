@@ -54,6 +54,12 @@ pub spec fn Dialogue.overlaps(self, sound: Sound, frame: Int) -> Bool {
     and (frame - 1) * ticks_per_frame < sound.end_ms * @fps.units
 }
 
+// How much of the sound falls within the frame, in ticks. It's 0 or less if none does.
+pub spec fn Dialogue.share(self, sound: Sound, frame: Int) -> Int {
+  min(sound.end_ms * @fps.units, frame * ticks_per_frame)
+    - max(sound.start_ms * @fps.units, (frame - 1) * ticks_per_frame)
+}
+
 // Returns the frames whose middles fall within one of the shot's sounds. A sound that's too short
 // to reach any gets the frame that has most of it, so a quick "p" is never lost.
 pub fn Dialogue.span(self, at: Size) -> Span {
@@ -65,10 +71,20 @@ pub fn Dialogue.span(self, at: Size) -> Span {
 
   claim every frame in result.first..result.last + 1 { @overlaps(@sounds[at], frame) }
 
+  // A sound that reaches a middle has no other frames.
+  claim if any frame in 1..@frames + 1 { @is_heard_on(@sounds[at], frame) } {
+    every frame in result.first..result.last + 1 { @is_heard_on(@sounds[at], frame) }
+  } else {
+    result.first == result.last and every frame in 1..@frames + 1 {
+      @share(@sounds[at], frame) <= @share(@sounds[at], result.first)
+    }
+  }
+
   start = @sounds[at].start_ms * @fps.units
   end = @sounds[at].end_ms * @fps.units
   first = middles_before(start) + 1
   last = min(middles_before(end), @frames)  // A cut may come in the middle of a sound.
+  prove if first <= last { @is_heard_on(@sounds[at], first) }
   if first <= last { return Span { first, last } }
 
   nearest = min((start + end) / (2 * ticks_per_frame) + 1, @frames)
@@ -80,9 +96,31 @@ fn middles_before(ticks: Size) -> Size { (ticks + ticks_per_frame / 2 - 1) / tic
 // What the mouth has to do on one frame.
 pub data Cue { sound: Name, closed: Bool }
 
+pub spec fn Dialogue.falls_on(self, at: Int, frame: Int) -> Bool {
+  0 <= at < @sounds.size and @span(at).first <= frame <= @span(at).last
+}
+
 pub spec fn Dialogue.needs_closed_lips(self, frame: Int) -> Bool {
-  any at in 0..@sounds.size {
-    @sounds[at].closed and @span(at).first <= frame <= @span(at).last
+  any at in 0..@sounds.size { @sounds[at].closed and @falls_on(at, frame) }
+}
+
+// Whether a frame that both sounds fall on may go to this one.
+spec fn Sound.may_win(self, other: Sound) -> Bool {
+  (@closed and not other.closed)
+    or (@closed == other.closed and @end_ms - @start_ms >= other.end_ms - other.start_ms)
+}
+
+// Whether `name` is that of a sound on the frame that no other there beats, or is silence if the
+// frame has no sounds.
+pub spec fn Dialogue.is_sound_of(self, frame: Int, name: Name) -> Bool {
+  if any at in 0..@sounds.size { @falls_on(at, frame) } {
+    any at in 0..@sounds.size {
+      @falls_on(at, frame) and @sounds[at].name == name and every other in 0..@sounds.size {
+        if @falls_on(other, frame) { @sounds[at].may_win(@sounds[other]) }
+      }
+    }
+  } else {
+    name == silence
   }
 }
 
@@ -91,11 +129,18 @@ pub spec fn Dialogue.needs_closed_lips(self, frame: Int) -> Bool {
 pub fn Dialogue.cues(self) -> List<Cue> {
   claim result.size == @frames
   claim every index in 0..@frames { result[index].closed == @needs_closed_lips(index + 1) }
+  claim every index in 0..@frames { @is_sound_of(index + 1, result[index].sound) }
 
   var owners = List<Sound?>.filled(@frames, none)
   for at, sound in @sounds {
+    invariant every index in 0..@frames { @leads(owners[index], index + 1, at) }
+
     span = @span(at)
     for index in span.first - 1..span.last {
+      invariant every other in 0..@frames {
+        @leads(owners[other], other + 1, if other < index { at + 1 } else { at })
+      }
+
       if owners[index] is some(owner) and not sound.outranks(owner) { continue }
       owners[index] = sound
     }
@@ -105,6 +150,16 @@ pub fn Dialogue.cues(self) -> List<Cue> {
     some(sound) => Cue { sound: sound.name, closed: sound.closed }
     none => Cue { sound: silence, closed: false }
   })
+}
+
+// Whether `owner` may have the frame, going by just the sounds before `end`.
+spec fn Dialogue.leads(self, owner: Sound?, frame: Int, end: Int) -> Bool {
+  (if owner is some(sound) {
+    any at in 0..end { @falls_on(at, frame) and @sounds[at] == sound }
+  })
+    and every at in 0..end {
+      if @falls_on(at, frame) { owner is some(sound) and sound.may_win(@sounds[at]) }
+    }
 }
 
 fn Sound.outranks(self, other: Sound) -> Bool {
