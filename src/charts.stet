@@ -63,17 +63,41 @@ spec fn Conflict.is_for(self, sound: Sound, frame: Int) -> Bool {
   @frame == frame and @sound == sound.name and @start_ms == sound.start_ms
 }
 
+// Whether the sound that the conflict names is on its frame, and needs closed lips.
+spec fn Scene.has_sound_for(self, conflict: Conflict) -> Bool {
+  any at, sound in @dialogue.sounds {
+    sound.closed
+      and @dialogue.falls_on(at, conflict.frame)
+      and conflict.is_for(sound, conflict.frame)
+  }
+}
+
 // Whether the lips really are needed and open there, and the cause really prevents closing them.
 spec fn Scene.is_real(self, conflict: Conflict, frames: [Row]) -> Bool {
-  @dialogue.needs_closed_lips(conflict.frame)
+  @has_sound_for(conflict)
     and conflict.frame <= frames.size
     and frames[conflict.frame - 1].mouth == conflict.mouth
     and not @puppet.is_closed(conflict.mouth)
     and match conflict.cause {
       :pinned => @fixed.get(conflict.frame)?.by is some(:pinned)
       :shot => @fixed.get(conflict.frame)?.by is some(:shot)
-      :no_closed_mouth => every mouth in @puppet.mouths { not (mouth.closed and mouth.available) }
+      :no_closed_mouth => not @fixed.has(conflict.frame) and not @has_closed_mouth()
     }
+}
+
+spec fn Scene.has_closed_mouth(self) -> Bool {
+  any mouth in @puppet.mouths { mouth.closed and mouth.available }
+}
+
+// Whether they're in order of sound and then of frame, with no two for the same sound and frame.
+spec fn are_listed_once(conflicts: [Conflict]) -> Bool {
+  every later in 0..conflicts.size {
+    every earlier in 0..later { conflicts[earlier].comes_before(conflicts[later]) }
+  }
+}
+
+spec fn Conflict.comes_before(self, other: Conflict) -> Bool {
+  @start_ms < other.start_ms or (@start_ms == other.start_ms and @frame < other.frame)
 }
 
 spec fn is_still_needed(mouth: Name, frames: [Row]) -> Bool {
@@ -96,7 +120,9 @@ pub fn Scene.chart(self) -> Chart {
     if sound.closed { @closes_or_reports(at, result.frames, result.conflicts) }
   }
 
+  // No conflict is made up, or reported twice.
   claim every conflict in result.conflicts { @is_real(conflict, result.frames) }
+  claim are_listed_once(result.conflicts)
 
   // The list has every mouth that's needed on the set, and no others.
   claim every mouth: Name {
@@ -150,9 +176,15 @@ fn Scene.conflicts(self, sequence: [Size]) -> List<Conflict> {
   }
 
   claim every conflict in result { @was_found(conflict, sequence) }
+  claim are_listed_once(result)
 
   var conflicts = List<Conflict>()
   for at, sound in @dialogue.sounds {
+    invariant are_listed_once(conflicts)
+    invariant every conflict in conflicts {
+      at > 0 and conflict.start_ms <= @dialogue.sounds[at - 1].start_ms
+    }
+
     if sound.closed { conflicts.append(@conflicts_of(at, sequence)) }
   }
 
@@ -163,11 +195,15 @@ fn Scene.conflicts_of(self, at: Size, sequence: [Size]) -> List<Conflict> {
   require at < @dialogue.sounds.size and @dialogue.sounds[at].closed
   claim @reports_open_frames(at, @dialogue.span(at).last + 1, sequence, result)
   claim every conflict in result { @was_found(conflict, sequence) }
+  claim every conflict in result { conflict.start_ms == @dialogue.sounds[at].start_ms }
+  claim are_listed_once(result)
 
   sound = @dialogue.sounds[at]
   span = @dialogue.span(at)
   var conflicts = List<Conflict>()
   for frame in span.first..span.last + 1 {
+    invariant every conflict in conflicts { conflict.frame < frame }
+
     mouth = @puppet.mouths[sequence[frame - 1]]
     if mouth.closed { continue }
     conflicts.push(Conflict {
@@ -200,7 +236,7 @@ spec fn Scene.reports_open_frames(
 }
 
 spec fn Scene.was_found(self, conflict: Conflict, sequence: [Size]) -> Bool {
-  @dialogue.needs_closed_lips(conflict.frame)
+  @has_sound_for(conflict)
     and conflict.cause == cause_of(@fixed.get(conflict.frame)?.by)
     and @mouth_on(conflict.frame, sequence) is some(mouth)
     and mouth.name == conflict.mouth

@@ -49,6 +49,26 @@ test "a frame that's fixed open on an M is named as a conflict" {
   expect ah_moo([(4, Fixed { mouth: "shut", by })]).conflicts == []
 }
 
+test "each sound that needs closed lips gets its own conflict on each open frame" {
+  sounds: List<Sound> = [
+    Sound { name: "M", start_ms: 0, end_ms: 160, closed: true },
+    Sound { name: "T", start_ms: 160, end_ms: 170 },
+    Sound { name: "P", start_ms: 170, end_ms: 180, closed: true },
+  ]
+  chart = Scene {
+    puppet: fox(has_shut: false),
+    dialogue: Dialogue { fps: 10, frames: 3, sounds },
+    swap_ms: default_swap_ms,
+    fixed: Map.of_pairs([(Frame(2), Fixed { mouth: "wide", by: :shot })]),
+  }.chart()
+
+  expect chart.conflicts == [
+    Conflict { frame: 1, sound: "M", start_ms: 0, mouth: "wide", cause: :no_closed_mouth },
+    Conflict { frame: 2, sound: "M", start_ms: 0, mouth: "wide", cause: :shot },
+    Conflict { frame: 2, sound: "P", start_ms: 170, mouth: "wide", cause: :shot },
+  ]
+}
+
 test "a broken mouth isn't chosen, but stays on its fixed frames" {
   chart = ah_moo([(8, Fixed { mouth: "shut", by: :shot })], fox(has_shut: false))
   expect chart.mouths() == "wide wide wide round round round round shut"
