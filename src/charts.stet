@@ -1,4 +1,6 @@
 // Plans one shot's chart.
+part proofs/charts
+
 import json { Json }
 import ./dialogue { Cue, Dialogue, Frame, Milliseconds, Sound }
 import ./puppets { Mouth, Name, Puppet }
@@ -104,6 +106,37 @@ spec fn is_still_needed(mouth: Name, frames: [Row]) -> Bool {
   any row in frames { row.mouth == mouth and row.fixed is not some(:shot) }
 }
 
+// Whether the planner could have made `other`, which differs from `frames` only in its mouths.
+spec fn Scene.could_replace(self, frames: [Row], other: [Row]) -> Bool {
+  other.size == frames.size and every at, row in other {
+    must_close =
+      row.fixed is none and @dialogue.needs_closed_lips(row.frame) and @has_closed_mouth()
+    row.frame == frames[at].frame
+      and row.sound == frames[at].sound
+      and @permits(row)
+      and (@puppet.is_closed(row.mouth) or not must_close)
+  }
+}
+
+// README.md's cost in milliseconds, multiplied by 3,000 × fps to make it a whole number. It's
+// written apart from the search's costs, so that a slip in those can't change it too.
+spec fn Scene.cost(self, frames: [Row]) -> Int {
+  millisecond = 3 * @dialogue.fps.units
+  frames.sum(row => @misfit(row)) + swaps_in(frames) * (@swap_ms * millisecond)
+}
+
+spec fn Scene.misfit(self, row: Row) -> Int {
+  frame_length = 3_000 * 1_000  // A frame lasts 1,000 / fps milliseconds.
+  if @puppet.shows(row.mouth, row.sound) { return 0 }
+  if @puppet.passes_for(row.mouth, row.sound) { frame_length / 3 } else { frame_length }
+}
+
+spec fn swaps_in(frames: [Row]) -> Int {
+  if frames.size < 2 { return 0 }
+  last = frames.size - 1
+  swaps_in(frames[..last]) + if frames[last].mouth == frames[last - 1].mouth { 0 } else { 1 }
+}
+
 pub fn Scene.chart(self) -> Chart {
   // Every frame gets exactly one mouth that the puppet owns.
   claim result.frames.size == @dialogue.frames
@@ -124,19 +157,33 @@ pub fn Scene.chart(self) -> Chart {
   claim every conflict in result.conflicts { @is_real(conflict, result.frames) }
   claim are_listed_once(result.conflicts)
 
+  // No other choice of mouths is cheaper, at this shot's own fps and swap_ms.
+  claim every other: List<Row> {
+    if @could_replace(result.frames, other) { @cost(result.frames) <= @cost(other) }
+  }
+
   // The list has every mouth that's needed on the set, and no others.
   claim every mouth: Name {
     result.bring.has(mouth) == is_still_needed(mouth, result.frames)
   }
 
   cues = @dialogue.cues()
-  sequence = @search(cues).cheapest()
+  problem = @search(cues)
+  sequence = problem.cheapest()
   frames = List.filled_by(cues.size, at => Row {
     frame: at + 1,
     sound: cues[at].sound,
     mouth: @puppet.mouths[sequence[at]].name,
     fixed: @fixed.get(at + 1)?.by,
   })
+
+  prove @is_posed_by(problem, frames)
+  prove @spells(frames, sequence)
+  prove every other: List<Row> {
+    if @could_replace(frames, other) { @cost(frames) <= @cost(other) }
+  } by {
+    costs_no_more(self, problem, frames, sequence, other)
+  }
 
   Chart {
     swaps: count_swaps(sequence),

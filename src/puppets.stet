@@ -39,6 +39,14 @@ pub spec fn Puppet.is_available(self, name: Name) -> Bool {
   any mouth in @mouths { mouth.name == name and mouth.available }
 }
 
+pub spec fn Puppet.shows(self, name: Name, sound: Name) -> Bool {
+  any mouth in @mouths { mouth.name == name and mouth.sounds.has(sound) }
+}
+
+pub spec fn Puppet.passes_for(self, name: Name, sound: Name) -> Bool {
+  any mouth in @mouths { mouth.name == name and mouth.near.has(sound) }
+}
+
 // Returns each mouth's place in the list, by its name.
 pub fn Puppet.positions(self) -> Map<Name, Size> {
   claim every name: Name { result.has(name) == @owns(name) }

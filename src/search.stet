@@ -43,7 +43,7 @@ pub spec fn Search.is_solution(self, sequence: [Size]) -> Bool {
   sequence.size == @slots.size and every frame in 0..@slots.size { @allows(frame, sequence[frame]) }
 }
 
-spec fn Search.misfit(self, frame: Int, mouth: Size) -> Int {
+pub spec fn Search.misfit(self, frame: Int, mouth: Size) -> Int {
   slot = @slots.get(frame) else return 0
   chosen = @mouths.get(mouth) else return 0
   frame_cost(chosen.fit(slot.sound))
