@@ -137,6 +137,12 @@ spec fn swaps_in(frames: [Row]) -> Int {
   swaps_in(frames[..last]) + if frames[last].mouth == frames[last - 1].mouth { 0 } else { 1 }
 }
 
+spec fn has_match(mouths: [Mouth], sound: Name) -> Bool {
+  any mouth in mouths {
+    mouth.available and (mouth.sounds.has(sound) or mouth.near.has(sound))
+  }
+}
+
 pub fn Scene.chart(self) -> Chart {
   // Every frame gets exactly one mouth that the puppet owns.
   claim result.frames.size == @dialogue.frames
@@ -167,6 +173,12 @@ pub fn Scene.chart(self) -> Chart {
     result.bring.has(mouth) == is_still_needed(mouth, result.frames)
   }
 
+  claim result.swaps == swaps_in(result.frames)
+  claim every sound: Name {
+    result.unmatched.has(sound)
+      == (not has_match(@puppet.mouths, sound) and any row in result.frames { row.sound == sound })
+  }
+
   cues = @dialogue.cues()
   problem = @search(cues)
   sequence = problem.cheapest()
@@ -186,7 +198,7 @@ pub fn Scene.chart(self) -> Chart {
   }
 
   Chart {
-    swaps: count_swaps(sequence),
+    swaps: count_swaps(frames),
     conflicts: @conflicts(sequence),
     bring: mouths_to_bring(frames),
     unmatched: @unmatched_sounds(cues),
@@ -296,10 +308,14 @@ table cause_of(fixing: Fixing?) -> Cause {
   none          => :no_closed_mouth
 }
 
-fn count_swaps(sequence: [Size]) -> Size {
+fn count_swaps(frames: [Row]) -> Size {
+  claim result == swaps_in(frames)
+
   var swaps: Size = 0
-  for at in 1..sequence.size {
-    if sequence[at] != sequence[at - 1] { swaps += 1 }
+  for at, row in frames {
+    invariant swaps == swaps_in(frames[..at])
+
+    if at > 0 and row.mouth != frames[at - 1].mouth { swaps += 1 }
   }
 
   swaps
@@ -317,8 +333,15 @@ fn mouths_to_bring(frames: [Row]) -> List<Name> {
 }
 
 fn Scene.unmatched_sounds(self, cues: [Cue]) -> List<Name> {
+  claim every sound: Name {
+    result.has(sound)
+      == (not has_match(@puppet.mouths, sound) and any cue in cues { cue.sound == sound })
+  }
+
   var matched = Set<Name>()
-  for mouth in @puppet.mouths {
+  for at, mouth in @puppet.mouths {
+    invariant every sound: Name { matched.has(sound) == has_match(@puppet.mouths[..at], sound) }
+
     if not mouth.available { continue }
     matched.extend(mouth.sounds)
     matched.extend(mouth.near)
