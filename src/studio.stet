@@ -44,6 +44,35 @@ pub Studio is saved_state.Stored {
     kept_pins = tx.keeps_rule("a pinned frame keeps its mouth until it's unpinned", pins_stay)
     proved require kept_pins
 
+    // A fixed frame's row only means something along with its shot, dialogue and puppet.
+    puppets_stay = after.shots.all_changes(before.shots, (shot, old_shot, new_shot) => {
+      old_shot is none
+        or old_shot?.puppet == new_shot?.puppet
+        or after.all_fixed(shot, (_, _) => false)
+    })
+
+    kept_puppets = tx.keeps_rule("a fixed frame keeps its shot and its puppet", puppets_stay)
+    proved require kept_puppets
+
+    times_stay = after.dialogues.all_changes(before.dialogues, (shot, old_lines, new_lines) => {
+      not before.shots.has(shot) or after.all_fixed(shot, (frame, _) => {
+        new_lines is some(lines) and lines.fps == old_lines?.fps and frame <= lines.frames
+      })
+    })
+
+    kept_times = tx.keeps_rule("a fixed frame keeps its place and its frame rate", times_stay)
+    proved require kept_times
+
+    mouths_stay = after.puppets.all_changes(before.puppets, (puppet, old_puppet, new_puppet) => {
+      lost = lost_mouths(old_puppet, new_puppet)
+      lost.is_empty()
+        or after.shots_of(puppet)
+          .all(shot => after.all_fixed(shot, (_, fix) => not lost.has(fix.mouth)))
+    })
+
+    kept_mouths = tx.keeps_rule("a puppet keeps the mouths of its fixed frames", mouths_stay)
+    proved require kept_mouths
+
     edits_are_revisions = after.shots.all_changes(
       before.shots,
       (shot, _, _) => after.is_revised(before, shot),
@@ -62,6 +91,28 @@ pub Studio is saved_state.Stored {
       edits_are_revisions,
     )
   }
+}
+
+fn Studio.all_fixed(self, shot: Name, passes: pure fn(Frame, Fixed) -> Bool) -> Bool {
+  claim result == every frame: Frame {
+    if @fixed.row((shot, frame)) is some(fix) { passes(frame, fix) }
+  }
+
+  @fixed_frames(shot).all((frame, fix) => passes(frame, fix))
+}
+
+fn lost_mouths(before: Puppet?, after: Puppet?) -> Set<Name> {
+  claim every mouth: Name {
+    result.has(mouth)
+      == (before is some(was) and was.owns(mouth) and not (after is some(now) and now.owns(mouth)))
+  }
+
+  mouth_names(before).difference(mouth_names(after))
+}
+
+fn mouth_names(puppet: Puppet?) -> Set<Name> {
+  owner = puppet else return Set()
+  Set.of(owner.mouths.map(mouth => mouth.name))
 }
 
 fn Studio.is_revised(self, before: Studio, name: Name) -> Bool {
@@ -88,6 +139,8 @@ pub fn Studio.revision(self, shot: Name) -> Revision {
 }
 
 fn Studio.shots_of(self, puppet: Name) -> List<Name> {
+  claim every name: Name { result.has(name) == (@shots.row(name)?.puppet == puppet) }
+
   var names = List<Name>()
   for row in @shots.all() {
     if row.value().puppet == puppet { names.push(row.key()) }
@@ -101,8 +154,24 @@ fn Studio.dialogue(self, shot: Name) -> Dialogue {
 }
 
 fn Studio.fixed_frames(self, shot: Name) -> Map<Frame, Fixed> {
+  claim every frame: Frame { result.get(frame) == @fixed.row((shot, frame)) }
+
   var fixed = Map<Frame, Fixed>()
-  for row in @fixed.all().under(shot) { fixed[row.key().1] = row.value() }
+  rows = @fixed.all().under(shot).to_list()
+  prove every row in rows { row.0.0 == shot and @fixed.row((shot, row.0.1)) == row.1 }
+  prove every frame: Frame {
+    if @fixed.row((shot, frame)) is not none {
+      any row in rows { row.0.1 == frame }
+    }
+  }
+
+  for done, (key, fix) in rows {
+    invariant every frame, found in fixed { @fixed.row((shot, frame)) == found }
+    invariant every row in rows[..done] { fixed.has(row.0.1) }
+
+    fixed[key.1] = fix
+  }
+
   fixed
 }
 
@@ -129,11 +198,23 @@ pub fn Studio.put_puppet(edit self, name: Name, puppet: Puppet) {
   kept = puppet.positions()
   if @puppets.get(name) is some(previous)
       and not previous.mouths.all(mouth => kept.has(mouth.name)) {
-    for shot in shots { @keep_fixed_frames(shot, (_, fix) => kept.has(fix.mouth)) }
+    for done, shot in shots {
+      invariant every earlier in shots[..done] {
+        every frame: Frame {
+          if @fixed.row((earlier, frame)) is some(fix) { puppet.owns(fix.mouth) }
+        }
+      }
+
+      @keep_fixed_frames(shot, (_, fix) => kept.has(fix.mouth))
+    }
   }
 
   @puppets.put(name, puppet)
-  for shot in shots { _ = @revise(shot) }
+  for shot in shots {
+    invariant every other: Name { @shots.row(other)?.puppet == (old @shots).row(other)?.puppet }
+
+    _ = @revise(shot)
+  }
 }
 
 // Adds a shot, or replaces its dialogue and settings.
@@ -257,9 +338,19 @@ fn check_frame(shot: Name, frame: Frame, frames: Frame) {
 }
 
 // Refuses the edit unless all of the shot's fixed frames survive it.
-fn Studio.keep_fixed_frames(self, shot: Name, survives: fn(Frame, Fixed) -> Bool) {
-  for frame, fix in @fixed_frames(shot) {
+fn Studio.keep_fixed_frames(self, shot: Name, survives: pure fn(Frame, Fixed) -> Bool) {
+  claim succeeds == every frame: Frame {
+    if @fixed.row((shot, frame)) is some(fix) { survives(frame, fix) }
+  }
+
+  fixed = @fixed_frames(shot)
+  for frame, fix in fixed {
     if not survives(frame, fix) { refuse_to_change(shot, frame, fix) }
+  }
+
+  prove every frame, fix in fixed { survives(frame, fix) }
+  prove every frame: Frame {
+    if @fixed.row((shot, frame)) is not none { fixed.has(frame) }
   }
 }
 

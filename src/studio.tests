@@ -133,11 +133,15 @@ test "shots whose names begin alike don't share frames" {
   expect studio.scene("s").fixed.is_empty()
 }
 
-fn keeps_rules(before: Studio, make_edit: fn(edit Studio) fails Refusal) -> Bool {
+fn broken_rule(before: Studio, make_edit: fn(edit Studio) fails Refusal) -> Text? {
   var after = copy before, tx = saved_state.fake_tx("", Moment.epoch())
   make_edit(edit after)
   saved_state.run_rules(before, after, edit tx)
-  tx.broken_rule is none
+  "{try tx.broken_rule}"
+}
+
+fn keeps_rules(before: Studio, make_edit: fn(edit Studio) fails Refusal) -> Bool {
+  broken_rule(before, make_edit) is none
 }
 
 test "the store's rules stop a bug from changing a fixed frame" {
@@ -158,6 +162,44 @@ test "the store's rules stop a bug from changing a fixed frame" {
       _ = studio.revise("s1")
     })
   }
+}
+
+// Whether an edit of the busy studio is stopped by the rule with these words in its name.
+fn breaks(rule: Str, make_edit: fn(edit Studio)) -> Bool {
+  broken = broken_rule(busy_studio(), studio => {
+    _ = studio.revise("s1")
+    make_edit(edit studio)
+  })
+
+  broken is some(name) and name.contains(rule)
+}
+
+test "the store's rules stop a bug from taking away what a fixed frame rests on" {
+  recast = Shot { puppet: "owl", swap_ms: 50, revision: 4 }
+  expect breaks("its shot and its puppet", studio => studio.shots.put("s1", recast))
+  expect breaks("its shot and its puppet", studio => studio.shots.remove("s1"))
+
+  expect breaks("its place", studio => studio.dialogues.put("s1", silent(4)))
+  expect breaks("its place", studio => studio.dialogues.remove("s1"))
+  slower = Dialogue { ..silent(10), fps: 23.976 }
+  expect breaks("its frame rate", studio => studio.dialogues.put("s1", slower))
+
+  expect breaks("the mouths", studio => studio.puppets.put("fox", puppet_with(["a", "c"])))
+  expect breaks("the mouths", studio => studio.puppets.put("fox", puppet_with(["b"])))
+  expect breaks("the mouths", studio => studio.puppets.remove("fox"))
+}
+
+test "the store's rules allow those edits where no fixed frame is in the way" {
+  var busy = busy_studio()
+  for name in ["fox", "owl"] { busy.put_puppet(name, puppet_with(["a", "b", "c"])) }
+  _ = busy.put_shot("s", "owl", 50, silent(10))
+
+  expect keeps_rules(busy, studio => _ = studio.put_shot("s1", "fox", 60, silent(5)))
+  expect keeps_rules(busy, studio => studio.put_puppet("fox", puppet_with(["b", "a"])))
+  expect keeps_rules(busy, studio => studio.put_puppet("owl", puppet_with(["z"])))
+  expect keeps_rules(busy, studio => studio.remove_shot("s"))
+  retake = Dialogue { ..silent(1), fps: 12 }
+  expect keeps_rules(busy, studio => _ = studio.put_shot("s", "fox", 50, retake))
 }
 
 test "the store's rules stop a bug from editing a shot and leaving its old plan in force" {
