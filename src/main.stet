@@ -14,6 +14,11 @@ import ./plans { Shelf }
 import ./studio { database }
 import ./talk
 
+// Only an `unpin` call can save anything without the rule that keeps pins in place.
+claim never uses saved_state.Database.write
+claim never uses saved_state.Database.change except [talk.save, talk.save_unpin]
+claim never uses talk.save_unpin except [talk.respond]
+
 data Options is cli.Cli {
   listen: net.Address,  // where clients connect
   data: cli.File?,      // the folder that holds the puppets and shots (data by default)

@@ -64,10 +64,7 @@ pub Studio is saved_state.Stored {
     proved require kept_times
 
     mouths_stay = after.puppets.all_changes(before.puppets, (puppet, old_puppet, new_puppet) => {
-      lost = lost_mouths(old_puppet, new_puppet)
-      lost.is_empty()
-        or after.shots_of(puppet)
-          .all(shot => after.all_fixed(shot, (_, fix) => not lost.has(fix.mouth)))
+      after.can_spare(puppet, lost_mouths(old_puppet, new_puppet))
     })
 
     kept_mouths = tx.keeps_rule("a puppet keeps the mouths of its fixed frames", mouths_stay)
@@ -93,12 +90,31 @@ pub Studio is saved_state.Stored {
   }
 }
 
+// `rules` can't tell which call made a change, so talk's `save` adds this rule to all but `unpin`.
+pub fn Studio.keep_pins(self, before: Studio, edit tx: saved_state.Tx) {
+  pins_stay = @fixed.all_changes(before.fixed, (_, _, new_fix) => new_fix is not none)
+  kept_pins = tx.keeps_rule("only an unpin call takes out a pin", pins_stay)
+  proved require kept_pins
+}
+
 fn Studio.all_fixed(self, shot: Name, passes: pure fn(Frame, Fixed) -> Bool) -> Bool {
   claim result == every frame: Frame {
     if @fixed.row((shot, frame)) is some(fix) { passes(frame, fix) }
   }
 
   @fixed_frames(shot).all((frame, fix) => passes(frame, fix))
+}
+
+// Whether none of the puppet's fixed frames has one of these mouths.
+fn Studio.can_spare(self, puppet: Name, mouths: Set<Name>) -> Bool {
+  claim result == every shot: Name, frame: Frame {
+    if @shots.row(shot)?.puppet == puppet and @fixed.row((shot, frame)) is some(fix) {
+      not mouths.has(fix.mouth)
+    }
+  }
+
+  mouths.is_empty()
+    or @shots_of(puppet).all(shot => @all_fixed(shot, (_, fix) => not mouths.has(fix.mouth)))
 }
 
 fn lost_mouths(before: Puppet?, after: Puppet?) -> Set<Name> {
@@ -316,6 +332,17 @@ pub fn Studio.fix_frames(edit self, name: Name, by: Fixing, placements: [Placeme
 
 pub fn Studio.unpin(edit self, name: Name, to_unpin: [Frame]) -> Revision {
   claim @has_kept_frames(old self, may_unpin: true)
+
+  // It frees the frames that it names, and no others.
+  claim if succeeds {
+    every key: (Name, Frame) {
+      if key.0 == name and to_unpin.has(key.1) {
+        @fixed.row(key) is none
+      } else {
+        @fixed.row(key) == (old @fixed).row(key)
+      }
+    }
+  }
 
   shot = @shot(name)
   frames = @dialogue(name).frames

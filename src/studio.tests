@@ -164,6 +164,21 @@ test "the store's rules stop a bug from changing a fixed frame" {
   }
 }
 
+fn keeps_pins(make_edit: fn(edit Studio) fails Refusal) -> Bool {
+  before = busy_studio()
+  var after = copy before, tx = saved_state.fake_tx("", Moment.epoch())
+  tx.skip_proof()  // The test breaks the rule on purpose.
+  make_edit(edit after)
+  after.keep_pins(before, edit tx)
+  tx.broken_rule is none
+}
+
+test "a call other than unpin may shoot a pinned frame, but not free it" {
+  shoot = [Placement { frame: 3, mouth: "a" }]
+  expect keeps_pins(studio => _ = studio.fix_frames("s1", :shot, shoot))
+  expect not keeps_pins(studio => _ = studio.unpin("s1", [3]))
+}
+
 // Whether an edit of the busy studio is stopped by the rule with these words in its name.
 fn breaks(rule: Str, make_edit: fn(edit Studio)) -> Bool {
   broken = broken_rule(busy_studio(), studio => {

@@ -5,6 +5,7 @@ import net
 import tasks
 import server/listener
 import server/rules
+import server/saved_state
 import ./attention { Audience }
 import ./plans { progress }
 import ./protocol {
@@ -54,6 +55,10 @@ pub fn handle_connection(edit connection: listener.Connection) {
 
 // Returns none if the call has joined those that are waiting.
 fn respond(edit session: Session, envelope: Envelope) -> Text? {
+  claim before save_unpin(args) {
+    any protocol.parse_call(_) returned call { call is :unpin(asked) and asked == args }
+  }
+
   id = envelope.id
   match protocol.parse_call(envelope) {
     :put_puppet(args) => {
@@ -63,7 +68,7 @@ fn respond(edit session: Session, envelope: Envelope) -> Text? {
     :put_shot(args) =>
       revise(id, studio => studio.put_shot(args.shot, args.puppet, args.swap_ms, args.dialogue))
     :fix_frames(by, args) => revise(id, studio => studio.fix_frames(args.shot, by, args.frames))
-    :unpin(args) => revise(id, studio => studio.unpin(args.shot, args.frames))
+    :unpin(args) => result_line(id, Revised { revision: save_unpin(args) })
     :remove_puppet(args) => {
       save(studio => studio.remove_puppet(args.puppet))
       result_line(id, Done {})
@@ -120,9 +125,27 @@ fn revise(id: CallId, apply: Edit<Revision>) -> Text {
   result_line(id, Revised { revision: save(apply) })
 }
 
-// Runs `apply` on a draft of the studio, and waits until its edits are on disk.
+// Saves an edit that has to leave every pin in place.
 fn save<T: Copy + Owned>(apply: Edit<T>) -> T {
-  database.change(rules.no_caller(), (studio, _) => apply(edit studio)) catch error.Error(failure) {
+  commit((studio, tx) => {
+    before = copy studio
+    outcome = apply(edit studio)
+    studio.keep_pins(before, edit tx)
+    outcome
+  })
+}
+
+fn save_unpin(args: protocol.Unpin) -> Revision {
+  commit((studio, _) => studio.unpin(args.shot, args.frames))
+}
+
+type Change<T> = pure fn(edit Studio, edit saved_state.Tx) -> T fails Refusal uses nothing
+
+// Runs `apply` on a draft of the studio, and waits until its edits are on disk.
+fn commit<T: Copy + Owned>(apply: Change<T>) -> T {
+  database.change(rules.no_caller(), (studio, tx) => {
+    apply(edit studio, edit tx)
+  }) catch error.Error(failure) {
     Log.line("can't save an edit: {failure}")
     if failure.had_no_effect() { refuse(:not_saved, "the server can't save edits just now") }
     refuse(:maybe_saved, "the edit may not have been saved, so send it again")
