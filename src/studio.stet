@@ -192,6 +192,13 @@ fn Studio.fixed_frames(self, shot: Name) -> Map<Frame, Fixed> {
 }
 
 pub fn Studio.scene(self, name: Name) -> Scene {
+  // A shot is planned from just what's stored for it.
+  claim @shots.row(name) is some(stored)
+    and result.swap_ms == stored.swap_ms
+    and @puppets.row(stored.puppet) == result.puppet
+  claim @dialogues.row(name) == result.dialogue
+  claim every frame: Frame { result.fixed.get(frame) == @fixed.row((name, frame)) }
+
   shot = @shots.get(name) else panic("only a shot that exists is planned")
   Scene {
     puppet: @puppets.get(shot.puppet) else panic("every shot has a puppet"),
@@ -205,6 +212,8 @@ pub fn Studio.scene(self, name: Name) -> Scene {
 
 // Adds a puppet, or replaces its mouths.
 pub fn Studio.put_puppet(edit self, name: Name, puppet: Puppet) {
+  claim if succeeds { @puppets.row(name) == puppet }
+
   if @puppets.get(name) == some(puppet) { return }
   if not @puppets.has(name) and @puppets.size() >= max_puppets {
     refuse(:full, "the server has room for {max_puppets} puppets")
@@ -241,6 +250,10 @@ pub fn Studio.put_shot(
   swap_ms: SwapMs,
   lines: Dialogue,
 ) -> Revision {
+  claim if succeeds {
+    @shots.row(name) == Shot { puppet, swap_ms, revision: result } and @dialogues.row(name) == lines
+  }
+
   _ = @puppet(puppet)
   if @shots.get(name) is some(shot) {
     old_lines = @dialogue(name)
@@ -303,9 +316,31 @@ spec fn Studio.has_kept_frames(self, before: Studio, may_unpin: Bool) -> Bool {
   }
 }
 
+spec fn Studio.has_placed(
+  self,
+  before: Studio,
+  shot: Name,
+  by: Fixing,
+  placement: Placement,
+) -> Bool {
+  key = (shot, placement.frame)
+  was_shot = before.fixed.row(key)?.by is some(:shot)
+  @fixed.row(key) == Fixed { mouth: placement.mouth, by: if was_shot { :shot } else { by } }
+}
+
 // Pins frames, or records that they've been shot. A pinned frame can be shot with its own mouth.
 pub fn Studio.fix_frames(edit self, name: Name, by: Fixing, placements: [Placement]) -> Revision {
   claim @has_kept_frames(old self, may_unpin: false)
+
+  // It fixes each frame that it names, and no others. Only shooting marks a frame as shot.
+  claim if succeeds {
+    every placement in placements { @has_placed(old self, name, by, placement) }
+  }
+
+  claim every key: (Name, Frame) {
+    @fixed.row(key) == (old @fixed).row(key)
+      or (key.0 == name and any placement in placements { placement.frame == key.1 })
+  }
 
   shot = @shot(name)
   mouths = @puppet(shot.puppet).positions()
