@@ -87,8 +87,36 @@ pub Studio is saved_state.Stored {
       "an edit to a shot or its puppet gives the shot a new revision",
       edits_are_revisions,
     )
+
+    // This is only proved, since testing it would look through a puppet's mouths for every frame.
+    if not tx.skips_proof {
+      proved require if before.is_whole() { after.is_whole() }
+    }
   }
 }
+
+// Whether every shot has a dialogue and a puppet, and every fixed frame is within a shot and has
+// one of its puppet's mouths. That's what `scene` needs.
+spec fn Studio.is_whole(self) -> Bool {
+  (every name: Name {
+    if @shots.row(name) is some(shot) {
+      @dialogues.row(name) is not none and @puppets.row(shot.puppet) is not none
+    }
+  })
+    and every name: Name, frame: Frame {
+      if @fixed.row((name, frame)) is some(fix) { @has_place_for(name, frame, fix.mouth) }
+    }
+}
+
+spec fn Studio.has_place_for(self, name: Name, frame: Frame, mouth: Name) -> Bool {
+  @shots.row(name) is some(shot)
+    and @puppets.row(shot.puppet) is some(puppet)
+    and puppet.owns(mouth)
+    and @dialogues.row(name) is some(lines)
+    and frame <= lines.frames
+}
+
+pub proof fn new_studio_is_whole() { claim Studio {}.is_whole() }
 
 // `rules` can't tell which call made a change, so talk's `save` adds this rule to all but `unpin`.
 pub fn Studio.keep_pins(self, before: Studio, edit tx: saved_state.Tx) {
