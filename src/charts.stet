@@ -173,6 +173,9 @@ pub fn Scene.chart(self) -> Chart {
     result.bring.has(mouth) == is_still_needed(mouth, result.frames)
   }
 
+  claim result.bring.all_distinct(mouth => mouth)
+
+  // It counts its own swaps, and lists the sounds on its rows that no available mouth suits.
   claim result.swaps == swaps_in(result.frames)
   claim every sound: Name {
     result.unmatched.has(sound)
@@ -323,6 +326,7 @@ fn count_swaps(frames: [Row]) -> Size {
 
 fn mouths_to_bring(frames: [Row]) -> List<Name> {
   claim every mouth: Name { result.has(mouth) == is_still_needed(mouth, frames) }
+  claim result.all_distinct(mouth => mouth)
 
   var mouths = Set<Name>()
   for row in frames {

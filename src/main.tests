@@ -451,6 +451,7 @@ test "a panic in planning fails just that shot, until it's edited" {
     replies =
       exchange("ann", [call_line(1, "chart", only("s1")), call_line(2, "chart", only("s2"))], 2)
     expect is_result(replies[0]) and is_refused(replies[1], "internal_error")
+    expect is_refused(call("bring", `{"shots":["s1","s2"]}`), "internal_error")
 
     expect is_result(call("put_shot", ah_moo("s2")))
     expect is_result(exchange("ann", [call_line(1, "chart", only("s2"))], 1)[0])
@@ -619,6 +620,57 @@ test "whatever is done to a shot, its chart keeps the rules" (actions: Actions) 
       expect model.perform(action) == (next is not none)
       if next is some(changed) { model = changed }
       model.check_chart(call("chart", only("s1")))
+    }
+  })
+}
+
+// ## The list to bring against the charts
+
+// Both puppets have the same names for their mouths.
+table Take | puppet: Str {
+  s1       | "fox"
+  s2       | "owl"
+  s3       | "fox"
+}
+
+data Progress { shot: Take, first: SmallFrame, last: SmallFrame, shape: Shape, is_pin: Bool }
+type Workday = List<Progress> where it.size <= 8
+type Takes = List<Take> where it.size <= 5
+
+// Returns the reply that `bring` should give, going by just the rows of the shots' charts.
+fn list_from_charts(shots: [Take]) -> Text {
+  var needed = Map<Text, List<Text>>()
+  for shot in shots {
+    reply = json.parse(call("chart", only(shot.name)))
+    for row in reply.at("result").at("chart").at("frames").items() {
+      if row.at("fixed").has_value() and row.at("fixed").text() == "shot" { continue }
+      needed.get_or_insert(shot.puppet, []).push_unique(row.at("mouth").text())
+    }
+  }
+
+  kits =
+    needed.map((puppet, mouths) => "\{\"puppet\":\"{puppet}\",\"mouths\":{json.encode(mouths)}}")
+  "\{\"id\":1,\"result\":\{\"puppets\":[{kits.join(",")}]}}"
+}
+
+test "the list to bring has just the mouths of the shots' unshot frames" (
+  day: Workday,
+  asked: Takes,
+) {
+  with_server(() => {
+    for shot in Take.all {
+      expect call("put_puppet", fox.replace("fox", shot.puppet)) == done
+      expect is_result(call("put_shot", ah_moo(shot.name).replace("fox", shot.puppet)))
+    }
+
+    for step in day {
+      frames = [1, 2, 3, 4].filter(frame => step.first <= frame <= max(step.first, step.last))
+      placements = placing(step.shot.name, frames.map(frame => (frame, step.shape.name)))
+      _ = call(if step.is_pin { "pin" } else { "shoot" }, placements)  // It may be refused.
+      for shots in [asked[..], Take.all[..]] {
+        names = json.encode(shots.map(shot => Text(shot.name)))
+        expect call("bring", "\{\"shots\":{names}}") == list_from_charts(shots)
+      }
     }
   })
 }

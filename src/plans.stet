@@ -47,6 +47,13 @@ pub fn Plans.first_due(self, studio: Studio) -> Name? {
   none
 }
 
+// The chart that's kept for the shot as it is now.
+pub spec fn Plans.current_chart(self, studio: Studio, shot: Name) -> Frozen<Chart>? {
+  kept = try @kept.get(shot)
+  :ready(chart) = kept.plan else return none
+  if studio.shots.row(shot)?.revision == kept.revision { chart } else { none }
+}
+
 pub fn Plans.chart(self, shot: Name, revision: Revision) -> Frozen<Chart> {
   require @has_revision(shot, revision)
 

@@ -121,11 +121,15 @@ def try_viewing(client, mouths):
     client.call("put_puppet", puppet="fox", mouths=mouths[::-1])
     with timed("chart the viewed shot, with 19 more to plan"):
         client.send(*((n, "chart", {"shot": shot}) for n, shot in enumerate(reversed(shots))))
-        assert client.receive()["id"] == 0
+        viewed = client.receive()
+        assert viewed["id"] == 0
     with timed("chart the rest"):
         assert sorted(client.receive()["id"] for _ in shots[1:]) == list(range(1, len(shots)))
     with timed("list the mouths for them all"):
-        assert len(client.call("bring", shots=shots)["puppets"]) == 1
+        kits = client.call("bring", shots=shots)["puppets"]
+    # The shots are all alike, so together they need just what one of them does.
+    needed = dict.fromkeys(row["mouth"] for row in viewed["result"]["chart"]["frames"])
+    assert kits == [{"puppet": "fox", "mouths": list(needed)}]
     for shot in shots:
         client.call("remove_shot", shot=shot)
     client.call("put_puppet", puppet="fox", mouths=mouths)
