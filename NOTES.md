@@ -22,7 +22,8 @@
 
 ## Other rules
 - A sound falls on the frames whose middles it covers. If there are none, it gets the frame that has
-  most of it. A shared frame goes to a sound that needs closed lips, and otherwise to the longest.
+  most of it, or the later of two that have as much. A shared frame goes to a sound that needs
+  closed lips, then to the longest, and then to the first.
 - A sound may run past the shot's last frame, but can't start after it.
 - Where costs tie, the swap comes earlier, and then the mouth that's listed first wins.
 - A mouth that isn't available can still be pinned or shot. If it's pinned, it's listed to bring.

@@ -27,6 +27,11 @@ test "a shared frame goes to closed lips, and otherwise to the longer sound" {
   expect sheet([sound("P", 100, 101, closed: true), sound("OO", 101, 400)]) == "rest P OO OO"
 }
 
+test "a sound that's split evenly gets the later frame, and of two equal sounds the first wins" {
+  expect sheet([sound("T", 90, 110)]) == "rest T rest rest"
+  expect sheet([sound("T", 110, 120), sound("K", 120, 130)]) == "rest T rest rest"
+}
+
 test "a sound may run past the cut" {
   expect sheet([sound("AA", 200, 9_000)]) == "rest rest AA AA"
   expect sheet([sound("P", 399, 9_000, closed: true)]) == "rest rest rest P"

@@ -281,6 +281,14 @@ test "charts are still planned while the disk is full" {
   })
 }
 
+test "an idle connection stays open" {
+  with_server(() => {
+    expect call("put_puppet", fox) == done
+    wait(2h)
+    expect call("put_puppet", fox) == done
+  })
+}
+
 test "a shutdown doesn't wait for an idle client" {
   with_server(() => {
     expect call("put_puppet", fox) == done
@@ -361,6 +369,13 @@ test "the viewed shot is planned first, then those that are asked for, and then 
     replies = exchange("ann", ask_for([3, 4, 5]) + [call_line(0, "view", only("s5"))], 4)
     expect ids(replies) == [0, 5, 3, 4]
     expect checkpoint().at - since.at < 41_000  // That's four plans, so s2 wasn't among them.
+  })
+}
+
+test "of the shots that are asked for, the one that was edited longest ago is planned first" {
+  with_slow_server(() => {
+    set_up(["s1", "s3", "s4", "s2"])
+    expect ids(exchange("ann", ask_for([4, 2, 3]), 3)) == [3, 4, 2]
   })
 }
 

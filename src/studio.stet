@@ -83,10 +83,11 @@ pub Studio is saved_state.Stored {
         after.shots_of(puppet).all(shot => after.is_revised(before, shot))
       })
 
-    tx.guard_rule(
+    kept_revisions = tx.keeps_rule(
       "an edit to a shot or its puppet gives the shot a new revision",
       edits_are_revisions,
     )
+    proved require kept_revisions
 
     // This is only proved, since testing it would look through a puppet's mouths for every frame.
     if not tx.skips_proof {
@@ -263,7 +264,16 @@ pub fn Studio.put_puppet(edit self, name: Name, puppet: Puppet) {
   }
 
   @puppets.put(name, puppet)
-  for shot in shots {
+  for done, shot in shots {
+    invariant @last_revision >= old @last_revision
+    invariant every other: Name {
+      shots.has(other) or @shots.row(other) == (old @shots).row(other)
+    }
+
+    invariant every earlier in shots[..done] {
+      @shots.row(earlier) is some(row) and old @last_revision < row.revision <= @last_revision
+    }
+
     invariant every other: Name { @shots.row(other)?.puppet == (old @shots).row(other)?.puppet }
 
     _ = @revise(shot)
