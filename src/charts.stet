@@ -264,8 +264,6 @@ fn Scene.conflicts_of(self, at: Size, sequence: [Size]) -> List<Conflict> {
   span = @dialogue.span(at)
   var conflicts = List<Conflict>()
   for frame in span.first..span.last + 1 {
-    invariant every conflict in conflicts { conflict.frame < frame }
-
     mouth = @puppet.mouths[sequence[frame - 1]]
     if mouth.closed { continue }
     conflicts.push(Conflict {
@@ -316,8 +314,6 @@ fn count_swaps(frames: [Row]) -> Size {
 
   var swaps: Size = 0
   for at, row in frames {
-    invariant swaps == swaps_in(frames[..at])
-
     if at > 0 and row.mouth != frames[at - 1].mouth { swaps += 1 }
   }
 

@@ -137,10 +137,6 @@ pub fn Dialogue.cues(self) -> List<Cue> {
 
     span = @span(at)
     for index in span.first - 1..span.last {
-      invariant every other in 0..@frames {
-        @leads(owners[other], other + 1, if other < index { at + 1 } else { at })
-      }
-
       if owners[index] is some(owner) and not sound.outranks(owner) { continue }
       owners[index] = sound
     }

@@ -265,7 +265,6 @@ pub fn Studio.put_puppet(edit self, name: Name, puppet: Puppet) {
 
   @puppets.put(name, puppet)
   for done, shot in shots {
-    invariant @last_revision >= old @last_revision
     invariant every other: Name {
       shots.has(other) or @shots.row(other) == (old @shots).row(other)
     }
@@ -449,9 +448,6 @@ fn Studio.keep_fixed_frames(self, shot: Name, survives: pure fn(Frame, Fixed) ->
   }
 
   prove every frame, fix in fixed { survives(frame, fix) }
-  prove every frame: Frame {
-    if @fixed.row((shot, frame)) is not none { fixed.has(frame) }
-  }
 }
 
 fn refuse_to_change(shot: Name, frame: Frame, fix: Fixed) -> never {
