@@ -79,24 +79,48 @@ name 1,000 shots in all.
 Of every chart that the planner makes:
 - Every frame has exactly one mouth, which the puppet owns. Pinned and shot frames have their own
   mouths, and the others have available ones.
-- Each frame of a sound that needs closed lips has them, or a conflict that names the sound. A
-  conflict is only reported where the lips are open and shouldn't be, and its cause is true.
-- A sound has at least one frame, however short it is. It has every frame whose middle it covers,
-  and none that it doesn't touch.
-- Its `bring` has every mouth of a frame that's still to be shot, and no others.
+- A sound falls on just the frames whose middles it covers. If there are none, it falls on one
+  frame, and no other has more of it.
+- A row names the longest sound on its frame that needs closed lips, or else the longest of all, or
+  `rest` if there's none.
+- Each frame of a sound that needs closed lips has them, or exactly one conflict with that sound's
+  name and start, the frame's mouth and the true cause. There are no other conflicts.
+- It's the cheapest by the costs above, at the shot's own `fps` and `swap_ms`. That's among all the
+  charts that keep the fixed frames, and elsewhere use available mouths and close the lips wherever
+  that's needed and possible.
+- Its `bring` has each mouth of a frame that's still to be shot, once, and no others. Its `swaps` and
+  `unmatched` are right for its rows.
+
+Of the `bring` call's list:
+- It has each mouth in the `bring` of the shots' charts, once, under its own puppet, and nothing
+  else. Each chart is the one that's kept for its shot's current revision, and no shot is skipped.
+
+Of what any call can save:
+- A shot frame is never changed or removed, and a pinned frame never gets another mouth.
+- Only `unpin` takes out a pin, and it frees just the frames that it names.
+- A pinned or shot frame keeps its shot, and that shot keeps its puppet and its frame rate. The shot
+  isn't cut short of the frame, and the puppet keeps a mouth of that name.
+- Starting from an empty server, every shot has a puppet and a dialogue, and every pinned or shot
+  frame is within its shot and has a mouth that its puppet owns.
+- An edit that changes a shot, its fixed frames or its puppet gives the shot a new revision.
 
 Of the rest:
-- No allowed sequence is cheaper than the one that the search finds. That it's given the right
-  sounds, and that its costs are the ones above, is only tested.
-- No call changes or removes a stored shot frame, or gives a pinned frame another mouth. That only
-  `unpin` removes a pin, and that a shot keeps its puppet and frame rate, is only tested.
-- While a viewed shot needs planning, the planner picks a viewed shot. Keeping track of what's being
-  viewed is only tested.
+- If `put_puppet`, `put_shot`, `pin` or `shoot` is accepted, it stores what it was given, except that
+  pinning a shot frame leaves it shot. Reading a shot for planning gives just what's stored for it.
+- While a viewed shot needs planning, the planner picks a viewed shot.
+
+The proofs cover calls that return, and take the store's library on trust.
 
 ## What's checked or tested
-Checked as it runs: every edit gives its shots new revisions, a chart is only sent for its shot's
-current revision, and a shot is only planned if its puppet owns all of its fixed mouths.
+Checked as it runs: a chart is only sent for its shot's current revision, and a shot is only planned
+if its fixed frames are within it and its puppet owns their mouths. The rules about what a call can
+save are also checked at each edit, apart from the one that starts from an empty server.
 
-Only tested: reading a shot from the store and writing its chart as JSON, the `bring` call's merged
-list, `swaps` and `unmatched`, that shooting to a chart doesn't change its mouths, that confirmed
-edits survive crashes, and that animators can work at the same time.
+Only tested:
+- Reading a call, passing its arguments to the right edit, and writing the reply as JSON.
+- That fair edits are accepted, which code a refusal has, and the quotas.
+- That planning finishes, and that the planner keeps each chart under the right shot and revision.
+- How ties are broken, the order of the lists to bring, and that shooting to a chart doesn't change
+  its mouths.
+- Keeping track of what's being viewed, and the order of the other shots.
+- That confirmed edits survive crashes, and that animators can work at the same time.
