@@ -415,6 +415,19 @@ test "a canceled call gets one reply, and stops being urgent" {
   })
 }
 
+test "a call that has been answered stops being urgent" {
+  with_slow_server(() => {
+    set_up(["s1", "s2", "s3", "s4"])
+    expect is_result(exchange("bo", [call_line(1, "bring", `{"shots":["s2","s3"]}`)], 1)[0])
+    wait(1m)
+
+    expect call("put_puppet", fox.replace("round", "pucker")) == done
+    since = checkpoint()
+    expect ids(exchange("ann", ask_for([4]), 1)) == [4]
+    expect checkpoint().at - since.at < 21_000  // That's s1, which had begun, and then s4.
+  })
+}
+
 test "the list to bring waits for all of its shots, and leaves out what's been shot" {
   with_slow_server(() => {
     set_up(["s1", "s2"])
