@@ -1,6 +1,6 @@
 // The shot that one client is viewing, and its calls that are waiting for the planner.
 import shared_state
-import ./attention { Interest }
+import ./attention { Audience, Interest }
 import ./plans { Plans, Shelf }
 import ./protocol { CallId, Charted, error_line, Kit, PackingList, Question, result_line }
 import ./puppets { Name }
@@ -13,6 +13,11 @@ const max_awaited_shots = 1_000
 data Waiting { id: CallId, question: Question }
 
 pub type Session { viewed: Name? = none, waiting: List<Waiting> = [] }
+  // Whatever changes a session tells the planner what the client wants now.
+  claim every method {
+    (@viewed == old @viewed and @waiting == old @waiting)
+      or last Audience.set_interest(interest: @interest()) returned _
+  }
 
 pub fn Session.new() -> Session { Session {} }
 
