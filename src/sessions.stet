@@ -1,6 +1,6 @@
 // The shot that one client is viewing, and its calls that are waiting for the planner.
 import shared_state
-import ./attention { Audience, Interest }
+import ./attention { Audience, Interest, Seat }
 import ./plans { Plans, Shelf }
 import ./protocol { CallId, Charted, error_line, Kit, PackingList, Question, result_line }
 import ./puppets { Name }
@@ -12,24 +12,27 @@ const max_awaited_shots = 1_000
 
 data Waiting { id: CallId, question: Question }
 
-pub type Session { viewed: Name? = none, waiting: List<Waiting> = [] }
+pub type Session { seat: Seat, viewed: Name? = none, waiting: List<Waiting> = [] }
   // Whatever changes a session tells the planner what the client wants now.
   claim every method {
     (@viewed == old @viewed and @waiting == old @waiting)
-      or last Audience.set_interest(interest: @interest()) returned _
+      or last Audience.set_interest(@seat.number, @interest()) returned _
   }
 
-pub fn Session.new() -> Session { Session {} }
+pub fn Session.new() -> Session { Session { seat: Audience.take_seat() } }
 
 pub fn Session.is_waiting(self) -> Bool { not @waiting.is_empty() }
 
-pub fn Session.interest(self) -> Interest {
+fn Session.interest(self) -> Interest {
   Interest { viewed: @viewed, awaited: @waiting.flat_map(call => call.question.shots()) }
 }
+
+fn Session.tell_planner(self) { Audience.set_interest(@seat.number, @interest()) }
 
 pub fn Session.view(edit self, studio: Studio, shot: Name?) {
   if shot is some(name) { _ = studio.shot(name) }
   @viewed = shot
+  @tell_planner()
 }
 
 pub fn Session.ask(edit self, studio: Studio, id: CallId, question: Question) {
@@ -40,11 +43,13 @@ pub fn Session.ask(edit self, studio: Studio, id: CallId, question: Question) {
   }
 
   @waiting.push(Waiting { id, question })
+  @tell_planner()
 }
 
 // Returns false if no call with that id is waiting.
 pub fn Session.cancel(edit self, id: CallId) -> Bool {
   _ = @waiting.remove(@waiting.find_where(call => call.id == id) else return false)
+  @tell_planner()
   true
 }
 
@@ -55,6 +60,7 @@ pub fn Session.has_reply(self, studio: Studio) -> Bool {
 // Returns the reply to a call that has nothing more to wait for.
 pub fn Session.next_reply(edit self, studio: Studio) -> Text? {
   call = @waiting.remove(try shared_state.read(Shelf, plans => @find_ready(plans, studio)))
+  @tell_planner()
   shared_state.read(Shelf, plans => call.answer(plans, studio)) catch refusal {
     error_line(call.id, refusal)
   }

@@ -6,7 +6,6 @@ import tasks
 import server/listener
 import server/rules
 import server/saved_state
-import ./attention { Audience }
 import ./plans { progress }
 import ./protocol {
   CallId, Done, Envelope, error_line, ListedShot, Listing, max_line_size, result_line, Revised,
@@ -27,10 +26,8 @@ pub const options: listener.Options = listener.Options {
 }
 
 pub fn handle_connection(edit connection: listener.Connection) {
-  seat = Audience.take_seat()
   var session = Session()
   loop {
-    Audience.set_interest(seat.number, session.interest())
     send_replies(edit connection, edit session)
 
     // A shutdown doesn't wait for charts, since the client can just ask again.
