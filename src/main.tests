@@ -271,6 +271,17 @@ test "an edit that can't be saved is refused, and works once there's room" {
   })
 }
 
+test "a chart isn't held back while the edits that were sent after it are saved" {
+  with_server(() => {
+    set_up(["s1"])
+    set_disk_fault(:slow(500ms))
+    edits = ["s2", "s3", "s4"].map(shot => call_line(2, "put_shot", ah_moo(shot)))
+    since = checkpoint()
+    expect ids(exchange("ann", [call_line(1, "chart", only("s1"))] + edits, 1)) == [1]
+    expect checkpoint().at - since.at < 500
+  })
+}
+
 test "charts are still planned while the disk is full" {
   with_server(() => {
     set_up(["s1"])
