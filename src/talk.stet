@@ -26,6 +26,8 @@ pub const options: listener.Options = listener.Options {
 }
 
 pub fn handle_connection(edit connection: listener.Connection) {
+  claim never uses Session.next_reply except [send_replies]
+
   var session = Session()
   loop {
     send_replies(edit connection, edit session)
@@ -101,6 +103,11 @@ fn listing(studio: Studio) -> Listing {
 
 // A send can take a while, so each reply reads the studio afresh.
 fn send_replies(edit connection: listener.Connection, edit session: Session) {
+  // No chart is left in the connection's buffer, where it would wait for later edits.
+  claim if succeeds {
+    after listener.Connection.send(_) returned _ { listener.Connection.flush returned _ }
+  }
+
   while session.next_reply(database.state()) is some(reply) { connection.send(reply) }
 }
 
