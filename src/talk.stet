@@ -108,7 +108,10 @@ fn send_replies(edit connection: listener.Connection, edit session: Session) {
     after listener.Connection.send(_) returned _ { listener.Connection.flush returned _ }
   }
 
-  while session.next_reply(database.state()) is some(reply) { connection.send(reply) }
+  while session.next_reply(database.state()) is some(reply) {
+    connection.send(reply)
+    connection.flush()
+  }
 }
 
 // A client that has closed its sending side may still be reading.
