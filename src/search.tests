@@ -19,7 +19,18 @@ test spoken {
   "A A E E O O", 12     => "a a a a o o"
   "A A E E E E O O", 12 => "a a e e e e o o"
   "A A ? ? O O", 12     => "a a o o o o"
+  "O O A", 10           => "o o o"
   "? ?", 12             => "a a"
+}
+
+test "a tie goes to the earlier swap before it goes to the mouth that's listed first" {
+  mouths = [
+    Mouth { name: "a", sounds: ["A", "E"] },
+    Mouth { name: "o", sounds: ["O"] },
+    Mouth { name: "u", sounds: ["E", "O"] },
+  ]
+  slots = "A E O".words().map(sound => Slot { sound, choice: :any_available })
+  expect Search { mouths, slots, swap_cost: 1 }.cheapest() == [0, 2, 2]
 }
 
 // The rest of this file compares the search with trying every sequence.
