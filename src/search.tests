@@ -41,11 +41,28 @@ data SmallMouth { sounds: List<Phone>, near: List<Phone>, closed: Bool, availabl
 data SmallSlot { sound: Phone, fixed: Trio?, closed: Bool }
 type SmallSlots = List<SmallSlot> where it.size <= 6
 
+fn SmallMouth.in_full(self) -> Mouth {
+  Mouth {
+    name: "m",
+    sounds: @sounds.first_items(1).map(phone => Name(phone.name)),
+    near: @near.first_items(2).map(phone => Name(phone.name)),
+    closed: @closed,
+    available: @available,
+  }
+}
+
 // Returns a choice that allows at least one of the mouths.
 fn SmallSlot.choice(self, mouths: [Mouth]) -> Choice {
   if @fixed is some(mouth) { return :only(mouth) }
   if @closed and mouths.any(mouth => mouth.available and mouth.closed) { return :any_closed }
   if mouths.any(mouth => mouth.available) { :any_available } else { :only(0) }
+}
+
+fn all_sequences(frames: Size) -> List<List<Size>> {
+  List.filled_by(
+    3.pow(frames),
+    number => List<Size>.filled_by(frames, at => number / 3.pow(at) % 3),
+  )
 }
 
 fn plain_cost(mouths: [Mouth], slots: [Slot], swap_cost: Int, sequence: [Size]) -> Int? {
@@ -73,21 +90,40 @@ test "no sequence is cheaper" (
   small_slots: SmallSlots,
   swap: Tenths,
 ) {
-  mouths = small_mouths.map(mouth => Mouth {
-    name: "m",
-    sounds: mouth.sounds.first_items(1).map(phone => Name(phone.name)),
-    near: mouth.near.first_items(2).map(phone => Name(phone.name)),
-    closed: mouth.closed,
-    available: mouth.available,
-  })
-
+  mouths = small_mouths.map(mouth => mouth.in_full())
   slots = small_slots.map(slot => Slot { sound: slot.sound.name, choice: slot.choice(mouths) })
   swap_cost = swap * 100_000
-  costs = List.filled_by(3.pow(slots.size), number => {
-    sequence = List<Size>.filled_by(slots.size, at => number / 3.pow(at) % 3)
-    plain_cost(mouths, slots, swap_cost, sequence)
-  })
+  costs = all_sequences(slots.size).map(sequence => plain_cost(mouths, slots, swap_cost, sequence))
 
   found = plain_cost(mouths, slots, swap_cost, Search { mouths, slots, swap_cost }.cheapest())
   expect found is not none and found == costs.filter_map(cost => cost).min()
+}
+
+// Each mouth that's put in, after the frame where that happens, from the last to the first.
+fn swaps_from_end(sequence: [Size]) -> List<(Size, Size)> {
+  var swaps = List<(Size, Size)>()
+  for at, mouth in reverse sequence {
+    if at == 0 or mouth != sequence[at - 1] { swaps.push((at, mouth)) }
+  }
+
+  swaps
+}
+
+// A swap that costs whole thirds of a frame makes for many ties.
+type Thirds = Int where 1 <= it <= 4
+
+test "of the cheapest sequences, it takes the earliest swaps and then the first mouths" (
+  small_mouths: [SmallMouth; 3],
+  small_slots: SmallSlots,
+  swap: Thirds,
+) {
+  mouths = small_mouths.map(mouth => mouth.in_full())
+  slots = small_slots.map(slot => Slot { sound: slot.sound.name, choice: slot.choice(mouths) })
+  swap_cost = swap * 1_000_000
+  ranks = all_sequences(slots.size).filter_map(sequence => {
+    plain_cost(mouths, slots, swap_cost, sequence).map(cost => (cost, swaps_from_end(sequence)))
+  })
+
+  (_, best) = ranks.min() else panic("every slot allows a mouth")
+  expect swaps_from_end(Search { mouths, slots, swap_cost }.cheapest()) == best
 }
