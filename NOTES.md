@@ -25,7 +25,8 @@
   most of it, or the later of two that have as much. A shared frame goes to a sound that needs
   closed lips, then to the longest, and then to the first.
 - A sound may run past the shot's last frame, but can't start after it.
-- Where costs tie, the swap comes earlier, and then the mouth that's listed first wins.
+- Where costs tie, the swap comes earlier, and then the mouth that's listed first wins. The last
+  mouth of the shot is settled first, and then each one before it.
 - A mouth that isn't available can still be pinned or shot. If it's pinned, it's listed to bring.
 - A pinned frame can only be shot with its own mouth. Pinning a shot frame to its own mouth, or
   unpinning a free frame, does nothing.

@@ -147,11 +147,15 @@ fn best_of(holds: [Hold?]) -> Hold? {
     }
 
     hold = candidate else continue
-    if best is some(leader) and leader.total <= hold.total { continue }
+    if best is some(leader) and not hold.beats(leader) { continue }
     best = hold
   }
 
   best
+}
+
+fn Hold.beats(self, other: Hold) -> Bool {
+  @total < other.total or (@total == other.total and @start < other.start)
 }
 
 fn Search.trace_back(self, bests: [Hold]) -> List<Size> {
