@@ -262,6 +262,15 @@ test "a line that isn't a call closes the connection, and the lines after it are
   })
 }
 
+test "a call whose line is never ended is refused, and isn't just dropped" {
+  with_server(() => {
+    set_up(["s1"])
+    reply = write_bytes("bo", call_line(1, "shoot", placing("s1", [(1, "shut")])).trim_end(), 1m)
+    expect is_refused(reply.bytes().utf8_lossy(), "bad_request") and reply.is_closed()
+    expect mouths_in(call("chart", only("s1"))) == "wide shut round round"
+  })
+}
+
 test "an edit that can't be saved is refused, and works once there's room" {
   with_server(() => {
     set_disk_fault(:full)
