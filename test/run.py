@@ -144,6 +144,18 @@ def try_half_close():
     assert [(reply["id"], "result" in reply) for reply in replies] == [(1, True), (2, True)]
 
 
+def try_cut_short():
+    """Wherever a client's input ends, each line that it began gets one reply."""
+    calls = b'{"id":1,"call":"chart","args":{"shot":"none"}}\r\n{"id":2,"call":"view"}\n'
+    for end in range(len(calls) + 1):
+        client, sent = Client(), calls[:end]
+        client.socket.sendall(sent)
+        client.socket.shutdown(socket.SHUT_WR)
+        *lines, unfinished = sent.split(b"\n")
+        expected = [json.loads(line)["id"] for line in lines] + ([None] if unfinished else [])
+        assert [json.loads(line).get("id") for line in client.lines] == expected, sent
+
+
 def try_oversized_calls():
     client = Client()
     mouths = [{"name": mouth_name(n)} for n in range(MOUTHS + 1)]
@@ -185,6 +197,7 @@ def main():
         chart = try_largest_shot(client, mouths)
         try_viewing(client, mouths)
         try_half_close()
+        try_cut_short()
         try_oversized_calls()
         try_many_animators(client)
 
