@@ -41,7 +41,9 @@
 - If planning a shot panics or runs out of memory, calls for it get `internal_error` until it's
   edited or the server restarts.
 - Charts are still planned and sent while the disk is full.
-- Unknown fields are refused. A line that isn't a call, or is too long, gets an error with no `id`,
-  and closes the connection.
-- A client that closes its sending side still gets its waiting replies. A shutdown drops them.
+- Unknown fields are refused. A line that isn't a call, is too long or is never ended gets an error
+  with no `id`, and closes the connection. A blank line isn't a call.
+- A line has to arrive within two minutes, with no pause of 30 seconds.
+- A client that closes its sending side still gets its waiting replies. A shutdown drops them, and
+  so does a line that closes the connection.
 - An idle connection is never timed out.

@@ -25,6 +25,8 @@ pub const options: listener.Options = listener.Options {
   limits: tasks.Limits { cpu: :per_slice(10s), memory: 64 * max_line_size },
 }
 
+const unfinished_line = Refusal { code: :bad_request, message: "a line wasn't ended by a newline" }
+
 pub fn handle_connection(edit connection: listener.Connection) {
   claim never uses Session.next_reply except [send_replies]
 
@@ -39,7 +41,9 @@ pub fn handle_connection(edit connection: listener.Connection) {
       progress,
       () => session.has_reply(database.state()),
     ) catch :closed {
-      return send_last_replies(edit connection, edit session)
+      send_last_replies(edit connection, edit session)
+      if connection.buffered_size() > 0 { connection.send(error_line(none, unfinished_line)) }
+      return
     }
 
     // The client may be speaking another protocol, so its later lines mustn't run as calls.
@@ -164,7 +168,8 @@ pub fn send_goodbye(socket: net.Conn, reason: listener.EndReason) {
   refusal = match reason {
     :full => Refusal { code: :full, message: "the server has no room for this connection" }
     :too_long => Refusal { code: :bad_request, message: "a line is over {max_line_size} bytes" }
-    :draining | :idle | :stopped(_) | :closed | :aborted => return
+    :idle => unfinished_line  // Only a line that has begun can time out.
+    :draining | :stopped(_) | :closed | :aborted => return
   }
 
   _ = Net.write(socket, error_line(none, refusal))
