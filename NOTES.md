@@ -7,6 +7,20 @@
 - **Can a pin be taken out?** The spec says that pinned frames never change, but a pin can also be
   the cause of a conflict. So `unpin` releases one, and nothing else does.
 - **Who may call?** The spec has no accounts, so whoever can reach the port can edit every shot.
+- **May a mouth be described anew once it's been shot?** Today it may, so that a mistake can be put
+  right. But marking it `closed` then clears the conflicts of frames that were shot open, and a new
+  sculpt under an old name counts as the old one. The alternative is to refuse such a `put_puppet`.
+- **Should a chart warn of a pin to a lost or broken mouth?** Today that mouth is just listed to
+  bring. The alternative is a new kind of conflict.
+- **How is a finished film cleared away?** Its shots can't be removed, so they count against the
+  server's quotas for good. Today the only way is a new data folder.
+- **May one animator's edits keep others waiting?** A viewed shot that's edited faster than it can be
+  planned holds up every shot that nobody is viewing, for as long as that lasts. The alternative is
+  to give those a turn now and then, ahead of the viewed shot.
+- **Should the part of a sound after the cut count?** Today it does, so a long sound that starts in
+  the shot's last millisecond takes the last frame from a shorter one that fills it.
+- **Should a plan that ran out of memory be tried again?** Today it takes an edit or a restart. The
+  quotas count puppets, shots and frames, and not bytes, so valid calls can fill the memory.
 
 ## Rules that must always hold
 1. Every frame of my chart has exactly one mouth, and my puppet owns it.

@@ -35,8 +35,8 @@ The last reply, with line breaks added, says that frame 1 was shot open on the M
 ```
 
 ## The protocol
-Each line is a JSON object with an `id` (any whole number), a `call` and its `args`. Each call gets
-one reply with that `id`, and either a `result` or an `error` with a `code` and a `message`.
+Each line is a JSON object with an `id` (a signed 64-bit integer), a `call` and its `args`. Each
+call gets one reply with that `id`, and either a `result` or an `error` with a `code` and a `message`.
 src/refusals.stet lists the codes. Send as many calls as you like, but keep reading. They're carried
 out in order, except that `chart` and `bring` wait for the planner without holding up later calls.
 
@@ -55,17 +55,20 @@ out in order, except that `chart` and `bring` wait for the planner without holdi
 | `remove_puppet` | `puppet` | Removes a puppet that's in no shot |
 
 An edit is on disk before it's confirmed, happens whole or not at all, and is safe to send again.
+A removal that has already happened then gets `no_such_shot` or `no_such_puppet`.
 `put_shot`, `pin`, `shoot` and `unpin` return the shot's `revision`, which its chart repeats.
 
 - **A mouth** has a `name`, and optionally the `sounds` that it was sculpted for, the `near` ones
   that it can pass for, `"closed":true` for closed lips, and `"available":false` if it's lost or
   broken. Sounds can have any names, such as ARPAbet or IPA. Silence is the sound `rest`.
-- **A dialogue** has `fps` (1 to 240, such as 24 or 23.976), a number of `frames`, and `sounds` in
-  order and without overlaps. Each has a `name`, `start_ms`, `end_ms`, and `"closed":true` if it
-  needs closed lips. Frames count from 1. For two puppets that speak in one shot, make two shots.
+- **A dialogue** has `fps` (1 to 240, with up to three decimals, as in 23.976), a number of
+  `frames`, and `sounds` in order and without overlaps. Each has a `name`, `start_ms`, `end_ms`, and
+  `"closed":true` if it needs closed lips. Frames count from 1. For two puppets that speak in one
+  shot, make two shots.
 - **A chart** has a row for each frame, which says if it's `fixed` as `pinned` or `shot`. A
   conflict's `cause` is `pinned`, `shot` or `no_closed_mouth`. `bring` has the mouths of the frames
-  that aren't shot yet, and `unmatched` the sounds that no available mouth shows or passes for.
+  that aren't shot yet, and `unmatched` the rows' sounds that no available mouth shows or passes
+  for.
 - **Swaps.** The planner takes the cheapest sequence. A frame with the wrong mouth costs its length
   in milliseconds, one with a near mouth a third of that, and a swap `swap_ms`. That's 35 by
   default, and from 1 to 10,000. Raise it for fewer swaps.
@@ -84,7 +87,8 @@ Of every chart that the planner makes:
 - A row names the longest sound on its frame that needs closed lips, or else the longest of all, or
   `rest` if there's none.
 - Each frame of a sound that needs closed lips has them, or exactly one conflict with that sound's
-  name and start, the frame's mouth and the true cause. There are no other conflicts.
+  name and start, the frame's mouth and the true cause. There are no other conflicts. Whether a
+  mouth is closed goes by the latest `put_puppet`, even on a frame that's already shot.
 - It's the cheapest by the costs above, at the shot's own `fps` and `swap_ms`. That's among all the
   charts that keep the fixed frames, and elsewhere use available mouths and close the lips wherever
   that's needed and possible.
@@ -108,6 +112,8 @@ Of the rest:
 - If `put_puppet`, `put_shot`, `pin` or `shoot` is accepted, it stores what it was given, except that
   pinning a shot frame leaves it shot. Reading a shot for planning gives just what's stored for it.
 - While a viewed shot needs planning, the planner picks a viewed shot.
+- Whenever a connection's view or waiting calls change, it reports them for the planner.
+- Once a chart or a list to bring is written, it's sent without waiting for later calls.
 
 The proofs cover calls that return, and take the store's library on trust.
 
@@ -122,5 +128,6 @@ Only tested:
 - That planning finishes, and that the planner keeps each chart under the right shot and revision.
 - How ties are broken, the order of the lists to bring, and that shooting to a chart doesn't change
   its mouths.
-- Keeping track of what's being viewed, and the order of the other shots.
+- Keeping the connections' reports, telling which shots need planning, and the order of the shots
+  that aren't being viewed.
 - That confirmed edits survive crashes, and that animators can work at the same time.
