@@ -57,15 +57,18 @@ fn set_up(shots: [Str]) {
   for shot in shots { expect is_result(call("put_shot", ah_moo(shot))) }
 }
 
-// Returns the mouths in a reply to `chart`, or the reply itself if it has none.
-fn mouths_in(reply: Str) -> Text {
+// Returns one field of each row in a reply to `chart`, or the reply itself if it has no rows.
+fn column_in(reply: Str, field: Str) -> Text {
   {
     rows = json.parse(reply).at("result").at("chart").at("frames").items()
-    rows.map(row => row.at("mouth").text()).join(" ")
+    rows.map(row => row.at(field).text()).join(" ")
   } catch _ {
     reply
   }
 }
+
+fn mouths_in(reply: Str) -> Text { column_in(reply, "mouth") }
+fn sounds_in(reply: Str) -> Text { column_in(reply, "sound") }
 
 test "a chart has a row for each frame, and survives a power failure" {
   with_server(() => {
@@ -316,6 +319,60 @@ test "a shutdown doesn't wait for an idle client" {
     send_sigterm()
     expect since.exit_codes() == [0]
     expect checkpoint().at - since.at < 1000
+  })
+}
+
+// ## Speech that runs past the cut
+
+const toothy_fox = `{"puppet":"fox","mouths":[{"name":"shut","closed":true,"sounds":["rest","M"]},`
+  + `{"name":"teeth","sounds":["F"]},{"name":"wide","sounds":["AA"]}]}`
+
+// Each sound is a name, a start and an end. Only M needs closed lips.
+fn saying(shot: Str, sounds: [(Str, Int, Int)], fps: Int = 10, frames: Int = 4) -> Text {
+  listed = sounds.map(((name, from, to)) => {
+    "\{\"name\":\"{name}\",\"start_ms\":{from},\"end_ms\":{to},\"closed\":{name == "M"}}"
+  })
+
+  shot_with(shot, "\{\"fps\":{fps},\"frames\":{frames},\"sounds\":[{listed.join(",")}]}")
+}
+
+// Puts the shot s1, and returns its chart.
+fn chart_for(sounds: [(Str, Int, Int)], fps: Int = 10, frames: Int = 4) -> Text {
+  expect call("put_puppet", toothy_fox) == done
+  expect is_result(call("put_shot", saying("s1", sounds, fps, frames)))
+  call("chart", only("s1"))
+}
+
+test "speech after the cut doesn't take the last frame" {
+  with_server(() => {
+    chart = chart_for([("F", 0, 399), ("AA", 399, 1000)])
+    expect sounds_in(chart) == "F F F F" and mouths_in(chart) == "teeth teeth teeth teeth"
+    expect chart.contains(`"swaps":0,"conflicts":[],"bring":["teeth"]`)
+  })
+}
+
+test "closed lips take the last frame, however little of their sound is before the cut" {
+  with_server(() => {
+    chart = chart_for([("F", 0, 399), ("M", 399, 1000)])
+    expect sounds_in(chart) == "F F F M" and mouths_in(chart) == "teeth teeth teeth shut"
+    expect chart.contains(`"conflicts":[]`)
+  })
+}
+
+test "of two sounds that are as long before the cut, the first wins" {
+  with_server(() => {
+    chart = chart_for([("F", 320, 360), ("AA", 360, 900)])
+    expect sounds_in(chart) == "rest rest rest F" and mouths_in(chart) == "shut shut shut teeth"
+  })
+}
+
+// The cut is at 83⅓ ms, so the AA has 13⅓ ms.
+test "the time of the cut isn't rounded" {
+  with_server(() => {
+    shorter = chart_for([("F", 57, 70), ("AA", 70, 500)], fps: 24, frames: 2)
+    expect sounds_in(shorter) == "rest AA" and mouths_in(shorter) == "shut wide"
+    longer = chart_for([("F", 56, 70), ("AA", 70, 500)], fps: 24, frames: 2)
+    expect sounds_in(longer) == "rest F" and mouths_in(longer) == "shut teeth"
   })
 }
 
