@@ -1,5 +1,5 @@
 // Plans one shot's chart.
-part proofs/charts
+part proofs/charts, proofs/conflicts
 
 import json { Json }
 import ./dialogue { Cue, Dialogue, Frame, Milliseconds, Sound }
@@ -206,6 +206,32 @@ pub fn Scene.chart(self) -> Chart {
     bring: mouths_to_bring(frames),
     unmatched: @unmatched_sounds(cues),
     frames,
+  }
+}
+
+// How far a sound runs past the cut never changes the chart.
+pub proof fn overrun_changes_no_chart(a: Scene, b: Scene) {
+  require a.puppet == b.puppet, a.swap_ms == b.swap_ms, identical(a.fixed, b.fixed)
+  require a.dialogue.is_same_until_cut(b.dialogue)
+  claim if a.chart() returns ours and b.chart() returns theirs { ours == theirs }
+
+  dialogue.overrun_changes_no_cue(a.dialogue, b.dialogue)
+  prove a.search(a.dialogue.cues()) == b.search(b.dialogue.cues())
+  if a.chart() returns ours and b.chart() returns theirs {
+    prove ours.frames == theirs.frames
+    prove ours.bring == theirs.bring
+    prove ours.unmatched == theirs.unmatched
+    prove ours.swaps == theirs.swaps
+    prove every conflict in ours.conflicts { theirs.conflicts.has(conflict) } by {
+      conflict_carries_over(a, b, conflict, theirs.frames, theirs.conflicts)
+    }
+
+    prove every conflict in theirs.conflicts { ours.conflicts.has(conflict) } by {
+      conflict_carries_over(b, a, conflict, ours.frames, ours.conflicts)
+    }
+
+    listed_alike(ours.conflicts, theirs.conflicts)
+    prove ours == theirs
   }
 }
 

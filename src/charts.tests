@@ -120,3 +120,29 @@ test "shooting any frames to the chart doesn't change it" (
 
   expect Scene { ..scene, fixed }.chart().mouths() == before.mouths()
 }
+
+table Rate | fps: dialogue.Fps {
+  slow     | 10
+  video    | 23.976
+  film     | 24
+  pal      | 25
+}
+
+// The cut comes at the end of the frame in which the last sound starts.
+test "how far a sound runs past the cut doesn't change the chart" (
+  speech: Speech,
+  rate: Rate,
+  overrun: Length,
+  has_shut: Bool,
+) {
+  var sounds = dialogue_of(speech).sounds
+  last = sounds.pop() else return
+  frames = last.start_ms * rate.fps.units / 1_000_000 + 1
+  cut_ms = (frames * 1_000_000).ceil_div(rate.fps.units)
+  results = [cut_ms, cut_ms + overrun, 20_000_000].map(end_ms => {
+    lines = Dialogue { fps: rate.fps, frames, sounds: sounds + [Sound { ..last, end_ms }] }
+    Scene { puppet: fox(has_shut), dialogue: lines, swap_ms: default_swap_ms, fixed: Map() }.chart()
+  })
+
+  expect results[1] == results[0] and results[2] == results[0]
+}

@@ -104,10 +104,17 @@ pub spec fn Dialogue.needs_closed_lips(self, frame: Int) -> Bool {
   any at in 0..@sounds.size { @sounds[at].closed and @falls_on(at, frame) }
 }
 
-// Whether a frame that both sounds fall on may go to this one.
-spec fn Sound.may_win(self, other: Sound) -> Bool {
-  (@closed and not other.closed)
-    or (@closed == other.closed and @end_ms - @start_ms >= other.end_ms - other.start_ms)
+// How much of the sound comes before the end of the last frame, in ticks.
+spec fn Dialogue.time_in_shot(self, sound: Sound) -> Int {
+  overrun = max(sound.end_ms * @fps.units - @frames * ticks_per_frame, 0)
+  (sound.end_ms - sound.start_ms) * @fps.units - overrun
+}
+
+// Whether a frame that the sounds at `at` and `other` both fall on may go to the one at `at`.
+spec fn Dialogue.may_win(self, at: Int, other: Int) -> Bool {
+  if @sounds[at].closed != @sounds[other].closed { return @sounds[at].closed }
+  lead = @time_in_shot(@sounds[at]) - @time_in_shot(@sounds[other])
+  lead > 0 or (lead == 0 and at <= other)
 }
 
 // Whether `name` is that of a sound on the frame that no other there beats, or is silence if the
@@ -116,7 +123,7 @@ pub spec fn Dialogue.is_sound_of(self, frame: Int, name: Name) -> Bool {
   if any at in 0..@sounds.size { @falls_on(at, frame) } {
     any at in 0..@sounds.size {
       @falls_on(at, frame) and @sounds[at].name == name and every other in 0..@sounds.size {
-        if @falls_on(other, frame) { @sounds[at].may_win(@sounds[other]) }
+        if @falls_on(other, frame) { @may_win(at, other) }
       }
     }
   } else {
@@ -150,15 +157,53 @@ pub fn Dialogue.cues(self) -> List<Cue> {
 
 // Whether `owner` may have the frame, going by just the sounds before `end`.
 spec fn Dialogue.leads(self, owner: Sound?, frame: Int, end: Int) -> Bool {
-  (if owner is some(sound) {
-    any at in 0..end { @falls_on(at, frame) and @sounds[at] == sound }
-  })
-    and every at in 0..end {
-      if @falls_on(at, frame) { owner is some(sound) and sound.may_win(@sounds[at]) }
+  sound = owner else return every at in 0..end { not @falls_on(at, frame) }
+  any at in 0..end {
+    @falls_on(at, frame) and @sounds[at] == sound and every other in 0..end {
+      if @falls_on(other, frame) { @may_win(at, other) }
     }
+  }
 }
 
 fn Sound.outranks(self, other: Sound) -> Bool {
   if @closed != other.closed { return @closed }
   @end_ms - @start_ms > other.end_ms - other.start_ms
+}
+
+// Whether they're the same, apart from how far a sound runs past the cut.
+pub spec fn Dialogue.is_same_until_cut(self, other: Dialogue) -> Bool {
+  @fps == other.fps
+    and @frames == other.frames
+    and @sounds.size == other.sounds.size
+    and every at, sound in @sounds {
+      twin = other.sounds[at]
+      both_reach_cut = min(sound.end_ms, twin.end_ms) * @fps.units >= @frames * ticks_per_frame
+      sound.name == twin.name
+        and sound.closed == twin.closed
+        and sound.start_ms == twin.start_ms
+        and (sound.end_ms == twin.end_ms or both_reach_cut)
+    }
+}
+
+pub proof fn overrun_changes_no_cue(a: Dialogue, b: Dialogue) {
+  require a.is_same_until_cut(b)
+  claim every at in 0..a.sounds.size { a.span(at) == b.span(at) }
+  claim a.cues() == b.cues()
+
+  prove every at in 0..a.sounds.size { a.span(at) == b.span(at) }
+  prove every index in 0..a.frames { a.cues()[index].sound == b.cues()[index].sound } by {
+    winners_agree(a, b, index + 1, a.cues()[index].sound, b.cues()[index].sound)
+  }
+
+  prove every index in 0..a.frames { a.cues()[index].closed == b.cues()[index].closed }
+}
+
+proof fn winners_agree(a: Dialogue, b: Dialogue, frame: Int, in_a: Name, in_b: Name) {
+  require a.is_same_until_cut(b), a.is_sound_of(frame, in_a), b.is_sound_of(frame, in_b)
+  claim in_a == in_b
+
+  prove every at in 0..a.sounds.size { a.falls_on(at, frame) == b.falls_on(at, frame) }
+  prove every at in 0..a.sounds.size {
+    a.time_in_shot(a.sounds[at]) == b.time_in_shot(b.sounds[at])
+  }
 }
