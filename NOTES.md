@@ -17,8 +17,6 @@
 - **May one animator's edits keep others waiting?** A viewed shot that's edited faster than it can be
   planned holds up every shot that nobody is viewing, for as long as that lasts. The alternative is
   to give those a turn now and then, ahead of the viewed shot.
-- **Should the part of a sound after the cut count?** Today it does, so a long sound that starts in
-  the shot's last millisecond takes the last frame from a shorter one that fills it.
 - **Should a plan that ran out of memory be tried again?** Today it takes an edit or a restart. The
   quotas count puppets, shots and frames, and not bytes, so valid calls can fill the memory.
 
@@ -33,12 +31,14 @@
 6. I'm never sent a chart from before an edit that the server has confirmed to me.
 7. The shot that I'm viewing is planned before background shots, and waiting for one chart doesn't
    hold up my other calls.
+8. How far a sound runs past the cut never changes my chart.
 
 ## Other rules
 - A sound falls on the frames whose middles it covers. If there are none, it gets the frame that has
   most of it, or the later of two that have as much. A shared frame goes to a sound that needs
   closed lips, then to the longest, and then to the first.
-- A sound may run past the shot's last frame, but can't start after it.
+- A sound may run past the shot's last frame, but can't start after it. Its length counts only up to
+  the end of that frame, exactly and without rounding.
 - Where costs tie, the swap comes earlier, and then the mouth that's listed first wins. The last
   mouth of the shot is settled first, and then each one before it.
 - A mouth that isn't available can still be pinned or shot. If it's pinned, it's listed to bring.

@@ -85,7 +85,9 @@ Of every chart that the planner makes:
 - A sound falls on just the frames whose middles it covers. If there are none, it falls on one
   frame, and no other has more of it.
 - A row names the longest sound on its frame that needs closed lips, or else the longest of all, or
-  `rest` if there's none.
+  `rest` if there's none. A length counts only up to the cut, which is the exact end of the shot's
+  last frame. Of two sounds that are as long, the first wins.
+- How far a sound runs past the cut changes nothing in the chart.
 - Each frame of a sound that needs closed lips has them, or exactly one conflict with that sound's
   name and start, the frame's mouth and the true cause. There are no other conflicts. Whether a
   mouth is closed goes by the latest `put_puppet`, even on a frame that's already shot.
@@ -126,8 +128,8 @@ Only tested:
 - Reading a call, passing its arguments to the right edit, and writing the reply as JSON.
 - That fair edits are accepted, which code a refusal has, and the quotas.
 - That planning finishes, and that the planner keeps each chart under the right shot and revision.
-- How ties are broken, the order of the lists to bring, and that shooting to a chart doesn't change
-  its mouths.
+- How ties between mouths are broken, the order of the lists to bring, and that shooting to a chart
+  doesn't change its mouths.
 - Keeping the connections' reports, telling which shots need planning, and the order of the shots
   that aren't being viewed.
 - That confirmed edits survive crashes, and that animators can work at the same time.

@@ -132,7 +132,7 @@ pub spec fn Dialogue.is_sound_of(self, frame: Int, name: Name) -> Bool {
 }
 
 // Returns a cue for each frame. Where short sounds share a frame, it goes to one that needs closed
-// lips, and otherwise to the longest.
+// lips, then to the longest before the cut, and then to the first.
 pub fn Dialogue.cues(self) -> List<Cue> {
   claim result.size == @frames
   claim every index in 0..@frames { result[index].closed == @needs_closed_lips(index + 1) }
@@ -144,7 +144,7 @@ pub fn Dialogue.cues(self) -> List<Cue> {
 
     span = @span(at)
     for index in span.first - 1..span.last {
-      if owners[index] is some(owner) and not sound.outranks(owner) { continue }
+      if owners[index] is some(owner) and not @outranks(sound, owner) { continue }
       owners[index] = sound
     }
   }
@@ -165,9 +165,14 @@ spec fn Dialogue.leads(self, owner: Sound?, frame: Int, end: Int) -> Bool {
   }
 }
 
-fn Sound.outranks(self, other: Sound) -> Bool {
-  if @closed != other.closed { return @closed }
-  @end_ms - @start_ms > other.end_ms - other.start_ms
+fn Dialogue.outranks(self, sound: Sound, other: Sound) -> Bool {
+  if sound.closed != other.closed { return sound.closed }
+  @ticks_before_cut(sound) > @ticks_before_cut(other)
+}
+
+// This is in ticks because the cut needn't come at a whole millisecond.
+fn Dialogue.ticks_before_cut(self, sound: Sound) -> Int {
+  min(sound.end_ms * @fps.units, @frames * ticks_per_frame) - sound.start_ms * @fps.units
 }
 
 // Whether they're the same, apart from how far a sound runs past the cut.
