@@ -1,25 +1,5 @@
 # Notes
 
-## Open questions
-- **Can a frame be shot again?** The spec says that shot frames never change, so nothing undoes a
-  `shoot`, not even a mistaken one, and a shot with such frames can't be removed. A retake is a new
-  shot with a name of its own.
-- **Can a pin be taken out?** The spec says that pinned frames never change, but a pin can also be
-  the cause of a conflict. So `unpin` releases one, and nothing else does.
-- **Who may call?** The spec has no accounts, so whoever can reach the port can edit every shot.
-- **May a mouth be described anew once it's been shot?** Today it may, so that a mistake can be put
-  right. But marking it `closed` then clears the conflicts of frames that were shot open, and a new
-  sculpt under an old name counts as the old one. The alternative is to refuse such a `put_puppet`.
-- **Should a chart warn of a pin to a lost or broken mouth?** Today that mouth is just listed to
-  bring. The alternative is a new kind of conflict.
-- **How is a finished film cleared away?** Its shots can't be removed, so they count against the
-  server's quotas for good. Today the only way is a new data folder.
-- **May one animator's edits keep others waiting?** A viewed shot that's edited faster than it can be
-  planned holds up every shot that nobody is viewing, for as long as that lasts. The alternative is
-  to give those a turn now and then, ahead of the viewed shot.
-- **Should a plan that ran out of memory be tried again?** Today it takes an edit or a restart. The
-  quotas count puppets, shots and frames, and not bytes, so valid calls can fill the memory.
-
 ## Rules that must always hold
 1. Every frame of my chart has exactly one mouth, and my puppet owns it.
 2. A frame that I've shot never changes, even after a power cut. One that I've pinned doesn't change
@@ -32,6 +12,8 @@
 7. The shot that I'm viewing is planned before background shots, and waiting for one chart doesn't
    hold up my other calls.
 8. How far a sound runs past the cut never changes my chart.
+9. Every mouth that I'm told to bring is either available or named as unavailable in that same
+   reply, and no available mouth is named so.
 
 ## Other rules
 - A sound falls on the frames whose middles it covers. If there are none, it gets the frame that has
@@ -41,7 +23,14 @@
   the end of that frame, exactly and without rounding.
 - Where costs tie, the swap comes earlier, and then the mouth that's listed first wins. The last
   mouth of the shot is settled first, and then each one before it.
-- A mouth that isn't available can still be pinned or shot. If it's pinned, it's listed to bring.
+- A mouth that isn't available can still be pinned or shot. If it's pinned, it's listed to bring,
+  and the chart and the `bring` call both name it in `unavailable`. That's no conflict, and a shot
+  frame gets no such warning.
+- A `shoot` is never undone, not even a mistaken one. A retake is a new shot.
+- Only `unpin` releases a pin.
+- There's no sign-in, so whoever can reach the port can edit every shot.
+- A mouth may be described anew after it's been shot, since that's how a mistake is put right. A new
+  sculpt should get a new name.
 - A pinned frame can only be shot with its own mouth. Pinning a shot frame to its own mouth, or
   unpinning a free frame, does nothing.
 - While a shot has fixed frames, it can't change its puppet or frame rate, or be cut short of them,
@@ -49,11 +38,15 @@
 - A puppet needs at least one available mouth.
 - Every connection's viewed shot comes first, then the shots that calls are waiting for, and then
   the rest by name. Within the first two groups, the one that was edited longest ago goes first.
+- A viewed shot goes first even when that keeps others waiting, as it does for as long as it's
+  edited faster than it can be planned.
 - A plan that has begun is finished, even if a more urgent shot turns up.
 - A waiting call gets the chart as of its reply, with any edits that were made meanwhile. So it goes
   on waiting for as long as its shot is edited faster than it can be planned.
 - If planning a shot panics or runs out of memory, calls for it get `internal_error` until it's
   edited or the server restarts.
+- The quotas count puppets, shots and frames, and not bytes.
+- Each film gets a data folder of its own, so finished shots needn't be cleared away.
 - Charts are still planned and sent while the disk is full.
 - Unknown fields are refused. A line that isn't a call, is too long or is never ended gets an error
   with no `id`, and closes the connection. A blank line isn't a call.

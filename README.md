@@ -8,6 +8,9 @@ shot that you're viewing.
     stet build
     tmp/main --listen 127.0.0.1:7400 --data data
 
+Give each film a data folder of its own. Finished shots then needn't be cleared away: they stay in
+that folder, and count only against its quotas.
+
 There's no sign-in and no TLS, so listen only where you trust everyone. To try it, in bash:
 
 ```bash
@@ -77,6 +80,10 @@ A name can have 64 bytes, a line 4 MiB, a puppet 1,000 mouths, and a shot 20,000
 sounds. The largest takes about 0.15 s to plan. The server holds 1,000 puppets, 10,000 shots and a
 million frames in all, which took 300 MB of memory with 30 mouths. A connection's waiting calls can
 name 1,000 shots in all.
+
+These quotas don't count bytes, so valid calls can still fill the memory. A plan that fails, as it
+may then, waits for an edit or a restart: `chart` and `bring` calls for its shot get
+`internal_error` until the shot or its puppet is changed, or the server is restarted.
 
 ## What's proved
 Of every chart that the planner makes:
