@@ -34,7 +34,7 @@ The last reply, with line breaks added, says that frame 1 was shot open on the M
             {"frame":4,"sound":"rest","mouth":"shut"}],
   "swaps":1,
   "conflicts":[{"frame":1,"sound":"M","start_ms":0,"mouth":"wide","cause":"shot"}],
-  "bring":["wide","shut"],"unmatched":[]}}}
+  "bring":["wide","shut"],"unmatched":[],"unavailable":[]}}}
 ```
 
 ## The protocol
@@ -71,7 +71,8 @@ A removal that has already happened then gets `no_such_shot` or `no_such_puppet`
 - **A chart** has a row for each frame, which says if it's `fixed` as `pinned` or `shot`. A
   conflict's `cause` is `pinned`, `shot` or `no_closed_mouth`. `bring` has the mouths of the frames
   that aren't shot yet, and `unmatched` the rows' sounds that no available mouth shows or passes
-  for.
+  for. `unavailable` has a `{frame, mouth}` for each pinned frame whose mouth isn't available, in
+  frame order, and is `[]` if there are none.
 - **Swaps.** The planner takes the cheapest sequence. A frame with the wrong mouth costs its length
   in milliseconds, one with a near mouth a third of that, and a swap `swap_ms`. That's 35 by
   default, and from 1 to 10,000. Raise it for fewer swaps.
@@ -103,6 +104,8 @@ Of every chart that the planner makes:
   that's needed and possible.
 - Its `bring` has each mouth of a frame that's still to be shot, once, and no others. Its `swaps` and
   `unmatched` are right for its rows.
+- Its `unavailable` has each pinned frame whose mouth isn't available, once and in frame order, and
+  no other frames. So each mouth in its `bring` is available or is named there, and never both.
 
 Of the `bring` call's list:
 - It has each mouth in the `bring` of the shots' charts, once, under its own puppet, and nothing

@@ -36,12 +36,16 @@ pub type Cause = pinned | shot | no_closed_mouth
 // A frame on which a sound needs closed lips, but which has the open `mouth`.
 pub data Conflict { frame: Frame, sound: Name, start_ms: Milliseconds, mouth: Name, cause: Cause }
 
+// A frame that's pinned to a mouth that isn't available.
+pub data UnavailablePin { frame: Frame, mouth: Name }
+
 pub data Chart is Json {
   frames: List<Row>,
   swaps: Size,
   conflicts: List<Conflict>,
   bring: List<Name>,      // The mouths of the frames that are still to be shot, by first use.
   unmatched: List<Name>,  // The sounds that no available mouth shows or passes for.
+  unavailable: List<UnavailablePin>,
 }
 
 // Whether the frame is fixed with that mouth, or isn't fixed and may be given it.
@@ -104,6 +108,17 @@ spec fn Conflict.comes_before(self, other: Conflict) -> Bool {
 
 spec fn is_still_needed(mouth: Name, frames: [Row]) -> Bool {
   any row in frames { row.mouth == mouth and row.fixed is not some(:shot) }
+}
+
+spec fn Scene.needs_warning(self, pin: UnavailablePin) -> Bool {
+  @fixed.get(pin.frame) is some(fix)
+    and fix.by is :pinned
+    and fix.mouth == pin.mouth
+    and not @puppet.is_available(pin.mouth)
+}
+
+spec fn are_in_frame_order(pins: [UnavailablePin]) -> Bool {
+  every at in 1..pins.size { pins[at - 1].frame < pins[at].frame }
 }
 
 // Whether the planner could have made `other`, which differs from `frames` only in its mouths.
@@ -175,6 +190,19 @@ pub fn Scene.chart(self) -> Chart {
 
   claim result.bring.all_distinct(mouth => mouth)
 
+  // It lists each frame that's pinned to an unavailable mouth, in order, and no others.
+  claim every pin: UnavailablePin { result.unavailable.has(pin) == @needs_warning(pin) }
+  claim are_in_frame_order(result.unavailable)
+
+  // Nobody is sent for a lost mouth without a warning, or warned of one that's there.
+  claim every mouth in result.bring {
+    @puppet.is_available(mouth) or any pin in result.unavailable { pin.mouth == mouth }
+  }
+
+  claim every pin in result.unavailable {
+    result.bring.has(pin.mouth) and not @puppet.is_available(pin.mouth)
+  }
+
   // It counts its own swaps, and lists the sounds on its rows that no available mouth suits.
   claim result.swaps == swaps_in(result.frames)
   claim every sound: Name {
@@ -200,11 +228,15 @@ pub fn Scene.chart(self) -> Chart {
     costs_no_more(self, problem, frames, sequence, other)
   }
 
+  unavailable = @unavailable_pins()
+  proof warnings_match_rows(self, frames, unavailable)
+
   Chart {
     swaps: count_swaps(frames),
     conflicts: @conflicts(sequence),
     bring: mouths_to_bring(frames),
     unmatched: @unmatched_sounds(cues),
+    unavailable,
     frames,
   }
 }
@@ -356,6 +388,47 @@ fn mouths_to_bring(frames: [Row]) -> List<Name> {
   }
 
   mouths.keys()
+}
+
+fn Scene.unavailable_pins(self) -> List<UnavailablePin> {
+  claim every pin: UnavailablePin { result.has(pin) == @needs_warning(pin) }
+  claim are_in_frame_order(result)
+
+  available = @puppet.available_names()
+  var pins = List<UnavailablePin>()
+  for frame in 1..@dialogue.frames + 1 {
+    invariant every pin: UnavailablePin {
+      pins.has(pin) == (pin.frame < frame and @needs_warning(pin))
+    }
+
+    invariant every pin in pins { pin.frame < frame }
+    invariant are_in_frame_order(pins)
+
+    fix = @fixed.get(frame) else continue
+    if fix.by is :pinned and not available.has(fix.mouth) {
+      pins.push(UnavailablePin { frame, mouth: fix.mouth })
+    }
+  }
+
+  pins
+}
+
+// A row that's still to be shot can only have an unavailable mouth by being pinned to it.
+proof fn warnings_match_rows(scene: Scene, frames: [Row], pins: [UnavailablePin]) {
+  require frames.size == scene.dialogue.frames
+  require every at, row in frames { row.frame == at + 1 and scene.permits(row) }
+  require every pin: UnavailablePin { pins.has(pin) == scene.needs_warning(pin) }
+  claim every row in frames {
+    row.fixed is some(:shot)
+      or scene.puppet.is_available(row.mouth)
+      or pins.has(UnavailablePin { frame: row.frame, mouth: row.mouth })
+  }
+
+  claim every pin in pins { is_still_needed(pin.mouth, frames) }
+
+  prove every pin in pins {
+    scene.needs_warning(pin) and frames[pin.frame - 1].mouth == pin.mouth
+  }
 }
 
 fn Scene.unmatched_sounds(self, cues: [Cue]) -> List<Name> {

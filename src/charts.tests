@@ -77,6 +77,19 @@ test "a broken mouth isn't chosen, but stays on its fixed frames" {
   expect chart.unmatched == ["M"]
 }
 
+test "pins to a broken mouth are listed in frame order, but shot frames and other pins aren't" {
+  pin = Fixed { mouth: "shut", by: :pinned }
+  fixed: List<(Frame, Fixed)> = [
+    (8, pin),
+    (4, Fixed { ..pin, by: :shot }),
+    (2, Fixed { ..pin, mouth: "wide" }),
+    (1, pin),
+  ]
+  expect ah_moo(fixed, fox(has_shut: false)).unavailable
+    == [UnavailablePin { frame: 1, mouth: "shut" }, UnavailablePin { frame: 8, mouth: "shut" }]
+  expect ah_moo(fixed).unavailable == []
+}
+
 type Phone = aa | oo | m | unknown
 type Length = Int where 1 <= it <= 150
 data Spoken { phone: Phone, gap: Bool, length: Length }

@@ -79,7 +79,8 @@ test "a chart has a row for each frame, and survives a power failure" {
     chart = `{"id":1,"result":{"shot":"s1","puppet":"fox","revision":1,"chart":{"frames":[`
       + `{"frame":1,"sound":"AA","mouth":"wide"},{"frame":2,"sound":"M","mouth":"shut"},`
       + `{"frame":3,"sound":"OO","mouth":"round"},{"frame":4,"sound":"OO","mouth":"round"}],`
-      + `"swaps":2,"conflicts":[],"bring":["wide","shut","round"],"unmatched":[]}}}`
+      + `"swaps":2,"conflicts":[],"bring":["wide","shut","round"],"unmatched":[],`
+      + `"unavailable":[]}}}`
     expect call("chart", only("s1")) == chart
 
     power_loss()
@@ -348,6 +349,7 @@ test "speech after the cut doesn't take the last frame" {
     chart = chart_for([("F", 0, 399), ("AA", 399, 1000)])
     expect sounds_in(chart) == "F F F F" and mouths_in(chart) == "teeth teeth teeth teeth"
     expect chart.contains(`"swaps":0,"conflicts":[],"bring":["teeth"]`)
+    expect chart.contains(`"unavailable":[]`)
   })
 }
 
@@ -373,6 +375,57 @@ test "the time of the cut isn't rounded" {
     expect sounds_in(shorter) == "rest AA" and mouths_in(shorter) == "shut wide"
     longer = chart_for([("F", 56, 70), ("AA", 70, 500)], fps: 24, frames: 2)
     expect sounds_in(longer) == "rest F" and mouths_in(longer) == "shut teeth"
+  })
+}
+
+// ## Pins to lost mouths
+
+fn without_wide(puppet: Str) -> Text {
+  puppet.replace(`"name":"wide"`, `"name":"wide","available":false`)
+}
+
+// The shot s1 is all F. Frames 3 and 2 are pinned to wide, which then breaks.
+fn pin_and_lose_wide() {
+  _ = chart_for([("F", 0, 400)])
+  expect is_result(call("pin", placing("s1", [(3, "wide"), (2, "wide")])))
+  expect call("put_puppet", without_wide(toothy_fox)) == done
+}
+
+test "a pin to a lost mouth is warned of until it's shot or taken out" {
+  with_server(() => {
+    pin_and_lose_wide()
+    pinned = call("chart", only("s1"))
+    expect mouths_in(pinned) == "teeth wide wide teeth"
+    expect pinned.contains(`"conflicts":[],"bring":["teeth","wide"]`)
+    expect pinned.contains(`"unavailable":[{"frame":2,"mouth":"wide"},{"frame":3,"mouth":"wide"}]`)
+
+    expect is_result(call("shoot", placing("s1", [(2, "wide")])))
+    expect call("chart", only("s1")).contains(`"unavailable":[{"frame":3,"mouth":"wide"}]`)
+
+    expect is_result(call("unpin", `{"shot":"s1","frames":[3]}`))
+    unpinned = call("chart", only("s1"))
+    expect mouths_in(unpinned) == "teeth wide teeth teeth"
+    expect unpinned.contains(`"bring":["teeth"]`) and unpinned.contains(`"unavailable":[]`)
+  })
+}
+
+test "a pin can be both a conflict and unavailable, and finding its mouth leaves the conflict" {
+  with_server(() => {
+    _ = chart_for([("M", 0, 100), ("F", 100, 400)])
+    expect call("put_puppet", without_wide(toothy_fox)) == done
+    expect is_result(call("pin", placing("s1", [(1, "wide")])))
+    conflicts = `"conflicts":[{"frame":1,"sound":"M","start_ms":0,"mouth":"wide","cause":"pinned"}]`
+    lost = call("chart", only("s1"))
+    expect lost.contains(conflicts) and lost.contains(`"unavailable":[{"frame":1,"mouth":"wide"}]`)
+
+    close("ann")
+    power_loss()
+    start([])
+    expect call("chart", only("s1")) == lost
+
+    expect call("put_puppet", toothy_fox) == done
+    found = call("chart", only("s1"))
+    expect found.contains(conflicts) and found.contains(`"unavailable":[]`)
   })
 }
 
@@ -704,6 +757,12 @@ fn Model.check_chart(self, reply: Str) {
   chart = document.at("result").at("chart")
   expect Set.of(chart.at("bring").items().map(mouth => mouth.text())) == needed
   expect chart.at("swaps").int() == shapes.chunks_by(shape => shape).size - 1
+
+  warned = chart.at("unavailable").items()
+  expect warned.all(pin => pin.at("mouth").text() == "shut")
+  expect warned.map(pin => pin.at("frame").int()) == [1, 2, 3, 4].filter(frame => {
+    @has_lost_shut and @pinned.get(frame) == :shut and not @shot.has(frame)
+  })
 
   causes = chart.at("conflicts").items().map(conflict => conflict.at("cause").text()).join(" ")
   if shapes[0] is :shut {

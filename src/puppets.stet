@@ -57,6 +57,17 @@ pub fn Puppet.positions(self) -> Map<Name, Size> {
   positions
 }
 
+pub fn Puppet.available_names(self) -> Set<Name> {
+  claim every name: Name { result.has(name) == @is_available(name) }
+
+  var names = Set<Name>()
+  for mouth in @mouths {
+    if mouth.available { names.add(mouth.name) }
+  }
+
+  names
+}
+
 // Whether there's a closed mouth that can be chosen.
 pub fn Puppet.can_close(self) -> Bool { @mouths.any(mouth => mouth.available and mouth.closed) }
 
