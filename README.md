@@ -51,7 +51,7 @@ out in order, except that `chart` and `bring` wait for the planner without holdi
 | `unpin` | `shot`, `frames`: a list of numbers | Gives pinned frames back to the planner |
 | `view` | optional `shot` | Says which shot this connection is viewing, if any |
 | `chart` | `shot` | Returns the chart, as above |
-| `bring` | `shots` | Returns `puppets`, a list of `{puppet, mouths}`, for those shots' unshot frames |
+| `bring` | `shots` | Returns `puppets`, a list of `{puppet, mouths, unavailable}`, for those shots' unshot frames |
 | `cancel` | `id` | Ends a waiting call, whose reply is then the error `canceled` |
 | `list` | | Returns `puppets`, and `shots` as a list of `{shot, puppet, revision}` |
 | `remove_shot` | `shot` | Removes a shot that has no pinned or shot frames |
@@ -73,6 +73,8 @@ A removal that has already happened then gets `no_such_shot` or `no_such_puppet`
   that aren't shot yet, and `unmatched` the rows' sounds that no available mouth shows or passes
   for. `unavailable` has a `{frame, mouth}` for each pinned frame whose mouth isn't available, in
   frame order, and is `[]` if there are none.
+- **A list to bring** has each puppet's `mouths`, including pinned ones that are lost or broken. Its
+  `unavailable` repeats those that aren't available, in the same order, and is `[]` if they all are.
 - **Swaps.** The planner takes the cheapest sequence. A frame with the wrong mouth costs its length
   in milliseconds, one with a near mouth a third of that, and a swap `swap_ms`. That's 35 by
   default, and from 1 to 10,000. Raise it for fewer swaps.
@@ -110,6 +112,8 @@ Of every chart that the planner makes:
 Of the `bring` call's list:
 - It has each mouth in the `bring` of the shots' charts, once, under its own puppet, and nothing
   else. Each chart is the one that's kept for its shot's current revision, and no shot is skipped.
+- Each puppet's `unavailable` has just those of its listed mouths that aren't available as the puppet
+  is now stored, in the same order.
 
 Of what any call can save:
 - A shot frame is never changed or removed, and a pinned frame never gets another mouth.

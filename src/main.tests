@@ -380,16 +380,20 @@ test "the time of the cut isn't rounded" {
 
 // ## Pins to lost mouths
 
-fn without_wide(puppet: Str) -> Text {
-  puppet.replace(`"name":"wide"`, `"name":"wide","available":false`)
+fn with_lost(puppet: Str, mouth: Str) -> Text {
+  puppet.replace("\"name\":\"{mouth}\"", "\"name\":\"{mouth}\",\"available\":false")
 }
 
 // The shot s1 is all F. Frames 3 and 2 are pinned to wide, which then breaks.
 fn pin_and_lose_wide() {
   _ = chart_for([("F", 0, 400)])
   expect is_result(call("pin", placing("s1", [(3, "wide"), (2, "wide")])))
-  expect call("put_puppet", without_wide(toothy_fox)) == done
+  expect call("put_puppet", with_lost(toothy_fox, "wide")) == done
 }
+
+const kit_with_lost_wide = `{"puppet":"fox","mouths":["teeth","wide"],"unavailable":["wide"]}`
+
+fn bring_reply(kits: [Text]) -> Text { "\{\"id\":1,\"result\":\{\"puppets\":[{kits.join(",")}]}}" }
 
 test "a pin to a lost mouth is warned of until it's shot or taken out" {
   with_server(() => {
@@ -398,6 +402,7 @@ test "a pin to a lost mouth is warned of until it's shot or taken out" {
     expect mouths_in(pinned) == "teeth wide wide teeth"
     expect pinned.contains(`"conflicts":[],"bring":["teeth","wide"]`)
     expect pinned.contains(`"unavailable":[{"frame":2,"mouth":"wide"},{"frame":3,"mouth":"wide"}]`)
+    expect call("bring", `{"shots":["s1"]}`) == bring_reply([kit_with_lost_wide])
 
     expect is_result(call("shoot", placing("s1", [(2, "wide")])))
     expect call("chart", only("s1")).contains(`"unavailable":[{"frame":3,"mouth":"wide"}]`)
@@ -406,13 +411,25 @@ test "a pin to a lost mouth is warned of until it's shot or taken out" {
     unpinned = call("chart", only("s1"))
     expect mouths_in(unpinned) == "teeth wide teeth teeth"
     expect unpinned.contains(`"bring":["teeth"]`) and unpinned.contains(`"unavailable":[]`)
+    expect call("bring", `{"shots":["s1"]}`)
+      == bring_reply([`{"puppet":"fox","mouths":["teeth"],"unavailable":[]}`])
+  })
+}
+
+test "one puppet's lost mouth isn't confused with another's of the same name" {
+  with_server(() => {
+    pin_and_lose_wide()
+    expect call("put_puppet", toothy_fox.replace("fox", "hen")) == done
+    expect is_result(call("put_shot", saying("s2", [("AA", 0, 400)]).replace("fox", "hen")))
+    expect call("bring", `{"shots":["s1","s2"]}`)
+      == bring_reply([kit_with_lost_wide, `{"puppet":"hen","mouths":["wide"],"unavailable":[]}`])
   })
 }
 
 test "a pin can be both a conflict and unavailable, and finding its mouth leaves the conflict" {
   with_server(() => {
     _ = chart_for([("M", 0, 100), ("F", 100, 400)])
-    expect call("put_puppet", without_wide(toothy_fox)) == done
+    expect call("put_puppet", with_lost(toothy_fox, "wide")) == done
     expect is_result(call("pin", placing("s1", [(1, "wide")])))
     conflicts = `"conflicts":[{"frame":1,"sound":"M","start_ms":0,"mouth":"wide","cause":"pinned"}]`
     lost = call("chart", only("s1"))
@@ -567,8 +584,8 @@ test "the list to bring waits for all of its shots, and leaves out what's been s
     expect is_result(call("shoot", placing("s2", [(1, "wide")])))
 
     expect exchange("ann", [call_line(1, "bring", `{"shots":["s1","s3","s2","s1"]}`)], 1) == [
-      `{"id":1,"result":{"puppets":[{"puppet":"fox","mouths":["round","shut"]},`
-        + `{"puppet":"owl","mouths":["wide","shut","round"]}]}}`,
+      `{"id":1,"result":{"puppets":[{"puppet":"fox","mouths":["round","shut"],"unavailable":[]},`
+        + `{"puppet":"owl","mouths":["wide","shut","round"],"unavailable":[]}]}}`,
     ]
     expect call("bring", `{"shots":[]}`) == `{"id":1,"result":{"puppets":[]}}`
     expect is_refused(call("bring", `{"shots":["s1","s9"]}`), "no_such_shot")
@@ -801,8 +818,9 @@ data Progress { shot: Take, first: SmallFrame, last: SmallFrame, shape: Shape, i
 type Workday = List<Progress> where it.size <= 8
 type Takes = List<Take> where it.size <= 5
 
-// Returns the reply that `bring` should give, going by just the rows of the shots' charts.
-fn list_from_charts(shots: [Take]) -> Text {
+// Returns the reply that `bring` should give, going by just the rows of the shots' charts and the
+// mouths that fox has lost.
+fn list_from_charts(shots: [Take], lost: [Text]) -> Text {
   var needed = Map<Text, List<Text>>()
   for shot in shots {
     reply = json.parse(call("chart", only(shot.name)))
@@ -812,12 +830,24 @@ fn list_from_charts(shots: [Take]) -> Text {
     }
   }
 
-  kits =
-    needed.map((puppet, mouths) => "\{\"puppet\":\"{puppet}\",\"mouths\":{json.encode(mouths)}}")
-  "\{\"id\":1,\"result\":\{\"puppets\":[{kits.join(",")}]}}"
+  bring_reply(needed.map((puppet, mouths) => {
+    unavailable = mouths.filter(mouth => puppet == "fox" and lost.has(mouth))
+    json.object()
+      .put("puppet", puppet)
+      .put("mouths", mouths)
+      .put("unavailable", unavailable)
+      .finish()
+  }))
 }
 
-test "the list to bring has just the mouths of the shots' unshot frames" (
+fn check_lists(asked: [Take], lost: [Text]) {
+  for shots in [asked, Take.all[..]] {
+    names = json.encode(shots.map(shot => Text(shot.name)))
+    expect call("bring", "\{\"shots\":{names}}") == list_from_charts(shots, lost)
+  }
+}
+
+test "the list to bring has just the mouths of the shots' unshot frames, and names lost ones" (
   day: Workday,
   asked: Takes,
 ) {
@@ -831,10 +861,15 @@ test "the list to bring has just the mouths of the shots' unshot frames" (
       frames = [1, 2, 3, 4].filter(frame => step.first <= frame <= max(step.first, step.last))
       placements = placing(step.shot.name, frames.map(frame => (frame, step.shape.name)))
       _ = call(if step.is_pin { "pin" } else { "shoot" }, placements)  // It may be refused.
-      for shots in [asked[..], Take.all[..]] {
-        names = json.encode(shots.map(shot => Text(shot.name)))
-        expect call("bring", "\{\"shots\":{names}}") == list_from_charts(shots)
-      }
+      check_lists(asked, [])
+    }
+
+    var lost = List<Text>(), puppet = Text(fox)
+    for mouth in ["round", "shut"] {
+      lost.push(mouth)
+      puppet = with_lost(puppet, mouth)
+      expect call("put_puppet", puppet) == done
+      check_lists(asked, lost)
     }
   })
 }

@@ -90,7 +90,7 @@ pub data Revised is Json { revision: Revision }
 pub data Charted is Json { shot: Name, puppet: Name, revision: Revision, chart: Chart }
 pub data ListedShot { shot: Name, puppet: Name, revision: Revision }
 pub data Listing is Json { puppets: List<Name>, shots: List<ListedShot> }
-pub data Kit { puppet: Name, mouths: List<Name> }
+pub data Kit { puppet: Name, mouths: List<Name>, unavailable: List<Name> }
 pub data PackingList is Json { puppets: List<Kit> }
 
 data Failure is Json { id: CallId?, error: Refusal }

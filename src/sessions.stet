@@ -92,6 +92,12 @@ spec fn packs(kits: [Kit], puppet: Name, mouth: Name) -> Bool {
   any kit in kits { kit.puppet == puppet and kit.mouths.has(mouth) }
 }
 
+// Whether it names as unavailable just those of its mouths that are so now, in the same order.
+spec fn warns_truly(studio: Studio, kit: Kit) -> Bool {
+  studio.puppets.row(kit.puppet) is some(puppet)
+    and kit.unavailable == kit.mouths.filter(mouth => not puppet.is_available(mouth))
+}
+
 // Two puppets may have mouths of the same name, so each gets a list of its own.
 fn packing_list(plans: Plans, studio: Studio, shots: [Name]) -> PackingList {
   // The list has every mouth that one of the shots needs, under its own puppet, and no others.
@@ -107,6 +113,11 @@ fn packing_list(plans: Plans, studio: Studio, shots: [Name]) -> PackingList {
     result.puppets.all_distinct(kit => kit.puppet) and every kit in result.puppets {
       not kit.mouths.is_empty() and kit.mouths.all_distinct(mouth => mouth)
     }
+  }
+
+  // Nobody is sent for a lost mouth without a warning, or warned of one that's there.
+  claim if succeeds {
+    every kit in result.puppets { warns_truly(studio, kit) }
   }
 
   // A shot with no chart is never just left out.
@@ -126,7 +137,7 @@ fn packing_list(plans: Plans, studio: Studio, shots: [Name]) -> PackingList {
     pack(edit kits, shot.puppet, plans.chart(name, shot.revision).bring)
   }
 
-  PackingList { puppets: listed(kits) }
+  PackingList { puppets: listed(studio, kits) }
 }
 
 // Each puppet's mouths, in order of first use.
@@ -145,10 +156,16 @@ fn pack(edit kits: Kits, owner: Name, needed: [Name]) {
   if not needed.is_empty() { kits.get_or_insert(owner, Set()).extend(needed) }
 }
 
-fn listed(kits: Kits) -> List<Kit> {
+fn listed(studio: Studio, kits: Kits) -> List<Kit> {
   claim every puppet: Name, mouth: Name {
     packs(result, puppet, mouth) == holds(kits, puppet, mouth)
   }
 
-  kits.entry_list().map(entry => Kit { puppet: entry.key, mouths: entry.value.keys() })
+  kits.entry_list().map(entry => kit_for(studio, entry.key, entry.value.keys()))
+}
+
+fn kit_for(studio: Studio, puppet: Name, take mouths: List<Name>) -> Kit {
+  available = studio.puppets.read(puppet, owner => owner.available_names())
+    else panic("every shot has a puppet")
+  Kit { puppet, unavailable: mouths.filter(mouth => not available.has(mouth)), mouths }
 }

@@ -129,7 +129,7 @@ def try_viewing(client, mouths):
         kits = client.call("bring", shots=shots)["puppets"]
     # The shots are all alike, so together they need just what one of them does.
     needed = dict.fromkeys(row["mouth"] for row in viewed["result"]["chart"]["frames"])
-    assert kits == [{"puppet": "fox", "mouths": list(needed)}]
+    assert kits == [{"puppet": "fox", "mouths": list(needed), "unavailable": []}]
     for shot in shots:
         client.call("remove_shot", shot=shot)
     client.call("put_puppet", puppet="fox", mouths=mouths)
