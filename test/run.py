@@ -135,6 +135,28 @@ def try_viewing(client, mouths):
     client.call("put_puppet", puppet="fox", mouths=mouths)
 
 
+def try_lost_mouths(client, mouths):
+    """Every frame is pinned, the last one first, and then all the mouths but one are lost."""
+    pins = [{"frame": n + 1, "mouth": mouth_name(MOUTHS - 1 - n % MOUTHS)} for n in range(FRAMES)]
+    kept = mouth_name(0)
+    client.call("put_puppet", puppet="hen", mouths=mouths)
+    client.call("put_shot", shot="breakage", puppet="hen", dialogue=largest_dialogue())
+    client.call("pin", shot="breakage", frames=pins[::-1])
+    broken = [{**mouth, "available": mouth["name"] == kept} for mouth in mouths]
+    client.call("put_puppet", puppet="hen", mouths=broken)
+
+    with timed("chart a shot that's pinned to lost mouths"):
+        chart = client.call("chart", shot="breakage")["chart"]
+    check_chart(chart, mouths, pins)
+    assert chart["unavailable"] == [pin for pin in pins if pin["mouth"] != kept]
+
+    with timed("list its mouths"):
+        kits = client.call("bring", shots=["breakage"])["puppets"]
+    needed = [pin["mouth"] for pin in pins[:MOUTHS]]
+    lost = [name for name in needed if name != kept]
+    assert kits == [{"puppet": "hen", "mouths": needed, "unavailable": lost}]
+
+
 def try_half_close():
     client = Client()
     shot = {"shot": "last-word", "puppet": "fox", "dialogue": largest_dialogue()}
@@ -196,6 +218,7 @@ def main():
         client = Client()
         chart = try_largest_shot(client, mouths)
         try_viewing(client, mouths)
+        try_lost_mouths(client, mouths)
         try_half_close()
         try_cut_short()
         try_oversized_calls()
