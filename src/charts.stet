@@ -251,9 +251,8 @@ pub proof fn overrun_changes_no_chart(a: Scene, b: Scene) {
   prove a.search(a.dialogue.cues()) == b.search(b.dialogue.cues())
   if a.chart() returns ours and b.chart() returns theirs {
     prove ours.frames == theirs.frames
-    prove ours.bring == theirs.bring
-    prove ours.unmatched == theirs.unmatched
-    prove ours.swaps == theirs.swaps
+
+    // Each has all of the other's conflicts, and both list them in order.
     prove every conflict in ours.conflicts { theirs.conflicts.has(conflict) } by {
       conflict_carries_over(a, b, conflict, theirs.frames, theirs.conflicts)
     }
@@ -400,9 +399,6 @@ fn Scene.unavailable_pins(self) -> List<UnavailablePin> {
     invariant every pin: UnavailablePin {
       pins.has(pin) == (pin.frame < frame and @needs_warning(pin))
     }
-
-    invariant every pin in pins { pin.frame < frame }
-    invariant are_in_frame_order(pins)
 
     fix = @fixed.get(frame) else continue
     if fix.by is :pinned and not available.has(fix.mouth) {

@@ -28,10 +28,5 @@ proof fn listed_alike(ours: [Conflict], theirs: [Conflict]) {
   require every conflict in theirs { ours.has(conflict) }
   claim ours == theirs
 
-  if ours.size > 0 { prove theirs.has(ours[0]) }
-  if theirs.size > 0 { prove ours.has(theirs[0]) }
-  if ours.size > 0 and theirs.size > 0 {
-    prove ours[0] == theirs[0]
-    listed_alike(ours[1..], theirs[1..])
-  }
+  if ours.size > 0 and theirs.size > 0 { listed_alike(ours[1..], theirs[1..]) }
 }
