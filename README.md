@@ -112,8 +112,8 @@ Of every chart that the planner makes:
 Of the `bring` call's list:
 - It has each mouth in the `bring` of the shots' charts, once, under its own puppet, and nothing
   else. Each chart is the one that's kept for its shot's current revision, and no shot is skipped.
-- Each puppet's `unavailable` has just those of its listed mouths that aren't available as the puppet
-  is now stored, in the same order.
+- Each puppet's `unavailable` has just those of its listed mouths that aren't available as the
+  puppet is now stored, in the same order.
 
 Of what any call can save:
 - A shot frame is never changed or removed, and a pinned frame never gets another mouth.
