@@ -7,25 +7,38 @@
 3. A sound that needs closed lips gets them on each of its frames, however short it is, or the chart
    tells me what's in the way. It never reports a conflict that isn't there.
 4. If I bring the listed mouths to the set, I have every one that I need, and no spare ones.
-5. The chart follows the sounds with few swaps, and shooting to the chart doesn't change it.
+5. The chart follows the sounds with few swaps. Shooting to the chart, even half a pose, is accepted
+   and changes none of its mouths.
 6. I'm never sent a chart from before an edit that the server has confirmed to me.
 7. The shot that I'm viewing is planned before background shots, and waiting for one chart doesn't
    hold up my other calls.
 8. How far a sound runs past the cut never changes my chart.
 9. Every mouth that I'm told to bring is either available or named as unavailable in that same
    reply, and no available mouth is named so.
+10. The mouth never changes within a pose, whatever I pin, shoot or edit.
+11. No chart that keeps to my poses and fixed frames, and elsewhere uses available mouths and closes
+    the lips where needed and possible, is cheaper than mine.
 
 ## Other rules
-- A sound falls on the frames whose middles it covers. If there are none, it gets the frame that has
-  most of it, or the later of two that have as much. A shared frame goes to a sound that needs
-  closed lips, then to the longest, and then to the first.
+- A sound falls on the poses whose middles it covers, exactly and without rounding. If there are
+  none, it gets the pose that has most of it, or the later of two that have as much. Its frames are
+  all the frames of its poses, for closed lips and conflicts too.
+- A shared pose goes to a sound that needs closed lips, then to the longest, and then to the first.
+  All of its rows name the winner.
 - A sound may run past the shot's last frame, but can't start after it. Its length counts only up to
   the end of that frame, exactly and without rounding.
 - Where costs tie, the swap comes earlier, and then the mouth that's listed first wins. The last
   mouth of the shot is settled first, and then each one before it.
-- A mouth that isn't available can still be pinned or shot. If it's pinned, it's listed to bring,
-  and the chart and the `bring` call both name it in `unavailable`. That's no conflict, and a shot
-  frame gets no such warning.
+- A mouth that isn't available can still be pinned or shot, and its whole pose then has it. While
+  any of those frames isn't shot, it's listed to bring, and the chart and the `bring` call both name
+  it in `unavailable`. That's no conflict, and a shot frame gets no such warning.
+- `put_steps` is refused first for malformed steps, then for an unknown shot, then for a step past
+  the last frame, and then for two mouths fixed in one pose.
+- If a pinned frame and a shot one are both in an edit's way, its refusal may name either.
+- Steps can change over shot frames. Those keep their mouths, but their rows' `pose` and `sound`, and
+  their conflicts, follow the new steps.
+- Steps are kept as they're sent, even one that changes no pose. So a shot with the step 1 on 1 has
+  `steps` and `pose` in its chart.
 - A `shoot` is never undone, not even a mistaken one. A retake is a new shot.
 - Only `unpin` releases a pin.
 - There's no sign-in, so whoever can reach the port can edit every shot.
