@@ -19,7 +19,8 @@ table frame_cost(fit: Fit) -> Int {
 // The mouths that a frame may have.
 pub type Choice = only(Size) | any_closed | any_available
 
-pub data Slot { sound: Name, choice: Choice }
+// A frame that `continues_pose` has to keep the mouth of the one before it.
+pub data Slot { sound: Name, choice: Choice, continues_pose: Bool = false }
 
 pub data Search { mouths: [Mouth], slots: List<Slot>, swap_cost: SwapCost }
   where slots.size <= max_frames
@@ -39,8 +40,18 @@ pub spec fn Search.is_solvable(self) -> Bool {
   }
 }
 
+pub spec fn Search.has_one_choice_per_pose(self) -> Bool {
+  every frame, slot in @slots {
+    if slot.continues_pose { frame > 0 and slot.choice == @slots[frame - 1].choice }
+  }
+}
+
 pub spec fn Search.is_solution(self, sequence: [Size]) -> Bool {
-  sequence.size == @slots.size and every frame in 0..@slots.size { @allows(frame, sequence[frame]) }
+  sequence.size == @slots.size
+    and (every frame in 0..@slots.size { @allows(frame, sequence[frame]) })
+    and every frame in 1..@slots.size {
+      if @slots[frame].continues_pose { sequence[frame] == sequence[frame - 1] }
+    }
 }
 
 pub spec fn Search.misfit(self, frame: Int, mouth: Size) -> Int {
@@ -67,7 +78,7 @@ data Hold { mouth: Size, start: Size, total: Int }
 // then to the mouth that's listed first. That order mustn't depend on which frames are fixed, or
 // shooting to a chart could change the rest of it.
 pub fn Search.cheapest(self) -> List<Size> {
-  proved require @is_solvable()
+  proved require @is_solvable(), @has_one_choice_per_pose()
   claim @is_solution(result)
   claim every other: List<Size> {
     if @is_solution(other) {
@@ -92,7 +103,12 @@ pub fn Search.cheapest(self) -> List<Size> {
     }
 
     row = fits.get(slot.sound) else panic("the table has every slot's sound")
-    @add_frame(edit holds, frame, row, (bests.last()?.total else 0) + @swap_cost)
+    if slot.continues_pose {
+      hold_over(edit holds, row)
+    } else {
+      @add_frame(edit holds, frame, row, (bests.last()?.total else 0) + @swap_cost)
+    }
+
     bests.push(best_of(holds) else panic("every slot allows a mouth"))
   }
 
@@ -129,8 +145,25 @@ fn Search.add_frame(self, edit holds: [Hold?], frame: Size, fits: [Fit], swapped
 // Adds a frame to whichever is cheaper: holding the mouth over, or swapping it in.
 fn extended(held: Hold?, swapped: Hold, fit: Fit) -> Hold {
   hold = if held is some(kept) and kept.total <= swapped.total { kept } else { swapped }
-  Hold { ..hold, total: hold.total + frame_cost(fit) }
+  hold.with_frame(fit)
 }
+
+// Adds a frame on which no mouth can be swapped in.
+fn hold_over(edit holds: [Hold?], fits: [Fit]) {
+  require fits.size == holds.size
+  claim every mouth in 0..holds.size {
+    match (old holds)[mouth] {
+      some(held) => holds[mouth] == some(held.with_frame(fits[mouth]))
+      none => holds[mouth] is none
+    }
+  }
+
+  for mouth, edit hold in holds {
+    if hold is some(held) { hold = held.with_frame(fits[mouth]) }
+  }
+}
+
+fn Hold.with_frame(self, fit: Fit) -> Hold { Hold { ..self, total: @total + frame_cost(fit) } }
 
 fn best_of(holds: [Hold?]) -> Hold? {
   claim if result is some(best) {

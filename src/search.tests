@@ -33,12 +33,23 @@ test "a tie goes to the earlier swap before it goes to the mouth that's listed f
   expect Search { mouths, slots, swap_cost: 1 }.cheapest() == [0, 2, 2]
 }
 
+test "a mouth is held through a pose, and pays for each frame that it doesn't fit" {
+  mouths = [Mouth { name: "a", sounds: ["A"] }, Mouth { name: "o", sounds: ["O"] }]
+  sounds = "A A O O A A".words().list()
+  slots = List.filled_by(6, at => {
+    Slot { sound: sounds[at], choice: :any_available, continues_pose: at % 2 == 1 }
+  })
+
+  expect Search { mouths, slots, swap_cost: wrong_frame_cost - 1 }.cheapest() == [0, 0, 1, 1, 0, 0]
+  expect Search { mouths, slots, swap_cost: wrong_frame_cost + 1 }.cheapest() == [0, 0, 0, 0, 0, 0]
+}
+
 // The rest of this file compares the search with trying every sequence.
 
 type Phone = a | b | c
 type Trio = Size where it < 3
 data SmallMouth { sounds: List<Phone>, near: List<Phone>, closed: Bool, available: Bool }
-data SmallSlot { sound: Phone, fixed: Trio?, closed: Bool }
+data SmallSlot { sound: Phone, fixed: Trio?, closed: Bool, continues_pose: Bool }
 type SmallSlots = List<SmallSlot> where it.size <= 6
 
 fn SmallMouth.in_full(self) -> Mouth {
@@ -56,6 +67,20 @@ fn SmallSlot.choice(self, mouths: [Mouth]) -> Choice {
   if @fixed is some(mouth) { return :only(mouth) }
   if @closed and mouths.any(mouth => mouth.available and mouth.closed) { return :any_closed }
   if mouths.any(mouth => mouth.available) { :any_available } else { :only(0) }
+}
+
+// All the frames of a pose get the choice of its first.
+fn slots_of(small_slots: SmallSlots, mouths: [Mouth], has_poses: Bool) -> List<Slot> {
+  var slots = List<Slot>()
+  for slot in small_slots {
+    if has_poses and slot.continues_pose and slots.last()?.choice is some(choice) {
+      slots.push(Slot { sound: slot.sound.name, choice, continues_pose: true })
+    } else {
+      slots.push(Slot { sound: slot.sound.name, choice: slot.choice(mouths) })
+    }
+  }
+
+  slots
 }
 
 fn all_sequences(frames: Size) -> List<List<Size>> {
@@ -79,7 +104,10 @@ fn plain_cost(mouths: [Mouth], slots: [Slot], swap_cost: Int, sequence: [Size]) 
       total += if mouth.near.has(slot.sound) { 1_000_000 } else { 3_000_000 }
     }
 
-    if at > 0 and sequence[at] != sequence[at - 1] { total += swap_cost }
+    if at > 0 and sequence[at] != sequence[at - 1] {
+      if slot.continues_pose { return none }
+      total += swap_cost
+    }
   }
 
   total
@@ -91,7 +119,7 @@ test "no sequence is cheaper" (
   swap: Tenths,
 ) {
   mouths = small_mouths.map(mouth => mouth.in_full())
-  slots = small_slots.map(slot => Slot { sound: slot.sound.name, choice: slot.choice(mouths) })
+  slots = slots_of(small_slots, mouths, has_poses: each(false, true))
   swap_cost = swap * 100_000
   costs = all_sequences(slots.size).map(sequence => plain_cost(mouths, slots, swap_cost, sequence))
 
@@ -118,7 +146,7 @@ test "of the cheapest sequences, it takes the earliest swaps and then the first 
   swap: Thirds,
 ) {
   mouths = small_mouths.map(mouth => mouth.in_full())
-  slots = small_slots.map(slot => Slot { sound: slot.sound.name, choice: slot.choice(mouths) })
+  slots = slots_of(small_slots, mouths, has_poses: each(false, true))
   swap_cost = swap * 1_000_000
   ranks = all_sequences(slots.size).filter_map(sequence => {
     plain_cost(mouths, slots, swap_cost, sequence).map(cost => (cost, swaps_from_end(sequence)))
