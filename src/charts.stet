@@ -59,7 +59,7 @@ spec fn Scene.permits(self, row: Row) -> Bool {
 // Whether each frame of the sound at `at` has closed lips, or else a conflict that names the sound.
 spec fn Scene.closes_or_reports(self, at: Size, frames: [Row], conflicts: [Conflict]) -> Bool {
   sound = @dialogue.sounds[at]
-  every frame in @dialogue.span(at).first..@dialogue.span(at).last + 1 {
+  every frame in @dialogue.span([], at).first..@dialogue.span([], at).last + 1 {
     @puppet.is_closed(frames[frame - 1].mouth)
       or any conflict in conflicts { conflict.is_for(sound, frame) }
   }
@@ -73,7 +73,7 @@ spec fn Conflict.is_for(self, sound: Sound, frame: Int) -> Bool {
 spec fn Scene.has_sound_for(self, conflict: Conflict) -> Bool {
   any at, sound in @dialogue.sounds {
     sound.closed
-      and @dialogue.falls_on(at, conflict.frame)
+      and @dialogue.falls_on([], at, conflict.frame)
       and conflict.is_for(sound, conflict.frame)
   }
 }
@@ -125,7 +125,7 @@ spec fn are_in_frame_order(pins: [UnavailablePin]) -> Bool {
 spec fn Scene.could_replace(self, frames: [Row], other: [Row]) -> Bool {
   other.size == frames.size and every at, row in other {
     must_close =
-      row.fixed is none and @dialogue.needs_closed_lips(row.frame) and @has_closed_mouth()
+      row.fixed is none and @dialogue.needs_closed_lips([], row.frame) and @has_closed_mouth()
     row.frame == frames[at].frame
       and row.sound == frames[at].sound
       and @permits(row)
@@ -164,7 +164,7 @@ pub fn Scene.chart(self) -> Chart {
   claim every at, row in result.frames { row.frame == at + 1 and @puppet.owns(row.mouth) }
 
   // Each row names the sound that has its frame.
-  claim every row in result.frames { @dialogue.is_sound_of(row.frame, row.sound) }
+  claim every row in result.frames { @dialogue.is_sound_of([], row.frame, row.sound) }
 
   // Shot and pinned frames never change, and the others never get a mouth that's unavailable.
   claim every row in result.frames { @permits(row) }
@@ -210,7 +210,7 @@ pub fn Scene.chart(self) -> Chart {
       == (not has_match(@puppet.mouths, sound) and any row in result.frames { row.sound == sound })
   }
 
-  cues = @dialogue.cues()
+  cues = @dialogue.cues([])
   problem = @search(cues)
   sequence = problem.cheapest()
   frames = List.filled_by(cues.size, at => Row {
@@ -247,8 +247,8 @@ pub proof fn overrun_changes_no_chart(a: Scene, b: Scene) {
   require a.dialogue.is_same_until_cut(b.dialogue)
   claim if a.chart() returns ours and b.chart() returns theirs { ours == theirs }
 
-  dialogue.overrun_changes_no_cue(a.dialogue, b.dialogue)
-  prove a.search(a.dialogue.cues()) == b.search(b.dialogue.cues())
+  dialogue.overrun_changes_no_cue(a.dialogue, b.dialogue, [])
+  prove a.search(a.dialogue.cues([])) == b.search(b.dialogue.cues([]))
   if a.chart() returns ours and b.chart() returns theirs {
     prove ours.frames == theirs.frames
 
@@ -290,7 +290,7 @@ fn choose(fixed: Fixed?, positions: Map<Name, Size>, should_close: Bool) -> Choi
 fn Scene.conflicts(self, sequence: [Size]) -> List<Conflict> {
   claim every at, sound in @dialogue.sounds {
     if sound.closed {
-      @reports_open_frames(at, @dialogue.span(at).last + 1, sequence, result)
+      @reports_open_frames(at, @dialogue.span([], at).last + 1, sequence, result)
     }
   }
 
@@ -312,13 +312,13 @@ fn Scene.conflicts(self, sequence: [Size]) -> List<Conflict> {
 
 fn Scene.conflicts_of(self, at: Size, sequence: [Size]) -> List<Conflict> {
   require at < @dialogue.sounds.size and @dialogue.sounds[at].closed
-  claim @reports_open_frames(at, @dialogue.span(at).last + 1, sequence, result)
+  claim @reports_open_frames(at, @dialogue.span([], at).last + 1, sequence, result)
   claim every conflict in result { @was_found(conflict, sequence) }
   claim every conflict in result { conflict.start_ms == @dialogue.sounds[at].start_ms }
   claim are_listed_once(result)
 
   sound = @dialogue.sounds[at]
-  span = @dialogue.span(at)
+  span = @dialogue.span([], at)
   var conflicts = List<Conflict>()
   for frame in span.first..span.last + 1 {
     mouth = @puppet.mouths[sequence[frame - 1]]
@@ -346,7 +346,7 @@ spec fn Scene.reports_open_frames(
   sequence: [Size],
   conflicts: [Conflict],
 ) -> Bool {
-  every frame in @dialogue.span(at).first..end {
+  every frame in @dialogue.span([], at).first..end {
     @mouth_on(frame, sequence)?.closed == true
       or any conflict in conflicts { conflict.is_for(@dialogue.sounds[at], frame) }
   }

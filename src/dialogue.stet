@@ -1,5 +1,6 @@
-// A shot's timed sounds, and the frames on which they fall.
+// A shot's timed sounds, and the poses on which they fall.
 import json { Json }
+import ./poses { pose_of, Steps }
 import ./puppets { Name }
 
 pub const max_frames = 20_000  // Nearly 14 minutes, at 24 frames a second.
@@ -42,66 +43,81 @@ fn are_in_order(sounds: [Sound]) -> Bool {
 // A range of frames, which includes both ends.
 pub data Span { first: Frame, last: Frame } where first <= last
 
-// Whether the middle of the frame falls within the sound.
-pub spec fn Dialogue.is_heard_on(self, sound: Sound, frame: Int) -> Bool {
-  middle = frame * ticks_per_frame - ticks_per_frame / 2
+// Whether the middle of the pose falls within the sound.
+pub spec fn Dialogue.is_heard_on(self, sound: Sound, pose: Span) -> Bool {
+  length = (pose.last - pose.first + 1) * ticks_per_frame
+  middle = pose.last * ticks_per_frame - length / 2
   sound.start_ms * @fps.units <= middle < sound.end_ms * @fps.units
 }
 
-// Whether any part of the frame falls within the sound.
-pub spec fn Dialogue.overlaps(self, sound: Sound, frame: Int) -> Bool {
-  sound.start_ms * @fps.units < frame * ticks_per_frame
-    and (frame - 1) * ticks_per_frame < sound.end_ms * @fps.units
+// Whether any part of the pose falls within the sound.
+pub spec fn Dialogue.overlaps(self, sound: Sound, pose: Span) -> Bool {
+  sound.start_ms * @fps.units < pose.last * ticks_per_frame
+    and (pose.first - 1) * ticks_per_frame < sound.end_ms * @fps.units
 }
 
-// How much of the sound falls within the frame, in ticks. It's 0 or less if none does.
-pub spec fn Dialogue.share(self, sound: Sound, frame: Int) -> Int {
-  min(sound.end_ms * @fps.units, frame * ticks_per_frame)
-    - max(sound.start_ms * @fps.units, (frame - 1) * ticks_per_frame)
+// How much of the sound falls within the pose, in ticks. It's 0 or less if none does.
+pub spec fn Dialogue.share(self, sound: Sound, pose: Span) -> Int {
+  min(sound.end_ms * @fps.units, pose.last * ticks_per_frame)
+    - max(sound.start_ms * @fps.units, (pose.first - 1) * ticks_per_frame)
 }
 
-// Returns the frames whose middles fall within one of the shot's sounds. A sound that's too short
-// to reach any gets the frame that has most of it, so a quick "p" is never lost.
-pub fn Dialogue.span(self, at: Size) -> Span {
+pub fn Dialogue.pose(self, steps: Steps, frame: Frame) -> Span {
+  require frame <= @frames
+
+  pose_of(steps, @frames, frame)
+}
+
+// Returns the frames of the poses whose middles fall within one of the shot's sounds. A sound
+// that's too short to reach any gets the pose that has most of it, so a quick "p" is never lost.
+pub fn Dialogue.span(self, steps: Steps, at: Size) -> Span {
   require at < @sounds.size
   claim result.last <= @frames
   claim every frame in 1..@frames + 1 {
-    if @is_heard_on(@sounds[at], frame) { result.first <= frame <= result.last }
+    if @is_heard_on(@sounds[at], @pose(steps, frame)) { result.first <= frame <= result.last }
   }
 
-  claim every frame in result.first..result.last + 1 { @overlaps(@sounds[at], frame) }
+  claim every frame in result.first..result.last + 1 { @overlaps(@sounds[at], @pose(steps, frame)) }
 
-  // A sound that reaches a middle has no other frames.
-  claim if any frame in 1..@frames + 1 { @is_heard_on(@sounds[at], frame) } {
-    every frame in result.first..result.last + 1 { @is_heard_on(@sounds[at], frame) }
+  // A sound that reaches a middle has no other poses. Of two that have as much, the later wins.
+  claim if any frame in 1..@frames + 1 { @is_heard_on(@sounds[at], @pose(steps, frame)) } {
+    every frame in result.first..result.last + 1 { @is_heard_on(@sounds[at], @pose(steps, frame)) }
   } else {
-    result.first == result.last and every frame in 1..@frames + 1 {
-      @share(@sounds[at], frame) <= @share(@sounds[at], result.first)
+    result == @pose(steps, result.first) and every frame in 1..@frames + 1 {
+      lead = @share(@sounds[at], result) - @share(@sounds[at], @pose(steps, frame))
+      lead > 0 or (lead == 0 and frame <= result.last)
     }
   }
 
   start = @sounds[at].start_ms * @fps.units
   end = @sounds[at].end_ms * @fps.units
-  first = middles_before(start) + 1
-  last = min(middles_before(end), @frames)  // A cut may come in the middle of a sound.
-  prove if first <= last { @is_heard_on(@sounds[at], first) }
-  if first <= last { return Span { first, last } }
-
-  nearest = min((start + end) / (2 * ticks_per_frame) + 1, @frames)
-  Span { first: nearest, last: nearest }
+  first = @frames_posed_before(steps, start) + 1
+  last = @frames_posed_before(steps, end)
+  prove if first <= last { @is_heard_on(@sounds[at], @pose(steps, first)) }
+  if first <= last { Span { first, last } } else { @pose_at(steps, (start + end) / 2) }
 }
 
-fn middles_before(ticks: Size) -> Size { (ticks + ticks_per_frame / 2 - 1) / ticks_per_frame }
+// A cut may come in the middle of a sound, so a time that's past it gets the last pose.
+fn Dialogue.pose_at(self, steps: Steps, ticks: Size) -> Span {
+  @pose(steps, min(ticks / ticks_per_frame + 1, @frames))
+}
+
+// Counts the frames of the poses whose middles come before that time.
+fn Dialogue.frames_posed_before(self, steps: Steps, ticks: Size) -> Size {
+  pose = @pose_at(steps, ticks)
+  middle = (pose.first - 1 + pose.last) * (ticks_per_frame / 2)
+  if middle < ticks { pose.last } else { pose.first - 1 }
+}
 
 // What the mouth has to do on one frame.
 pub data Cue { sound: Name, closed: Bool }
 
-pub spec fn Dialogue.falls_on(self, at: Int, frame: Int) -> Bool {
-  0 <= at < @sounds.size and @span(at).first <= frame <= @span(at).last
+pub spec fn Dialogue.falls_on(self, steps: Steps, at: Int, frame: Int) -> Bool {
+  0 <= at < @sounds.size and @span(steps, at).first <= frame <= @span(steps, at).last
 }
 
-pub spec fn Dialogue.needs_closed_lips(self, frame: Int) -> Bool {
-  any at in 0..@sounds.size { @sounds[at].closed and @falls_on(at, frame) }
+pub spec fn Dialogue.needs_closed_lips(self, steps: Steps, frame: Int) -> Bool {
+  any at in 0..@sounds.size { @sounds[at].closed and @falls_on(steps, at, frame) }
 }
 
 // How much of the sound comes before the end of the last frame, in ticks.
@@ -119,11 +135,11 @@ spec fn Dialogue.may_win(self, at: Int, other: Int) -> Bool {
 
 // Whether `name` is that of a sound on the frame that no other there beats, or is silence if the
 // frame has no sounds.
-pub spec fn Dialogue.is_sound_of(self, frame: Int, name: Name) -> Bool {
-  if any at in 0..@sounds.size { @falls_on(at, frame) } {
+pub spec fn Dialogue.is_sound_of(self, steps: Steps, frame: Int, name: Name) -> Bool {
+  if any at in 0..@sounds.size { @falls_on(steps, at, frame) } {
     any at in 0..@sounds.size {
-      @falls_on(at, frame) and @sounds[at].name == name and every other in 0..@sounds.size {
-        if @falls_on(other, frame) { @may_win(at, other) }
+      @falls_on(steps, at, frame) and @sounds[at].name == name and every other in 0..@sounds.size {
+        if @falls_on(steps, other, frame) { @may_win(at, other) }
       }
     }
   } else {
@@ -133,16 +149,16 @@ pub spec fn Dialogue.is_sound_of(self, frame: Int, name: Name) -> Bool {
 
 // Returns a cue for each frame. Where short sounds share a frame, it goes to one that needs closed
 // lips, then to the longest before the cut, and then to the first.
-pub fn Dialogue.cues(self) -> List<Cue> {
+pub fn Dialogue.cues(self, steps: Steps) -> List<Cue> {
   claim result.size == @frames
-  claim every index in 0..@frames { result[index].closed == @needs_closed_lips(index + 1) }
-  claim every index in 0..@frames { @is_sound_of(index + 1, result[index].sound) }
+  claim every index in 0..@frames { result[index].closed == @needs_closed_lips(steps, index + 1) }
+  claim every index in 0..@frames { @is_sound_of(steps, index + 1, result[index].sound) }
 
   var owners = List<Sound?>.filled(@frames, none)
   for at, sound in @sounds {
-    invariant every index in 0..@frames { @leads(owners[index], index + 1, at) }
+    invariant every index in 0..@frames { @leads(steps, owners[index], index + 1, at) }
 
-    span = @span(at)
+    span = @span(steps, at)
     for index in span.first - 1..span.last {
       if owners[index] is some(owner) and not @outranks(sound, owner) { continue }
       owners[index] = sound
@@ -156,11 +172,11 @@ pub fn Dialogue.cues(self) -> List<Cue> {
 }
 
 // Whether `owner` may have the frame, going by just the sounds before `end`.
-spec fn Dialogue.leads(self, owner: Sound?, frame: Int, end: Int) -> Bool {
-  sound = owner else return every at in 0..end { not @falls_on(at, frame) }
+spec fn Dialogue.leads(self, steps: Steps, owner: Sound?, frame: Int, end: Int) -> Bool {
+  sound = owner else return every at in 0..end { not @falls_on(steps, at, frame) }
   any at in 0..end {
-    @falls_on(at, frame) and @sounds[at] == sound and every other in 0..end {
-      if @falls_on(other, frame) { @may_win(at, other) }
+    @falls_on(steps, at, frame) and @sounds[at] == sound and every other in 0..end {
+      if @falls_on(steps, other, frame) { @may_win(at, other) }
     }
   }
 }
@@ -190,24 +206,29 @@ pub spec fn Dialogue.is_same_until_cut(self, other: Dialogue) -> Bool {
     }
 }
 
-pub proof fn overrun_changes_no_cue(a: Dialogue, b: Dialogue) {
+pub proof fn overrun_changes_no_cue(a: Dialogue, b: Dialogue, steps: Steps) {
   require a.is_same_until_cut(b)
-  claim every at in 0..a.sounds.size { a.span(at) == b.span(at) }
-  claim a.cues() == b.cues()
+  claim every at in 0..a.sounds.size { a.span(steps, at) == b.span(steps, at) }
+  claim a.cues(steps) == b.cues(steps)
 
-  prove every at in 0..a.sounds.size { a.span(at) == b.span(at) }
-  prove every index in 0..a.frames { a.cues()[index].sound == b.cues()[index].sound } by {
-    winners_agree(a, b, index + 1, a.cues()[index].sound, b.cues()[index].sound)
+  prove every at in 0..a.sounds.size { a.span(steps, at) == b.span(steps, at) }
+  prove every index in 0..a.frames { a.cues(steps)[index].sound == b.cues(steps)[index].sound } by {
+    winners_agree(a, b, steps, index + 1, a.cues(steps)[index].sound, b.cues(steps)[index].sound)
   }
 
-  prove every index in 0..a.frames { a.cues()[index].closed == b.cues()[index].closed }
+  prove every index in 0..a.frames { a.cues(steps)[index].closed == b.cues(steps)[index].closed }
 }
 
-proof fn winners_agree(a: Dialogue, b: Dialogue, frame: Int, in_a: Name, in_b: Name) {
-  require a.is_same_until_cut(b), a.is_sound_of(frame, in_a), b.is_sound_of(frame, in_b)
+proof fn winners_agree(a: Dialogue, b: Dialogue, steps: Steps, frame: Int, in_a: Name, in_b: Name) {
+  require a.is_same_until_cut(b),
+    a.is_sound_of(steps, frame, in_a),
+    b.is_sound_of(steps, frame, in_b)
   claim in_a == in_b
 
-  prove every at in 0..a.sounds.size { a.falls_on(at, frame) == b.falls_on(at, frame) }
+  prove every at in 0..a.sounds.size {
+    a.falls_on(steps, at, frame) == b.falls_on(steps, at, frame)
+  }
+
   prove every at in 0..a.sounds.size {
     a.time_in_shot(a.sounds[at]) == b.time_in_shot(b.sounds[at])
   }

@@ -1,10 +1,13 @@
+import ./poses { PoseLength }
+import ./sample_steps { stepping }
+
 fn sound(name: Name, start_ms: Milliseconds, end_ms: Milliseconds, closed: Bool = false) -> Sound {
   Sound { name, start_ms, end_ms, closed }
 }
 
 // At 10 frames a second, the frames' middles are at 50 ms, 150 ms and so on.
-fn sheet(sounds: List<Sound>) -> Text {
-  Dialogue { fps: 10, frames: 4, sounds }.cues().map(cue => cue.sound).join(" ")
+fn sheet(sounds: List<Sound>, steps: List<(Frame, PoseLength)> = []) -> Text {
+  Dialogue { fps: 10, frames: 4, sounds }.cues(stepping(steps)).map(cue => cue.sound).join(" ")
 }
 
 test "a frame has the sound at its middle, and is otherwise at rest" {
@@ -39,6 +42,31 @@ test "a sound may run past the cut" {
 
 test "a fractional frame rate doesn't drift" {
   sounds: List<Sound> = [sound("AA", 600_600, 600_640)]
-  expect Dialogue { fps: 23.976, frames: max_frames, sounds }.span(0).first == 14_401
-  expect Dialogue { fps: 24, frames: max_frames, sounds }.span(0).first == 14_415
+  expect Dialogue { fps: 23.976, frames: max_frames, sounds }.span([], 0).first == 14_401
+  expect Dialogue { fps: 24, frames: max_frames, sounds }.span([], 0).first == 14_415
+}
+
+// On twos, the poses' middles are at 100 ms and 300 ms.
+test "every frame of a pose has the sound at the pose's middle" {
+  expect sheet([sound("AA", 100, 300)], [(1, 2)]) == "AA AA rest rest"
+  expect sheet([sound("AA", 101, 301)], [(1, 2)]) == "rest rest AA AA"
+}
+
+test "a pose that's ended early has its own middle" {
+  sounds: List<Sound> = [sound("AA", 0, 251), sound("OO", 251, 9_000)]
+  expect sheet(sounds, [(2, 4)]) == "AA AA AA AA"
+  expect sheet(sounds, [(3, 4), (4, 4)]) == "AA AA AA OO"
+}
+
+// The middles are at 150 ms and 350 ms, and the poses meet at 300 ms.
+test "a short sound gets the pose that has most of it, and not the one whose middle is nearest" {
+  expect sheet([sound("T", 279, 320)], [(1, 3)]) == "T T T rest"
+  expect sheet([sound("T", 280, 320)], [(1, 3)]) == "rest rest rest T"
+}
+
+test "a shared pose goes to closed lips, then to the longer sound, and then to the first" {
+  expect sheet([sound("AA", 0, 190), sound("P", 190, 191, closed: true)], [(1, 2)])
+    == "P P rest rest"
+  expect sheet([sound("AA", 0, 90), sound("T", 90, 110)], [(1, 2)]) == "AA AA rest rest"
+  expect sheet([sound("K", 0, 20), sound("T", 90, 110)], [(1, 2)]) == "K K rest rest"
 }

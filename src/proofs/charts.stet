@@ -23,8 +23,9 @@ spec fn Scene.is_posed_by(self, problem: Search, frames: [Row]) -> Bool {
     match problem.slots[at].choice {
       :only(mouth) =>
         @fixed.get(row.frame) is some(fix) and @puppet.mouths.get(mouth)?.name == fix.mouth
-      :any_closed =>
-        not @fixed.has(row.frame) and @dialogue.needs_closed_lips(row.frame) and @has_closed_mouth()
+      :any_closed => not @fixed.has(row.frame)
+        and @dialogue.needs_closed_lips([], row.frame)
+        and @has_closed_mouth()
       :any_available => not @fixed.has(row.frame)
     }
   }

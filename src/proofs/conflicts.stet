@@ -18,7 +18,7 @@ proof fn conflict_carries_over(
 
   claim reported.has(conflict)
 
-  dialogue.overrun_changes_no_cue(from.dialogue, to.dialogue)
+  dialogue.overrun_changes_no_cue(from.dialogue, to.dialogue, [])
   prove to.has_sound_for(conflict)
 }
 
