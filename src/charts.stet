@@ -2,7 +2,8 @@
 part proofs/charts, proofs/conflicts
 
 import json { Json }
-import ./dialogue { Cue, Dialogue, Frame, Milliseconds, Sound }
+import ./dialogue { Cue, Dialogue, Frame, max_frames, Milliseconds, Sound }
+import ./poses { pose_number, pose_numbers, pose_of, share_pose, Steps }
 import ./puppets { Mouth, Name, Puppet }
 import ./search { Choice, Search, Slot, wrong_frame_cost }
 
@@ -19,8 +20,13 @@ pub type SwapMs = Int where 1 <= it <= 10_000
 pub const default_swap_ms: SwapMs = 35
 
 // All that a chart depends on.
-pub data Scene { puppet: Puppet, dialogue: Dialogue, swap_ms: SwapMs, fixed: Map<Frame, Fixed> }
-  where can_fix(puppet, dialogue.frames, fixed)
+pub data Scene {
+  puppet: Puppet,
+  dialogue: Dialogue,
+  swap_ms: SwapMs,
+  fixed: Map<Frame, Fixed>,
+  steps: Steps = [],
+} where can_fix(puppet, dialogue.frames, fixed), find_clash(steps, fixed) is none
 
 fn can_fix(puppet: Puppet, frames: Frame, fixed: Map<Frame, Fixed>) -> Bool {
   claim result == every frame, fix in fixed { frame <= frames and puppet.owns(fix.mouth) }
@@ -29,15 +35,34 @@ fn can_fix(puppet: Puppet, frames: Frame, fixed: Map<Frame, Fixed>) -> Bool {
   fixed.all((frame, fix) => frame <= frames and positions.has(fix.mouth))
 }
 
-pub data Row { frame: Frame, sound: Name, mouth: Name, fixed: Fixing? }
+// Returns a fixed frame whose pose has a later one with another mouth.
+pub fn find_clash(steps: Steps, fixed: Map<Frame, Fixed>) -> (Frame, Fixed)? {
+  claim (result is none) == every frame, fix in fixed {
+    every other, other_fix in fixed {
+      if share_pose(steps, frame, other) { fix.mouth == other_fix.mouth }
+    }
+  }
+
+  for frame, fix in fixed {
+    // The cut makes no difference here, since no frame after it is fixed.
+    for later in frame + 1..pose_of(steps, max_frames, frame).last + 1 {
+      if fixed.get(later) is some(other) and other.mouth != fix.mouth { return (frame, fix) }
+    }
+  }
+
+  none
+}
+
+// There's no `pose` in a shot that has no steps.
+pub data Row { frame: Frame, pose: Size? = none, sound: Name, mouth: Name, fixed: Fixing? }
 
 pub type Cause = pinned | shot | no_closed_mouth
 
 // A frame on which a sound needs closed lips, but which has the open `mouth`.
 pub data Conflict { frame: Frame, sound: Name, start_ms: Milliseconds, mouth: Name, cause: Cause }
 
-// A frame that's pinned to a mouth that isn't available.
-pub data UnavailablePin { frame: Frame, mouth: Name }
+// A frame that's still to be shot, with a mouth that isn't available.
+pub data UnavailableFrame { frame: Frame, mouth: Name }
 
 pub data Chart is Json {
   frames: List<Row>,
@@ -45,21 +70,41 @@ pub data Chart is Json {
   conflicts: List<Conflict>,
   bring: List<Name>,      // The mouths of the frames that are still to be shot, by first use.
   unmatched: List<Name>,  // The sounds that no available mouth shows or passes for.
-  unavailable: List<UnavailablePin>,
+  unavailable: List<UnavailableFrame>,
+  steps: Steps?,  // This is none rather than empty.
 }
 
-// Whether the frame is fixed with that mouth, or isn't fixed and may be given it.
+// Whether some frame of this one's pose is fixed in that way.
+spec fn Scene.pose_has(self, frame: Int, by: Fixing) -> Bool {
+  any other, fix in @fixed { share_pose(@steps, frame, other) and fix.by == by }
+}
+
+spec fn Scene.is_in_fixed_pose(self, frame: Int) -> Bool {
+  any other, _ in @fixed { share_pose(@steps, frame, other) }
+}
+
+// Whether the row says how its own frame is fixed, and has the mouth of each fixed frame in its
+// pose, or an available mouth if there are none.
 spec fn Scene.permits(self, row: Row) -> Bool {
-  match @fixed.get(row.frame) {
-    some(fix) => row.mouth == fix.mouth and row.fixed == some(fix.by)
-    none => row.fixed is none and @puppet.is_available(row.mouth)
+  row.fixed == @fixed.get(row.frame)?.by
+    and (@is_in_fixed_pose(row.frame) or @puppet.is_available(row.mouth))
+    and every frame, fix in @fixed {
+      if share_pose(@steps, row.frame, frame) { row.mouth == fix.mouth }
+    }
+}
+
+spec fn Scene.keeps_to_poses(self, frames: [Row]) -> Bool {
+  every at in 1..frames.size {
+    if share_pose(@steps, frames[at - 1].frame, frames[at].frame) {
+      frames[at - 1].mouth == frames[at].mouth
+    }
   }
 }
 
 // Whether each frame of the sound at `at` has closed lips, or else a conflict that names the sound.
 spec fn Scene.closes_or_reports(self, at: Size, frames: [Row], conflicts: [Conflict]) -> Bool {
   sound = @dialogue.sounds[at]
-  every frame in @dialogue.span([], at).first..@dialogue.span([], at).last + 1 {
+  every frame in @dialogue.span(@steps, at).first..@dialogue.span(@steps, at).last + 1 {
     @puppet.is_closed(frames[frame - 1].mouth)
       or any conflict in conflicts { conflict.is_for(sound, frame) }
   }
@@ -73,7 +118,7 @@ spec fn Conflict.is_for(self, sound: Sound, frame: Int) -> Bool {
 spec fn Scene.has_sound_for(self, conflict: Conflict) -> Bool {
   any at, sound in @dialogue.sounds {
     sound.closed
-      and @dialogue.falls_on([], at, conflict.frame)
+      and @dialogue.falls_on(@steps, at, conflict.frame)
       and conflict.is_for(sound, conflict.frame)
   }
 }
@@ -85,9 +130,9 @@ spec fn Scene.is_real(self, conflict: Conflict, frames: [Row]) -> Bool {
     and frames[conflict.frame - 1].mouth == conflict.mouth
     and not @puppet.is_closed(conflict.mouth)
     and match conflict.cause {
-      :pinned => @fixed.get(conflict.frame)?.by is some(:pinned)
-      :shot => @fixed.get(conflict.frame)?.by is some(:shot)
-      :no_closed_mouth => not @fixed.has(conflict.frame) and not @has_closed_mouth()
+      :pinned => @pose_has(conflict.frame, :pinned) and not @pose_has(conflict.frame, :shot)
+      :shot => @pose_has(conflict.frame, :shot)
+      :no_closed_mouth => not @is_in_fixed_pose(conflict.frame) and not @has_closed_mouth()
     }
 }
 
@@ -110,22 +155,23 @@ spec fn is_still_needed(mouth: Name, frames: [Row]) -> Bool {
   any row in frames { row.mouth == mouth and row.fixed is not some(:shot) }
 }
 
-spec fn Scene.needs_warning(self, pin: UnavailablePin) -> Bool {
-  @fixed.get(pin.frame) is some(fix)
-    and fix.by is :pinned
-    and fix.mouth == pin.mouth
-    and not @puppet.is_available(pin.mouth)
+spec fn Scene.needs_warning(self, warning: UnavailableFrame, frames: [Row]) -> Bool {
+  frames.get(warning.frame - 1) is some(row)
+    and row.fixed is not some(:shot)
+    and row.mouth == warning.mouth
+    and not @puppet.is_available(warning.mouth)
 }
 
-spec fn are_in_frame_order(pins: [UnavailablePin]) -> Bool {
-  every at in 1..pins.size { pins[at - 1].frame < pins[at].frame }
+spec fn are_in_frame_order(warnings: [UnavailableFrame]) -> Bool {
+  every at in 1..warnings.size { warnings[at - 1].frame < warnings[at].frame }
 }
 
 // Whether the planner could have made `other`, which differs from `frames` only in its mouths.
 spec fn Scene.could_replace(self, frames: [Row], other: [Row]) -> Bool {
-  other.size == frames.size and every at, row in other {
-    must_close =
-      row.fixed is none and @dialogue.needs_closed_lips([], row.frame) and @has_closed_mouth()
+  other.size == frames.size and @keeps_to_poses(other) and every at, row in other {
+    must_close = not @is_in_fixed_pose(row.frame)
+      and @dialogue.needs_closed_lips(@steps, row.frame)
+      and @has_closed_mouth()
     row.frame == frames[at].frame
       and row.sound == frames[at].sound
       and @permits(row)
@@ -163,10 +209,23 @@ pub fn Scene.chart(self) -> Chart {
   claim result.frames.size == @dialogue.frames
   claim every at, row in result.frames { row.frame == at + 1 and @puppet.owns(row.mouth) }
 
-  // Each row names the sound that has its frame.
-  claim every row in result.frames { @dialogue.is_sound_of([], row.frame, row.sound) }
+  // The mouth never changes within a pose.
+  claim @keeps_to_poses(result.frames)
 
-  // Shot and pinned frames never change, and the others never get a mouth that's unavailable.
+  // A shot's steps are repeated, and its poses numbered, unless it has no steps.
+  claim if @steps.is_empty() {
+    result.steps is none and every row in result.frames { row.pose is none }
+  } else {
+    result.steps == @steps and every row in result.frames {
+      row.pose is some(number) and number == pose_number(@steps, row.frame)
+    }
+  }
+
+  // Each row names the sound that has its pose.
+  claim every row in result.frames { @dialogue.is_sound_of(@steps, row.frame, row.sound) }
+
+  // Shot and pinned frames never change, and give their mouths to their poses. Other poses never
+  // get a mouth that's unavailable.
   claim every row in result.frames { @permits(row) }
 
   // A sound that needs closed lips gets them, or the chart names the conflict that prevents it.
@@ -190,17 +249,20 @@ pub fn Scene.chart(self) -> Chart {
 
   claim result.bring.all_distinct(mouth => mouth)
 
-  // It lists each frame that's pinned to an unavailable mouth, in order, and no others.
-  claim every pin: UnavailablePin { result.unavailable.has(pin) == @needs_warning(pin) }
+  // It lists each unshot frame that has an unavailable mouth, in order, and no others.
+  claim every warning: UnavailableFrame {
+    result.unavailable.has(warning) == @needs_warning(warning, result.frames)
+  }
+
   claim are_in_frame_order(result.unavailable)
 
   // Nobody is sent for a lost mouth without a warning, or warned of one that's there.
   claim every mouth in result.bring {
-    @puppet.is_available(mouth) or any pin in result.unavailable { pin.mouth == mouth }
+    @puppet.is_available(mouth) or any warning in result.unavailable { warning.mouth == mouth }
   }
 
-  claim every pin in result.unavailable {
-    result.bring.has(pin.mouth) and not @puppet.is_available(pin.mouth)
+  claim every warning in result.unavailable {
+    result.bring.has(warning.mouth) and not @puppet.is_available(warning.mouth)
   }
 
   // It counts its own swaps, and lists the sounds on its rows that no available mouth suits.
@@ -210,11 +272,14 @@ pub fn Scene.chart(self) -> Chart {
       == (not has_match(@puppet.mouths, sound) and any row in result.frames { row.sound == sound })
   }
 
-  cues = @dialogue.cues([])
+  cues = @dialogue.cues(@steps)
   problem = @search(cues)
   sequence = problem.cheapest()
+  has_steps = not @steps.is_empty()
+  numbers = pose_numbers(@steps, @dialogue.frames)
   frames = List.filled_by(cues.size, at => Row {
     frame: at + 1,
+    pose: if has_steps { numbers[at] } else { none },
     sound: cues[at].sound,
     mouth: @puppet.mouths[sequence[at]].name,
     fixed: @fixed.get(at + 1)?.by,
@@ -228,15 +293,13 @@ pub fn Scene.chart(self) -> Chart {
     costs_no_more(self, problem, frames, sequence, other)
   }
 
-  unavailable = @unavailable_pins()
-  proof warnings_match_rows(self, frames, unavailable)
-
   Chart {
     swaps: count_swaps(frames),
     conflicts: @conflicts(sequence),
     bring: mouths_to_bring(frames),
     unmatched: @unmatched_sounds(cues),
-    unavailable,
+    unavailable: @unavailable_frames(frames),
+    steps: if has_steps { @steps } else { none },
     frames,
   }
 }
@@ -244,11 +307,11 @@ pub fn Scene.chart(self) -> Chart {
 // How far a sound runs past the cut never changes the chart.
 pub proof fn overrun_changes_no_chart(a: Scene, b: Scene) {
   require a.puppet == b.puppet, a.swap_ms == b.swap_ms, identical(a.fixed, b.fixed)
-  require a.dialogue.is_same_until_cut(b.dialogue)
+  require a.steps == b.steps, a.dialogue.is_same_until_cut(b.dialogue)
   claim if a.chart() returns ours and b.chart() returns theirs { ours == theirs }
 
-  dialogue.overrun_changes_no_cue(a.dialogue, b.dialogue, [])
-  prove a.search(a.dialogue.cues([])) == b.search(b.dialogue.cues([]))
+  dialogue.overrun_changes_no_cue(a.dialogue, b.dialogue, a.steps)
+  prove a.search(a.dialogue.cues(a.steps)) == b.search(b.dialogue.cues(b.steps))
   if a.chart() returns ours and b.chart() returns theirs {
     prove ours.frames == theirs.frames
 
@@ -271,12 +334,33 @@ fn Scene.search(self, cues: [Cue]) -> Search {
   positions = @puppet.positions()
   slots = List.filled_by(cues.size, at => Slot {
     sound: cues[at].sound,
-    choice: choose(@fixed.get(at + 1), positions, cues[at].closed and can_close),
+    choice: choose(@fix_of_pose(at + 1), positions, cues[at].closed and can_close),
+    continues_pose: @dialogue.pose(@steps, at + 1).first != at + 1,
   })
 
   // An Fps's units, multiplied by milliseconds, are millionths of a frame.
   swap_cost = @swap_ms * @dialogue.fps.units * (wrong_frame_cost / 1_000_000)
   Search { mouths: @puppet.mouths, slots, swap_cost }
+}
+
+// Returns what settles the mouth of the frame's pose: a shot frame of it, or else a pinned one.
+fn Scene.fix_of_pose(self, frame: Frame) -> Fixed? {
+  require frame <= @dialogue.frames
+  claim (result is not none) == @is_in_fixed_pose(frame)
+  claim (result?.by is some(:shot)) == @pose_has(frame, :shot)
+  claim if result is some(found) {
+    any other, fix in @fixed { share_pose(@steps, frame, other) and fix == found }
+  }
+
+  pose = @dialogue.pose(@steps, frame)
+  var pin: Fixed? = none
+  for other in pose.first..pose.last + 1 {
+    fix = @fixed.get(other) else continue
+    if fix.by is :shot { return fix }
+    pin = fix
+  }
+
+  pin
 }
 
 fn choose(fixed: Fixed?, positions: Map<Name, Size>, should_close: Bool) -> Choice {
@@ -290,7 +374,7 @@ fn choose(fixed: Fixed?, positions: Map<Name, Size>, should_close: Bool) -> Choi
 fn Scene.conflicts(self, sequence: [Size]) -> List<Conflict> {
   claim every at, sound in @dialogue.sounds {
     if sound.closed {
-      @reports_open_frames(at, @dialogue.span([], at).last + 1, sequence, result)
+      @reports_open_frames(at, @dialogue.span(@steps, at).last + 1, sequence, result)
     }
   }
 
@@ -312,13 +396,13 @@ fn Scene.conflicts(self, sequence: [Size]) -> List<Conflict> {
 
 fn Scene.conflicts_of(self, at: Size, sequence: [Size]) -> List<Conflict> {
   require at < @dialogue.sounds.size and @dialogue.sounds[at].closed
-  claim @reports_open_frames(at, @dialogue.span([], at).last + 1, sequence, result)
+  claim @reports_open_frames(at, @dialogue.span(@steps, at).last + 1, sequence, result)
   claim every conflict in result { @was_found(conflict, sequence) }
   claim every conflict in result { conflict.start_ms == @dialogue.sounds[at].start_ms }
   claim are_listed_once(result)
 
   sound = @dialogue.sounds[at]
-  span = @dialogue.span([], at)
+  span = @dialogue.span(@steps, at)
   var conflicts = List<Conflict>()
   for frame in span.first..span.last + 1 {
     mouth = @puppet.mouths[sequence[frame - 1]]
@@ -328,7 +412,7 @@ fn Scene.conflicts_of(self, at: Size, sequence: [Size]) -> List<Conflict> {
       sound: sound.name,
       start_ms: sound.start_ms,
       mouth: mouth.name,
-      cause: cause_of(@fixed.get(frame)?.by),
+      cause: cause_of(@fix_of_pose(frame)?.by),
     })
   }
 
@@ -346,7 +430,7 @@ spec fn Scene.reports_open_frames(
   sequence: [Size],
   conflicts: [Conflict],
 ) -> Bool {
-  every frame in @dialogue.span([], at).first..end {
+  every frame in @dialogue.span(@steps, at).first..end {
     @mouth_on(frame, sequence)?.closed == true
       or any conflict in conflicts { conflict.is_for(@dialogue.sounds[at], frame) }
   }
@@ -354,7 +438,8 @@ spec fn Scene.reports_open_frames(
 
 spec fn Scene.was_found(self, conflict: Conflict, sequence: [Size]) -> Bool {
   @has_sound_for(conflict)
-    and conflict.cause == cause_of(@fixed.get(conflict.frame)?.by)
+    and (conflict.cause is :shot) == @pose_has(conflict.frame, :shot)
+    and (conflict.cause is not :no_closed_mouth) == @is_in_fixed_pose(conflict.frame)
     and @mouth_on(conflict.frame, sequence) is some(mouth)
     and mouth.name == conflict.mouth
     and not mouth.closed
@@ -389,42 +474,23 @@ fn mouths_to_bring(frames: [Row]) -> List<Name> {
   mouths.keys()
 }
 
-fn Scene.unavailable_pins(self) -> List<UnavailablePin> {
-  claim every pin: UnavailablePin { result.has(pin) == @needs_warning(pin) }
+fn Scene.unavailable_frames(self, frames: [Row]) -> List<UnavailableFrame> {
+  claim every warning: UnavailableFrame { result.has(warning) == @needs_warning(warning, frames) }
   claim are_in_frame_order(result)
 
   available = @puppet.available_names()
-  var pins = List<UnavailablePin>()
-  for frame in 1..@dialogue.frames + 1 {
-    invariant every pin: UnavailablePin {
-      pins.has(pin) == (pin.frame < frame and @needs_warning(pin))
+  var warnings = List<UnavailableFrame>()
+  for at, row in frames {
+    invariant every warning: UnavailableFrame {
+      warnings.has(warning) == (warning.frame <= at and @needs_warning(warning, frames))
     }
 
-    fix = @fixed.get(frame) else continue
-    if fix.by is :pinned and not available.has(fix.mouth) {
-      pins.push(UnavailablePin { frame, mouth: fix.mouth })
+    if row.fixed is not some(:shot) and not available.has(row.mouth) {
+      warnings.push(UnavailableFrame { frame: at + 1, mouth: row.mouth })
     }
   }
 
-  pins
-}
-
-// A row that's still to be shot can only have an unavailable mouth by being pinned to it.
-proof fn warnings_match_rows(scene: Scene, frames: [Row], pins: [UnavailablePin]) {
-  require frames.size == scene.dialogue.frames
-  require every at, row in frames { row.frame == at + 1 and scene.permits(row) }
-  require every pin: UnavailablePin { pins.has(pin) == scene.needs_warning(pin) }
-  claim every row in frames {
-    row.fixed is some(:shot)
-      or scene.puppet.is_available(row.mouth)
-      or pins.has(UnavailablePin { frame: row.frame, mouth: row.mouth })
-  }
-
-  claim every pin in pins { is_still_needed(pin.mouth, frames) }
-
-  prove every pin in pins {
-    scene.needs_warning(pin) and frames[pin.frame - 1].mouth == pin.mouth
-  }
+  warnings
 }
 
 fn Scene.unmatched_sounds(self, cues: [Cue]) -> List<Name> {

@@ -1,3 +1,5 @@
+import ./sample_steps { Gaits, stepping, steps_of }
+
 fn fox(has_shut: Bool = true) -> Puppet {
   Puppet {
     mouths: [
@@ -9,14 +11,20 @@ fn fox(has_shut: Bool = true) -> Puppet {
 }
 
 // "Ah-moo", at 25 frames a second. The M is too short to reach the middle of frame 4.
-fn ah_moo(fixed: List<(Frame, Fixed)> = [], puppet: Puppet = fox()) -> Chart {
+fn ah_moo(fixed: List<(Frame, Fixed)> = [], puppet: Puppet = fox(), steps: Steps = []) -> Chart {
   sounds: List<Sound> = [
     Sound { name: "AA", start_ms: 0, end_ms: 125 },
     Sound { name: "M", start_ms: 125, end_ms: 135, closed: true },
     Sound { name: "OO", start_ms: 135, end_ms: 240 },
   ]
   lines = Dialogue { fps: 25, frames: 8, sounds }
-  Scene { puppet, dialogue: lines, swap_ms: default_swap_ms, fixed: Map.of_pairs(fixed) }.chart()
+  Scene {
+    puppet,
+    dialogue: lines,
+    swap_ms: default_swap_ms,
+    fixed: Map.of_pairs(fixed),
+    steps,
+  }.chart()
 }
 
 fn Chart.mouths(self) -> Text { @frames.map(row => row.mouth).join(" ") }
@@ -86,8 +94,32 @@ test "pins to a broken mouth are listed in frame order, but shot frames and othe
     (1, pin),
   ]
   expect ah_moo(fixed, fox(has_shut: false)).unavailable
-    == [UnavailablePin { frame: 1, mouth: "shut" }, UnavailablePin { frame: 8, mouth: "shut" }]
+    == [UnavailableFrame { frame: 1, mouth: "shut" }, UnavailableFrame { frame: 8, mouth: "shut" }]
   expect ah_moo(fixed).unavailable == []
+}
+
+const twos: Steps = stepping([(1, 2)])
+
+test "on twos, the lips close for a whole pose" {
+  chart = ah_moo(steps: twos)
+  expect chart.mouths() == "wide wide shut shut round round shut shut"
+  expect chart.frames[2] == Row { frame: 3, pose: 2, sound: "M", mouth: "shut", fixed: none }
+  expect chart.steps == twos and ah_moo().steps is none
+}
+
+test "a shot frame is the cause of its pose's conflicts, whether it's before or after a pin" {
+  (pinned, shot) = each((Frame(3), Frame(4)), (Frame(4), Frame(3)))
+  wide = Fixed { mouth: "wide", by: :pinned }
+  chart = ah_moo([(pinned, wide), (shot, Fixed { ..wide, by: :shot })], steps: twos)
+  expect chart.conflicts.map(conflict => "{conflict.frame} {conflict.cause.name}")
+    == ["3 shot", "4 shot"]
+}
+
+test "the rest of a half-shot pose needs its mouth, even one that's broken" {
+  chart = ah_moo([(4, Fixed { mouth: "shut", by: :shot })], fox(has_shut: false), twos)
+  expect chart.frames[2].mouth == "shut" and chart.frames[2].fixed is none
+  expect chart.conflicts == [] and chart.bring.has("shut")
+  expect chart.unavailable == [UnavailableFrame { frame: 3, mouth: "shut" }]
 }
 
 type Phone = aa | oo | m | unknown
@@ -121,10 +153,19 @@ test "shooting any frames to the chart doesn't change it" (
   shot: List<SmallFrame>,
   swap: SmallSwapMs,
   has_shut: Bool,
+  gaits: Gaits,
 ) {
+  steps = steps_of(if each(false, true) { gaits } else { [] })
   var fixed = Map<Frame, Fixed>()
   for frame in pinned.first_items(3) { fixed[frame] = Fixed { mouth: "round", by: :pinned } }
-  scene = Scene { puppet: fox(has_shut), dialogue: dialogue_of(speech), swap_ms: 20 * swap, fixed }
+  scene = Scene {
+    puppet: fox(has_shut),
+    dialogue: dialogue_of(speech),
+    swap_ms: 20 * swap,
+    fixed,
+    steps,
+  }
+
   before = scene.chart()
 
   for frame in shot {
@@ -147,14 +188,22 @@ test "how far a sound runs past the cut doesn't change the chart" (
   rate: Rate,
   overrun: Length,
   has_shut: Bool,
+  gaits: Gaits,
 ) {
+  steps = steps_of(if each(false, true) { gaits } else { [] })
   var sounds = dialogue_of(speech).sounds
   last = sounds.pop() else return
   frames = last.start_ms * rate.fps.units / 1_000_000 + 1
   cut_ms = (frames * 1_000_000).ceil_div(rate.fps.units)
   results = [cut_ms, cut_ms + overrun, 20_000_000].map(end_ms => {
     lines = Dialogue { fps: rate.fps, frames, sounds: sounds + [Sound { ..last, end_ms }] }
-    Scene { puppet: fox(has_shut), dialogue: lines, swap_ms: default_swap_ms, fixed: Map() }.chart()
+    Scene {
+      puppet: fox(has_shut),
+      dialogue: lines,
+      swap_ms: default_swap_ms,
+      fixed: Map(),
+      steps,
+    }.chart()
   })
 
   expect results[1] == results[0] and results[2] == results[0]

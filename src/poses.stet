@@ -26,14 +26,14 @@ pub spec fn starts_pose(steps: [Step], frame: Int) -> Bool {
   }
 }
 
-pub spec fn share_pose(steps: [Step], frame: Int, other: Int) -> Bool {
-  every later in min(frame, other) + 1..max(frame, other) + 1 { not starts_pose(steps, later) }
+// How many poses have begun by that frame.
+pub spec fn pose_number(steps: [Step], frame: Int) -> Int {
+  if frame < 1 { return 0 }
+  pose_number(steps, frame - 1) + if starts_pose(steps, frame) { 1 } else { 0 }
 }
 
-// How many poses have begun by that frame.
-pub spec fn poses_begun(steps: [Step], frame: Int) -> Int {
-  if frame < 1 { return 0 }
-  poses_begun(steps, frame - 1) + if starts_pose(steps, frame) { 1 } else { 0 }
+pub spec fn share_pose(steps: [Step], frame: Int, other: Int) -> Bool {
+  pose_number(steps, frame) == pose_number(steps, other)
 }
 
 fn steps_begun(steps: Steps, frame: Frame) -> Size {
@@ -61,7 +61,7 @@ pub fn pose_of(steps: Steps, frames: Frame, frame: Frame) -> Span {
 // Returns the number of each frame's pose, counted from 1.
 pub fn pose_numbers(steps: Steps, frames: Frame) -> List<Size> {
   claim result.size == frames
-  claim every index, number in result { number == poses_begun(steps, index + 1) }
+  claim every index, number in result { number == pose_number(steps, index + 1) }
 
   var numbers = List<Size>(), begun: Size = 0
   for frame in 1..frames + 1 {

@@ -20,14 +20,17 @@ spec fn Scene.is_priced_by(self, problem: Search, frames: [Row]) -> Bool {
 // Whether it also rules out no mouth that a chart could have.
 spec fn Scene.is_posed_by(self, problem: Search, frames: [Row]) -> Bool {
   @is_priced_by(problem, frames) and every at, row in frames {
-    match problem.slots[at].choice {
-      :only(mouth) =>
-        @fixed.get(row.frame) is some(fix) and @puppet.mouths.get(mouth)?.name == fix.mouth
-      :any_closed => not @fixed.has(row.frame)
-        and @dialogue.needs_closed_lips([], row.frame)
-        and @has_closed_mouth()
-      :any_available => not @fixed.has(row.frame)
-    }
+    row.frame == at + 1
+      and problem.slots[at].continues_pose == share_pose(@steps, at, at + 1)
+      and match problem.slots[at].choice {
+        :only(mouth) => any frame, fix in @fixed {
+          share_pose(@steps, row.frame, frame) and @puppet.mouths.get(mouth)?.name == fix.mouth
+        }
+        :any_closed => not @is_in_fixed_pose(row.frame)
+          and @dialogue.needs_closed_lips(@steps, row.frame)
+          and @has_closed_mouth()
+        :any_available => not @is_in_fixed_pose(row.frame)
+      }
   }
 }
 

@@ -8,7 +8,7 @@ proof fn conflict_carries_over(
   frames: [Row],
   reported: [Conflict],
 ) {
-  require from.puppet == to.puppet, identical(from.fixed, to.fixed)
+  require from.puppet == to.puppet, from.steps == to.steps, identical(from.fixed, to.fixed)
   require from.dialogue.is_same_until_cut(to.dialogue), frames.size == to.dialogue.frames
   require from.is_real(conflict, frames)
   require every other in reported { to.is_real(other, frames) }
@@ -18,7 +18,7 @@ proof fn conflict_carries_over(
 
   claim reported.has(conflict)
 
-  dialogue.overrun_changes_no_cue(from.dialogue, to.dialogue, [])
+  dialogue.overrun_changes_no_cue(from.dialogue, to.dialogue, from.steps)
   prove to.has_sound_for(conflict)
 }
 
