@@ -1,10 +1,13 @@
 // How a shot's steps group its frames into poses.
+import json { Json }
 import ./dialogue { Frame, Span }
 
 pub type PoseLength = Int where 1 <= it <= 4
 
 // From `frame` until the next step, the puppet is posed once for each `on` frames.
 pub data Step { frame: Frame, on: PoseLength }
+
+pub Step is Json
 
 pub type Steps = List<Step> where are_rising(it), "must have strictly rising frames"
 
@@ -38,6 +41,14 @@ pub spec fn share_pose(steps: [Step], frame: Int, other: Int) -> Bool {
 
 fn steps_begun(steps: Steps, frame: Frame) -> Size {
   steps.partition_point(step => step.frame <= frame)
+}
+
+// Drops the steps that are past the `last` frame, which changes no pose up to there.
+pub fn steps_until(steps: Steps, last: Frame) -> Steps {
+  claim every step: Step { result.has(step) == (steps.has(step) and step.frame <= last) }
+  claim every frame in 1..last + 1 { pose_number(result, frame) == pose_number(steps, frame) }
+
+  copy steps[..steps_begun(steps, last)]
 }
 
 // Returns the pose that has `frame`, in a shot of so many `frames`.

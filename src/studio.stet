@@ -2,8 +2,9 @@
 // discarded if the edit is refused.
 import server/saved_state
 import server/store
-import ./charts { Fixed, Fixing, Scene, SwapMs }
-import ./dialogue { Dialogue, Frame }
+import ./charts { find_clash, Fixed, Fixing, Scene, SwapMs }
+import ./dialogue { Dialogue, Frame, Span }
+import ./poses { pose_of, share_pose, Steps, steps_until }
 import ./puppets { Name, Puppet }
 import ./refusals { refuse }
 
@@ -18,12 +19,13 @@ pub data Shot { puppet: Name, swap_ms: SwapMs, revision: Revision }
 
 pub data Placement { frame: Frame, mouth: Name }
 
-// A shot is spread over three tables, so that shooting a frame writes only a few bytes.
+// A shot is spread over four tables, so that shooting a frame writes only a few bytes.
 pub type Studio {
   pub readonly puppets: store.Table<Name, Puppet> = store.Table(),
   pub readonly shots: store.Table<Name, Shot> = store.Table(),
   dialogues: store.Table<Name, Dialogue> = store.Table(),
   fixed: store.Table<(Name, Frame), Fixed> = store.Table(),
+  steps: store.Table<Name, Steps> = store.Table(),  // A shot with no row here has no steps.
   total_frames: Int = 0,
   pub readonly last_revision: Revision = 0,
 }
@@ -79,6 +81,7 @@ pub Studio is saved_state.Stored {
         (shot, _, _) => after.is_revised(before, shot),
       )
       and after.fixed.all_changes(before.fixed, (key, _, _) => after.is_revised(before, key.0))
+      and after.steps.all_changes(before.steps, (shot, _, _) => after.is_revised(before, shot))
       and after.puppets.all_changes(before.puppets, (puppet, _, _) => {
         after.shots_of(puppet).all(shot => after.is_revised(before, shot))
       })
@@ -89,9 +92,13 @@ pub Studio is saved_state.Stored {
     )
     proved require kept_revisions
 
-    // This is only proved, since testing it would look through a puppet's mouths for every frame.
+    // These are only proved, since testing them would look through every shot and fixed frame.
     if not tx.skips_proof {
       proved require if before.is_whole() { after.is_whole() }
+      proved require if before.has_steps_within_shots() { after.has_steps_within_shots() }
+      proved require if before.is_whole() and before.has_one_mouth_per_pose() {
+        after.has_one_mouth_per_pose()
+      }
     }
   }
 }
@@ -117,7 +124,32 @@ spec fn Studio.has_place_for(self, name: Name, frame: Frame, mouth: Name) -> Boo
     and frame <= lines.frames
 }
 
-pub proof fn new_studio_is_whole() { claim Studio {}.is_whole() }
+spec fn Studio.has_steps_within_shots(self) -> Bool {
+  every name: Name {
+    if @steps.row(name) is some(steps) {
+      @shots.row(name) is not none
+        and @dialogues.row(name) is some(lines)
+        and every step in steps { step.frame <= lines.frames }
+    }
+  }
+}
+
+// Whether no pose has two different mouths fixed in it, which `scene` needs too.
+spec fn Studio.has_one_mouth_per_pose(self) -> Bool {
+  every name: Name, frame: Frame, other: Frame {
+    if @steps.row(name) is some(steps)
+        and @fixed.row((name, frame)) is some(fix)
+        and @fixed.row((name, other)) is some(other_fix)
+        and share_pose(steps, frame, other) {
+      fix.mouth == other_fix.mouth
+    }
+  }
+}
+
+pub proof fn new_studio_is_whole() {
+  claim Studio {}.is_whole()
+  claim Studio {}.has_steps_within_shots() and Studio {}.has_one_mouth_per_pose()
+}
 
 // `rules` can't tell which call made a change, so talk's `save` adds this rule to all but `unpin`.
 pub fn Studio.keep_pins(self, before: Studio, edit tx: saved_state.Tx) {
@@ -198,6 +230,8 @@ fn Studio.dialogue(self, shot: Name) -> Dialogue {
   @dialogues.get(shot) else panic("every shot has a dialogue")
 }
 
+fn Studio.steps_of(self, shot: Name) -> Steps { @steps.get(shot) else [] }
+
 fn Studio.fixed_frames(self, shot: Name) -> Map<Frame, Fixed> {
   claim every frame: Frame { result.get(frame) == @fixed.row((shot, frame)) }
 
@@ -226,6 +260,7 @@ pub fn Studio.scene(self, name: Name) -> Scene {
     and result.swap_ms == stored.swap_ms
     and @puppets.row(stored.puppet) == result.puppet
   claim @dialogues.row(name) == result.dialogue
+  claim result.steps == (@steps.row(name) else [])
   claim every frame: Frame { result.fixed.get(frame) == @fixed.row((name, frame)) }
 
   shot = @shots.get(name) else panic("only a shot that exists is planned")
@@ -234,6 +269,7 @@ pub fn Studio.scene(self, name: Name) -> Scene {
     dialogue: @dialogue(name),
     swap_ms: shot.swap_ms,
     fixed: @fixed_frames(name),
+    steps: @steps_of(name),
   }
 }
 
@@ -291,6 +327,14 @@ pub fn Studio.put_shot(
     @shots.row(name) == Shot { puppet, swap_ms, revision: result } and @dialogues.row(name) == lines
   }
 
+  // It keeps just the steps that are within the shot.
+  claim if succeeds and (old self).has_steps_within_shots() {
+    every step: poses.Step {
+      @steps_of(name).has(step)
+        == ((old self).steps_of(name).has(step) and step.frame <= lines.frames)
+    }
+  }
+
   _ = @puppet(puppet)
   if @shots.get(name) is some(shot) {
     old_lines = @dialogue(name)
@@ -313,6 +357,24 @@ pub fn Studio.put_shot(
 
   @shots.put(name, Shot { puppet, swap_ms, revision: 0 })
   @dialogues.put(name, lines)
+  if @steps.get(name) is some(steps) { @steps.put(name, steps_until(steps, lines.frames)) }
+  @revise(name)
+}
+
+// Replaces a shot's steps.
+pub fn Studio.put_steps(edit self, name: Name, steps: Steps) -> Revision {
+  claim if succeeds {
+    @steps_of(name) == steps and @shots.row(name)?.revision == result
+  }
+
+  shot = @shot(name)
+  if @steps_of(name) == steps { return shot.revision }
+  if steps.last() is some(last) { check_frame(name, last.frame, @dialogue(name).frames) }
+  if find_clash(steps, @fixed_frames(name)) is some((frame, fix)) {
+    refuse_to_share(name, frame, fix)
+  }
+
+  @steps.put(name, steps)
   @revise(name)
 }
 
@@ -328,6 +390,7 @@ pub fn Studio.remove_shot(edit self, name: Name) {
   @total_frames -= @dialogue(name).frames
   @shots.remove(name)
   @dialogues.remove(name)
+  @steps.remove(name)
   @last_revision += 1  // This tells the planner.
 }
 
@@ -382,6 +445,7 @@ pub fn Studio.fix_frames(edit self, name: Name, by: Fixing, placements: [Placeme
   shot = @shot(name)
   mouths = @puppet(shot.puppet).positions()
   frames = @dialogue(name).frames
+  steps = @steps_of(name)
   var has_changed = false
   for placement in placements {
     Placement { frame, mouth } = placement
@@ -395,6 +459,7 @@ pub fn Studio.fix_frames(edit self, name: Name, by: Fixing, placements: [Placeme
       if fix.by is :shot or by is :pinned { continue }
     }
 
+    @check_pose(name, pose_of(steps, frames, frame), mouth)
     @fixed.put((name, frame), Fixed { mouth, by })
     has_changed = true
   }
@@ -436,6 +501,18 @@ fn check_frame(shot: Name, frame: Frame, frames: Frame) {
   }
 }
 
+// Refuses the edit if a frame of the pose is fixed with another mouth.
+fn Studio.check_pose(self, shot: Name, pose: Span, mouth: Name) {
+  claim succeeds == every frame in pose.first..pose.last + 1 {
+    if @fixed.row((shot, frame)) is some(fix) { fix.mouth == mouth }
+  }
+
+  for frame in pose.first..pose.last + 1 {
+    fix = @fixed.get((shot, frame)) else continue
+    if fix.mouth != mouth { refuse_to_share(shot, frame, fix) }
+  }
+}
+
 // Refuses the edit unless all of the shot's fixed frames survive it.
 fn Studio.keep_fixed_frames(self, shot: Name, survives: pure fn(Frame, Fixed) -> Bool) {
   claim succeeds == every frame: Frame {
@@ -450,9 +527,13 @@ fn Studio.keep_fixed_frames(self, shot: Name, survives: pure fn(Frame, Fixed) ->
   prove every frame, fix in fixed { survives(frame, fix) }
 }
 
-fn refuse_to_change(shot: Name, frame: Frame, fix: Fixed) -> never {
+fn refuse_to_share(shot: Name, frame: Frame, fix: Fixed) -> never {
+  refuse_to_change(shot, frame, fix, detail: ", and a pose can't have two mouths")
+}
+
+fn refuse_to_change(shot: Name, frame: Frame, fix: Fixed, detail: Str = "") -> never {
   match fix.by {
-    :pinned => refuse(:frame_pinned, "frame {frame} of {shot} is pinned to {fix.mouth}")
-    :shot => refuse(:frame_shot, "frame {frame} of {shot} was shot with {fix.mouth}")
+    :pinned => refuse(:frame_pinned, "frame {frame} of {shot} is pinned to {fix.mouth}{detail}")
+    :shot => refuse(:frame_shot, "frame {frame} of {shot} was shot with {fix.mouth}{detail}")
   }
 }

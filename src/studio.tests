@@ -1,5 +1,6 @@
 import ./puppets { Mouth }
 import ./refusals { Refusal }
+import ./sample_steps { stepping }
 
 fn puppet_with(mouths: [Name]) -> Puppet { Puppet { mouths: mouths.map(name => Mouth { name }) } }
 
@@ -78,6 +79,51 @@ test fixing {
   :shot, 3, "a"    => "ok"
   :pinned, 5, "a"  => "frame_shot"
   :shot, 5, "a"    => "frame_shot"
+}
+
+fn restepping(steps: List<(Frame, poses.PoseLength)>) -> Text {
+  outcome(studio => _ = studio.put_steps("s1", stepping(steps)))
+}
+
+test restepping {
+  [(1, 2), (10, 4)] => "ok"
+  [(1, 4)]          => "ok"
+  [(2, 4)]          => "frame_pinned"
+  [(2, 4), (5, 4)]  => "ok"
+  [(2, 4), (11, 1)] => "no_such_frame"
+}
+
+fn fixing_on_fours(by: Fixing, frame: Frame, mouth: Name) -> Text {
+  outcome(studio => {
+    _ = studio.put_steps("s1", stepping([(1, 4)]))
+    _ = studio.fix_frames("s1", by, [Placement { frame, mouth }])
+  })
+}
+
+test fixing_on_fours {
+  :shot, 1, "a"   => "ok"
+  :shot, 1, "b"   => "frame_pinned"
+  :pinned, 4, "b" => "frame_pinned"
+  :pinned, 8, "a" => "frame_shot"
+  :pinned, 8, "b" => "ok"
+  :shot, 9, "a"   => "ok"
+}
+
+test "steps revise a shot only if they change" {
+  var studio = small_studio()
+  expect studio.put_steps("s1", []) == 1
+  for _ in 0..2 { expect studio.put_steps("s1", stepping([(1, 1)])) == 2 }
+  for _ in 0..2 { expect studio.put_steps("s1", []) == 3 }
+}
+
+test "a shot keeps its steps when it's recast or retimed, including one on its new last frame" {
+  var studio = small_studio()
+  studio.put_puppet("owl", puppet_with(["a"]))
+  _ = studio.put_steps("s1", stepping([(2, 2), (5, 3), (6, 1)]))
+  _ = studio.put_shot("s1", "owl", 60, Dialogue { ..silent(5), fps: 12 })
+  expect studio.scene("s1").steps == stepping([(2, 2), (5, 3)])
+  _ = studio.put_shot("s1", "owl", 60, silent(1))
+  expect studio.scene("s1").chart().steps is none
 }
 
 test "only a pin can be taken out" {
@@ -220,6 +266,7 @@ test "the store's rules allow those edits where no fixed frame is in the way" {
 test "the store's rules stop a bug from editing a shot and leaving its old plan in force" {
   busy = busy_studio()
   expect not keeps_rules(busy, studio => studio.fixed.remove(("s1", 3)))
+  expect not keeps_rules(busy, studio => studio.steps.put("s1", stepping([(1, 2)])))
   expect not keeps_rules(busy, studio => studio.dialogues.put("s1", silent(9)))
   expect not keeps_rules(busy, studio => studio.puppets.put("fox", puppet_with(["b", "a"])))
   expect not keeps_rules(busy, studio => {
