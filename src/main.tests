@@ -446,6 +446,183 @@ test "a pin can be both a conflict and unavailable, and finding its mouth leaves
   })
 }
 
+// ## Steps and poses
+
+fn steps_args(steps: [(Int, Int)], shot: Str = "s1") -> Text {
+  listed = steps.map(((frame, on)) => "\{\"frame\":{frame},\"on\":{on}}")
+  "\{\"shot\":\"{shot}\",\"steps\":[{listed.join(",")}]}"
+}
+
+fn put_steps(steps: [(Int, Int)]) -> Text { call("put_steps", steps_args(steps)) }
+
+fn poses_in(reply: Str) -> Text {
+  document = json.parse(reply)
+  rows = document.at("result").at("chart").at("frames").items()
+  rows.map(row => "{row.at("pose").int()}").join(" ")
+}
+
+// Puts the shot s1 on twos, and returns its chart.
+fn chart_on_twos(sounds: [(Str, Int, Int)], fps: Int = 10, frames: Int = 6) -> Text {
+  _ = chart_for(sounds, fps, frames)
+  expect is_result(put_steps([(1, 2)]))
+  call("chart", only("s1"))
+}
+
+const f_ah: List<(Str, Int, Int)> = [("F", 0, 280), ("AA", 280, 600)]
+
+test "a shot on twos swaps between poses, and with no steps its chart is as it was" {
+  with_server(() => {
+    plain = chart_for(f_ah, frames: 6)
+    twos = chart_on_twos(f_ah)
+    expect poses_in(twos) == "1 1 2 2 3 3" and sounds_in(twos) == "F F AA AA AA AA"
+    expect mouths_in(twos) == "teeth teeth wide wide wide wide"
+    expect twos.contains(`"swaps":1,`) and twos.contains(`"steps":[{"frame":1,"on":2}]`)
+    expect twos.contains(`"revision":2,`)
+    expect put_steps([(1, 2)]) == `{"id":1,"result":{"revision":2}}`
+
+    expect put_steps([]) == `{"id":1,"result":{"revision":3}}`
+    ones = call("chart", only("s1"))
+    expect sounds_in(ones) == "F F F AA AA AA"
+    expect mouths_in(ones) == "teeth teeth teeth wide wide wide"
+    expect not ones.contains("steps") and not ones.contains("pose")
+    expect ones == plain.replace(`"revision":1`, `"revision":3`)
+  })
+}
+
+test "mixed steps are kept through refused ones and a power failure" {
+  with_server(() => {
+    _ = chart_on_twos([("F", 0, 1000)], frames: 10)
+    expect is_result(put_steps([(2, 2), (5, 1), (7, 3)]))
+    chart = call("chart", only("s1"))
+    expect poses_in(chart) == "1 2 2 3 4 5 6 6 6 7"
+
+    for step in [(1, 5), (1, 0), (0, 2), (20_001, 2)] {
+      expect is_refused(put_steps([step]), "bad_request")
+    }
+
+    expect is_refused(put_steps([(3, 2), (3, 1)]), "bad_request")
+    expect is_refused(put_steps([(1, 2), (11, 1)]), "no_such_frame")
+    expect is_refused(call("put_steps", only("s1")), "bad_request")
+    expect is_refused(call("put_steps", steps_args([(3, 2), (2, 1)], "s9")), "bad_request")
+    expect is_refused(call("put_steps", steps_args([(11, 1)], "s9")), "no_such_shot")
+    expect is_refused(call("put_steps", steps_args([], "s9")), "no_such_shot")
+    expect call("chart", only("s1")) == chart
+
+    power_loss()
+    start([])
+    expect send("after", call_line(1, "chart", only("s1"))) == chart
+  })
+}
+
+fn m_conflict(frame: Int, start_ms: Int, mouth: Str, cause: Str) -> Text {
+  "\{\"frame\":{frame},\"sound\":\"M\",\"start_ms\":{start_ms},"
+    + "\"mouth\":\"{mouth}\",\"cause\":\"{cause}\"}"
+}
+
+fn has_conflicts(chart: Str, conflicts: [Text]) -> Bool {
+  chart.contains("\"conflicts\":[{conflicts.join(",")}]")
+}
+
+test "a short M closes a whole pose, and one open frame makes a conflict on both" {
+  with_server(() => {
+    free = chart_on_twos([("AA", 0, 180), ("M", 180, 220), ("AA", 220, 600)])
+    expect sounds_in(free) == "AA AA M M AA AA"
+    expect mouths_in(free) == "wide wide shut shut wide wide" and has_conflicts(free, [])
+
+    expect is_result(call("pin", placing("s1", [(4, "wide")])))
+    pinned = call("chart", only("s1"))
+    expect mouths_in(pinned) == "wide wide wide wide wide wide" and pinned.count(`"fixed"`) == 1
+    expect pinned.contains(`{"frame":4,"pose":2,"sound":"M","mouth":"wide","fixed":"pinned"}`)
+    expect has_conflicts(pinned, [3, 4].map(frame => m_conflict(frame, 180, "wide", "pinned")))
+
+    expect is_result(call("shoot", placing("s1", [(3, "wide")])))
+    shot = call("chart", only("s1"))
+    expect has_conflicts(shot, [3, 4].map(frame => m_conflict(frame, 180, "wide", "shot")))
+  })
+}
+
+test "steps can change over shot frames, unless a pose would have two mouths" {
+  with_server(() => {
+    _ = chart_on_twos(f_ah)
+    expect is_result(call("shoot", placing("s1", [(1, "wide")])))
+    expect mouths_in(call("chart", only("s1"))) == "wide wide wide wide wide wide"
+    expect is_refused(call("shoot", placing("s1", [(2, "teeth")])), "frame_shot")
+
+    expect is_result(put_steps([(1, 2), (2, 2)]))
+    shifted = call("chart", only("s1"))
+    expect poses_in(shifted) == "1 2 2 3 3 4" and sounds_in(shifted) == "F F F AA AA AA"
+    expect mouths_in(shifted) == "wide teeth teeth wide wide wide"
+    expect is_result(call("shoot", placing("s1", [(2, "teeth")])))
+
+    before = call("chart", only("s1"))
+    expect is_refused(put_steps([(1, 2)]), "frame_shot")
+    expect call("chart", only("s1")) == before
+  })
+}
+
+test "a pose can't be pinned to two mouths, and a lost one is warned of on its unshot frames" {
+  with_server(() => {
+    free = chart_on_twos([("F", 0, 600)])
+    expect is_refused(call("pin", placing("s1", [(3, "wide"), (4, "shut")])), "frame_pinned")
+    expect call("chart", only("s1")) == free
+
+    expect is_result(call("pin", placing("s1", [(3, "wide")])))
+    expect call("put_puppet", with_lost(toothy_fox, "wide")) == done
+    pinned = call("chart", only("s1"))
+    expect mouths_in(pinned) == "teeth teeth wide wide teeth teeth"
+    expect pinned.contains(`"unavailable":[{"frame":3,"mouth":"wide"},{"frame":4,"mouth":"wide"}]`)
+
+    expect is_result(call("shoot", placing("s1", [(3, "wide")])))
+    expect call("chart", only("s1")).contains(`"unavailable":[{"frame":4,"mouth":"wide"}]`)
+    expect call("bring", `{"shots":["s1"]}`) == bring_reply([kit_with_lost_wide])
+  })
+}
+
+test "a wrong mouth costs each frame of its pose" {
+  with_server(() => {
+    sounds: List<(Str, Int, Int)> = [("AA", 0, 200), ("F", 200, 400), ("AA", 400, 600)]
+    _ = chart_on_twos(sounds)
+    costly = saying("s1", sounds, frames: 6).replace(`"dialogue"`, `"swap_ms":80,"dialogue"`)
+    expect is_result(call("put_shot", costly))
+    expect mouths_in(call("chart", only("s1"))) == "wide wide teeth teeth wide wide"
+
+    expect is_result(put_steps([(1, 2), (4, 3)]))
+    chart = call("chart", only("s1"))
+    expect poses_in(chart) == "1 1 2 3 3 3" and sounds_in(chart) == "AA AA F AA AA AA"
+    expect mouths_in(chart) == "wide wide wide wide wide wide"
+  })
+}
+
+test "steps that are cut off are gone for good, and the rest go with their shot" {
+  with_server(() => {
+    twos = chart_on_twos(f_ah)
+    expect is_result(put_steps([(1, 2), (5, 1)]))
+    expect poses_in(call("chart", only("s1"))) == "1 1 2 2 3 4"
+
+    short = chart_for(f_ah, frames: 3)
+    expect short.contains(`"steps":[{"frame":1,"on":2}]`) and poses_in(short) == "1 1 2"
+    expect sounds_in(short) == "F F F" and mouths_in(short) == "teeth teeth teeth"
+    expect chart_for(f_ah, frames: 6) == twos.replace(`"revision":2`, `"revision":5`)
+
+    expect call("remove_shot", only("s1")) == done
+    again = chart_for(f_ah, frames: 6)
+    expect sounds_in(again) == "F F F AA AA AA" and not again.contains("steps")
+  })
+}
+
+test "sounds that share a pose each get a conflict on each of its frames" {
+  with_server(() => {
+    _ = chart_on_twos([("M", 0, 30), ("M", 30, 80)], fps: 24, frames: 2)
+    expect call("put_puppet", with_lost(toothy_fox, "shut")) == done
+    chart = call("chart", only("s1"))
+    conflicts = [(1, 0), (2, 0), (1, 30), (2, 30)].map(((frame, start_ms)) => {
+      m_conflict(frame, start_ms, "teeth", "no_closed_mouth")
+    })
+
+    expect has_conflicts(chart, conflicts) and mouths_in(chart) == "teeth teeth"
+  })
+}
+
 // ## Waiting for the planner
 
 // Planning takes no time in a scene, so these tests make each plan take ten seconds.

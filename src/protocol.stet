@@ -2,6 +2,7 @@
 import json { Json }
 import ./charts { Chart, default_swap_ms, Fixing, SwapMs }
 import ./dialogue { Dialogue, Frame }
+import ./poses { Steps }
 import ./puppets { Mouths, Name }
 import ./refusals { Refusal, refuse }
 import ./studio { Placement, Revision }
@@ -23,6 +24,7 @@ pub data PutShot is Json {
   swap_ms: SwapMs = default_swap_ms,
 }
 
+pub data PutSteps is Json { shot: Name, steps: Steps }
 pub data FixFrames is Json { shot: Name, frames: List<Placement> }
 pub data Unpin is Json { shot: Name, frames: List<Frame> }
 pub data View is Json { shot: Name? }
@@ -45,6 +47,7 @@ pub fn Question.shots(self) -> List<Name> {
 pub type Call =
   | put_puppet(PutPuppet)
   | put_shot(PutShot)
+  | put_steps(PutSteps)
   | fix_frames(Fixing, FixFrames)
   | unpin(Unpin)
   | remove_puppet(OnePuppet)
@@ -64,6 +67,8 @@ pub fn parse_call(envelope: Envelope) -> Call {
     "put_puppet" => :put_puppet(parse_args<PutPuppet>(args))
     // allow(mass-assignment): a dialogue is all the client's to set
     "put_shot" => :put_shot(parse_args<PutShot>(args))
+    // allow(mass-assignment): so is a step
+    "put_steps" => :put_steps(parse_args<PutSteps>(args))
     "pin" => :fix_frames(:pinned, parse_args<FixFrames>(args))
     "shoot" => :fix_frames(:shot, parse_args<FixFrames>(args))
     "unpin" => :unpin(parse_args<Unpin>(args))

@@ -70,6 +70,7 @@ fn respond(edit session: Session, envelope: Envelope) -> Text? {
     }
     :put_shot(args) =>
       revise(id, studio => studio.put_shot(args.shot, args.puppet, args.swap_ms, args.dialogue))
+    :put_steps(args) => revise(id, studio => studio.put_steps(args.shot, args.steps))
     :fix_frames(by, args) => revise(id, studio => studio.fix_frames(args.shot, by, args.frames))
     :unpin(args) => result_line(id, Revised { revision: save_unpin(args) })
     :remove_puppet(args) => {
