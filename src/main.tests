@@ -6,6 +6,7 @@ import server/scenarios {
   checkpoint, close, power_loss, send_sigterm, set_disk_fault, start, wait, write_bytes,
   write_bytes_until,
 }
+import ./poses { PoseLength }
 
 with scenarios
 
@@ -623,6 +624,34 @@ test "sounds that share a pose each get a conflict on each of its frames" {
   })
 }
 
+test "when steps race with two shoots that they'd put in one pose, just one call is refused" {
+  with_server(() => {
+    _ = chart_for([("F", 0, 200)], frames: 2)
+    lines = [
+      call_line(1, "put_steps", steps_args([(1, 2)])),
+      call_line(1, "shoot", placing("s1", [(1, "wide")])),
+      call_line(1, "shoot", placing("s1", [(2, "shut")])),
+    ]
+    replies = simulate(only: [], () => tasks.map_index(3, at => send("client-{at}", lines[at])))
+
+    loser =
+      replies.find_where(reply => is_refused(reply, "frame_shot")) else panic("none was refused")
+    expect replies.count(reply => is_result(reply)) == 2
+    expect mouths_in(call("chart", only("s1"))) == ["wide shut", "shut shut", "wide wide"][loser]
+  })
+}
+
+test "whatever fails, steps are replaced whole or not at all, and confirmed ones are kept" {
+  with_server(() => {
+    _ = chart_on_twos(f_ah)
+    reply = simulate(() => put_steps([(1, 3), (4, 1)]))
+
+    poses = poses_in(send("after", call_line(1, "chart", only("s1"))))
+    expect (poses == "1 1 1 2 3 4" and not is_refused(reply, "not_saved"))
+      or (poses == "1 1 2 2 3 3" and not is_result(reply))
+  })
+}
+
 // ## Waiting for the planner
 
 // Planning takes no time in a scene, so these tests make each plan take ten seconds.
@@ -851,20 +880,42 @@ type Action =
   | give_away(Shape)
   | lose_shut
   | cut_to(SmallFrame)
+  | step_from(SmallFrame, PoseLength)
+  | clear_steps
   | power_cut
 
 type Actions = List<Action> where it.size <= 12
 
-// One shot, which is an M on frame 1 and then an AA.
+// One shot, which is an M on its first pose and then an AA.
 data Model {
   owned: List<Shape> = [:shut, :wide, :round],
   has_lost_shut: Bool = false,
   frames: Int = 4,
   pinned: Map<Int, Shape> = Map(),
   shot: Map<Int, Shape> = Map(),
+  steps: List<(Int, Int)> = [],
 }
 
 fn Model.fixed(self, frame: Int) -> Shape? { @shot.get(frame) else @pinned.get(frame) }
+
+fn Model.pose_start(self, frame: Int) -> Int {
+  (from, on) = @steps.last_where(step => step.0 <= frame) else return frame
+  var first = from
+  while first + on <= frame { first += on }
+  first
+}
+
+fn Model.pose(self, frame: Int) -> List<Int> {
+  [1, 2, 3, 4].filter(other => other <= @frames and @pose_start(other) == @pose_start(frame))
+}
+
+fn Model.fixed_in_pose(self, frame: Int) -> Set<Shape> {
+  Set.of(@pose(frame).filter_map(other => @fixed(other)))
+}
+
+fn Model.steps_ending_with(self, frame: Int, on: Int) -> List<(Int, Int)> {
+  @steps.filter(step => step.0 < frame) + [(frame, on)]
+}
 
 // Returns the model after an action, or none if that has to be refused.
 fn Model.after(self, action: Action) -> Model? {
@@ -881,11 +932,21 @@ fn Model.after(self, action: Action) -> Model? {
     :own_all => next = Model { ..next, owned: [:shut, :wide, :round], has_lost_shut: false }
     :give_away(shape) => next.owned = Shape.all.filter(other => other != shape)
     :lose_shut => next.has_lost_shut = true
-    :cut_to(frames) => next.frames = frames
+    :cut_to(frames) => next = Model {
+      ..next,
+      frames,
+      steps: @steps.filter(step => step.0 <= frames),
+    }
+    :step_from(frame, on) => {
+      if frame > @frames { return none }
+      next.steps = @steps_ending_with(frame, on)
+    }
+    :clear_steps => next.steps = []
     :power_cut => {}
   }
 
   for frame in 1..=4 {
+    if next.fixed_in_pose(frame).size > 1 { return none }
     if next.fixed(frame) is some(shape) and (frame > next.frames or not next.owned.has(shape)) {
       return none
     }
@@ -923,6 +984,8 @@ fn Model.perform(self, action: Action) -> Bool {
     )
     :lose_shut => call("put_puppet", Model { ..self, has_lost_shut: true }.puppet_args())
     :cut_to(frames) => call("put_shot", m_ah(frames))
+    :step_from(frame, on) => put_steps(@steps_ending_with(frame, on))
+    :clear_steps => put_steps([])
     :power_cut => {
       close("ann")
       power_loss()
@@ -938,7 +1001,8 @@ fn Model.check_chart(self, reply: Str) {
 
   var needed = Set<Text>()
   for at, shape in shapes {
-    if @fixed(at + 1) is some(fixed) {
+    expect shape == shapes[@pose_start(at + 1) - 1]
+    if @fixed_in_pose(at + 1).keys().first() is some(fixed) {
       expect shape == fixed
     } else {
       expect shape != :shut or not @has_lost_shut
@@ -955,16 +1019,21 @@ fn Model.check_chart(self, reply: Str) {
   warned = chart.at("unavailable").items()
   expect warned.all(pin => pin.at("mouth").text() == "shut")
   expect warned.map(pin => pin.at("frame").int()) == [1, 2, 3, 4].filter(frame => {
-    @has_lost_shut and @pinned.get(frame) == :shut and not @shot.has(frame)
+    frame <= @frames
+      and @has_lost_shut
+      and @fixed_in_pose(frame).has(:shut)
+      and not @shot.has(frame)
   })
 
-  causes = chart.at("conflicts").items().map(conflict => conflict.at("cause").text()).join(" ")
+  causes = chart.at("conflicts").items().map(conflict => conflict.at("cause").text())
   if shapes[0] is :shut {
-    expect causes == ""
-  } else if @fixed(1) is none {
-    expect causes == "no_closed_mouth" and (@has_lost_shut or not @owned.has(:shut))
+    expect causes == []
+  } else if @fixed_in_pose(1).is_empty() {
+    expect causes == List<Text>.filled(@pose(1).size, "no_closed_mouth")
+    expect @has_lost_shut or not @owned.has(:shut)
   } else {
-    expect causes == if @shot.has(1) { "shot" } else { "pinned" }
+    cause = if @pose(1).any(frame => @shot.has(frame)) { "shot" } else { "pinned" }
+    expect causes == List<Text>.filled(@pose(1).size, cause)
   }
 }
 

@@ -1,6 +1,6 @@
 import ./puppets { Mouth }
 import ./refusals { Refusal }
-import ./sample_steps { stepping }
+import ./sample_steps { Gaits, stepping, steps_of }
 
 fn puppet_with(mouths: [Name]) -> Puppet { Puppet { mouths: mouths.map(name => Mouth { name }) } }
 
@@ -272,4 +272,43 @@ test "the store's rules stop a bug from editing a shot and leaving its old plan 
   expect not keeps_rules(busy, studio => {
     studio.shots.put("s1", Shot { puppet: "fox", swap_ms: 1, revision: 3 })
   })
+}
+
+type Phone = a | b | c
+type Phones = List<Phone> where it.size <= 12
+type SmallFrame = Int where 1 <= it <= 20
+type SmallFrames = List<SmallFrame> where it.size <= 20
+type HalfFrames = Int where 1 <= it <= 9
+
+// A swap that costs whole halves of a frame makes for many ties.
+test "shooting to the chart, in any order, is accepted and changes none of its mouths" (
+  phones: Phones,
+  gaits: Gaits,
+  pinned: SmallFrame,
+  order: SmallFrames,
+  swap: HalfFrames,
+) {
+  mouths = [
+    Mouth { name: "a", sounds: ["a"], near: ["b"] },
+    Mouth { name: "b", sounds: ["b"], near: ["rest"] },
+    Mouth { name: "c", closed: true },
+    Mouth { name: "lost", sounds: ["a"], available: false },
+  ]
+  sounds = List.filled_by(phones.size, at => dialogue.Sound {
+    name: phones[at].name,
+    start_ms: 60 * at,
+    end_ms: 60 * at + 50,
+    closed: phones[at] is :c,
+  })
+
+  var studio = Studio {}
+  studio.put_puppet("fox", Puppet { mouths })
+  _ = studio.put_shot("s1", "fox", 20 * swap, Dialogue { fps: 25, frames: 28, sounds })
+  _ = studio.put_steps("s1", steps_of(gaits))
+  _ = studio.fix_frames("s1", :pinned, [Placement { frame: pinned, mouth: "lost" }])
+  planned = studio.scene("s1").chart().frames.map(row => row.mouth)
+  for frame in order {
+    _ = studio.fix_frames("s1", :shot, [Placement { frame, mouth: planned[frame - 1] }])
+    expect studio.scene("s1").chart().frames.map(row => row.mouth) == planned
+  }
 }
