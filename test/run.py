@@ -157,6 +157,43 @@ def try_lost_mouths(client, mouths):
     assert kits == [{"puppet": "hen", "mouths": needed, "unavailable": lost}]
 
 
+def try_steps(client, mouths):
+    """Tries the most steps that a shot can have, and then the longest poses."""
+    client.call("put_shot", shot="stepped", puppet="fox", dialogue=largest_dialogue())
+    plain = client.call("chart", shot="stepped")["chart"]
+
+    # Each step ends the pose before it, so this is still on ones.
+    steps = [{"frame": n + 1, "on": 4} for n in range(FRAMES)]
+    with timed("put a step on every frame, and chart it"):
+        client.call("put_steps", shot="stepped", steps=steps)
+        chart = client.call("chart", shot="stepped")["chart"]
+    numbered = [{**row, "pose": row["frame"]} for row in plain["frames"]]
+    assert chart == {**plain, "frames": numbered, "steps": steps}
+
+    with timed("put it on fours, and chart it"):
+        client.call("put_steps", shot="stepped", steps=steps[:1])
+        chart = client.call("chart", shot="stepped")["chart"]
+    check_chart(chart, mouths, [])
+    rows = chart["frames"]
+    assert [row["pose"] for row in rows] == [n // 4 + 1 for n in range(FRAMES)]
+    assert all(row["mouth"] == rows[n - n % 4]["mouth"] for n, row in enumerate(rows))
+
+    planned = [{"frame": row["frame"], "mouth": row["mouth"]} for row in rows]
+    for half in planned[1::2], planned[::2]:
+        with timed("shoot half of each pose, and chart it"):
+            client.call("shoot", shot="stepped", frames=half)
+            chart = client.call("chart", shot="stepped")["chart"]
+        check_chart(chart, mouths, planned)
+
+    client.send((1, "put_steps", {"shot": "stepped", "steps": steps[: FRAMES - 4]}))
+    assert client.receive()["error"]["code"] == "frame_shot"
+    with timed("put a step on every shot frame, and chart it"):
+        client.call("put_steps", shot="stepped", steps=steps)
+        chart = client.call("chart", shot="stepped")["chart"]
+    check_chart(chart, mouths, planned)
+    return chart
+
+
 def try_half_close():
     client = Client()
     shot = {"shot": "last-word", "puppet": "fox", "dialogue": largest_dialogue()}
@@ -219,6 +256,7 @@ def main():
         chart = try_largest_shot(client, mouths)
         try_viewing(client, mouths)
         try_lost_mouths(client, mouths)
+        stepped = try_steps(client, mouths)
         try_half_close()
         try_cut_short()
         try_oversized_calls()
@@ -227,6 +265,7 @@ def main():
     # That server was killed, and this one has to carry on from it.
     with server() as process:
         assert Client().call("chart", shot="long")["chart"] == chart
+        assert Client().call("chart", shot="stepped")["chart"] == stepped
         process.terminate()
         assert process.wait(30) == 0
 
