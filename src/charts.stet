@@ -35,7 +35,7 @@ fn can_fix(puppet: Puppet, frames: Frame, fixed: Map<Frame, Fixed>) -> Bool {
   fixed.all((frame, fix) => frame <= frames and positions.has(fix.mouth))
 }
 
-// Returns a fixed frame whose pose has a later one with another mouth.
+// Returns a fixed frame whose pose has another with a different mouth.
 pub fn find_clash(steps: Steps, fixed: Map<Frame, Fixed>) -> (Frame, Fixed)? {
   claim (result is none) == every frame, fix in fixed {
     every other, other_fix in fixed {
@@ -44,13 +44,28 @@ pub fn find_clash(steps: Steps, fixed: Map<Frame, Fixed>) -> (Frame, Fixed)? {
   }
 
   for frame, fix in fixed {
-    // The cut makes no difference here, since no frame after it is fixed.
-    for later in frame + 1..pose_of(steps, max_frames, frame).last + 1 {
-      if fixed.get(later) is some(other) and other.mouth != fix.mouth { return (frame, fix) }
-    }
+    if not suits_pose(steps, fixed, frame, fix.mouth) { return (frame, fix) }
   }
 
   none
+}
+
+fn suits_pose(steps: Steps, fixed: Map<Frame, Fixed>, frame: Frame, mouth: Name) -> Bool {
+  claim result == every other, fix in fixed {
+    if share_pose(steps, frame, other) { fix.mouth == mouth }
+  }
+
+  // The cut makes no difference here, since no frame after it is fixed.
+  pose = pose_of(steps, max_frames, frame)
+  for other in pose.first..pose.last + 1 {
+    invariant every done, fix in fixed {
+      if pose.first <= done < other { fix.mouth == mouth }
+    }
+
+    if fixed.get(other) is some(fix) and fix.mouth != mouth { return false }
+  }
+
+  true
 }
 
 // There's no `pose` in a shot that has no steps.
@@ -274,6 +289,7 @@ pub fn Scene.chart(self) -> Chart {
 
   cues = @dialogue.cues(@steps)
   problem = @search(cues)
+  proof poses_have_one_choice(self, problem)
   sequence = problem.cheapest()
   has_steps = not @steps.is_empty()
   numbers = pose_numbers(@steps, @dialogue.frames)
@@ -285,20 +301,24 @@ pub fn Scene.chart(self) -> Chart {
     fixed: @fixed.get(at + 1)?.by,
   })
 
-  prove @is_posed_by(problem, frames)
+  prove @is_priced_by(problem, frames)
   prove @spells(frames, sequence)
+  proof solution_keeps_rules(self, problem, frames, sequence)
   prove every other: List<Row> {
     if @could_replace(frames, other) { @cost(frames) <= @cost(other) }
   } by {
     costs_no_more(self, problem, frames, sequence, other)
   }
 
+  unavailable = @unavailable_frames(frames)
+  proof warnings_match_rows(self, frames, unavailable)
+
   Chart {
     swaps: count_swaps(frames),
     conflicts: @conflicts(sequence),
     bring: mouths_to_bring(frames),
     unmatched: @unmatched_sounds(cues),
-    unavailable: @unavailable_frames(frames),
+    unavailable,
     steps: if has_steps { @steps } else { none },
     frames,
   }
@@ -330,6 +350,10 @@ pub proof fn overrun_changes_no_chart(a: Scene, b: Scene) {
 }
 
 fn Scene.search(self, cues: [Cue]) -> Search {
+  proved require cues.size == @dialogue.frames
+  proved require every at, cue in cues { cue.closed == @dialogue.needs_closed_lips(@steps, at + 1) }
+  claim result.slots.size == cues.size and @is_posed_by(result)
+
   can_close = @puppet.can_close()
   positions = @puppet.positions()
   slots = List.filled_by(cues.size, at => Slot {
@@ -353,8 +377,16 @@ fn Scene.fix_of_pose(self, frame: Frame) -> Fixed? {
   }
 
   pose = @dialogue.pose(@steps, frame)
+  prove every other, _ in @fixed {
+    share_pose(@steps, frame, other) == (pose.first <= other <= pose.last)
+  }
+
   var pin: Fixed? = none
   for other in pose.first..pose.last + 1 {
+    invariant every done, found in @fixed {
+      if pose.first <= done < other { found.by is :pinned and pin is not none }
+    }
+
     fix = @fixed.get(other) else continue
     if fix.by is :shot { return fix }
     pin = fix
@@ -491,6 +523,25 @@ fn Scene.unavailable_frames(self, frames: [Row]) -> List<UnavailableFrame> {
   }
 
   warnings
+}
+
+proof fn warnings_match_rows(scene: Scene, frames: [Row], warnings: [UnavailableFrame]) {
+  require every at, row in frames { row.frame == at + 1 }
+  require every warning: UnavailableFrame {
+    warnings.has(warning) == scene.needs_warning(warning, frames)
+  }
+
+  claim every row in frames {
+    row.fixed is some(:shot)
+      or scene.puppet.is_available(row.mouth)
+      or warnings.has(UnavailableFrame { frame: row.frame, mouth: row.mouth })
+  }
+
+  claim every warning in warnings { is_still_needed(warning.mouth, frames) }
+
+  prove every warning in warnings {
+    scene.needs_warning(warning, frames) and frames[warning.frame - 1].mouth == warning.mouth
+  }
 }
 
 fn Scene.unmatched_sounds(self, cues: [Cue]) -> List<Name> {

@@ -1,6 +1,6 @@
 // A shot's timed sounds, and the poses on which they fall.
 import json { Json }
-import ./poses { pose_of, Steps }
+import ./poses { pose_of, share_pose, Steps }
 import ./puppets { Name }
 
 pub const max_frames = 20_000  // Nearly 14 minutes, at 24 frames a second.
@@ -78,6 +78,13 @@ pub fn Dialogue.span(self, steps: Steps, at: Size) -> Span {
   }
 
   claim every frame in result.first..result.last + 1 { @overlaps(@sounds[at], @pose(steps, frame)) }
+
+  // It has all of a pose or none of it.
+  claim every frame in result.first..result.last + 1 {
+    every other in 1..@frames + 1 {
+      if share_pose(steps, frame, other) { result.first <= other <= result.last }
+    }
+  }
 
   // A sound that reaches a middle has no other poses. Of two that have as much, the later wins.
   claim if any frame in 1..@frames + 1 { @is_heard_on(@sounds[at], @pose(steps, frame)) } {
@@ -223,6 +230,7 @@ proof fn winners_agree(a: Dialogue, b: Dialogue, steps: Steps, frame: Int, in_a:
   require a.is_same_until_cut(b),
     a.is_sound_of(steps, frame, in_a),
     b.is_sound_of(steps, frame, in_b)
+  require every at in 0..a.sounds.size { a.span(steps, at) == b.span(steps, at) }
   claim in_a == in_b
 
   prove every at in 0..a.sounds.size {

@@ -1,4 +1,6 @@
 // How a shot's steps group its frames into poses.
+part proofs/poses
+
 import json { Json }
 import ./dialogue { Frame, Span }
 
@@ -29,6 +31,13 @@ pub spec fn starts_pose(steps: [Step], frame: Int) -> Bool {
   }
 }
 
+// Whether the span runs from the start of a pose up to the next one, or to the cut.
+pub spec fn is_pose(steps: [Step], frames: Int, span: Span) -> Bool {
+  starts_pose(steps, span.first)
+    and (span.last == frames or starts_pose(steps, span.last + 1))
+    and every frame in span.first + 1..span.last + 1 { not starts_pose(steps, frame) }
+}
+
 // How many poses have begun by that frame.
 pub spec fn pose_number(steps: [Step], frame: Int) -> Int {
   if frame < 1 { return 0 }
@@ -40,6 +49,9 @@ pub spec fn share_pose(steps: [Step], frame: Int, other: Int) -> Bool {
 }
 
 fn steps_begun(steps: Steps, frame: Frame) -> Size {
+  claim result <= steps.size
+  claim every at, step in steps { (at < result) == (step.frame <= frame) }
+
   steps.partition_point(step => step.frame <= frame)
 }
 
@@ -48,15 +60,26 @@ pub fn steps_until(steps: Steps, last: Frame) -> Steps {
   claim every step: Step { result.has(step) == (steps.has(step) and step.frame <= last) }
   claim every frame in 1..last + 1 { pose_number(result, frame) == pose_number(steps, frame) }
 
-  copy steps[..steps_begun(steps, last)]
+  kept = steps[..steps_begun(steps, last)]
+  prove every frame in 1..last + 1 {
+    every at in 0..steps.size {
+      is_in_force(kept, at, frame) == is_in_force(steps, at, frame)
+    }
+  }
+
+  proof numbered_alike(kept, steps, last)
+  copy kept
 }
 
 // Returns the pose that has `frame`, in a shot of so many `frames`.
 pub fn pose_of(steps: Steps, frames: Frame, frame: Frame) -> Span {
   require frame <= frames
   claim result.first <= frame <= result.last <= frames
+  claim is_pose(steps, frames, result)
   claim every other in 1..frames + 1 {
     share_pose(steps, frame, other) == (result.first <= other <= result.last)
+  } by {
+    pose_has_one_number(steps, frames, result)
   }
 
   begun = steps_begun(steps, frame)
@@ -76,6 +99,8 @@ pub fn pose_numbers(steps: Steps, frames: Frame) -> List<Size> {
 
   var numbers = List<Size>(), begun: Size = 0
   for frame in 1..frames + 1 {
+    invariant begun == pose_number(steps, frame - 1)
+
     if pose_of(steps, frames, frame).first == frame { begun += 1 }
     numbers.push(begun)
   }

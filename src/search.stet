@@ -109,6 +109,10 @@ pub fn Search.cheapest(self) -> List<Size> {
       @add_frame(edit holds, frame, row, (bests.last()?.total else 0) + @swap_cost)
     }
 
+    prove every mouth in 0..@mouths.size {
+      if holds[mouth] is some(hold) { hold.mouth == mouth and @is_sound(bests, hold, frame + 1) }
+    }
+
     bests.push(best_of(holds) else panic("every slot allows a mouth"))
   }
 
@@ -199,6 +203,10 @@ fn Search.trace_back(self, bests: [Hold]) -> List<Size> {
 
   var sequence = List<Size>.filled(bests.size, 0), end = bests.size
   while end > 0 {
+    invariant every frame in end..bests.size {
+      if @slots[frame].continues_pose { frame > end and sequence[frame] == sequence[frame - 1] }
+    }
+
     invariant every frame in end..bests.size { @allows(frame, sequence[frame]) }
     invariant every frame in end..bests.size { sequence[frame] == traced(bests, bests.size, frame) }
     invariant every frame in 0..end {

@@ -17,20 +17,67 @@ spec fn Scene.is_priced_by(self, problem: Search, frames: [Row]) -> Bool {
     and every at, row in frames { problem.slots[at].sound == row.sound }
 }
 
-// Whether it also rules out no mouth that a chart could have.
-spec fn Scene.is_posed_by(self, problem: Search, frames: [Row]) -> Bool {
-  @is_priced_by(problem, frames) and every at, row in frames {
-    row.frame == at + 1
-      and problem.slots[at].continues_pose == share_pose(@steps, at, at + 1)
-      and match problem.slots[at].choice {
-        :only(mouth) => any frame, fix in @fixed {
-          share_pose(@steps, row.frame, frame) and @puppet.mouths.get(mouth)?.name == fix.mouth
-        }
-        :any_closed => not @is_in_fixed_pose(row.frame)
-          and @dialogue.needs_closed_lips(@steps, row.frame)
-          and @has_closed_mouth()
-        :any_available => not @is_in_fixed_pose(row.frame)
-      }
+// Whether the search has the scene's poses, and allows just the mouths that a chart could have.
+spec fn Scene.is_posed_by(self, problem: Search) -> Bool {
+  problem.mouths == @puppet.mouths
+    and problem.slots.size == @dialogue.frames
+    and every at, slot in problem.slots {
+      slot.continues_pose == share_pose(@steps, at, at + 1) and @calls_for(at + 1, slot.choice)
+    }
+}
+
+spec fn Scene.calls_for(self, frame: Int, choice: Choice) -> Bool {
+  match choice {
+    :only(mouth) => any other, fix in @fixed {
+      share_pose(@steps, frame, other) and @puppet.mouths.get(mouth)?.name == fix.mouth
+    }
+    :any_closed => not @is_in_fixed_pose(frame) and @should_close(frame)
+    :any_available => not @is_in_fixed_pose(frame) and not @should_close(frame)
+  }
+}
+
+spec fn Scene.should_close(self, frame: Int) -> Bool {
+  @dialogue.needs_closed_lips(@steps, frame) and @has_closed_mouth()
+}
+
+proof fn poses_have_one_choice(scene: Scene, problem: Search) {
+  require scene.is_posed_by(problem)
+  claim problem.has_one_choice_per_pose()
+
+  prove poses.starts_pose(scene.steps, 1)
+  prove not share_pose(scene.steps, 0, 1)
+  prove every at in 1..problem.slots.size {
+    if problem.slots[at].continues_pose { problem.slots[at].choice == problem.slots[at - 1].choice }
+  } by {
+    prove share_pose(scene.steps, at, at + 1)
+    prove every sound in 0..scene.dialogue.sounds.size {
+      scene.dialogue.falls_on(scene.steps, sound, at)
+        == scene.dialogue.falls_on(scene.steps, sound, at + 1)
+    }
+
+    prove scene.should_close(at) == scene.should_close(at + 1)
+    prove scene.is_in_fixed_pose(at) == scene.is_in_fixed_pose(at + 1)
+    prove scene.calls_for(at, problem.slots[at - 1].choice)
+    prove scene.calls_for(at + 1, problem.slots[at].choice)
+  }
+}
+
+proof fn solution_keeps_rules(scene: Scene, problem: Search, frames: [Row], sequence: [Size]) {
+  require scene.is_posed_by(problem), problem.is_solution(sequence), scene.spells(frames, sequence)
+  require every at, row in frames {
+    row.frame == at + 1 and row.fixed == scene.fixed.get(row.frame)?.by
+  }
+
+  claim scene.keeps_to_poses(frames)
+  claim every row in frames { scene.permits(row) }
+  claim every at, row in frames {
+    scene.puppet.is_closed(row.mouth) == scene.puppet.mouths[sequence[at]].closed
+  }
+
+  claim every row in frames {
+    if scene.should_close(row.frame) and not scene.is_in_fixed_pose(row.frame) {
+      scene.puppet.is_closed(row.mouth)
+    }
   }
 }
 
@@ -63,7 +110,9 @@ proof fn costs_no_more(
   sequence: [Size],
   other: [Row],
 ) {
-  require frames.size > 0, scene.is_posed_by(problem, frames), scene.spells(frames, sequence)
+  require scene.is_posed_by(problem), scene.is_priced_by(problem, frames)
+  require every at, row in frames { row.frame == at + 1 }
+  require frames.size > 0, scene.spells(frames, sequence)
   require every rival: List<Size> {
     if problem.is_solution(rival) {
       problem.cost_to(sequence, frames.size) <= problem.cost_to(rival, frames.size)

@@ -12,9 +12,10 @@ spec fn Search.held_cost(self, mouth: Size, start: Int, end: Int) -> Int {
 
 spec fn total_before(bests: [Hold], frame: Int) -> Int { bests.get(frame - 1)?.total else 0 }
 
-// Whether the hold is allowed up to `end`, and its total is right.
+// Whether the hold starts with a pose, is allowed up to `end`, and has the right total.
 spec fn Search.is_sound(self, bests: [Hold], hold: Hold, end: Int) -> Bool {
   hold.start < end <= @slots.size
+    and not @slots[hold.start].continues_pose
     and (every frame in hold.start..end { @allows(frame, hold.mouth) })
     and hold.total
       == total_before(bests, hold.start) + @swap_cost + @held_cost(hold.mouth, hold.start, end)
