@@ -337,6 +337,7 @@ pub proof fn overrun_changes_no_chart(a: Scene, b: Scene) {
 
     // Each has all of the other's conflicts, and both list them in order.
     prove every conflict in ours.conflicts { theirs.conflicts.has(conflict) } by {
+      // The same reason holds in both directions.
       conflict_carries_over(a, b, conflict, theirs.frames, theirs.conflicts)
     }
 
@@ -513,10 +514,6 @@ fn Scene.unavailable_frames(self, frames: [Row]) -> List<UnavailableFrame> {
   available = @puppet.available_names()
   var warnings = List<UnavailableFrame>()
   for at, row in frames {
-    invariant every warning: UnavailableFrame {
-      warnings.has(warning) == (warning.frame <= at and @needs_warning(warning, frames))
-    }
-
     if row.fixed is not some(:shot) and not available.has(row.mouth) {
       warnings.push(UnavailableFrame { frame: at + 1, mouth: row.mouth })
     }
@@ -538,10 +535,6 @@ proof fn warnings_match_rows(scene: Scene, frames: [Row], warnings: [Unavailable
   }
 
   claim every warning in warnings { is_still_needed(warning.mouth, frames) }
-
-  prove every warning in warnings {
-    scene.needs_warning(warning, frames) and frames[warning.frame - 1].mouth == warning.mouth
-  }
 }
 
 fn Scene.unmatched_sounds(self, cues: [Cue]) -> List<Name> {

@@ -234,10 +234,6 @@ proof fn winners_agree(a: Dialogue, b: Dialogue, steps: Steps, frame: Int, in_a:
   claim in_a == in_b
 
   prove every at in 0..a.sounds.size {
-    a.falls_on(steps, at, frame) == b.falls_on(steps, at, frame)
-  }
-
-  prove every at in 0..a.sounds.size {
     a.time_in_shot(a.sounds[at]) == b.time_in_shot(b.sounds[at])
   }
 }

@@ -1,6 +1,4 @@
 // How a shot's steps group its frames into poses.
-part proofs/poses
-
 import json { Json }
 import ./dialogue { Frame, Span }
 
@@ -60,15 +58,7 @@ pub fn steps_until(steps: Steps, last: Frame) -> Steps {
   claim every step: Step { result.has(step) == (steps.has(step) and step.frame <= last) }
   claim every frame in 1..last + 1 { pose_number(result, frame) == pose_number(steps, frame) }
 
-  kept = steps[..steps_begun(steps, last)]
-  prove every frame in 1..last + 1 {
-    every at in 0..steps.size {
-      is_in_force(kept, at, frame) == is_in_force(steps, at, frame)
-    }
-  }
-
-  proof numbered_alike(kept, steps, last)
-  copy kept
+  copy steps[..steps_begun(steps, last)]
 }
 
 // Returns the pose that has `frame`, in a shot of so many `frames`.
@@ -78,8 +68,6 @@ pub fn pose_of(steps: Steps, frames: Frame, frame: Frame) -> Span {
   claim is_pose(steps, frames, result)
   claim every other in 1..frames + 1 {
     share_pose(steps, frame, other) == (result.first <= other <= result.last)
-  } by {
-    pose_has_one_number(steps, frames, result)
   }
 
   begun = steps_begun(steps, frame)

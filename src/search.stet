@@ -103,7 +103,13 @@ pub fn Search.cheapest(self) -> List<Size> {
     }
 
     row = fits.get(slot.sound) else panic("the table has every slot's sound")
+    prove every mouth in 0..@mouths.size { frame_cost(row[mouth]) == @misfit(frame, mouth) }
     if slot.continues_pose {
+      // A mouth that's held over is still allowed.
+      prove every mouth in 0..@mouths.size {
+        if holds[mouth] is not none { @allows(frame - 1, mouth) and @allows(frame, mouth) }
+      }
+
       hold_over(edit holds, row)
     } else {
       @add_frame(edit holds, frame, row, (bests.last()?.total else 0) + @swap_cost)

@@ -43,23 +43,6 @@ spec fn Scene.should_close(self, frame: Int) -> Bool {
 proof fn poses_have_one_choice(scene: Scene, problem: Search) {
   require scene.is_posed_by(problem)
   claim problem.has_one_choice_per_pose()
-
-  prove poses.starts_pose(scene.steps, 1)
-  prove not share_pose(scene.steps, 0, 1)
-  prove every at in 1..problem.slots.size {
-    if problem.slots[at].continues_pose { problem.slots[at].choice == problem.slots[at - 1].choice }
-  } by {
-    prove share_pose(scene.steps, at, at + 1)
-    prove every sound in 0..scene.dialogue.sounds.size {
-      scene.dialogue.falls_on(scene.steps, sound, at)
-        == scene.dialogue.falls_on(scene.steps, sound, at + 1)
-    }
-
-    prove scene.should_close(at) == scene.should_close(at + 1)
-    prove scene.is_in_fixed_pose(at) == scene.is_in_fixed_pose(at + 1)
-    prove scene.calls_for(at, problem.slots[at - 1].choice)
-    prove scene.calls_for(at + 1, problem.slots[at].choice)
-  }
 }
 
 proof fn solution_keeps_rules(scene: Scene, problem: Search, frames: [Row], sequence: [Size]) {
