@@ -37,6 +37,33 @@ The last reply, with line breaks added, says that frame 1 was shot open on the M
   "bring":["wide","shut"],"unmatched":[],"unavailable":[]}}}
 ```
 
+## A shot on twos
+A shot starts on ones. To pose the puppet once for two frames, give it steps. This one is on twos,
+and drops to ones at frame 5:
+
+```bash
+cat >&3 <<'END'
+{"id":5,"call":"put_shot","args":{"shot":"s2","puppet":"fox","dialogue":{"fps":10,"frames":6,"sounds":[{"name":"AA","start_ms":0,"end_ms":180},{"name":"M","start_ms":180,"end_ms":220,"closed":true},{"name":"AA","start_ms":220,"end_ms":500}]}}}
+{"id":6,"call":"put_steps","args":{"shot":"s2","steps":[{"frame":1,"on":2},{"frame":5,"on":1}]}}
+{"id":7,"call":"chart","args":{"shot":"s2"}}
+END
+head -n 3 <&3
+```
+
+There's still a row for each frame, and the short M closes the lips for the whole of pose 2:
+
+```json
+{"id":7,"result":{"shot":"s2","puppet":"fox","revision":4,"chart":{
+  "frames":[{"frame":1,"pose":1,"sound":"AA","mouth":"wide"},
+            {"frame":2,"pose":1,"sound":"AA","mouth":"wide"},
+            {"frame":3,"pose":2,"sound":"M","mouth":"shut"},
+            {"frame":4,"pose":2,"sound":"M","mouth":"shut"},
+            {"frame":5,"pose":3,"sound":"AA","mouth":"wide"},
+            {"frame":6,"pose":4,"sound":"rest","mouth":"shut"}],
+  "swaps":3,"conflicts":[],"bring":["wide","shut"],"unmatched":[],"unavailable":[],
+  "steps":[{"frame":1,"on":2},{"frame":5,"on":1}]}}}
+```
+
 ## The protocol
 Each line is a JSON object with an `id` (a signed 64-bit integer), a `call` and its `args`. Each
 call gets one reply with that `id`, and either a `result` or an `error` with a `code` and a `message`.
@@ -47,6 +74,7 @@ out in order, except that `chart` and `bring` wait for the planner without holdi
 |-|-|-|
 | `put_puppet` | `puppet`, `mouths` | Adds a puppet, or replaces its mouths |
 | `put_shot` | `shot`, `puppet`, `dialogue`, optional `swap_ms` | Adds a shot, or replaces its dialogue and keeps its fixed frames |
+| `put_steps` | `shot`, `steps`: a list of `{frame, on}` | Replaces a shot's steps |
 | `pin`, `shoot` | `shot`, `frames`: a list of `{frame, mouth}` | Pins frames, or records for good that they've been shot |
 | `unpin` | `shot`, `frames`: a list of numbers | Gives pinned frames back to the planner |
 | `view` | optional `shot` | Says which shot this connection is viewing, if any |
@@ -59,7 +87,8 @@ out in order, except that `chart` and `bring` wait for the planner without holdi
 
 An edit is on disk before it's confirmed, happens whole or not at all, and is safe to send again.
 A removal that has already happened then gets `no_such_shot` or `no_such_puppet`.
-`put_shot`, `pin`, `shoot` and `unpin` return the shot's `revision`, which its chart repeats.
+`put_shot`, `put_steps`, `pin`, `shoot` and `unpin` return the shot's `revision`, which its chart
+repeats.
 
 - **A mouth** has a `name`, and optionally the `sounds` that it was sculpted for, the `near` ones
   that it can pass for, `"closed":true` for closed lips, and `"available":false` if it's lost or
@@ -68,12 +97,21 @@ A removal that has already happened then gets `no_such_shot` or `no_such_puppet`
   `frames`, and `sounds` in order and without overlaps. Each has a `name`, `start_ms`, `end_ms`, and
   `"closed":true` if it needs closed lips. Frames count from 1. For two puppets that speak in one
   shot, make two shots.
-- **A chart** has a row for each frame, which says if it's `fixed` as `pinned` or `shot`. A
-  conflict's `cause` is `pinned`, `shot` or `no_closed_mouth`. `bring` has the mouths of the frames
-  that aren't shot yet, and `unmatched` the rows' sounds that no available mouth shows or passes
-  for. `unavailable` has a `{frame, mouth}` for each pinned frame whose mouth isn't available, in
-  frame order, and is `[]` if there are none.
-- **A list to bring** has each puppet's `mouths`, including pinned ones that are lost or broken. Its
+- **Steps** group frames into poses. From each step's `frame`, a pose is `on` frames long, unless
+  the next step or the cut ends it early. Before the first step, each frame is its own pose. `on` is
+  1 to 4, and the frames have to rise and be within the shot. `put_shot` keeps a shot's steps, but
+  drops for good any that are past its new last frame. Send `[]` to clear them.
+- **A pose** has one sound and one mouth. A pinned or shot frame gives its mouth to its whole pose,
+  even if that's open or unavailable. A `pin`, `shoot` or `put_steps` that would leave two different
+  mouths fixed in one pose gets `frame_pinned` or `frame_shot`.
+- **A chart** has a row for each frame, which says if that frame is `fixed` as `pinned` or `shot`.
+  If the shot has steps, the chart repeats them as `steps`, and each row has its `pose`, counted
+  from 1. A conflict's `cause` is `shot` if any frame of its pose is shot, or else `pinned` if any
+  is pinned, or else `no_closed_mouth`. `bring` has the mouths of the frames that aren't shot yet,
+  and `unmatched` the rows' sounds that no available mouth shows or passes for. `unavailable` has a
+  `{frame, mouth}` for each frame that isn't shot and whose mouth isn't available, in frame order,
+  and is `[]` if there are none.
+- **A list to bring** has each puppet's `mouths`, including any that are lost or broken. Its
   `unavailable` repeats those that aren't available, in the same order, and is `[]` if they all are.
 - **Swaps.** The planner takes the cheapest sequence. A frame with the wrong mouth costs its length
   in milliseconds, one with a near mouth a third of that, and a swap `swap_ms`. That's 35 by
@@ -90,10 +128,13 @@ may then, waits for an edit or a restart: `chart` and `bring` calls for its shot
 
 ## What's proved
 Of every chart that the planner makes:
-- Every frame has exactly one mouth, which the puppet owns. Pinned and shot frames have their own
-  mouths, and the others have available ones.
-- A sound falls on just the frames whose middles it covers. If there are none, it falls on one
-  frame, and no other has more of it.
+- Every frame has exactly one mouth, which the puppet owns, and the mouth never changes within a
+  pose. A pose with a pinned or shot frame has that frame's mouth, and the others have available
+  ones. Only the rows of the pinned and shot frames say `fixed`.
+- If the shot has steps, they're repeated, and each row has the number of its pose by those steps.
+  Otherwise there are neither.
+- A sound falls on all the frames of just the poses whose middles it covers. If there are none, it
+  falls on one pose. No other has more of it, and no later one has as much.
 - A row names the longest sound on its frame that needs closed lips, or else the longest of all, or
   `rest` if there's none. A length counts only up to the cut, which is the exact end of the shot's
   last frame. Of two sounds that are as long, the first wins.
@@ -102,11 +143,11 @@ Of every chart that the planner makes:
   name and start, the frame's mouth and the true cause. There are no other conflicts. Whether a
   mouth is closed goes by the latest `put_puppet`, even on a frame that's already shot.
 - It's the cheapest by the costs above, at the shot's own `fps` and `swap_ms`. That's among all the
-  charts that keep the fixed frames, and elsewhere use available mouths and close the lips wherever
-  that's needed and possible.
+  charts that keep to the poses and fixed frames, and elsewhere use available mouths and close the
+  lips wherever that's needed and possible.
 - Its `bring` has each mouth of a frame that's still to be shot, once, and no others. Its `swaps` and
   `unmatched` are right for its rows.
-- Its `unavailable` has each pinned frame whose mouth isn't available, once and in frame order, and
+- Its `unavailable` has each unshot frame whose mouth isn't available, once and in frame order, and
   no other frames. So each mouth in its `bring` is available or is named there, and never both.
 
 Of the `bring` call's list:
@@ -122,11 +163,15 @@ Of what any call can save:
   isn't cut short of the frame, and the puppet keeps a mouth of that name.
 - Starting from an empty server, every shot has a puppet and a dialogue, and every pinned or shot
   frame is within its shot and has a mouth that its puppet owns.
-- An edit that changes a shot, its fixed frames or its puppet gives the shot a new revision.
+- From that same start, no pose ever has two different mouths fixed in it, and every step is within
+  a shot that exists.
+- An edit that changes a shot, its steps, its fixed frames or its puppet gives the shot a new
+  revision.
 
 Of the rest:
-- If `put_puppet`, `put_shot`, `pin` or `shoot` is accepted, it stores what it was given, except that
-  pinning a shot frame leaves it shot. Reading a shot for planning gives just what's stored for it.
+- If `put_puppet`, `put_shot`, `put_steps`, `pin` or `shoot` is accepted, it stores what it was
+  given, except that pinning a shot frame leaves it shot. `put_shot` keeps just the steps that are
+  within the shot. Reading a shot for planning gives just what's stored for it.
 - While a viewed shot needs planning, the planner picks a viewed shot.
 - Whenever a connection's view or waiting calls change, it reports them for the planner.
 - Once a chart or a list to bring is written, it's sent without waiting for later calls.
@@ -135,15 +180,16 @@ The proofs cover calls that return, and take the store's library on trust.
 
 ## What's checked or tested
 Checked as it runs: a chart is only sent for its shot's current revision, and a shot is only planned
-if its fixed frames are within it and its puppet owns their mouths. The rules about what a call can
-save are also checked at each edit, apart from the one that starts from an empty server.
+if its fixed frames are within it, its puppet owns their mouths, and no pose has two of those mouths.
+The rules about what a call can save are also checked at each edit, apart from the two that start
+from an empty server.
 
 Only tested:
 - Reading a call, passing its arguments to the right edit, and writing the reply as JSON.
 - That fair edits are accepted, which code a refusal has, and the quotas.
 - That planning finishes, and that the planner keeps each chart under the right shot and revision.
-- How ties between mouths are broken, the order of the lists to bring, and that shooting to a chart
-  doesn't change its mouths.
+- How ties between mouths are broken, the order of the lists to bring, and that shooting to a chart,
+  even half a pose, is accepted and doesn't change its mouths.
 - Keeping the connections' reports, telling which shots need planning, and the order of the shots
   that aren't being viewed.
 - That confirmed edits survive crashes, and that animators can work at the same time.
