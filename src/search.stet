@@ -91,10 +91,7 @@ pub fn Search.cheapest(self) -> List<Size> {
   var bests = List<Hold>()                            // the best that ends at each frame
   for frame, slot in @slots {
     invariant bests.size == frame and holds.size == @mouths.size and @are_sound(bests)
-    invariant every mouth in 0..@mouths.size {
-      if holds[mouth] is some(hold) { hold.mouth == mouth and @is_sound(bests, hold, frame) }
-    }
-
+    invariant @hold_up_to(bests, holds, frame)
     invariant every other: List<Size> {
       if @is_solution(other) and frame > 0 {
         holds[other[frame - 1]] is some(hold)
@@ -111,12 +108,10 @@ pub fn Search.cheapest(self) -> List<Size> {
       }
 
       hold_over(edit holds, row)
+      prove @hold_up_to(bests, holds, frame + 1)
     } else {
       @add_frame(edit holds, frame, row, (bests.last()?.total else 0) + @swap_cost)
-    }
-
-    prove every mouth in 0..@mouths.size {
-      if holds[mouth] is some(hold) { hold.mouth == mouth and @is_sound(bests, hold, frame + 1) }
+      prove @hold_up_to(bests, holds, frame + 1)
     }
 
     bests.push(best_of(holds) else panic("every slot allows a mouth"))

@@ -25,6 +25,13 @@ spec fn Search.are_sound(self, bests: [Hold]) -> Bool {
   every last in 0..bests.size { @is_sound(bests, bests[last], last + 1) }
 }
 
+// Whether each mouth's hold is of that mouth, and is sound up to `end`.
+spec fn Search.hold_up_to(self, bests: [Hold], holds: [Hold?], end: Int) -> Bool {
+  every mouth in 0..holds.size {
+    if holds[mouth] is some(hold) { hold.mouth == mouth and @is_sound(bests, hold, end) }
+  }
+}
+
 // The mouth on `frame`, in the best sequence that stops at `end`.
 spec fn traced(bests: [Hold], end: Int, frame: Int) -> Size {
   decreases max(end, 0)
