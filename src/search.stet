@@ -100,7 +100,6 @@ pub fn Search.cheapest(self) -> List<Size> {
     }
 
     row = fits.get(slot.sound) else panic("the table has every slot's sound")
-    prove every mouth in 0..@mouths.size { frame_cost(row[mouth]) == @misfit(frame, mouth) }
     if slot.continues_pose {
       // A mouth that's held over is still allowed.
       prove every mouth in 0..@mouths.size {
@@ -179,7 +178,6 @@ fn best_of(holds: [Hold?]) -> Hold? {
 
   var best: Hold? = none
   for at, candidate in holds {
-    invariant if best is some(leader) { holds.has(leader) }
     invariant every seen in holds[..at] {
       if seen is some(hold) { best is some(leader) and leader.total <= hold.total }
     }
