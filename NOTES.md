@@ -1,11 +1,20 @@
 # Notes
 
+## Open question
+**Should a lead bring speech from after the cut into the shot?** Its ticket moves each sound's end
+earlier, but then a sound's overrun would change the chart, against rule 8. I kept rule 8, so a sound
+is ended at the cut before it's moved, and a shot's last `lead_frames` frames have no speech of their
+own. In 8 frames at 10 fps with a lead of 2, AA 400–1000 is on frames 3 to 6, as AA 400–800 is. By
+the ticket alone it would be on frames 3 to 8. If you want the mouth to stay open through such a cut,
+rule 8 has to be about the moved sounds instead.
+
 ## Rules that must always hold
 1. Every frame of my chart has exactly one mouth, and my puppet owns it.
 2. A frame that I've shot never changes, even after a power cut. One that I've pinned doesn't change
    until I unpin it.
 3. A sound that needs closed lips gets them on each of its frames, however short it is, or the chart
-   tells me what's in the way. It never reports a conflict that isn't there.
+   tells me what's in the way. It never reports a conflict that isn't there. A sound that my lead
+   moves wholly out of the shot has no frames.
 4. If I bring the listed mouths to the set, I have every one that I need, and no spare ones.
 5. The chart follows the sounds with few swaps. Shooting to the chart, even half a pose, is accepted
    and changes none of its mouths.
@@ -18,15 +27,20 @@
 10. The mouth never changes within a pose, whatever I pin, shoot or edit.
 11. No chart that keeps to my poses and fixed frames, and elsewhere uses available mouths and closes
     the lips where needed and possible, is cheaper than mine.
+12. A lead moves only sounds. My frame numbers, poses, and pinned and shot frames stay where they are.
+13. With a lead of 0, every reply is as it was before there were leads.
 
 ## Other rules
+- A lead moves what a sound has before the cut earlier by that many frames, exactly and without
+  rounding. What's then before frame 1 is cut off, and a sound with nothing left is left out, with
+  no conflict even if it needs closed lips. The rules below go by what's left.
 - A sound falls on the poses whose middles it covers, exactly and without rounding. If there are
   none, it gets the pose that has most of it, or the later of two that have as much. Its frames are
   all the frames of its poses, for closed lips and conflicts too.
 - A shared pose goes to a sound that needs closed lips, then to the longest, and then to the first.
   All of its rows name the winner.
-- A sound may run past the shot's last frame, but can't start after it. Its length counts only up to
-  the end of that frame, exactly and without rounding.
+- A sound may run past the shot's last frame, but can't start after it, whatever the lead. Its length
+  counts only up to the end of that frame, exactly and without rounding.
 - Where costs tie, the swap comes earlier, and then the mouth that's listed first wins. The last
   mouth of the shot is settled first, and then each one before it.
 - A mouth that isn't available can still be pinned or shot, and its whole pose then has it. While
@@ -35,8 +49,8 @@
 - `put_steps` is refused first for malformed steps, then for an unknown shot, then for a step past
   the last frame, and then for two mouths fixed in one pose.
 - If a pinned frame and a shot one are both in an edit's way, its refusal may name either.
-- Steps can change over shot frames. Those keep their mouths, but their rows' `pose` and `sound`, and
-  their conflicts, follow the new steps.
+- Steps and the lead can change over shot frames. Those keep their mouths, but their rows' `pose`
+  and `sound`, and their conflicts, follow the change.
 - Steps are kept as they're sent, even one that changes no pose. So a shot with the step 1 on 1 has
   `steps` and `pose` in its chart.
 - A `shoot` is never undone, not even a mistaken one. A retake is a new shot.
