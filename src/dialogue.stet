@@ -91,8 +91,8 @@ pub fn Dialogue.span(self, steps: Steps, at: Size) -> Span {
     every frame in result.first..result.last + 1 { @is_heard_on(@sounds[at], @pose(steps, frame)) }
   } else {
     result == @pose(steps, result.first) and every frame in 1..@frames + 1 {
-      lead = @share(@sounds[at], result) - @share(@sounds[at], @pose(steps, frame))
-      lead > 0 or (lead == 0 and frame <= result.last)
+      margin = @share(@sounds[at], result) - @share(@sounds[at], @pose(steps, frame))
+      margin > 0 or (margin == 0 and frame <= result.last)
     }
   }
 
@@ -136,8 +136,8 @@ spec fn Dialogue.time_in_shot(self, sound: Sound) -> Int {
 // Whether a frame that the sounds at `at` and `other` both fall on may go to the one at `at`.
 spec fn Dialogue.may_win(self, at: Int, other: Int) -> Bool {
   if @sounds[at].closed != @sounds[other].closed { return @sounds[at].closed }
-  lead = @time_in_shot(@sounds[at]) - @time_in_shot(@sounds[other])
-  lead > 0 or (lead == 0 and at <= other)
+  margin = @time_in_shot(@sounds[at]) - @time_in_shot(@sounds[other])
+  margin > 0 or (margin == 0 and at <= other)
 }
 
 // Whether `name` is that of a sound on the frame that no other there beats, or is silence if the
@@ -163,7 +163,7 @@ pub fn Dialogue.cues(self, steps: Steps) -> List<Cue> {
 
   var owners = List<Sound?>.filled(@frames, none)
   for at, sound in @sounds {
-    invariant every index in 0..@frames { @leads(steps, owners[index], index + 1, at) }
+    invariant every index in 0..@frames { @may_own(steps, owners[index], index + 1, at) }
 
     span = @span(steps, at)
     for index in span.first - 1..span.last {
@@ -179,7 +179,7 @@ pub fn Dialogue.cues(self, steps: Steps) -> List<Cue> {
 }
 
 // Whether `owner` may have the frame, going by just the sounds before `end`.
-spec fn Dialogue.leads(self, steps: Steps, owner: Sound?, frame: Int, end: Int) -> Bool {
+spec fn Dialogue.may_own(self, steps: Steps, owner: Sound?, frame: Int, end: Int) -> Bool {
   sound = owner else return every at in 0..end { not @falls_on(steps, at, frame) }
   any at in 0..end {
     @falls_on(steps, at, frame) and @sounds[at] == sound and every other in 0..end {
