@@ -2,7 +2,7 @@
 part proofs/charts, proofs/conflicts
 
 import json { Json }
-import ./dialogue { Cue, Dialogue, Frame, max_frames, Milliseconds, Sound }
+import ./dialogue { Cue, Dialogue, Frame, LeadFrames, max_frames, Milliseconds, Sound }
 import ./poses { pose_number, pose_numbers, pose_of, share_pose, Steps }
 import ./puppets { Mouth, Name, Puppet }
 import ./search { Choice, Search, Slot, wrong_frame_cost }
@@ -26,6 +26,7 @@ pub data Scene {
   swap_ms: SwapMs,
   fixed: Map<Frame, Fixed>,
   steps: Steps = [],
+  lead: LeadFrames = 0,
 } where can_fix(puppet, dialogue.frames, fixed), find_clash(steps, fixed) is none
 
 fn can_fix(puppet: Puppet, frames: Frame, fixed: Map<Frame, Fixed>) -> Bool {
@@ -86,7 +87,8 @@ pub data Chart is Json {
   bring: List<Name>,      // The mouths of the frames that are still to be shot, by first use.
   unmatched: List<Name>,  // The sounds that no available mouth shows or passes for.
   unavailable: List<UnavailableFrame>,
-  steps: Steps?,  // This is none rather than empty.
+  steps: Steps?,             // This is none rather than empty.
+  lead_frames: LeadFrames?,  // This is none rather than 0.
 }
 
 // Whether some frame of this one's pose is fixed in that way.
@@ -119,7 +121,8 @@ spec fn Scene.keeps_to_poses(self, frames: [Row]) -> Bool {
 // Whether each frame of the sound at `at` has closed lips, or else a conflict that names the sound.
 spec fn Scene.closes_or_reports(self, at: Size, frames: [Row], conflicts: [Conflict]) -> Bool {
   sound = @dialogue.sounds[at]
-  every frame in @dialogue.span(@steps, at).first..@dialogue.span(@steps, at).last + 1 {
+  span = @dialogue.span(@steps, @lead, at) else return true
+  every frame in span.first..span.last + 1 {
     @puppet.is_closed(frames[frame - 1].mouth)
       or any conflict in conflicts { conflict.is_for(sound, frame) }
   }
@@ -133,7 +136,7 @@ spec fn Conflict.is_for(self, sound: Sound, frame: Int) -> Bool {
 spec fn Scene.has_sound_for(self, conflict: Conflict) -> Bool {
   any at, sound in @dialogue.sounds {
     sound.closed
-      and @dialogue.falls_on(@steps, at, conflict.frame)
+      and @dialogue.falls_on(@steps, @lead, at, conflict.frame)
       and conflict.is_for(sound, conflict.frame)
   }
 }
@@ -185,7 +188,7 @@ spec fn are_in_frame_order(warnings: [UnavailableFrame]) -> Bool {
 spec fn Scene.could_replace(self, frames: [Row], other: [Row]) -> Bool {
   other.size == frames.size and @keeps_to_poses(other) and every at, row in other {
     must_close = not @is_in_fixed_pose(row.frame)
-      and @dialogue.needs_closed_lips(@steps, row.frame)
+      and @dialogue.needs_closed_lips(@steps, @lead, row.frame)
       and @has_closed_mouth()
     row.frame == frames[at].frame
       and row.sound == frames[at].sound
@@ -236,8 +239,11 @@ pub fn Scene.chart(self) -> Chart {
     }
   }
 
+  // Its lead is repeated, unless that's 0.
+  claim if @lead == 0 { result.lead_frames is none } else { result.lead_frames == @lead }
+
   // Each row names the sound that has its pose.
-  claim every row in result.frames { @dialogue.is_sound_of(@steps, row.frame, row.sound) }
+  claim every row in result.frames { @dialogue.is_sound_of(@steps, @lead, row.frame, row.sound) }
 
   // Shot and pinned frames never change, and give their mouths to their poses. Other poses never
   // get a mouth that's unavailable.
@@ -287,7 +293,7 @@ pub fn Scene.chart(self) -> Chart {
       == (not has_match(@puppet.mouths, sound) and any row in result.frames { row.sound == sound })
   }
 
-  cues = @dialogue.cues(@steps)
+  cues = @dialogue.cues(@steps, @lead)
   problem = @search(cues)
   proof poses_have_one_choice(self, problem)
   sequence = problem.cheapest()
@@ -320,6 +326,7 @@ pub fn Scene.chart(self) -> Chart {
     unmatched: @unmatched_sounds(cues),
     unavailable,
     steps: if has_steps { @steps } else { none },
+    lead_frames: if @lead > 0 { @lead } else { none },
     frames,
   }
 }
@@ -327,11 +334,11 @@ pub fn Scene.chart(self) -> Chart {
 // How far a sound runs past the cut never changes the chart.
 pub proof fn overrun_changes_no_chart(a: Scene, b: Scene) {
   require a.puppet == b.puppet, a.swap_ms == b.swap_ms, identical(a.fixed, b.fixed)
-  require a.steps == b.steps, a.dialogue.is_same_until_cut(b.dialogue)
+  require a.steps == b.steps, a.lead == b.lead, a.dialogue.is_same_until_cut(b.dialogue)
   claim if a.chart() returns ours and b.chart() returns theirs { ours == theirs }
 
-  dialogue.overrun_changes_no_cue(a.dialogue, b.dialogue, a.steps)
-  prove a.search(a.dialogue.cues(a.steps)) == b.search(b.dialogue.cues(b.steps))
+  dialogue.overrun_changes_no_cue(a.dialogue, b.dialogue, a.steps, a.lead)
+  prove a.search(a.dialogue.cues(a.steps, a.lead)) == b.search(b.dialogue.cues(b.steps, b.lead))
   if a.chart() returns ours and b.chart() returns theirs {
     prove ours.frames == theirs.frames
 
@@ -352,7 +359,10 @@ pub proof fn overrun_changes_no_chart(a: Scene, b: Scene) {
 
 fn Scene.search(self, cues: [Cue]) -> Search {
   proved require cues.size == @dialogue.frames
-  proved require every at, cue in cues { cue.closed == @dialogue.needs_closed_lips(@steps, at + 1) }
+  proved require every at, cue in cues {
+    cue.closed == @dialogue.needs_closed_lips(@steps, @lead, at + 1)
+  }
+
   claim result.slots.size == cues.size and @is_posed_by(result)
 
   can_close = @puppet.can_close()
@@ -406,9 +416,7 @@ fn choose(fixed: Fixed?, positions: Map<Name, Size>, should_close: Bool) -> Choi
 
 fn Scene.conflicts(self, sequence: [Size]) -> List<Conflict> {
   claim every at, sound in @dialogue.sounds {
-    if sound.closed {
-      @reports_open_frames(at, @dialogue.span(@steps, at).last + 1, sequence, result)
-    }
+    if sound.closed { @reports_open_frames(at, sequence, result) }
   }
 
   claim every conflict in result { @was_found(conflict, sequence) }
@@ -429,13 +437,13 @@ fn Scene.conflicts(self, sequence: [Size]) -> List<Conflict> {
 
 fn Scene.conflicts_of(self, at: Size, sequence: [Size]) -> List<Conflict> {
   require at < @dialogue.sounds.size and @dialogue.sounds[at].closed
-  claim @reports_open_frames(at, @dialogue.span(@steps, at).last + 1, sequence, result)
+  claim @reports_open_frames(at, sequence, result)
   claim every conflict in result { @was_found(conflict, sequence) }
   claim every conflict in result { conflict.start_ms == @dialogue.sounds[at].start_ms }
   claim are_listed_once(result)
 
   sound = @dialogue.sounds[at]
-  span = @dialogue.span(@steps, at)
+  span = @dialogue.span(@steps, @lead, at) else return []
   var conflicts = List<Conflict>()
   for frame in span.first..span.last + 1 {
     mouth = @puppet.mouths[sequence[frame - 1]]
@@ -456,14 +464,9 @@ spec fn Scene.mouth_on(self, frame: Int, sequence: [Size]) -> Mouth? {
   @puppet.mouths.get(try sequence.get(frame - 1))
 }
 
-spec fn Scene.reports_open_frames(
-  self,
-  at: Size,
-  end: Int,
-  sequence: [Size],
-  conflicts: [Conflict],
-) -> Bool {
-  every frame in @dialogue.span(@steps, at).first..end {
+spec fn Scene.reports_open_frames(self, at: Size, sequence: [Size], conflicts: [Conflict]) -> Bool {
+  span = @dialogue.span(@steps, @lead, at) else return true
+  every frame in span.first..span.last + 1 {
     @mouth_on(frame, sequence)?.closed == true
       or any conflict in conflicts { conflict.is_for(@dialogue.sounds[at], frame) }
   }

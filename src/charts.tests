@@ -154,8 +154,10 @@ test "shooting any frames to the chart doesn't change it" (
   swap: SmallSwapMs,
   has_shut: Bool,
   gaits: Gaits,
+  lead_frames: LeadFrames,
 ) {
   steps = steps_of(if each(false, true) { gaits } else { [] })
+  lead = each(0, lead_frames)
   var fixed = Map<Frame, Fixed>()
   for frame in pinned.first_items(3) { fixed[frame] = Fixed { mouth: "round", by: :pinned } }
   scene = Scene {
@@ -164,6 +166,7 @@ test "shooting any frames to the chart doesn't change it" (
     swap_ms: 20 * swap,
     fixed,
     steps,
+    lead,
   }
 
   before = scene.chart()
@@ -189,8 +192,10 @@ test "how far a sound runs past the cut doesn't change the chart" (
   overrun: Length,
   has_shut: Bool,
   gaits: Gaits,
+  lead_frames: LeadFrames,
 ) {
   steps = steps_of(if each(false, true) { gaits } else { [] })
+  lead = each(0, lead_frames)
   var sounds = dialogue_of(speech).sounds
   last = sounds.pop() else return
   frames = last.start_ms * rate.fps.units / 1_000_000 + 1
@@ -203,8 +208,43 @@ test "how far a sound runs past the cut doesn't change the chart" (
       swap_ms: default_swap_ms,
       fixed: Map(),
       steps,
+      lead,
     }.chart()
   })
 
   expect results[1] == results[0] and results[2] == results[0]
+}
+
+// At 25 frames a second, a frame is 40 ms, so the animator could subtract it from every time.
+test "a lead gives the chart that moving the sounds by hand would, but with the times as sent" (
+  speech: Speech,
+  lead: LeadFrames,
+  pinned: SmallFrame,
+  has_shut: Bool,
+  gaits: Gaits,
+) {
+  sent = Scene {
+    puppet: fox(has_shut),
+    dialogue: dialogue_of(speech),
+    swap_ms: default_swap_ms,
+    fixed: Map.of_pairs([(Frame(pinned), Fixed { mouth: "round", by: :pinned })]),
+    steps: steps_of(if each(false, true) { gaits } else { [] }),
+  }
+
+  var sounds = List<Sound>(), sent_starts = Map<Milliseconds, Milliseconds>()
+  for sound in sent.dialogue.sounds {
+    if sound.end_ms <= 40 * lead { continue }
+    start_ms = max(sound.start_ms - 40 * lead, 0)
+    sounds.push(Sound { ..sound, start_ms, end_ms: sound.end_ms - 40 * lead })
+    sent_starts[start_ms] = sound.start_ms
+  }
+
+  by_hand = Scene { ..sent, dialogue: Dialogue { ..sent.dialogue, sounds } }.chart()
+  conflicts = by_hand.conflicts.map(conflict => Conflict {
+    ..conflict,
+    start_ms: sent_starts.get(conflict.start_ms) else panic("no sound starts there"),
+  })
+
+  expect Scene { ..sent, lead }.chart()
+    == Chart { ..by_hand, conflicts, lead_frames: if lead == 0 { none } else { lead } }
 }

@@ -15,6 +15,9 @@ pub type Milliseconds = Int where 0 <= it <= max_frames * 1_000
 pub type Thousandths = Decimal(3)
 pub type Fps = Thousandths where 1 <= it <= 240
 
+// How many frames each mouth comes before its sound.
+pub type LeadFrames = Int where 0 <= it <= 12
+
 // A time in milliseconds, multiplied by an Fps's units, is in millionths of a frame.
 const ticks_per_frame = 1_000_000
 
@@ -43,23 +46,29 @@ fn are_in_order(sounds: [Sound]) -> Bool {
 // A range of frames, which includes both ends.
 pub data Span { first: Frame, last: Frame } where first <= last
 
+// The claims leave each sound where it was sent, and have a pose listen `lead` frames ahead, but
+// never past the cut. The code moves the sounds instead.
+spec fn Dialogue.heard_until(self, sound: Sound) -> Int {
+  min(sound.end_ms * @fps.units, @frames * ticks_per_frame)
+}
+
 // Whether the middle of the pose falls within the sound.
-pub spec fn Dialogue.is_heard_on(self, sound: Sound, pose: Span) -> Bool {
+pub spec fn Dialogue.is_heard_on(self, lead: LeadFrames, sound: Sound, pose: Span) -> Bool {
   length = (pose.last - pose.first + 1) * ticks_per_frame
-  middle = pose.last * ticks_per_frame - length / 2
-  sound.start_ms * @fps.units <= middle < sound.end_ms * @fps.units
+  middle = (pose.last + lead) * ticks_per_frame - length / 2
+  sound.start_ms * @fps.units <= middle < @heard_until(sound)
 }
 
 // Whether any part of the pose falls within the sound.
-pub spec fn Dialogue.overlaps(self, sound: Sound, pose: Span) -> Bool {
-  sound.start_ms * @fps.units < pose.last * ticks_per_frame
-    and (pose.first - 1) * ticks_per_frame < sound.end_ms * @fps.units
+pub spec fn Dialogue.overlaps(self, lead: LeadFrames, sound: Sound, pose: Span) -> Bool {
+  sound.start_ms * @fps.units < (pose.last + lead) * ticks_per_frame
+    and (pose.first - 1 + lead) * ticks_per_frame < @heard_until(sound)
 }
 
 // How much of the sound falls within the pose, in ticks. It's 0 or less if none does.
-pub spec fn Dialogue.share(self, sound: Sound, pose: Span) -> Int {
-  min(sound.end_ms * @fps.units, pose.last * ticks_per_frame)
-    - max(sound.start_ms * @fps.units, (pose.first - 1) * ticks_per_frame)
+pub spec fn Dialogue.share(self, lead: LeadFrames, sound: Sound, pose: Span) -> Int {
+  min(@heard_until(sound), (pose.last + lead) * ticks_per_frame)
+    - max(sound.start_ms * @fps.units, (pose.first - 1 + lead) * ticks_per_frame)
 }
 
 pub fn Dialogue.pose(self, steps: Steps, frame: Frame) -> Span {
@@ -68,43 +77,67 @@ pub fn Dialogue.pose(self, steps: Steps, frame: Frame) -> Span {
   pose_of(steps, @frames, frame)
 }
 
-// Returns the frames of the poses whose middles fall within one of the shot's sounds. A sound
-// that's too short to reach any gets the pose that has most of it, so a quick "p" is never lost.
-pub fn Dialogue.span(self, steps: Steps, at: Size) -> Span {
+// Returns the start and end, in ticks, of what the lead leaves of a sound. The end is no later than
+// the start if it leaves nothing. The sound is ended at the cut before it's moved, or else how far
+// it runs past the cut would change the chart.
+fn Dialogue.moved(self, lead: LeadFrames, sound: Sound) -> (Size, Int) {
+  start = sound.start_ms * @fps.units
+  end = min(sound.end_ms * @fps.units, @frames * ticks_per_frame)
+  shift = lead * ticks_per_frame
+  (max(start - shift, 0), end - shift)
+}
+
+// Returns the frames of the poses whose middles fall within one of the shot's sounds, once the lead
+// has moved it. A sound that's too short to reach any gets the pose that has most of it, so a quick
+// "p" is never lost.
+pub fn Dialogue.span(self, steps: Steps, lead: LeadFrames, at: Size) -> Span? {
   require at < @sounds.size
-  claim result.last <= @frames
-  claim every frame in 1..@frames + 1 {
-    if @is_heard_on(@sounds[at], @pose(steps, frame)) { result.first <= frame <= result.last }
+
+  // A sound is left out only if the lead moves all of it out of the shot.
+  claim (result is none) == (@time_in_shot(lead, @sounds[at]) <= 0)
+  claim if lead == 0 { result is not none }
+
+  claim if result is some(span) {
+    span.last <= @frames and every frame in 1..@frames + 1 {
+      if @is_heard_on(lead, @sounds[at], @pose(steps, frame)) { span.first <= frame <= span.last }
+    }
   }
 
-  claim every frame in result.first..result.last + 1 { @overlaps(@sounds[at], @pose(steps, frame)) }
+  claim if result is some(span) {
+    every frame in span.first..span.last + 1 { @overlaps(lead, @sounds[at], @pose(steps, frame)) }
+  }
 
   // It has all of a pose or none of it.
-  claim every frame in result.first..result.last + 1 {
-    every other in 1..@frames + 1 {
-      if share_pose(steps, frame, other) { result.first <= other <= result.last }
+  claim if result is some(span) {
+    every frame in span.first..span.last + 1 {
+      every other in 1..@frames + 1 {
+        if share_pose(steps, frame, other) { span.first <= other <= span.last }
+      }
     }
   }
 
   // A sound that reaches a middle has no other poses. Of two that have as much, the later wins.
-  claim if any frame in 1..@frames + 1 { @is_heard_on(@sounds[at], @pose(steps, frame)) } {
-    every frame in result.first..result.last + 1 { @is_heard_on(@sounds[at], @pose(steps, frame)) }
-  } else {
-    result == @pose(steps, result.first) and every frame in 1..@frames + 1 {
-      margin = @share(@sounds[at], result) - @share(@sounds[at], @pose(steps, frame))
-      margin > 0 or (margin == 0 and frame <= result.last)
+  claim if result is some(span) {
+    sound = @sounds[at]
+    if any frame in 1..@frames + 1 { @is_heard_on(lead, sound, @pose(steps, frame)) } {
+      every frame in span.first..span.last + 1 { @is_heard_on(lead, sound, @pose(steps, frame)) }
+    } else {
+      span == @pose(steps, span.first) and every frame in 1..@frames + 1 {
+        margin = @share(lead, sound, span) - @share(lead, sound, @pose(steps, frame))
+        margin > 0 or (margin == 0 and frame <= span.last)
+      }
     }
   }
 
-  start = @sounds[at].start_ms * @fps.units
-  end = @sounds[at].end_ms * @fps.units
+  (start, end) = @moved(lead, @sounds[at])
+  if end <= start { return none }
   first = @frames_posed_before(steps, start) + 1
   last = @frames_posed_before(steps, end)
-  prove if first <= last { @is_heard_on(@sounds[at], @pose(steps, first)) }
+  prove if first <= last { @is_heard_on(lead, @sounds[at], @pose(steps, first)) }
   if first <= last { Span { first, last } } else { @pose_at(steps, (start + end) / 2) }
 }
 
-// A cut may come in the middle of a sound, so a time that's past it gets the last pose.
+// A sound may end just at the cut, so that time gets the last pose.
 fn Dialogue.pose_at(self, steps: Steps, ticks: Size) -> Span {
   @pose(steps, min(ticks / ticks_per_frame + 1, @frames))
 }
@@ -119,35 +152,46 @@ fn Dialogue.frames_posed_before(self, steps: Steps, ticks: Size) -> Size {
 // What the mouth has to do on one frame.
 pub data Cue { sound: Name, closed: Bool }
 
-pub spec fn Dialogue.falls_on(self, steps: Steps, at: Int, frame: Int) -> Bool {
-  0 <= at < @sounds.size and @span(steps, at).first <= frame <= @span(steps, at).last
+pub spec fn Dialogue.falls_on(self, steps: Steps, lead: LeadFrames, at: Int, frame: Int) -> Bool {
+  0 <= at < @sounds.size
+    and @span(steps, lead, at) is some(span)
+    and span.first <= frame <= span.last
 }
 
-pub spec fn Dialogue.needs_closed_lips(self, steps: Steps, frame: Int) -> Bool {
-  any at in 0..@sounds.size { @sounds[at].closed and @falls_on(steps, at, frame) }
+pub spec fn Dialogue.needs_closed_lips(self, steps: Steps, lead: LeadFrames, frame: Int) -> Bool {
+  any at in 0..@sounds.size { @sounds[at].closed and @falls_on(steps, lead, at, frame) }
 }
 
-// How much of the sound comes before the end of the last frame, in ticks.
-spec fn Dialogue.time_in_shot(self, sound: Sound) -> Int {
+// How much of the sound is neither past the cut nor moved before the first frame, in ticks.
+spec fn Dialogue.time_in_shot(self, lead: LeadFrames, sound: Sound) -> Int {
+  too_early = max(lead * ticks_per_frame - sound.start_ms * @fps.units, 0)
   overrun = max(sound.end_ms * @fps.units - @frames * ticks_per_frame, 0)
-  (sound.end_ms - sound.start_ms) * @fps.units - overrun
+  (sound.end_ms - sound.start_ms) * @fps.units - too_early - overrun
 }
 
 // Whether a frame that the sounds at `at` and `other` both fall on may go to the one at `at`.
-spec fn Dialogue.may_win(self, at: Int, other: Int) -> Bool {
+spec fn Dialogue.may_win(self, lead: LeadFrames, at: Int, other: Int) -> Bool {
   if @sounds[at].closed != @sounds[other].closed { return @sounds[at].closed }
-  margin = @time_in_shot(@sounds[at]) - @time_in_shot(@sounds[other])
+  margin = @time_in_shot(lead, @sounds[at]) - @time_in_shot(lead, @sounds[other])
   margin > 0 or (margin == 0 and at <= other)
 }
 
 // Whether `name` is that of a sound on the frame that no other there beats, or is silence if the
 // frame has no sounds.
-pub spec fn Dialogue.is_sound_of(self, steps: Steps, frame: Int, name: Name) -> Bool {
-  if any at in 0..@sounds.size { @falls_on(steps, at, frame) } {
+pub spec fn Dialogue.is_sound_of(
+  self,
+  steps: Steps,
+  lead: LeadFrames,
+  frame: Int,
+  name: Name,
+) -> Bool {
+  if any at in 0..@sounds.size { @falls_on(steps, lead, at, frame) } {
     any at in 0..@sounds.size {
-      @falls_on(steps, at, frame) and @sounds[at].name == name and every other in 0..@sounds.size {
-        if @falls_on(steps, other, frame) { @may_win(at, other) }
-      }
+      @falls_on(steps, lead, at, frame)
+        and @sounds[at].name == name
+        and every other in 0..@sounds.size {
+          if @falls_on(steps, lead, other, frame) { @may_win(lead, at, other) }
+        }
     }
   } else {
     name == silence
@@ -155,19 +199,22 @@ pub spec fn Dialogue.is_sound_of(self, steps: Steps, frame: Int, name: Name) -> 
 }
 
 // Returns a cue for each frame. Where short sounds share a frame, it goes to one that needs closed
-// lips, then to the longest before the cut, and then to the first.
-pub fn Dialogue.cues(self, steps: Steps) -> List<Cue> {
+// lips, then to the one with the most left in the shot, and then to the first.
+pub fn Dialogue.cues(self, steps: Steps, lead: LeadFrames) -> List<Cue> {
   claim result.size == @frames
-  claim every index in 0..@frames { result[index].closed == @needs_closed_lips(steps, index + 1) }
-  claim every index in 0..@frames { @is_sound_of(steps, index + 1, result[index].sound) }
+  claim every index in 0..@frames {
+    result[index].closed == @needs_closed_lips(steps, lead, index + 1)
+  }
+
+  claim every index in 0..@frames { @is_sound_of(steps, lead, index + 1, result[index].sound) }
 
   var owners = List<Sound?>.filled(@frames, none)
   for at, sound in @sounds {
-    invariant every index in 0..@frames { @may_own(steps, owners[index], index + 1, at) }
+    invariant every index in 0..@frames { @may_own(steps, lead, owners[index], index + 1, at) }
 
-    span = @span(steps, at)
+    span = @span(steps, lead, at) else continue
     for index in span.first - 1..span.last {
-      if owners[index] is some(owner) and not @outranks(sound, owner) { continue }
+      if owners[index] is some(owner) and not @outranks(lead, sound, owner) { continue }
       owners[index] = sound
     }
   }
@@ -179,23 +226,31 @@ pub fn Dialogue.cues(self, steps: Steps) -> List<Cue> {
 }
 
 // Whether `owner` may have the frame, going by just the sounds before `end`.
-spec fn Dialogue.may_own(self, steps: Steps, owner: Sound?, frame: Int, end: Int) -> Bool {
-  sound = owner else return every at in 0..end { not @falls_on(steps, at, frame) }
+spec fn Dialogue.may_own(
+  self,
+  steps: Steps,
+  lead: LeadFrames,
+  owner: Sound?,
+  frame: Int,
+  end: Int,
+) -> Bool {
+  sound = owner else return every at in 0..end { not @falls_on(steps, lead, at, frame) }
   any at in 0..end {
-    @falls_on(steps, at, frame) and @sounds[at] == sound and every other in 0..end {
-      if @falls_on(steps, other, frame) { @may_win(at, other) }
+    @falls_on(steps, lead, at, frame) and @sounds[at] == sound and every other in 0..end {
+      if @falls_on(steps, lead, other, frame) { @may_win(lead, at, other) }
     }
   }
 }
 
-fn Dialogue.outranks(self, sound: Sound, other: Sound) -> Bool {
+fn Dialogue.outranks(self, lead: LeadFrames, sound: Sound, other: Sound) -> Bool {
   if sound.closed != other.closed { return sound.closed }
-  @ticks_before_cut(sound) > @ticks_before_cut(other)
+  @ticks_left(lead, sound) > @ticks_left(lead, other)
 }
 
-// This is in ticks because the cut needn't come at a whole millisecond.
-fn Dialogue.ticks_before_cut(self, sound: Sound) -> Int {
-  min(sound.end_ms * @fps.units, @frames * ticks_per_frame) - sound.start_ms * @fps.units
+// This is in ticks because a frame needn't last a whole number of milliseconds.
+fn Dialogue.ticks_left(self, lead: LeadFrames, sound: Sound) -> Int {
+  (start, end) = @moved(lead, sound)
+  end - start
 }
 
 // Whether they're the same, apart from how far a sound runs past the cut.
@@ -213,27 +268,47 @@ pub spec fn Dialogue.is_same_until_cut(self, other: Dialogue) -> Bool {
     }
 }
 
-pub proof fn overrun_changes_no_cue(a: Dialogue, b: Dialogue, steps: Steps) {
+pub proof fn overrun_changes_no_cue(a: Dialogue, b: Dialogue, steps: Steps, lead: LeadFrames) {
   require a.is_same_until_cut(b)
-  claim every at in 0..a.sounds.size { a.span(steps, at) == b.span(steps, at) }
-  claim a.cues(steps) == b.cues(steps)
+  claim every at in 0..a.sounds.size { a.span(steps, lead, at) == b.span(steps, lead, at) }
+  claim a.cues(steps, lead) == b.cues(steps, lead)
 
-  prove every at in 0..a.sounds.size { a.span(steps, at) == b.span(steps, at) }
-  prove every index in 0..a.frames { a.cues(steps)[index].sound == b.cues(steps)[index].sound } by {
-    winners_agree(a, b, steps, index + 1, a.cues(steps)[index].sound, b.cues(steps)[index].sound)
+  prove every at in 0..a.sounds.size { a.span(steps, lead, at) == b.span(steps, lead, at) }
+  prove every index in 0..a.frames {
+    a.cues(steps, lead)[index].sound == b.cues(steps, lead)[index].sound
+  } by {
+    winners_agree(
+      a,
+      b,
+      steps,
+      lead,
+      index + 1,
+      a.cues(steps, lead)[index].sound,
+      b.cues(steps, lead)[index].sound,
+    )
   }
 
-  prove every index in 0..a.frames { a.cues(steps)[index].closed == b.cues(steps)[index].closed }
+  prove every index in 0..a.frames {
+    a.cues(steps, lead)[index].closed == b.cues(steps, lead)[index].closed
+  }
 }
 
-proof fn winners_agree(a: Dialogue, b: Dialogue, steps: Steps, frame: Int, in_a: Name, in_b: Name) {
+proof fn winners_agree(
+  a: Dialogue,
+  b: Dialogue,
+  steps: Steps,
+  lead: LeadFrames,
+  frame: Int,
+  in_a: Name,
+  in_b: Name,
+) {
   require a.is_same_until_cut(b),
-    a.is_sound_of(steps, frame, in_a),
-    b.is_sound_of(steps, frame, in_b)
-  require every at in 0..a.sounds.size { a.span(steps, at) == b.span(steps, at) }
+    a.is_sound_of(steps, lead, frame, in_a),
+    b.is_sound_of(steps, lead, frame, in_b)
+  require every at in 0..a.sounds.size { a.span(steps, lead, at) == b.span(steps, lead, at) }
   claim in_a == in_b
 
   prove every at in 0..a.sounds.size {
-    a.time_in_shot(a.sounds[at]) == b.time_in_shot(b.sounds[at])
+    a.time_in_shot(lead, a.sounds[at]) == b.time_in_shot(lead, b.sounds[at])
   }
 }

@@ -6,8 +6,10 @@ fn sound(name: Name, start_ms: Milliseconds, end_ms: Milliseconds, closed: Bool 
 }
 
 // At 10 frames a second, the frames' middles are at 50 ms, 150 ms and so on.
-fn sheet(sounds: List<Sound>, steps: List<(Frame, PoseLength)> = []) -> Text {
-  Dialogue { fps: 10, frames: 4, sounds }.cues(stepping(steps)).map(cue => cue.sound).join(" ")
+fn sheet(sounds: List<Sound>, steps: List<(Frame, PoseLength)> = [], lead: LeadFrames = 0) -> Text {
+  Dialogue { fps: 10, frames: 4, sounds }.cues(stepping(steps), lead)
+    .map(cue => cue.sound)
+    .join(" ")
 }
 
 test "a frame has the sound at its middle, and is otherwise at rest" {
@@ -42,8 +44,8 @@ test "a sound may run past the cut" {
 
 test "a fractional frame rate doesn't drift" {
   sounds: List<Sound> = [sound("AA", 600_600, 600_640)]
-  expect Dialogue { fps: 23.976, frames: max_frames, sounds }.span([], 0).first == 14_401
-  expect Dialogue { fps: 24, frames: max_frames, sounds }.span([], 0).first == 14_415
+  expect Dialogue { fps: 23.976, frames: max_frames, sounds }.span([], 0, 0)?.first == 14_401
+  expect Dialogue { fps: 24, frames: max_frames, sounds }.span([], 0, 0)?.first == 14_415
 }
 
 // On twos, the poses' middles are at 100 ms and 300 ms.
@@ -69,4 +71,35 @@ test "a shared pose goes to closed lips, then to the longer sound, and then to t
     == "P P rest rest"
   expect sheet([sound("AA", 0, 90), sound("T", 90, 110)], [(1, 2)]) == "AA AA rest rest"
   expect sheet([sound("K", 0, 20), sound("T", 90, 110)], [(1, 2)]) == "K K rest rest"
+}
+
+test "a lead counts frames, and not poses" {
+  expect sheet([sound("AA", 200, 400)], lead: 1) == "rest AA AA rest"
+  expect sheet([sound("AA", 250, 400)], [(1, 2)], lead: 1) == "rest rest AA AA"
+  expect sheet([sound("AA", 250, 400)], [(1, 2)], lead: 2) == "AA AA rest rest"
+}
+
+// At 24 frames a second, a lead of 1 is 41⅔ ms, so frame 1's middle is heard at 62½ ms.
+test "a lead isn't rounded" {
+  for (start_ms, first) in [(62, 1), (63, 2)] {
+    sounds: List<Sound> = [sound("AA", start_ms, 160)]
+    expect Dialogue { fps: 24, frames: 4, sounds }.span([], 1, 0)?.first == first
+  }
+}
+
+test "a sound that a lead leaves nothing of is left out, even if it needs closed lips" {
+  expect sheet([sound("P", 0, 100, closed: true)], lead: 1) == "rest rest rest rest"
+  expect sheet([sound("P", 0, 101, closed: true)], lead: 1) == "P rest rest rest"
+}
+
+test "what a lead cuts off doesn't count toward a sound's length" {
+  expect sheet([sound("F", 0, 140), sound("T", 140, 180)], lead: 1) == "F rest rest rest"
+  expect sheet([sound("F", 0, 140), sound("T", 140, 181)], lead: 1) == "T rest rest rest"
+}
+
+test "a lead brings nothing in from past the cut" {
+  end_ms = each(400, 401, 9_000)
+  expect sheet([sound("AA", 200, end_ms)], lead: 1) == "rest AA AA rest"
+  expect sheet([sound("F", 300, 399), sound("AA", 399, end_ms)], lead: 1) == "rest rest F rest"
+  expect sheet([sound("AA", 0, end_ms)], lead: 4) == "rest rest rest rest"
 }

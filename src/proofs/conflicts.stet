@@ -8,7 +8,8 @@ proof fn conflict_carries_over(
   frames: [Row],
   reported: [Conflict],
 ) {
-  require from.puppet == to.puppet, from.steps == to.steps, identical(from.fixed, to.fixed)
+  require from.puppet == to.puppet, from.steps == to.steps, from.lead == to.lead
+  require identical(from.fixed, to.fixed)
   require from.dialogue.is_same_until_cut(to.dialogue), frames.size == to.dialogue.frames
   require from.is_real(conflict, frames)
   require every other in reported { to.is_real(other, frames) }
@@ -18,7 +19,7 @@ proof fn conflict_carries_over(
 
   claim reported.has(conflict)
 
-  dialogue.overrun_changes_no_cue(from.dialogue, to.dialogue, from.steps)
+  dialogue.overrun_changes_no_cue(from.dialogue, to.dialogue, from.steps, from.lead)
   prove to.has_sound_for(conflict)
 }
 
