@@ -652,6 +652,119 @@ test "whatever fails, steps are replaced whole or not at all, and confirmed ones
   })
 }
 
+// ## Mouths that lead the sound
+
+fn with_lead(shot: Str, lead: Str) -> Text {
+  shot.replace(`"dialogue"`, "\"lead_frames\":{lead},\"dialogue\"")
+}
+
+// Puts the shot s1 with 8 frames and that lead, and returns its chart.
+fn chart_with_lead(lead: Int, sounds: [(Str, Int, Int)], fps: Int = 10) -> Text {
+  expect call("put_puppet", toothy_fox) == done
+  expect is_result(call("put_shot", with_lead(saying("s1", sounds, fps, frames: 8), "{lead}")))
+  call("chart", only("s1"))
+}
+
+const late_f_ah: List<(Str, Int, Int)> = [("F", 200, 400), ("AA", 400, 700)]
+
+test "a lead is saved with its shot, and leaving it out is the same as a lead of 0" {
+  with_server(() => {
+    led = chart_with_lead(2, late_f_ah)
+    expect sounds_in(led) == "F F AA AA AA rest rest rest"
+    expect mouths_in(led) == "teeth teeth wide wide wide shut shut shut"
+    expect led.contains(`"swaps":2,`) and led.ends_with(`"lead_frames":2}}}`)
+    expect call("bring", `{"shots":["s1"]}`)
+      == bring_reply([`{"puppet":"fox","mouths":["teeth","wide","shut"],"unavailable":[]}`])
+
+    shot = saying("s1", late_f_ah, frames: 8)
+    expect call("put_shot", with_lead(shot, "2")) == `{"id":1,"result":{"revision":1}}`
+    close("ann")
+    power_loss()
+    start([])
+    expect call("chart", only("s1")) == led
+
+    expect call("put_shot", shot) == `{"id":1,"result":{"revision":2}}`
+    plain = call("chart", only("s1"))
+    expect sounds_in(plain) == "rest rest F F AA AA AA rest" and not plain.contains("lead")
+    expect chart_with_lead(0, late_f_ah) == plain
+  })
+}
+
+test "a lead needn't be a whole number of milliseconds" {
+  with_server(() => {
+    sounds: List<(Str, Int, Int)> = [("F", 104, 146), ("AA", 146, 250)]
+    expect sounds_in(chart_for(sounds, fps: 24, frames: 8)) == "rest rest F F AA AA rest rest"
+    led = chart_with_lead(1, sounds, fps: 24)
+    expect sounds_in(led) == "rest F F AA AA rest rest rest"
+    expect mouths_in(led) == "shut teeth teeth wide wide shut shut shut"
+  })
+}
+
+test "what moves before the first frame is cut off" {
+  with_server(() => {
+    expect sounds_in(chart_with_lead(2, [("F", 0, 230), ("AA", 300, 500)]))
+      == "F AA AA rest rest rest rest rest"
+    for change in [230, 200] {
+      expect sounds_in(chart_with_lead(2, [("F", 0, change), ("AA", change, 400)]))
+        == "AA AA rest rest rest rest rest rest"
+    }
+  })
+}
+
+test "a lead moves the sounds over poses that stay where they are" {
+  with_server(() => {
+    sounds: List<(Str, Int, Int)> = [("AA", 100, 380), ("M", 380, 420), ("AA", 420, 700)]
+    expect sounds_in(chart_on_twos(sounds, frames: 8)) == "AA AA AA AA M M rest rest"
+    led = chart_with_lead(1, sounds)
+    expect poses_in(led) == "1 1 2 2 3 3 4 4" and sounds_in(led) == "AA AA M M AA AA rest rest"
+    expect mouths_in(led) == "wide wide shut shut wide wide shut shut" and has_conflicts(led, [])
+  })
+}
+
+test "a lead can change over fixed frames, and a conflict has the start that was sent" {
+  with_server(() => {
+    sounds: List<(Str, Int, Int)> = [("AA", 200, 400), ("M", 400, 500), ("AA", 500, 700)]
+    _ = chart_for(sounds, frames: 8)
+    expect is_result(call("shoot", placing("s1", [(3, "wide")])))
+    expect is_result(call("pin", placing("s1", [(5, "shut")])))
+    expect has_conflicts(call("chart", only("s1")), [])
+
+    led = chart_with_lead(2, sounds)
+    expect sounds_in(led) == "AA AA M AA AA rest rest rest"
+    expect mouths_in(led) == "wide wide wide wide shut shut shut shut"
+    expect led.contains(`{"frame":3,"sound":"M","mouth":"wide","fixed":"shot"}`)
+    expect led.contains(`{"frame":5,"sound":"AA","mouth":"shut","fixed":"pinned"}`)
+    expect has_conflicts(led, [m_conflict(3, 400, "wide", "shot")])
+  })
+}
+
+test "a lead is a whole number up to 12, and the dialogue is checked as it was sent" {
+  with_server(() => {
+    led = chart_with_lead(2, late_f_ah)
+    for bad in ["-1", "13", "1.5", `"2"`, "true", "null"] {
+      reply = call("put_shot", with_lead(saying("s1", late_f_ah, frames: 8), bad))
+      expect is_refused(reply, "bad_request") and reply.contains("lead_frames")
+    }
+
+    too_late = saying("s1", late_f_ah + [("AA", 800, 900)], frames: 8)
+    expect is_refused(call("put_shot", with_lead(too_late, "2")), "bad_request")
+    expect call("chart", only("s1")) == led
+
+    silent = chart_with_lead(12, late_f_ah)
+    expect sounds_in(silent) == "rest rest rest rest rest rest rest rest"
+    expect mouths_in(silent) == "shut shut shut shut shut shut shut shut"
+  })
+}
+
+test "with a lead too, how far a sound runs past the cut doesn't change the chart" {
+  with_server(() => {
+    for end_ms in [800, 810, 1000] {
+      expect sounds_in(chart_with_lead(2, [("AA", 400, end_ms)]))
+        == "rest rest AA AA AA AA rest rest"
+    }
+  })
+}
+
 // ## Waiting for the planner
 
 // Planning takes no time in a scene, so these tests make each plan take ten seconds.

@@ -1,7 +1,7 @@
 // The wire format: one JSON object on each line. README.md lists the calls.
 import json { Json }
 import ./charts { Chart, default_swap_ms, Fixing, SwapMs }
-import ./dialogue { Dialogue, Frame }
+import ./dialogue { Dialogue, Frame, LeadFrames }
 import ./poses { Steps }
 import ./puppets { Mouths, Name }
 import ./refusals { Refusal, refuse }
@@ -22,6 +22,7 @@ pub data PutShot is Json {
   puppet: Name,
   dialogue: Dialogue,
   swap_ms: SwapMs = default_swap_ms,
+  lead_frames: LeadFrames = 0,
 }
 
 pub data PutSteps is Json { shot: Name, steps: Steps }

@@ -3,7 +3,7 @@
 import server/saved_state
 import server/store
 import ./charts { find_clash, Fixed, Fixing, Scene, SwapMs }
-import ./dialogue { Dialogue, Frame, Span }
+import ./dialogue { Dialogue, Frame, LeadFrames, Span }
 import ./poses { pose_of, share_pose, Steps, steps_until }
 import ./puppets { Name, Puppet }
 import ./refusals { refuse }
@@ -15,7 +15,7 @@ const max_total_frames = 1_000_000  // Over 11 hours, at 24 frames a second.
 // Goes up with each edit that could change a shot's chart. No two shots ever share one.
 pub type Revision = Int
 
-pub data Shot { puppet: Name, swap_ms: SwapMs, revision: Revision }
+pub data Shot { puppet: Name, swap_ms: SwapMs, revision: Revision, lead: LeadFrames = 0 }
 
 pub data Placement { frame: Frame, mouth: Name }
 
@@ -258,6 +258,7 @@ pub fn Studio.scene(self, name: Name) -> Scene {
   // A shot is planned from just what's stored for it.
   claim @shots.row(name) is some(stored)
     and result.swap_ms == stored.swap_ms
+    and result.lead == stored.lead
     and @puppets.row(stored.puppet) == result.puppet
   claim @dialogues.row(name) == result.dialogue
   claim result.steps == (@steps.row(name) else [])
@@ -270,6 +271,7 @@ pub fn Studio.scene(self, name: Name) -> Scene {
     swap_ms: shot.swap_ms,
     fixed: @fixed_frames(name),
     steps: @steps_of(name),
+    lead: shot.lead,
   }
 }
 
@@ -322,10 +324,15 @@ pub fn Studio.put_shot(
   puppet: Name,
   swap_ms: SwapMs,
   lines: Dialogue,
+  lead: LeadFrames = 0,
 ) -> Revision {
   claim if succeeds {
-    @shots.row(name) == Shot { puppet, swap_ms, revision: result } and @dialogues.row(name) == lines
+    @shots.row(name) == Shot { puppet, swap_ms, revision: result, lead }
+      and @dialogues.row(name) == lines
   }
+
+  // Whatever the lead, no pinned or shot frame moves.
+  claim identical(@fixed, old @fixed)
 
   // It keeps just the steps that are within the shot.
   claim if succeeds and (old self).has_steps_within_shots() {
@@ -338,7 +345,10 @@ pub fn Studio.put_shot(
   _ = @puppet(puppet)
   if @shots.get(name) is some(shot) {
     old_lines = @dialogue(name)
-    if shot.puppet == puppet and shot.swap_ms == swap_ms and old_lines == lines {
+    if shot.puppet == puppet
+        and shot.swap_ms == swap_ms
+        and shot.lead == lead
+        and old_lines == lines {
       return shot.revision
     }
 
@@ -355,7 +365,7 @@ pub fn Studio.put_shot(
     refuse(:full, "the server has room for {max_total_frames} frames in all")
   }
 
-  @shots.put(name, Shot { puppet, swap_ms, revision: 0 })
+  @shots.put(name, Shot { puppet, swap_ms, revision: 0, lead })
   @dialogues.put(name, lines)
   if @steps.get(name) is some(steps) { @steps.put(name, steps_until(steps, lines.frames)) }
   @revise(name)

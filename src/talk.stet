@@ -68,8 +68,9 @@ fn respond(edit session: Session, envelope: Envelope) -> Text? {
       save(studio => studio.put_puppet(args.puppet, puppets.Puppet { mouths: args.mouths }))
       result_line(id, Done {})
     }
-    :put_shot(args) =>
-      revise(id, studio => studio.put_shot(args.shot, args.puppet, args.swap_ms, args.dialogue))
+    :put_shot(args) => revise(id, studio => {
+      studio.put_shot(args.shot, args.puppet, args.swap_ms, args.dialogue, args.lead_frames)
+    })
     :put_steps(args) => revise(id, studio => studio.put_steps(args.shot, args.steps))
     :fix_frames(by, args) => revise(id, studio => studio.fix_frames(args.shot, by, args.frames))
     :unpin(args) => result_line(id, Revised { revision: save_unpin(args) })
