@@ -6,6 +6,7 @@ import server/scenarios {
   checkpoint, close, power_loss, send_sigterm, set_disk_fault, start, wait, write_bytes,
   write_bytes_until,
 }
+import ./dialogue { LeadFrames }
 import ./poses { PoseLength }
 
 with scenarios
@@ -765,6 +766,28 @@ test "with a lead too, how far a sound runs past the cut doesn't change the char
   })
 }
 
+test "when leads race with a shoot, all are accepted and the later lead stays" {
+  with_server(() => {
+    _ = chart_with_lead(0, late_f_ah)
+    shot = saying("s1", late_f_ah, frames: 8)
+    lines = [
+      call_line(1, "put_shot", with_lead(shot, "1")),
+      call_line(1, "put_shot", with_lead(shot, "2")),
+      call_line(1, "shoot", placing("s1", [(1, "wide")])),
+    ]
+    replies = simulate(only: [], () => tasks.map_index(3, at => send("client-{at}", lines[at])))
+
+    revisions = replies.map(reply => json.parse(reply).at("result").at("revision").int())
+    expect revisions.sorted() == [2, 3, 4]
+    expect mouths_in(call("chart", only("s1")))
+      == if revisions[0] > revisions[1] {
+        "wide teeth teeth wide wide wide shut shut"
+      } else {
+        "wide teeth wide wide wide shut shut shut"
+      }
+  })
+}
+
 // ## Waiting for the planner
 
 // Planning takes no time in a scene, so these tests make each plan take ten seconds.
@@ -995,11 +1018,12 @@ type Action =
   | cut_to(SmallFrame)
   | step_from(SmallFrame, PoseLength)
   | clear_steps
+  | lead_by(LeadFrames)
   | power_cut
 
 type Actions = List<Action> where it.size <= 12
 
-// One shot, which is an M on its first pose and then an AA.
+// One shot, which is an M on its first pose and then an AA. Any lead leaves the M out.
 data Model {
   owned: List<Shape> = [:shut, :wide, :round],
   has_lost_shut: Bool = false,
@@ -1007,6 +1031,7 @@ data Model {
   pinned: Map<Int, Shape> = Map(),
   shot: Map<Int, Shape> = Map(),
   steps: List<(Int, Int)> = [],
+  lead: Int = 0,
 }
 
 fn Model.fixed(self, frame: Int) -> Shape? { @shot.get(frame) else @pinned.get(frame) }
@@ -1055,6 +1080,7 @@ fn Model.after(self, action: Action) -> Model? {
       next.steps = @steps_ending_with(frame, on)
     }
     :clear_steps => next.steps = []
+    :lead_by(lead) => next.lead = lead
     :power_cut => {}
   }
 
@@ -1096,9 +1122,10 @@ fn Model.perform(self, action: Action) -> Bool {
       Model { ..self, owned: Shape.all.filter(other => other != shape) }.puppet_args(),
     )
     :lose_shut => call("put_puppet", Model { ..self, has_lost_shut: true }.puppet_args())
-    :cut_to(frames) => call("put_shot", m_ah(frames))
+    :cut_to(frames) => call("put_shot", with_lead(m_ah(frames), "{@lead}"))
     :step_from(frame, on) => put_steps(@steps_ending_with(frame, on))
     :clear_steps => put_steps([])
+    :lead_by(lead) => call("put_shot", with_lead(m_ah(@frames), "{lead}"))
     :power_cut => {
       close("ann")
       power_loss()
@@ -1128,6 +1155,11 @@ fn Model.check_chart(self, reply: Str) {
   chart = document.at("result").at("chart")
   expect Set.of(chart.at("bring").items().map(mouth => mouth.text())) == needed
   expect chart.at("swaps").int() == shapes.chunks_by(shape => shape).size - 1
+  expect if @lead == 0 {
+    not reply.contains("lead")
+  } else {
+    chart.at("lead_frames").int() == @lead
+  }
 
   warned = chart.at("unavailable").items()
   expect warned.all(pin => pin.at("mouth").text() == "shut")
@@ -1139,7 +1171,7 @@ fn Model.check_chart(self, reply: Str) {
   })
 
   causes = chart.at("conflicts").items().map(conflict => conflict.at("cause").text())
-  if shapes[0] is :shut {
+  if shapes[0] is :shut or @lead > 0 {
     expect causes == []
   } else if @fixed_in_pose(1).is_empty() {
     expect causes == List<Text>.filled(@pose(1).size, "no_closed_mouth")

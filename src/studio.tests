@@ -287,6 +287,7 @@ test "shooting to the chart, in any order, is accepted and changes none of its m
   pinned: SmallFrame,
   order: SmallFrames,
   swap: HalfFrames,
+  lead: LeadFrames,
 ) {
   mouths = [
     Mouth { name: "a", sounds: ["a"], near: ["b"] },
@@ -303,7 +304,8 @@ test "shooting to the chart, in any order, is accepted and changes none of its m
 
   var studio = Studio {}
   studio.put_puppet("fox", Puppet { mouths })
-  _ = studio.put_shot("s1", "fox", 20 * swap, Dialogue { fps: 25, frames: 28, sounds })
+  lines = Dialogue { fps: 25, frames: 28, sounds }
+  _ = studio.put_shot("s1", "fox", 20 * swap, lines, each(0, lead))
   _ = studio.put_steps("s1", steps_of(gaits))
   _ = studio.fix_frames("s1", :pinned, [Placement { frame: pinned, mouth: "lost" }])
   planned = studio.scene("s1").chart().frames.map(row => row.mouth)

@@ -194,6 +194,23 @@ def try_steps(client, mouths):
     return chart
 
 
+def try_lead(client):
+    """The longest lead gives the chart of sounds that were moved by hand."""
+    lead, dialogue = 12, largest_dialogue()
+    moved = [
+        {**sound, "start_ms": sound["start_ms"] - 40 * lead, "end_ms": sound["end_ms"] - 40 * lead}
+        for sound in dialogue["sounds"][lead:]
+    ]
+    client.call("put_shot", shot="led", puppet="fox", dialogue={**dialogue, "sounds": moved})
+    by_hand = client.call("chart", shot="led")["chart"]
+
+    with timed("put the longest lead, and chart it"):
+        client.call("put_shot", shot="led", puppet="fox", dialogue=dialogue, lead_frames=lead)
+        chart = client.call("chart", shot="led")["chart"]
+    assert chart == {**by_hand, "lead_frames": lead}
+    return chart
+
+
 def try_half_close():
     client = Client()
     shot = {"shot": "last-word", "puppet": "fox", "dialogue": largest_dialogue()}
@@ -257,6 +274,7 @@ def main():
         try_viewing(client, mouths)
         try_lost_mouths(client, mouths)
         stepped = try_steps(client, mouths)
+        led = try_lead(client)
         try_half_close()
         try_cut_short()
         try_oversized_calls()
@@ -266,6 +284,7 @@ def main():
     with server() as process:
         assert Client().call("chart", shot="long")["chart"] == chart
         assert Client().call("chart", shot="stepped")["chart"] == stepped
+        assert Client().call("chart", shot="led")["chart"] == led
         process.terminate()
         assert process.wait(30) == 0
 
