@@ -31,9 +31,8 @@ rule 8 has to be about the moved sounds instead.
 13. With a lead of 0, every reply is as it was before there were leads.
 
 ## Other rules
-- A lead moves what a sound has before the cut earlier by that many frames, exactly and without
-  rounding. What's then before frame 1 is cut off, and a sound with nothing left is left out, with
-  no conflict even if it needs closed lips. The rules below go by what's left.
+- The rules for where a sound falls go by what the lead leaves of it. One that's left out gets no
+  conflict, even if it needs closed lips.
 - A sound falls on the poses whose middles it covers, exactly and without rounding. If there are
   none, it gets the pose that has most of it, or the later of two that have as much. Its frames are
   all the frames of its poses, for closed lips and conflicts too.
@@ -49,8 +48,8 @@ rule 8 has to be about the moved sounds instead.
 - `put_steps` is refused first for malformed steps, then for an unknown shot, then for a step past
   the last frame, and then for two mouths fixed in one pose.
 - If a pinned frame and a shot one are both in an edit's way, its refusal may name either.
-- Steps and the lead can change over shot frames. Those keep their mouths, but their rows' `pose`
-  and `sound`, and their conflicts, follow the change.
+- Steps can change over shot frames. Those keep their mouths, but their rows' `pose` and `sound`, and
+  their conflicts, follow the new steps. Their `sound` and conflicts follow a new lead too.
 - Steps are kept as they're sent, even one that changes no pose. So a shot with the step 1 on 1 has
   `steps` and `pose` in its chart.
 - A `shoot` is never undone, not even a mistaken one. A retake is a new shot.

@@ -64,6 +64,33 @@ There's still a row for each frame, and the short M closes the lips for the whol
   "steps":[{"frame":1,"on":2},{"frame":5,"on":1}]}}}
 ```
 
+## Mouths that lead the sound
+Speech reads better when each mouth comes a frame or two before its sound. Send the times that are in
+your track, and give `put_shot` a `lead_frames`:
+
+```bash
+cat >&3 <<'END'
+{"id":8,"call":"put_shot","args":{"shot":"s3","puppet":"fox","lead_frames":1,"dialogue":{"fps":10,"frames":5,"sounds":[{"name":"M","start_ms":100,"end_ms":200,"closed":true},{"name":"AA","start_ms":200,"end_ms":400}]}}}
+{"id":9,"call":"chart","args":{"shot":"s3"}}
+END
+head -n 2 <&3
+```
+
+The AA is heard on frames 3 and 4, so the lips open on frames 2 and 3:
+
+```json
+{"id":9,"result":{"shot":"s3","puppet":"fox","revision":5,"chart":{
+  "frames":[{"frame":1,"sound":"M","mouth":"shut"},
+            {"frame":2,"sound":"AA","mouth":"wide"},
+            {"frame":3,"sound":"AA","mouth":"wide"},
+            {"frame":4,"sound":"rest","mouth":"shut"},
+            {"frame":5,"sound":"rest","mouth":"shut"}],
+  "swaps":2,"conflicts":[],"bring":["shut","wide"],"unmatched":[],"unavailable":[],
+  "lead_frames":1}}}
+```
+
+Send the lead with every `put_shot` of that shot, since leaving it out sets it back to 0.
+
 ## The protocol
 Each line is a JSON object with an `id` (a signed 64-bit integer), a `call` and its `args`. Each
 call gets one reply with that `id`, and either a `result` or an `error` with a `code` and a `message`.
@@ -73,7 +100,7 @@ out in order, except that `chart` and `bring` wait for the planner without holdi
 | Call | Arguments | What it does |
 |-|-|-|
 | `put_puppet` | `puppet`, `mouths` | Adds a puppet, or replaces its mouths |
-| `put_shot` | `shot`, `puppet`, `dialogue`, optional `swap_ms` | Adds a shot, or replaces its dialogue and keeps its fixed frames |
+| `put_shot` | `shot`, `puppet`, `dialogue`, optional `swap_ms` and `lead_frames` | Adds a shot, or replaces its dialogue and keeps its fixed frames |
 | `put_steps` | `shot`, `steps`: a list of `{frame, on}` | Replaces a shot's steps |
 | `pin`, `shoot` | `shot`, `frames`: a list of `{frame, mouth}` | Pins frames, or records for good that they've been shot |
 | `unpin` | `shot`, `frames`: a list of numbers | Gives pinned frames back to the planner |
@@ -97,6 +124,12 @@ repeats.
   `frames`, and `sounds` in order and without overlaps. Each has a `name`, `start_ms`, `end_ms`, and
   `"closed":true` if it needs closed lips. Frames count from 1. For two puppets that speak in one
   shot, make two shots.
+- **A lead** plans each sound exactly `lead_frames` frames earlier. That's a whole number from 0,
+  the default, to 12, and it can change at any time. Poses and pinned and shot frames stay where they
+  are. Whatever moves before frame 1 is cut off, and a sound with nothing left is left out. Nothing
+  moves in from past the cut, so even a sound that runs on ends `lead_frames` before it. The dialogue
+  is checked as you sent it, and a conflict has the `start_ms` that you sent. The chart repeats
+  `lead_frames` unless it's 0.
 - **Steps** group frames into poses. From each step's `frame`, a pose is `on` frames long, unless
   the next step or the cut ends it early. Before the first step, each frame is its own pose. `on` is
   1 to 4, and the frames have to rise and be within the shot. `put_shot` keeps a shot's steps, but
@@ -133,15 +166,18 @@ Of every chart that the planner makes:
   ones. Only the rows of the pinned and shot frames say `fixed`.
 - If the shot has steps, they're repeated, and each row has the number of its pose by those steps.
   Otherwise there are neither.
-- A sound falls on all the frames of just the poses whose middles it covers. If there are none, it
-  falls on one pose. No other has more of it, and no later one has as much.
+- The shot's lead is repeated unless it's 0. What a sound has before the cut, which is the exact end
+  of the shot's last frame, is moved earlier by just that many frames. A sound is left out only if
+  none of that is left after the start of frame 1, and so never with a lead of 0.
+- Any other sound falls on all the frames of just the poses whose middles it then covers. If there
+  are none, it falls on one pose. No other has more of it, and no later one has as much.
 - A row names the longest sound on its frame that needs closed lips, or else the longest of all, or
-  `rest` if there's none. A length counts only up to the cut, which is the exact end of the shot's
-  last frame. Of two sounds that are as long, the first wins.
-- How far a sound runs past the cut changes nothing in the chart.
+  `rest` if there's none. A length leaves out what was past the cut, and what the lead moves before
+  frame 1. Of two sounds that are as long, the first wins.
+- How far a sound runs past the cut changes nothing in the chart, whatever the lead.
 - Each frame of a sound that needs closed lips has them, or exactly one conflict with that sound's
-  name and start, the frame's mouth and the true cause. There are no other conflicts. Whether a
-  mouth is closed goes by the latest `put_puppet`, even on a frame that's already shot.
+  name and its start as sent, the frame's mouth and the true cause. There are no other conflicts.
+  Whether a mouth is closed goes by the latest `put_puppet`, even on a frame that's already shot.
 - It's the cheapest by the costs above, at the shot's own `fps` and `swap_ms`. That's among all the
   charts that keep to the poses and fixed frames, and elsewhere use available mouths and close the
   lips wherever that's needed and possible.
@@ -171,7 +207,8 @@ Of what any call can save:
 Of the rest:
 - If `put_puppet`, `put_shot`, `put_steps`, `pin` or `shoot` is accepted, it stores what it was
   given, except that pinning a shot frame leaves it shot. `put_shot` keeps just the steps that are
-  within the shot. Reading a shot for planning gives just what's stored for it.
+  within the shot, and changes no pinned or shot frame. Reading a shot for planning gives just
+  what's stored for it.
 - While a viewed shot needs planning, the planner picks a viewed shot.
 - Whenever a connection's view or waiting calls change, it reports them for the planner.
 - Once a chart or a list to bring is written, it's sent without waiting for later calls.
