@@ -424,6 +424,7 @@ fn Scene.conflicts(self, sequence: [Size]) -> List<Conflict> {
 
   var conflicts = List<Conflict>()
   for at, sound in @dialogue.sounds {
+    // They stay in order, since each sound starts later than those that are already listed.
     invariant are_listed_once(conflicts)
     invariant every conflict in conflicts {
       at > 0 and conflict.start_ms <= @dialogue.sounds[at - 1].start_ms
