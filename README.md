@@ -166,18 +166,17 @@ Of every chart that the planner makes:
   ones. Only the rows of the pinned and shot frames say `fixed`.
 - If the shot has steps, they're repeated, and each row has the number of its pose by those steps.
   Otherwise there are neither.
-- The shot's lead is repeated unless it's 0. What a sound has before the cut, which is the exact end
-  of the shot's last frame, is moved earlier by just that many frames. A sound is left out only if
-  none of that is left after the start of frame 1, and so never with a lead of 0.
-- Any other sound falls on all the frames of just the poses whose middles it then covers. If there
-  are none, it falls on one pose. No other has more of it, and no later one has as much.
-- A row names the longest sound on its frame that needs closed lips, or else the longest of all, or
-  `rest` if there's none. A length leaves out what was past the cut, and what the lead moves before
-  frame 1. Of two sounds that are as long, the first wins.
+- Each sound is ended at the cut, and then moved earlier by the lead. It's left out only if that
+  moves all of it before frame 1. The chart repeats the lead unless it's 0.
+- A sound that's kept gets the poses whose middles it covers, with all of their frames. If it covers
+  no middle, it gets the pose that has most of it, or the later of two that have as much.
+- Where sounds share a frame, its row names one that needs closed lips, then the one with the most
+  time left in the shot, and then the first. A frame with no sound has `rest`.
 - How far a sound runs past the cut changes nothing in the chart, whatever the lead.
-- Each frame of a sound that needs closed lips has them, or exactly one conflict with that sound's
-  name and its start as sent, the frame's mouth and the true cause. There are no other conflicts.
-  Whether a mouth is closed goes by the latest `put_puppet`, even on a frame that's already shot.
+- Each frame of a sound that needs closed lips has them, or else has one conflict for that sound,
+  with the right `start_ms`, `mouth` and `cause`. There are no other conflicts. A sound that the lead
+  leaves out gets neither closed lips nor a conflict. Whether a mouth is closed goes by the latest
+  `put_puppet`, even on a frame that's already shot.
 - It's the cheapest by the costs above, at the shot's own `fps` and `swap_ms`. That's among all the
   charts that keep to the poses and fixed frames, and elsewhere use available mouths and close the
   lips wherever that's needed and possible.
@@ -201,19 +200,21 @@ Of what any call can save:
   frame is within its shot and has a mouth that its puppet owns.
 - From that same start, no pose ever has two different mouths fixed in it, and every step is within
   a shot that exists.
-- An edit that changes a shot, its steps, its fixed frames or its puppet gives the shot a new
-  revision.
+- An edit that changes a shot, its steps, its fixed frames or its puppet raises the server's revision
+  counter, and gives the shot a revision from it. The counter must also never go back, or an old
+  chart could pass for a new one. That isn't proved, and is only partly tested.
 
 Of the rest:
 - If `put_puppet`, `put_shot`, `put_steps`, `pin` or `shoot` is accepted, it stores what it was
   given, except that pinning a shot frame leaves it shot. `put_shot` keeps just the steps that are
   within the shot, and changes no pinned or shot frame. Reading a shot for planning gives just
   what's stored for it.
-- While a viewed shot needs planning, the planner picks a viewed shot.
-- Whenever a connection's view or waiting calls change, it reports them for the planner.
-- Once a chart or a list to bring is written, it's sent without waiting for later calls.
+- If the planner knows of a viewed shot that needs planning, the next shot that it picks is a viewed
+  one.
+- Once the reply to a `chart` or `bring` call is made, it's sent without waiting for later calls.
 
-The proofs cover calls that return, and take the store's library on trust.
+The rules about sounds rely on turning your milliseconds into frames, which is only tested. The
+proofs cover calls that return, and take the store's library on trust.
 
 ## What's checked or tested
 Checked as it runs: a chart is only sent for its shot's current revision, and a shot is only planned
@@ -224,9 +225,10 @@ from an empty server.
 Only tested:
 - Reading a call, passing its arguments to the right edit, and writing the reply as JSON.
 - That fair edits are accepted, which code a refusal has, and the quotas.
+- That a shot keeps its sounds, `swap_ms`, lead and steps through edits that aren't about them.
 - That planning finishes, and that the planner keeps each chart under the right shot and revision.
 - How ties between mouths are broken, the order of the lists to bring, and that shooting to a chart,
   even half a pose, is accepted and doesn't change its mouths.
-- Keeping the connections' reports, telling which shots need planning, and the order of the shots
-  that aren't being viewed.
+- That the planner knows which shots are viewed, which are waited for and which need planning, and
+  the order of the shots that aren't being viewed.
 - That confirmed edits survive crashes, and that animators can work at the same time.
