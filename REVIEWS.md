@@ -51,3 +51,65 @@ none of them, but README.md's list of what's proved ruled them out:
 - Setting `last_revision` to 0 in `remove_puppet`. A shot could then get a revision for the second
   time, and so be sent an old chart. All 120 of `stet test`'s tests passed with this one too.
 - Having `Session.interest` never report a viewed shot. Its claim uses that same function.
+
+## 2027-01-08, a second review, at 5087d25
+**One bug found.**
+
+### Bug: filling the memory with shots ends the server, and then it can't stay up
+**Input.** Start the server on an empty folder, with the memory of a small container:
+
+    STET_MEMORY=128M tmp/main --listen 127.0.0.1:7400 --data data
+
+Put TICKET.md's fox, and then the shots `s0`, `s1` and so on, waiting for each reply. Each is ten
+seconds of ordinary speech, and 4,166 of them are within the quotas. In Python, its dialogue is:
+
+    {"fps": 24, "frames": 240, "sounds": [
+        {"name": ["M", "F", "AA"][n % 3], "start_ms": 100 * n, "end_ms": 100 * n + 100,
+         "closed": n % 3 == 0} for n in range(100)]}
+
+**The right answer** is that the server stays up. README.md says that valid calls can fill the
+memory, and it and NOTES.md say that a shot that then can't be planned gets `internal_error`.
+src/refusals.stet has `not_saved` for an edit when memory is full. The other shots should still be
+served, and a shot could be removed to make room.
+
+**What it did.** No call was refused. After about 3,354 shots, the server dropped its connections and
+exited with 101, in all seven runs:
+
+    stopped: Panic at std/shared_state.stet:220 "the shared state can't grow, because the process is near its memory limit"
+
+It came up again, accepted one or two more shots, and panicked again. **After that it panicked at
+every start, in 0.4 s and with no client connected,** in all four runs that went that far. So nobody
+can get a chart or record a frame until it's given more memory. With 256M, every confirmed shot was
+there.
+
+It also panicked at 64M and 96M, at 128M after 40 shots of 20,000 frames, and at 1G after 538 shots
+of 480 frames with 20,000 sounds each. The 4,166 ordinary shots fitted in 160M, so it takes little
+memory or very dense dialogue.
+
+### What else was tried
+These ran on the built server, over TCP, and showed no bug:
+- Data folders from the builds at 0d359db, 65a9ba6 and c90f270, after a kill and after a shutdown.
+  Revisions and fixed frames were kept. The last two builds' charts came back byte for byte, and the
+  first's differed only as the tickets ask. Each old build refused the newer data, and left it whole.
+- 148,000 pipelined calls from eight clients at once, with cancels, half-closes, and shots removed
+  and made again. Each got one reply, edits kept their order, and no chart was older than a confirmed
+  edit. All 8,388 distinct charts matched those of a quiet server that was given the same shots.
+- Scrubbing among 30 of the largest shots, floods of calls from another client, repeated ids, a
+  stranger's `cancel`, a chart that's ready in mid-line, and an HTTP request with a call as its body.
+- 20 kills while the journal was being rewritten, and shutdowns amid 20,000 pipelined shoots. No
+  confirmed frame was lost.
+- A restart with no room to write, by a limit on file size. Charts were sent, and edits worked again
+  within 8 s of there being room.
+- Taking a mouth from a puppet with a million shot frames, which took 0.5 s at most.
+- 40,000 connections that each made and viewed a shot and were then reset, which leaked no memory or
+  files. With every connection in use, newcomers got `full`, and the idle animators kept their places.
+
+### For the owner to decide
+These were seen too, and carry on the first review's list.
+
+10. **One animator can undo another's report of a lost mouth.** One marked `teeth` as unavailable.
+    Another added a mouth to an older copy of the list, and sent that. `bring` then listed `teeth`
+    with no warning. No call reads a puppet's mouths back, and `put_puppet` takes no revision, so the
+    second animator's software can't tell that its copy is old.
+11. **`bring` can't cover more than 1,000 shots,** though a film may have 10,000. With 1,001 it gets
+    `full`, even when nothing else is waiting, so the client has to merge several lists.
