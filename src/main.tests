@@ -330,10 +330,11 @@ test "a shutdown doesn't wait for an idle client" {
 const toothy_fox = `{"puppet":"fox","mouths":[{"name":"shut","closed":true,"sounds":["rest","M"]},`
   + `{"name":"teeth","sounds":["F"]},{"name":"wide","sounds":["AA"]}]}`
 
-// Each sound is a name, a start and an end. Only M needs closed lips.
+// Each sound is a name, a start and an end. Only M and B need closed lips.
 fn saying(shot: Str, sounds: [(Str, Int, Int)], fps: Int = 10, frames: Int = 4) -> Text {
   listed = sounds.map(((name, from, to)) => {
-    "\{\"name\":\"{name}\",\"start_ms\":{from},\"end_ms\":{to},\"closed\":{name == "M"}}"
+    closed = name is "M" | "B"
+    "\{\"name\":\"{name}\",\"start_ms\":{from},\"end_ms\":{to},\"closed\":{closed}}"
   })
 
   shot_with(shot, "\{\"fps\":{fps},\"frames\":{frames},\"sounds\":[{listed.join(",")}]}")
@@ -709,6 +710,44 @@ test "what moves before the first frame is cut off" {
       expect sounds_in(chart_with_lead(2, [("F", 0, change), ("AA", change, 400)]))
         == "AA AA rest rest rest rest rest rest"
     }
+  })
+}
+
+test "closed lips that a lead moves out of the shot fall on frame 1" {
+  with_server(() => {
+    free = chart_with_lead(2, [("M", 0, 80), ("AA", 80, 500)])
+    expect sounds_in(free) == "M AA AA rest rest rest rest rest"
+    expect mouths_in(free) == "shut wide wide shut shut shut shut shut" and has_conflicts(free, [])
+
+    expect is_result(call("pin", placing("s1", [(1, "wide")])))
+    expect has_conflicts(call("chart", only("s1")), [m_conflict(1, 0, "wide", "pinned")])
+  })
+}
+
+test "closed lips that a lead moves out of the shot get all of the first pose" {
+  with_server(() => {
+    _ = chart_with_lead(2, [("M", 0, 80), ("AA", 80, 600)])
+    expect is_result(put_steps([(1, 2)]))
+    free = call("chart", only("s1"))
+    expect sounds_in(free) == "M M AA AA rest rest rest rest"
+    expect mouths_in(free) == "shut shut wide wide shut shut shut shut"
+
+    expect is_result(call("shoot", placing("s1", [(2, "wide")])))
+    shot = call("chart", only("s1"))
+    expect mouths_in(shot) == "wide wide wide wide shut shut shut shut"
+    expect has_conflicts(shot, [1, 2].map(frame => m_conflict(frame, 0, "wide", "shot")))
+  })
+}
+
+test "closed lips that a lead moves out of the shot have no length, and each get a conflict" {
+  (m_end, winner) = each((180, "B"), (230, "M"))
+  with_server(() => {
+    _ = chart_with_lead(2, [("B", 0, 50), ("M", 100, m_end), ("AA", m_end, 500)])
+    expect is_result(call("pin", placing("s1", [(1, "wide")])))
+    chart = call("chart", only("s1"))
+    expect sounds_in(chart) == "{winner} AA AA rest rest rest rest rest"
+    b_conflict = `{"frame":1,"sound":"B","start_ms":0,"mouth":"wide","cause":"pinned"}`
+    expect has_conflicts(chart, [b_conflict, m_conflict(1, 100, "wide", "pinned")])
   })
 }
 
