@@ -118,10 +118,10 @@ spec fn Scene.keeps_to_poses(self, frames: [Row]) -> Bool {
   }
 }
 
-// Whether each frame of the sound at `at` has closed lips, or else a conflict that names the sound.
+// Whether the sound at `at` has frames, and each has closed lips or a conflict that names it.
 spec fn Scene.closes_or_reports(self, at: Size, frames: [Row], conflicts: [Conflict]) -> Bool {
   sound = @dialogue.sounds[at]
-  span = @dialogue.span(@steps, @lead, at) else return true
+  span = @dialogue.span(@steps, @lead, at) else return false
   every frame in span.first..span.last + 1 {
     @puppet.is_closed(frames[frame - 1].mouth)
       or any conflict in conflicts { conflict.is_for(sound, frame) }

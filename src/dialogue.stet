@@ -93,8 +93,8 @@ fn Dialogue.moved(self, lead: LeadFrames, sound: Sound) -> (Size, Int) {
 pub fn Dialogue.span(self, steps: Steps, lead: LeadFrames, at: Size) -> Span? {
   require at < @sounds.size
 
-  // A sound is left out only if the lead moves all of it out of the shot.
-  claim (result is none) == (@time_in_shot(lead, @sounds[at]) <= 0)
+  // A sound is left out only if the lead leaves nothing of it, and it doesn't need closed lips.
+  claim (result is none) == (@time_in_shot(lead, @sounds[at]) <= 0 and not @sounds[at].closed)
   claim if lead == 0 { result is not none }
 
   claim if result is some(span) {
