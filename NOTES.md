@@ -13,8 +13,7 @@ rule 8 has to be about the moved sounds instead.
 2. A frame that I've shot never changes, even after a power cut. One that I've pinned doesn't change
    until I unpin it.
 3. A sound that needs closed lips gets them on each of its frames, however short it is, or the chart
-   tells me what's in the way. It never reports a conflict that isn't there. A sound that my lead
-   moves wholly out of the shot has no frames.
+   tells me what's in the way. It never reports a conflict that isn't there.
 4. If I bring the listed mouths to the set, I have every one that I need, and no spare ones.
 5. The chart follows the sounds with few swaps. Shooting to the chart, even half a pose, is accepted
    and changes none of its mouths.
@@ -31,8 +30,8 @@ rule 8 has to be about the moved sounds instead.
 13. With a lead of 0, every reply is as it was before there were leads.
 
 ## Other rules
-- The rules for where a sound falls go by what the lead leaves of it. One that's left out gets no
-  conflict, even if it needs closed lips.
+- The rules for where a sound falls go by what the lead leaves of it. One that needs closed lips
+  and has nothing left falls on the first pose, with a length of 0.
 - A sound falls on the poses whose middles it covers, exactly and without rounding. If there are
   none, it gets the pose that has most of it, or the later of two that have as much. Its frames are
   all the frames of its poses, for closed lips and conflicts too.

@@ -126,7 +126,8 @@ repeats.
   shot, make two shots.
 - **A lead** plans each sound exactly `lead_frames` frames earlier. That's a whole number from 0,
   the default, to 12, and it can change at any time. Poses and pinned and shot frames stay where they
-  are. Whatever moves before frame 1 is cut off, and a sound with nothing left is left out. Nothing
+  are. Whatever moves before frame 1 is cut off, and a sound with nothing left is left out. But if
+  it needs closed lips, it falls on the first pose, with a length of 0. Nothing
   moves in from past the cut, so even a sound that runs on ends `lead_frames` before it. The dialogue
   is checked as you sent it, and a conflict has the `start_ms` that you sent. The chart repeats
   `lead_frames` unless it's 0.
@@ -167,16 +168,17 @@ Of every chart that the planner makes:
 - If the shot has steps, they're repeated, and each row has the number of its pose by those steps.
   Otherwise there are neither.
 - Each sound is ended at the cut, and then moved earlier by the lead. It's left out only if that
-  moves all of it before frame 1. The chart repeats the lead unless it's 0.
-- A sound that's kept gets the poses whose middles it covers, with all of their frames. If it covers
+  moves all of it before frame 1 and it doesn't need closed lips. If it does need them, it then gets
+  the first pose. The chart repeats the lead unless it's 0.
+- Any other sound gets the poses whose middles it covers, with all of their frames. If it covers
   no middle, it gets the pose that has most of it, or the later of two that have as much.
 - Where sounds share a frame, its row names one that needs closed lips, then the one with the most
   time left in the shot, and then the first. A frame with no sound has `rest`.
 - How far a sound runs past the cut changes nothing in the chart, whatever the lead.
-- Each frame of a sound that needs closed lips has them, or else has one conflict for that sound,
-  with the right `start_ms`, `mouth` and `cause`. There are no other conflicts. A sound that the lead
-  leaves out gets neither closed lips nor a conflict. Whether a mouth is closed goes by the latest
-  `put_puppet`, even on a frame that's already shot.
+- Every sound that you send as needing closed lips has a frame, whatever the lead. Each of its frames
+  has closed lips, or else has one conflict for that sound, with the right `start_ms`, `mouth` and
+  `cause`. There are no other conflicts. Whether a mouth is closed goes by the latest `put_puppet`,
+  even on a frame that's already shot.
 - It's the cheapest by the costs above, at the shot's own `fps` and `swap_ms`. That's among all the
   charts that keep to the poses and fixed frames, and elsewhere use available mouths and close the
   lips wherever that's needed and possible.

@@ -444,7 +444,7 @@ fn Scene.conflicts_of(self, at: Size, sequence: [Size]) -> List<Conflict> {
   claim are_listed_once(result)
 
   sound = @dialogue.sounds[at]
-  span = @dialogue.span(@steps, @lead, at) else return []
+  span = @dialogue.span(@steps, @lead, at) else panic("closed lips are never left out")
   var conflicts = List<Conflict>()
   for frame in span.first..span.last + 1 {
     mouth = @puppet.mouths[sequence[frame - 1]]
@@ -466,7 +466,7 @@ spec fn Scene.mouth_on(self, frame: Int, sequence: [Size]) -> Mouth? {
 }
 
 spec fn Scene.reports_open_frames(self, at: Size, sequence: [Size], conflicts: [Conflict]) -> Bool {
-  span = @dialogue.span(@steps, @lead, at) else return true
+  span = @dialogue.span(@steps, @lead, at) else return false
   every frame in span.first..span.last + 1 {
     @mouth_on(frame, sequence)?.closed == true
       or any conflict in conflicts { conflict.is_for(@dialogue.sounds[at], frame) }

@@ -215,6 +215,16 @@ test "how far a sound runs past the cut doesn't change the chart" (
   expect results[1] == results[0] and results[2] == results[0]
 }
 
+// Plans a scene at 25 frames a second with the rows' sounds, but an M on the first `count` frames.
+fn Scene.opening_on_m(self, rows: [Row], count: Int) -> Chart {
+  sounds = rows.map(row => {
+    name: Name = if row.frame <= count { "M" } else { row.sound }
+    Sound { name, start_ms: 40 * (row.frame - 1), end_ms: 40 * row.frame, closed: name == "M" }
+  })
+
+  Scene { ..self, dialogue: Dialogue { ..@dialogue, sounds } }.chart()
+}
+
 // At 25 frames a second, a frame is 40 ms, so the animator could subtract it from every time.
 test "a lead gives the chart that moving the sounds by hand would, but with the times as sent" (
   speech: Speech,
@@ -239,11 +249,24 @@ test "a lead gives the chart that moving the sounds by hand would, but with the 
     sent_starts[start_ms] = sound.start_ms
   }
 
-  by_hand = Scene { ..sent, dialogue: Dialogue { ..sent.dialogue, sounds } }.chart()
-  conflicts = by_hand.conflicts.map(conflict => Conflict {
-    ..conflict,
-    start_ms: sent_starts.get(conflict.start_ms) else panic("no sound starts there"),
+  moved = Scene { ..sent, dialogue: Dialogue { ..sent.dialogue, sounds } }.chart()
+
+  // Each M that was moved out of the shot is put back on the first pose.
+  early = sent.dialogue.sounds.filter(sound => sound.closed and sound.end_ms <= 40 * lead)
+  opening = if early.is_empty() { 0 } else { sent.dialogue.pose(sent.steps, 1).last }
+  by_hand = sent.opening_on_m(moved.frames, opening)
+  left_open = by_hand.conflicts.filter(conflict => conflict.start_ms == 0)
+  var conflicts = early.flat_map(sound => {
+    left_open.map(conflict => Conflict { ..conflict, start_ms: sound.start_ms })
   })
+
+  for conflict in moved.conflicts {
+    conflicts.push(Conflict {
+      ..conflict,
+      start_ms: sent_starts.get(conflict.start_ms) else panic("no sound starts there"),
+      mouth: by_hand.frames[conflict.frame - 1].mouth,
+    })
+  }
 
   expect Scene { ..sent, lead }.chart()
     == Chart { ..by_hand, conflicts, lead_frames: if lead == 0 { none } else { lead } }

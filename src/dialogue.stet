@@ -77,24 +77,24 @@ pub fn Dialogue.pose(self, steps: Steps, frame: Frame) -> Span {
   pose_of(steps, @frames, frame)
 }
 
-// Returns the start and end, in ticks, of what the lead leaves of a sound. The end is no later than
-// the start if it leaves nothing. The sound is ended at the cut before it's moved, or else how far
-// it runs past the cut would change the chart.
-fn Dialogue.moved(self, lead: LeadFrames, sound: Sound) -> (Size, Int) {
+// Returns the start and end, in ticks, of what the lead leaves of a sound. Both are 0 if it leaves
+// nothing. The sound is ended at the cut before it's moved, or else how far it runs past the cut
+// would change the chart.
+fn Dialogue.moved(self, lead: LeadFrames, sound: Sound) -> (Size, Size) {
   start = sound.start_ms * @fps.units
   end = min(sound.end_ms * @fps.units, @frames * ticks_per_frame)
   shift = lead * ticks_per_frame
-  (max(start - shift, 0), end - shift)
+  (max(start - shift, 0), max(end - shift, 0))
 }
 
 // Returns the frames of the poses whose middles fall within one of the shot's sounds, once the lead
 // has moved it. A sound that's too short to reach any gets the pose that has most of it, so a quick
-// "p" is never lost.
+// "p" is never lost. Nor is one that the lead moves out of the shot, which gets the first pose.
 pub fn Dialogue.span(self, steps: Steps, lead: LeadFrames, at: Size) -> Span? {
   require at < @sounds.size
 
   // A sound is left out only if the lead leaves nothing of it, and it doesn't need closed lips.
-  claim (result is none) == (@time_in_shot(lead, @sounds[at]) <= 0 and not @sounds[at].closed)
+  claim (result is none) == (@time_in_shot(lead, @sounds[at]) == 0 and not @sounds[at].closed)
   claim if lead == 0 { result is not none }
 
   claim if result is some(span) {
@@ -104,7 +104,11 @@ pub fn Dialogue.span(self, steps: Steps, lead: LeadFrames, at: Size) -> Span? {
   }
 
   claim if result is some(span) {
-    every frame in span.first..span.last + 1 { @overlaps(lead, @sounds[at], @pose(steps, frame)) }
+    if @time_in_shot(lead, @sounds[at]) == 0 {
+      span == @pose(steps, 1)
+    } else {
+      every frame in span.first..span.last + 1 { @overlaps(lead, @sounds[at], @pose(steps, frame)) }
+    }
   }
 
   // It has all of a pose or none of it.
@@ -130,7 +134,10 @@ pub fn Dialogue.span(self, steps: Steps, lead: LeadFrames, at: Size) -> Span? {
   }
 
   (start, end) = @moved(lead, @sounds[at])
-  if end <= start { return none }
+  if end == start {
+    return if @sounds[at].closed { @pose(steps, 1) } else { none }
+  }
+
   first = @frames_posed_before(steps, start) + 1
   last = @frames_posed_before(steps, end)
   prove if first <= last { @is_heard_on(lead, @sounds[at], @pose(steps, first)) }
@@ -166,7 +173,7 @@ pub spec fn Dialogue.needs_closed_lips(self, steps: Steps, lead: LeadFrames, fra
 spec fn Dialogue.time_in_shot(self, lead: LeadFrames, sound: Sound) -> Int {
   too_early = max(lead * ticks_per_frame - sound.start_ms * @fps.units, 0)
   overrun = max(sound.end_ms * @fps.units - @frames * ticks_per_frame, 0)
-  (sound.end_ms - sound.start_ms) * @fps.units - too_early - overrun
+  max((sound.end_ms - sound.start_ms) * @fps.units - too_early - overrun, 0)
 }
 
 // Whether a frame that the sounds at `at` and `other` both fall on may go to the one at `at`.

@@ -87,8 +87,11 @@ test "a lead isn't rounded" {
   }
 }
 
-test "a sound that a lead leaves nothing of is left out, even if it needs closed lips" {
-  expect sheet([sound("P", 0, 100, closed: true)], lead: 1) == "rest rest rest rest"
+test "a sound that a lead leaves nothing of is left out, unless it needs closed lips" {
+  expect sheet([sound("F", 0, 100)], lead: 1) == "rest rest rest rest"
+  expect sheet([sound("F", 0, 101)], lead: 1) == "F rest rest rest"
+  expect sheet([sound("P", 0, 100, closed: true)], lead: 1) == "P rest rest rest"
+  expect sheet([sound("P", 300, 399, closed: true)], [(1, 3)], lead: 12) == "P P P rest"
   expect sheet([sound("P", 0, 101, closed: true)], lead: 1) == "P rest rest rest"
 }
 

@@ -1062,7 +1062,7 @@ type Action =
 
 type Actions = List<Action> where it.size <= 12
 
-// One shot, which is an M on its first pose and then an AA. Any lead leaves the M out.
+// One shot, which is an M on its first pose and then an AA, whatever its lead.
 data Model {
   owned: List<Shape> = [:shut, :wide, :round],
   has_lost_shut: Bool = false,
@@ -1210,7 +1210,7 @@ fn Model.check_chart(self, reply: Str) {
   })
 
   causes = chart.at("conflicts").items().map(conflict => conflict.at("cause").text())
-  if shapes[0] is :shut or @lead > 0 {
+  if shapes[0] is :shut {
     expect causes == []
   } else if @fixed_in_pose(1).is_empty() {
     expect causes == List<Text>.filled(@pose(1).size, "no_closed_mouth")

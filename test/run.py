@@ -201,6 +201,7 @@ def try_lead(client):
         {**sound, "start_ms": sound["start_ms"] - 40 * lead, "end_ms": sound["end_ms"] - 40 * lead}
         for sound in dialogue["sounds"][lead:]
     ]
+    moved[0] = dialogue["sounds"][0]  # It needs closed lips, so it keeps frame 1.
     client.call("put_shot", shot="led", puppet="fox", dialogue={**dialogue, "sounds": moved})
     by_hand = client.call("chart", shot="led")["chart"]
 
