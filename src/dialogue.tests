@@ -100,9 +100,16 @@ test "what a lead cuts off doesn't count toward a sound's length" {
   expect sheet([sound("F", 0, 140), sound("T", 140, 181)], lead: 1) == "T rest rest rest"
 }
 
-test "a lead brings nothing in from past the cut" {
+test "a lead moves only the start of a sound that reaches the cut" {
   end_ms = each(400, 401, 9_000)
-  expect sheet([sound("AA", 200, end_ms)], lead: 1) == "rest AA AA rest"
-  expect sheet([sound("F", 300, 399), sound("AA", 399, end_ms)], lead: 1) == "rest rest F rest"
-  expect sheet([sound("AA", 0, end_ms)], lead: 4) == "rest rest rest rest"
+  expect sheet([sound("AA", 200, end_ms)], lead: 1) == "rest AA AA AA"
+  expect sheet([sound("F", 300, 399), sound("AA", 399, end_ms)], lead: 1) == "rest rest F AA"
+  expect sheet([sound("AA", 0, end_ms)], lead: 4) == "AA AA AA AA"
+}
+
+// The shot is one pose, and the AA has 130 ms of it.
+test "a held sound's length runs from its moved start to the cut" {
+  held = sound("AA", 370, each(400, 9_000))
+  expect sheet([sound("F", 240, 370), held], [(1, 4)], lead: 1) == "F F F F"
+  expect sheet([sound("F", 241, 370), held], [(1, 4)], lead: 1) == "AA AA AA AA"
 }

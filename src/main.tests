@@ -796,12 +796,36 @@ test "a lead is a whole number up to 12, and the dialogue is checked as it was s
   })
 }
 
-test "with a lead too, how far a sound runs past the cut doesn't change the chart" {
+test "a sound that reaches the cut is held to it, however far it runs past" {
   with_server(() => {
     for end_ms in [800, 810, 1000] {
-      expect sounds_in(chart_with_lead(2, [("AA", 400, end_ms)]))
-        == "rest rest AA AA AA AA rest rest"
+      held = chart_with_lead(2, [("AA", 400, end_ms)])
+      expect sounds_in(held) == "rest rest AA AA AA AA AA AA"
+      expect mouths_in(held) == "shut shut wide wide wide wide wide wide"
+      expect mouths_in(chart_with_lead(12, [("AA", 400, end_ms)]))
+        == "wide wide wide wide wide wide wide wide"
     }
+  })
+}
+
+// At 24 frames a second, the cut is at 333⅓ ms.
+test "a sound that ends just short of the cut isn't held" {
+  with_server(() => {
+    expect mouths_in(chart_with_lead(2, [("AA", 400, 799)]))
+      == "shut shut wide wide wide wide shut shut"
+    expect mouths_in(chart_with_lead(2, [("AA", 125, 334)], fps: 24))
+      == "shut wide wide wide wide wide wide wide"
+    expect mouths_in(chart_with_lead(2, [("AA", 125, 333)], fps: 24))
+      == "shut wide wide wide wide wide shut shut"
+  })
+}
+
+test "closed lips that are held to the cut get a conflict there" {
+  with_server(() => {
+    expect sounds_in(chart_with_lead(2, [("AA", 400, 700), ("M", 700, 1000)]))
+      == "rest rest AA AA AA M M M"
+    expect is_result(call("pin", placing("s1", [(8, "wide")])))
+    expect has_conflicts(call("chart", only("s1")), [m_conflict(8, 700, "wide", "pinned")])
   })
 }
 
