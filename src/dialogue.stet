@@ -46,6 +46,11 @@ fn are_in_order(sounds: [Sound]) -> Bool {
 // A range of frames, which includes both ends.
 pub data Span { first: Frame, last: Frame } where first <= last
 
+// Whether the sound, as it was sent, ends at or after the end of the last frame.
+spec fn Dialogue.reaches_cut(self, sound: Sound) -> Bool {
+  sound.end_ms * @fps.units >= @frames * ticks_per_frame
+}
+
 // The claims leave each sound where it was sent, and have a pose listen `lead` frames ahead, but
 // never past the cut. The code moves the sounds instead.
 spec fn Dialogue.heard_until(self, sound: Sound) -> Int {
@@ -96,6 +101,9 @@ pub fn Dialogue.span(self, steps: Steps, lead: LeadFrames, at: Size) -> Span? {
   // A sound is left out only if the lead leaves nothing of it, and it doesn't need closed lips.
   claim (result is none) == (@time_in_shot(lead, @sounds[at]) == 0 and not @sounds[at].closed)
   claim if lead == 0 { result is not none }
+
+  // A sound that's still heard at the cut has the last frame, whatever the lead and the steps.
+  claim if @reaches_cut(@sounds[at]) { result is some(span) and span.last == @frames }
 
   claim if result is some(span) {
     span.last <= @frames and every frame in 1..@frames + 1 {
