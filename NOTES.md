@@ -1,13 +1,5 @@
 # Notes
 
-## Open question
-**Should a lead bring speech from after the cut into the shot?** Its ticket moves each sound's end
-earlier, but then a sound's overrun would change the chart, against rule 8. I kept rule 8, so a sound
-is ended at the cut before it's moved, and a shot's last `lead_frames` frames have no speech of their
-own. In 8 frames at 10 fps with a lead of 2, AA 400–1000 is on frames 3 to 6, as AA 400–800 is. By
-the ticket alone it would be on frames 3 to 8. If you want the mouth to stay open through such a cut,
-rule 8 has to be about the moved sounds instead.
-
 ## Rules that must always hold
 1. Every frame of my chart has exactly one mouth, and my puppet owns it.
 2. A frame that I've shot never changes, even after a power cut. One that I've pinned doesn't change
@@ -20,7 +12,7 @@ rule 8 has to be about the moved sounds instead.
 6. I'm never sent a chart from before an edit that the server has confirmed to me.
 7. The shot that I'm viewing is planned before background shots, and waiting for one chart doesn't
    hold up my other calls.
-8. How far a sound runs past the cut never changes my chart.
+8. A sound that reaches the cut is held to it, and how far it runs past never changes my chart.
 9. Every mouth that I'm told to bring is either available or named as unavailable in that same
    reply, and no available mouth is named so.
 10. The mouth never changes within a pose, whatever I pin, shoot or edit.

@@ -127,10 +127,11 @@ repeats.
 - **A lead** plans each sound exactly `lead_frames` frames earlier. That's a whole number from 0,
   the default, to 12, and it can change at any time. Poses and pinned and shot frames stay where they
   are. Whatever moves before frame 1 is cut off, and a sound with nothing left is left out. But if
-  it needs closed lips, it falls on the first pose, with a length of 0. Nothing
-  moves in from past the cut, so even a sound that runs on ends `lead_frames` before it. The dialogue
-  is checked as you sent it, and a conflict has the `start_ms` that you sent. The chart repeats
-  `lead_frames` unless it's 0.
+  it needs closed lips, it falls on the first pose, with a length of 0. A sound that ends at or
+  after the end of the last frame is held to the cut: only its start moves. **That's compared
+  exactly, so a sound that's trimmed just short of the cut isn't held.** Eight frames at 24 fps end
+  at 333⅓ ms, so send an `end_ms` of 334 or more, and not 333. The dialogue is checked as you sent
+  it, and a conflict has the `start_ms` that you sent. The chart repeats `lead_frames` unless it's 0.
 - **Steps** group frames into poses. From each step's `frame`, a pose is `on` frames long, unless
   the next step or the cut ends it early. Before the first step, each frame is its own pose. `on` is
   1 to 4, and the frames have to rise and be within the shot. `put_shot` keeps a shot's steps, but
@@ -167,9 +168,10 @@ Of every chart that the planner makes:
   ones. Only the rows of the pinned and shot frames say `fixed`.
 - If the shot has steps, they're repeated, and each row has the number of its pose by those steps.
   Otherwise there are neither.
-- Each sound is ended at the cut, and then moved earlier by the lead. It's left out only if that
-  moves all of it before frame 1 and it doesn't need closed lips. If it does need them, it then gets
-  the first pose. The chart repeats the lead unless it's 0.
+- Each sound is moved earlier by the lead, except that one that reaches the cut ends there, and
+  always falls on the last frame. The chart repeats the lead unless it's 0.
+- A sound with nothing left in the shot gets the first pose if it needs closed lips, and is
+  otherwise left out.
 - Any other sound gets the poses whose middles it covers, with all of their frames. If it covers
   no middle, it gets the pose that has most of it, or the later of two that have as much.
 - Where sounds share a frame, its row names one that needs closed lips, then the one with the most

@@ -51,28 +51,28 @@ spec fn Dialogue.reaches_cut(self, sound: Sound) -> Bool {
   sound.end_ms * @fps.units >= @frames * ticks_per_frame
 }
 
-// The claims leave each sound where it was sent, and have a pose listen `lead` frames ahead, but
-// never past the cut. The code moves the sounds instead.
-spec fn Dialogue.heard_until(self, sound: Sound) -> Int {
-  min(sound.end_ms * @fps.units, @frames * ticks_per_frame)
+// The claims leave each sound where it was sent, and have a pose listen `lead` frames ahead. Past
+// the cut, it hears the sound that reaches the cut. The code moves the sounds instead.
+spec fn Dialogue.heard_until(self, lead: LeadFrames, sound: Sound) -> Int {
+  if @reaches_cut(sound) { (@frames + lead) * ticks_per_frame } else { sound.end_ms * @fps.units }
 }
 
 // Whether the middle of the pose falls within the sound.
 pub spec fn Dialogue.is_heard_on(self, lead: LeadFrames, sound: Sound, pose: Span) -> Bool {
   length = (pose.last - pose.first + 1) * ticks_per_frame
   middle = (pose.last + lead) * ticks_per_frame - length / 2
-  sound.start_ms * @fps.units <= middle < @heard_until(sound)
+  sound.start_ms * @fps.units <= middle < @heard_until(lead, sound)
 }
 
 // Whether any part of the pose falls within the sound.
 pub spec fn Dialogue.overlaps(self, lead: LeadFrames, sound: Sound, pose: Span) -> Bool {
   sound.start_ms * @fps.units < (pose.last + lead) * ticks_per_frame
-    and (pose.first - 1 + lead) * ticks_per_frame < @heard_until(sound)
+    and (pose.first - 1 + lead) * ticks_per_frame < @heard_until(lead, sound)
 }
 
 // How much of the sound falls within the pose, in ticks. It's 0 or less if none does.
 pub spec fn Dialogue.share(self, lead: LeadFrames, sound: Sound, pose: Span) -> Int {
-  min(@heard_until(sound), (pose.last + lead) * ticks_per_frame)
+  min(@heard_until(lead, sound), (pose.last + lead) * ticks_per_frame)
     - max(sound.start_ms * @fps.units, (pose.first - 1 + lead) * ticks_per_frame)
 }
 
@@ -83,13 +83,13 @@ pub fn Dialogue.pose(self, steps: Steps, frame: Frame) -> Span {
 }
 
 // Returns the start and end, in ticks, of what the lead leaves of a sound. Both are 0 if it leaves
-// nothing. The sound is ended at the cut before it's moved, or else how far it runs past the cut
-// would change the chart.
+// nothing. A sound that reaches the cut is held to it.
 fn Dialogue.moved(self, lead: LeadFrames, sound: Sound) -> (Size, Size) {
   start = sound.start_ms * @fps.units
-  end = min(sound.end_ms * @fps.units, @frames * ticks_per_frame)
+  end = sound.end_ms * @fps.units
+  cut = @frames * ticks_per_frame
   shift = lead * ticks_per_frame
-  (max(start - shift, 0), max(end - shift, 0))
+  (max(start - shift, 0), if end >= cut { cut } else { max(end - shift, 0) })
 }
 
 // Returns the frames of the poses whose middles fall within one of the shot's sounds, once the lead
@@ -177,11 +177,9 @@ pub spec fn Dialogue.needs_closed_lips(self, steps: Steps, lead: LeadFrames, fra
   any at in 0..@sounds.size { @sounds[at].closed and @falls_on(steps, lead, at, frame) }
 }
 
-// How much of the sound is neither past the cut nor moved before the first frame, in ticks.
+// How much of the sound the shot's poses hear between them, in ticks.
 spec fn Dialogue.time_in_shot(self, lead: LeadFrames, sound: Sound) -> Int {
-  too_early = max(lead * ticks_per_frame - sound.start_ms * @fps.units, 0)
-  overrun = max(sound.end_ms * @fps.units - @frames * ticks_per_frame, 0)
-  max((sound.end_ms - sound.start_ms) * @fps.units - too_early - overrun, 0)
+  max(@share(lead, sound, Span { first: 1, last: @frames }), 0)
 }
 
 // Whether a frame that the sounds at `at` and `other` both fall on may go to the one at `at`.

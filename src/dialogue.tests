@@ -74,9 +74,10 @@ test "a shared pose goes to closed lips, then to the longer sound, and then to t
 }
 
 test "a lead counts frames, and not poses" {
-  expect sheet([sound("AA", 200, 400)], lead: 1) == "rest AA AA rest"
-  expect sheet([sound("AA", 250, 400)], [(1, 2)], lead: 1) == "rest rest AA AA"
-  expect sheet([sound("AA", 250, 400)], [(1, 2)], lead: 2) == "AA AA rest rest"
+  (end_ms, last) = each((399, "rest"), (400, "AA"))
+  expect sheet([sound("AA", 200, end_ms)], lead: 1) == "rest AA AA {last}"
+  expect sheet([sound("AA", 250, end_ms)], [(1, 2)], lead: 1) == "rest rest AA AA"
+  expect sheet([sound("AA", 250, end_ms)], [(1, 2)], lead: 2) == "AA AA {last} {last}"
 }
 
 // At 24 frames a second, a lead of 1 is 41⅔ ms, so frame 1's middle is heard at 62½ ms.

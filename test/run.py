@@ -202,6 +202,7 @@ def try_lead(client):
         for sound in dialogue["sounds"][lead:]
     ]
     moved[0] = dialogue["sounds"][0]  # It needs closed lips, so it keeps frame 1.
+    moved[-1]["end_ms"] = 40 * FRAMES  # It reaches the cut, so it's held.
     client.call("put_shot", shot="led", puppet="fox", dialogue={**dialogue, "sounds": moved})
     by_hand = client.call("chart", shot="led")["chart"]
 
