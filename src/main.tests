@@ -381,6 +381,20 @@ test "the time of the cut isn't rounded" {
   })
 }
 
+// ## Revisions
+
+test "a shot's revision still rises after a puppet is removed, so its old chart isn't sent" {
+  with_server(() => {
+    expect chart_for([("F", 0, 800)], frames: 8).contains(`"revision":1,`)
+    expect call("put_puppet", fox.replace("fox", "owl")) == done
+    expect call("remove_puppet", `{"puppet":"owl"}`) == done
+
+    again = chart_for([("AA", 0, 800)], frames: 8)
+    expect again.contains(`"revision":2,`)
+    expect mouths_in(again) == "wide wide wide wide wide wide wide wide"
+  })
+}
+
 // ## Pins to lost mouths
 
 fn with_lost(puppet: Str, mouth: Str) -> Text {

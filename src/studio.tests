@@ -274,6 +274,12 @@ test "the store's rules stop a bug from editing a shot and leaving its old plan 
   })
 }
 
+test "the store's rules stop a bug from lowering the revision counter" {
+  busy = busy_studio()
+  lower = each(0..busy.last_revision)
+  expect not keeps_rules(busy, studio => studio.last_revision = lower)
+}
+
 type Phone = a | b | c
 type Phones = List<Phone> where it.size <= 12
 type SmallFrame = Int where 1 <= it <= 20
