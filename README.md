@@ -205,8 +205,8 @@ Of what any call can save:
 - From that same start, no pose ever has two different mouths fixed in it, and every step is within
   a shot that exists.
 - An edit that changes a shot, its steps, its fixed frames or its puppet raises the server's revision
-  counter, and gives the shot a revision from it. The counter must also never go back, or an old
-  chart could pass for a new one. That isn't proved, and is only partly tested.
+  counter, and gives the shot a revision from it. No call lowers the counter, so a shot never gets a
+  revision that an earlier edit gave out.
 
 Of the rest:
 - If `put_puppet`, `put_shot`, `put_steps`, `pin` or `shoot` is accepted, it stores what it was

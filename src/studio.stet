@@ -92,6 +92,11 @@ pub Studio is saved_state.Stored {
     )
     proved require kept_revisions
 
+    // If a revision were used twice, an old chart could pass for a new one.
+    counter_holds = after.last_revision >= before.last_revision
+    kept_counter = tx.keeps_rule("the revision counter never goes back", counter_holds)
+    proved require kept_counter
+
     // These are only proved, since testing them would look through every shot and fixed frame.
     if not tx.skips_proof {
       proved require if before.is_whole() { after.is_whole() }
