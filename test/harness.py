@@ -1,0 +1,50 @@
+"""Starts the built server for the scripts, and talks to it.
+
+The test runner sets PROGRAM and PORT, and starts each script in an empty folder.
+"""
+import json
+import os
+import socket
+import subprocess
+import time
+from contextlib import contextmanager
+
+PORT = int(os.environ["PORT"])
+
+
+class Client:
+    def __init__(self):
+        self.socket = socket.create_connection(("127.0.0.1", PORT), timeout=120)
+        self.lines = self.socket.makefile("rb")
+
+    def send(self, *calls):
+        lines = (json.dumps({"id": id, "call": call, "args": args}) + "\n" for id, call, args in calls)
+        self.socket.sendall("".join(lines).encode())
+
+    def receive(self):
+        return json.loads(self.lines.readline())
+
+    def call(self, call, **args):
+        self.send((0, call, args))
+        reply = self.receive()
+        assert reply["id"] == 0 and "result" in reply, reply
+        return reply["result"]
+
+
+@contextmanager
+def server():
+    command = [os.environ["PROGRAM"], "--listen", f"127.0.0.1:{PORT}", "--data", "data"]
+    process = subprocess.Popen(command, stdout=subprocess.PIPE)
+    try:
+        assert process.stdout.readline().startswith(b"listening"), "the server didn't start"
+        yield process
+    finally:
+        process.kill()
+        process.wait()
+
+
+@contextmanager
+def timed(what):
+    start = time.monotonic()
+    yield
+    print(f"{time.monotonic() - start:6.3f} s  {what}", flush=True)
