@@ -11,6 +11,21 @@ from contextlib import contextmanager
 
 PORT = int(os.environ["PORT"])
 
+FOX = [
+    {"name": "shut", "closed": True, "sounds": ["rest", "M"]},
+    {"name": "teeth", "sounds": ["F"]},
+    {"name": "wide", "sounds": ["AA"]},
+]
+
+
+def speech(frames, count, ms=100):
+    """A dialogue at 24 fps, whose sounds go M, F and AA in turn."""
+    sounds = [
+        {"name": ["M", "F", "AA"][n % 3], "start_ms": ms * n, "end_ms": ms * n + ms, "closed": n % 3 == 0}
+        for n in range(count)
+    ]
+    return {"fps": 24, "frames": frames, "sounds": sounds}
+
 
 class Client:
     def __init__(self):
