@@ -27,14 +27,18 @@ def speech(frames, count, ms=100):
     return {"fps": 24, "frames": frames, "sounds": sounds}
 
 
+def encode(calls):
+    lines = (json.dumps({"id": id, "call": call, "args": args}) + "\n" for id, call, args in calls)
+    return "".join(lines).encode()
+
+
 class Client:
     def __init__(self):
         self.socket = socket.create_connection(("127.0.0.1", PORT), timeout=120)
         self.lines = self.socket.makefile("rb")
 
     def send(self, *calls):
-        lines = (json.dumps({"id": id, "call": call, "args": args}) + "\n" for id, call, args in calls)
-        self.socket.sendall("".join(lines).encode())
+        self.socket.sendall(encode(calls))
 
     def receive(self):
         return json.loads(self.lines.readline())

@@ -1,9 +1,10 @@
 #!/usr/bin/env python3
 """Checks that planning takes about as long however many calls are waiting."""
 import itertools
+import random
 import time
 
-from harness import FOX, Client, server, speech
+from harness import FOX, Client, encode, server, speech
 
 SHOTS = [f"s{n}" for n in range(1_000)]
 KITS = {"puppets": [{"puppet": "fox", "mouths": ["shut", "teeth", "wide"], "unavailable": []}]}
@@ -12,9 +13,10 @@ spare_mouths = ({"name": f"spare-{n}"} for n in itertools.count())
 
 def time_calls(clients, lists):
     """Has each client call `bring` for each list of shots, and times that until the last reply."""
+    calls = encode((id, "bring", {"shots": shots}) for id, shots in enumerate(lists))
     start = time.monotonic()
     for client in clients:
-        client.send(*((id, "bring", {"shots": shots}) for id, shots in enumerate(lists)))
+        client.socket.sendall(calls)
     for client in clients:
         replies = sorted((client.receive() for _ in lists), key=lambda reply: reply["id"])
         assert replies == [{"id": id, "result": KITS} for id in range(len(lists))]
@@ -45,6 +47,13 @@ def main():
         for shot in SHOTS:
             clients[0].call("put_shot", shot=shot, puppet="fox", dialogue=speech(100, 40))
         check_crowd("one call each", clients, [SHOTS])
+
+        # However the shots are ordered and split among calls, waiting should cost next to nothing.
+        for size in 1_000, 20, 1:
+            shots = random.Random(size).sample(SHOTS, len(SHOTS))
+            lists = [shots[at : at + size] for at in range(0, len(shots), size)]
+            check_crowd(f"shuffled calls for {size}", clients, lists)
+        check_crowd("1,000 calls each for one shot", clients, [SHOTS[-1:]] * 1_000)
 
 
 if __name__ == "__main__":
