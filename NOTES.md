@@ -57,6 +57,7 @@
   the rest by name. Within the first two groups, the one that was edited longest ago goes first.
 - A viewed shot goes first even when that keeps others waiting, as it does for as long as it's
   edited faster than it can be planned.
+- Planning takes about as long however many calls are waiting.
 - A plan that has begun is finished, even if a more urgent shot turns up.
 - A waiting call gets the chart as of its reply, with any edits that were made meanwhile. So it goes
   on waiting for as long as its shot is edited faster than it can be planned.

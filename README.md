@@ -235,4 +235,5 @@ Only tested:
   even half a pose, is accepted and doesn't change its mouths.
 - That the planner knows which shots are viewed, which are waited for and which need planning, and
   the order of the shots that aren't being viewed.
+- That a waiting call is answered once its shots are planned, and doesn't slow the planning.
 - That confirmed edits survive crashes, and that animators can work at the same time.

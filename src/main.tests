@@ -1011,6 +1011,28 @@ test "the list to bring waits for all of its shots, and leaves out what's been s
   })
 }
 
+test "a list to bring comes as soon as its last shot is planned, whichever that turns out to be" {
+  (meanwhile, plan_count) = each(
+    (call_line(1, "view", only("s3")), 3),
+    (call_line(1, "shoot", placing("s1", [(1, "wide")])), 4),
+    (call_line(1, "shoot", placing("s3", [(1, "wide")])), 3),
+  )
+  with_slow_server(() => {
+    set_up(["s1", "s2", "s3", "s4"])
+    since = checkpoint()
+    for client in ["bo", "cy"] {
+      bring = call_line(1, "bring", `{"shots":["s3","s1","s2"]}`)
+      expect write_bytes(client, bring, 1s).bytes() == ""
+    }
+
+    expect is_result(send("ann", meanwhile))
+    for client in ["bo", "cy"] {
+      expect is_result(exchange(client, [], 1)[0])
+      expect (checkpoint().at - since.at - 10_000 * plan_count).abs() < 1_000
+    }
+  })
+}
+
 test "a connection can wait for 1,000 shots at a time" {
   with_slow_server(() => {
     set_up(["s1"])
@@ -1023,8 +1045,10 @@ test "a connection can wait for 1,000 shots at a time" {
 test "a call that's waiting for a shot is refused when the shot is removed" {
   with_slow_server(() => {
     set_up(["s1"])
+    since = checkpoint()
     replies = exchange("ann", ask_for([1]) + [call_line(0, "remove_shot", only("s1"))], 2)
     expect ids(replies) == [0, 1] and is_refused(replies[1], "no_such_shot")
+    expect checkpoint().at - since.at < 1000
   })
 }
 

@@ -3,9 +3,10 @@
 import cores
 import shared_state
 import tasks
+import ./agenda { Agenda }
 import ./attention { Audience }
 import ./charts { Chart, Scene }
-import ./plans { Plan, progress, Shelf }
+import ./plans { Plan, Shelf }
 import ./puppets { Name }
 import ./studio { database, Revision, Studio }
 
@@ -14,15 +15,17 @@ pub fn plan_aside(scene: Scene) -> Chart? { cores.compute(() => scene.chart()) }
 
 // Runs until it's canceled. Tests pass a `plan` that takes time.
 pub fn run(plan: concurrent fn(Scene) -> Chart?) {
+  var agenda = Agenda()
   while tasks.yield_now() {
     studio = database.state()
-    shared_state.change(Shelf, (kept, tx) => {
-      kept.drop_removed_shots(studio)
-      tx.wake_all(progress)
-    })
+    shared_state.change(Shelf, (kept, _) => kept.drop_removed_shots(studio))
 
-    interests = Audience.interests()
-    match shared_state.read(Shelf, kept => attention.next_shot(kept, studio, interests)) {
+    // If no awaited shot is due, any call that's still asleep has missed the removal of its shot.
+    awaited = agenda.first(studio)
+    if awaited is none { Audience.wake_all() }
+
+    viewed = Audience.viewed()
+    match shared_state.read(Shelf, kept => kept.next_shot(studio, viewed, awaited)) {
       some(shot) => plan_shot(studio, shot, plan)
       none => wait_for_edit(studio.last_revision)
     }
@@ -39,6 +42,7 @@ fn plan_shot(studio: Studio, shot: Name, plan: concurrent fn(Scene) -> Chart?) {
   }
 
   shared_state.change(Shelf, (kept, _) => kept.keep(shot, studio.revision(shot), outcome))
+  if plans.due(database.state(), [shot]).is_empty() { Audience.wake(shot) }
 }
 
 fn wait_for_edit(seen: Revision) {

@@ -1,7 +1,6 @@
 // The latest plan of each shot. These are kept in memory and not in the store, so that charts can
 // still be made when nothing can be saved. A plan only counts while its revision is the shot's.
 import shared_state { SharedState, Table, Visitor }
-import tasks
 import ./charts { Chart }
 import ./puppets { Name }
 import ./refusals { refuse }
@@ -14,9 +13,6 @@ data Kept { revision: Revision, plan: Plan }
 pub type Plans { kept: Table<Name, Kept> = Table() }
 
 pub shared port Shelf = SharedState<Plans>
-
-// The planner wakes this whenever a call may have nothing more to wait for.
-pub const progress = tasks.Notify.new()
 
 fn Plans.visit_tables(edit self, edit visitor: Visitor) { @kept.visit(edit visitor) }
 
@@ -35,11 +31,40 @@ fn Plans.has_revision(self, shot: Name, revision: Revision) -> Bool {
   @kept.get(shot)?.revision == revision
 }
 
-pub fn Plans.is_due(self, studio: Studio, name: Name) -> Bool {
+fn Plans.is_due(self, studio: Studio, name: Name) -> Bool {
   studio.shots.get(name) is some(shot) and not @has_revision(name, shot.revision)
 }
 
-pub fn Plans.first_due(self, studio: Studio) -> Name? {
+// A shot that has no plan for its current revision.
+pub data Due { shot: Name, revision: Revision }
+
+pub fn due(studio: Studio, shots: [Name]) -> List<Due> {
+  shared_state.read(Shelf, plans => plans.due(studio, shots))
+}
+
+fn Plans.due(self, studio: Studio, shots: [Name]) -> List<Due> {
+  shots.filter_map(shot => {
+    revision = (try studio.shots.get(shot)).revision
+    if @has_revision(shot, revision) { none } else { Due { shot, revision } }
+  })
+}
+
+// Viewed shots come first, then the first of those that a call is waiting for, and then the rest.
+pub fn Plans.next_shot(self, studio: Studio, viewed: [Name], awaited: Name?) -> Name? {
+  // While a shot that someone is viewing has no chart, no background shot is chosen.
+  claim every shot in viewed {
+    if @is_due(studio, shot) {
+      result is some(chosen) and @is_due(studio, chosen) and viewed.has(chosen)
+    }
+  }
+
+  // Going by revision means that a shot that's edited over and over can't shut out its equals.
+  viewed.filter(shot => @is_due(studio, shot)).min_by(shot => studio.revision(shot))
+    else awaited
+    else @first_due(studio)
+}
+
+fn Plans.first_due(self, studio: Studio) -> Name? {
   for row in studio.shots.all() {
     if not @has_revision(row.key(), row.value().revision) { return row.key() }
   }

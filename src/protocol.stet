@@ -45,6 +45,10 @@ pub fn Question.shots(self) -> List<Name> {
   }
 }
 
+pub fn Question.shot_count(self) -> Size {
+  if self is :bring(shots) { shots.size } else { 1 }
+}
+
 pub type Call =
   | put_puppet(PutPuppet)
   | put_shot(PutShot)

@@ -1,6 +1,7 @@
 // The shot that one client is viewing, and its calls that are waiting for the planner.
 import shared_state
-import ./attention { Audience, Interest, Seat }
+import tasks
+import ./attention { Audience, Seat, Ticket }
 import ./plans { Plans, Shelf }
 import ./protocol { CallId, Charted, error_line, Kit, PackingList, Question, result_line }
 import ./puppets { Name }
@@ -10,64 +11,64 @@ import ./studio { Studio }
 // A shot counts once for each call that's waiting for it.
 const max_awaited_shots = 1_000
 
-data Waiting { id: CallId, question: Question }
+// The planner knows of the call for as long as it has its ticket.
+type Waiting { id: CallId, question: Question, ticket: Ticket }
 
-pub type Session { seat: Seat, viewed: Name? = none, waiting: List<Waiting> = [] }
-  // Whatever changes a session tells the planner what the client wants now.
-  claim every method {
-    (@viewed == old @viewed and @waiting == old @waiting)
-      or last Audience.set_interest(@seat.number, @interest()) returned _
-  }
+pub type Session { seat: Seat, waiting: List<Waiting> = [] }
 
 pub fn Session.new() -> Session { Session { seat: Audience.take_seat() } }
 
 pub fn Session.is_waiting(self) -> Bool { not @waiting.is_empty() }
 
-fn Session.interest(self) -> Interest {
-  Interest { viewed: @viewed, awaited: @waiting.flat_map(call => call.question.shots()) }
-}
+pub fn Session.view(self, studio: Studio, shot: Name?) {
+  claim if succeeds { last Audience.view(@seat.number, shot) returned _ }
 
-fn Session.tell_planner(self) { Audience.set_interest(@seat.number, @interest()) }
-
-pub fn Session.view(edit self, studio: Studio, shot: Name?) {
   if shot is some(name) { _ = studio.shot(name) }
-  @viewed = shot
-  @tell_planner()
+  Audience.view(@seat.number, shot)
 }
 
 pub fn Session.ask(edit self, studio: Studio, id: CallId, question: Question) {
+  claim if succeeds {
+    last Audience.take_ticket(@seat.number, question.shots()) returned _
+  }
+
   shots = question.shots()
   for shot in shots { _ = studio.shot(shot) }
-  if @interest().awaited.size + shots.size > max_awaited_shots {
+  if @waiting.sum(call => call.question.shot_count()) + shots.size > max_awaited_shots {
     refuse(:full, "a connection can wait for {max_awaited_shots} shots at a time")
   }
 
-  @waiting.push(Waiting { id, question })
-  @tell_planner()
+  @waiting.push(Waiting { id, question, ticket: Audience.take_ticket(@seat.number, shots) })
 }
 
 // Returns false if no call with that id is waiting.
 pub fn Session.cancel(edit self, id: CallId) -> Bool {
   _ = @waiting.remove(@waiting.find_where(call => call.id == id) else return false)
-  @tell_planner()
   true
 }
 
-pub fn Session.has_reply(self, studio: Studio) -> Bool {
-  shared_state.read(Shelf, plans => @find_ready(plans, studio) is not none)
-}
+pub fn Session.bell(self) -> tasks.Notify { attention.bell(@seat.number) }
+
+pub fn Session.may_have_reply(self) -> Bool { Audience.next_awake(@seat.number) is not none }
 
 // Returns the reply to a call that has nothing more to wait for.
 pub fn Session.next_reply(edit self, studio: Studio) -> Text? {
-  call = @waiting.remove(try shared_state.read(Shelf, plans => @find_ready(plans, studio)))
-  @tell_planner()
+  call = @waiting.remove(try @find_ready(studio))
   shared_state.read(Shelf, plans => call.answer(plans, studio)) catch refusal {
     error_line(call.id, refusal)
   }
 }
 
-fn Session.find_ready(self, plans: Plans, studio: Studio) -> Size? {
-  @waiting.find_where(call => not call.question.shots().any(shot => plans.is_due(studio, shot)))
+// A call that's awake too soon goes back to sleep, on whichever shot is furthest back in line.
+fn Session.find_ready(self, studio: Studio) -> Size? {
+  loop {
+    ticket = try Audience.next_awake(@seat.number)
+    at = @waiting.find_where(call => call.ticket.number == ticket)
+      else panic("a seat's tickets belong to its session")
+    due = plans.due(studio, @waiting[at].question.shots())
+    last = due.max_by(shot => shot.revision) else return at
+    Audience.sleep_on(ticket, last.shot)
+  }
 }
 
 fn Waiting.answer(self, plans: Plans, studio: Studio) -> Text {

@@ -6,7 +6,7 @@ import tasks
 import server/listener
 import server/rules
 import server/saved_state
-import ./plans { progress }
+import ./attention { Audience }
 import ./protocol {
   CallId, Done, Envelope, error_line, ListedShot, Listing, max_line_size, result_line, Revised,
 }
@@ -38,8 +38,8 @@ pub fn handle_connection(edit connection: listener.Connection) {
     connection.mark_idle()
     line = connection.read_line_or(
       max_line_size,
-      progress,
-      () => session.has_reply(database.state()),
+      session.bell(),
+      () => session.may_have_reply(),
     ) catch :closed {
       send_last_replies(edit connection, edit session)
       if connection.buffered_size() > 0 { connection.send(error_line(none, unfinished_line)) }
@@ -80,6 +80,7 @@ fn respond(edit session: Session, envelope: Envelope) -> Text? {
     }
     :remove_shot(args) => {
       save(studio => studio.remove_shot(args.shot))
+      Audience.wake(args.shot)
       result_line(id, Done {})
     }
     :list(_) => result_line(id, listing(database.state()))
@@ -124,7 +125,7 @@ fn send_replies(edit connection: listener.Connection, edit session: Session) {
 fn send_last_replies(edit connection: listener.Connection, edit session: Session) {
   while session.is_waiting() {
     connection.flush()
-    if not progress.wait_until(forever, () => session.has_reply(database.state())) {
+    if not session.bell().wait_until(forever, () => session.may_have_reply()) {
       fail listener.EndReason.aborted
     }
 

@@ -1,0 +1,46 @@
+import shared_state
+import ./attention { Seats, Ticket }
+import ./dialogue { Dialogue }
+import ./plans { Shelf }
+import ./puppets { Mouth, Puppet }
+
+with Audience = Seats(), Shelf = plans.new()
+
+type Take = s1 | s2 | s3 | s4
+type Takes = List<Take> where it.size <= 4
+type Place = Int where 0 <= it <= 2
+type Event = put(Take) | remove(Take) | plan(Take) | ask(Takes) | cancel(Place) | look
+type Events = List<Event> where it.size <= 60
+
+type Call { shots: List<Name>, ticket: Ticket }
+
+test "the first shot is always the awaited one that's due and was edited longest ago" (
+  events: Events,
+) {
+  var agenda = Agenda(), studio = Studio.new(), calls = List<Call>()
+  var due = List<Name>()  // In the order of their edits.
+  studio.put_puppet("fox", Puppet { mouths: [Mouth { name: "a" }] })
+  for at, event in Take.all.map(shot => Event.put(shot)) + events + [Event.look] {
+    if event is :put(shot) | :remove(shot) | :plan(shot) { due.retain(name => name != shot.name) }
+    match event {
+      :put(shot) => {
+        _ = studio.put_shot(shot.name, "fox", 50, Dialogue { fps: 24, frames: at + 1, sounds: [] })
+        due.push(shot.name)
+      }
+      :remove(shot) => if studio.shots.has(shot.name) { studio.remove_shot(shot.name) }
+      :plan(shot) => if studio.shots.get(shot.name) is some(row) {
+        shared_state.change(Shelf, (kept, _) => kept.keep(shot.name, row.revision, :failed))
+      }
+      :ask(takes) => {
+        shots = takes.map(shot => Name(shot.name))
+        calls.push(Call { shots, ticket: Audience.take_ticket(1, shots) })
+      }
+      :cancel(place) => if place < calls.size { _ = calls.remove(place) }
+      :look => expect agenda.first(studio)
+        == due.first_where(shot => calls.any(call => call.shots.has(shot)))
+    }
+  }
+
+  calls.clear()
+  expect Audience.awaited() == [] and Audience.next_awake(1) is none
+}
