@@ -43,17 +43,21 @@ class Client:
     def receive(self):
         return json.loads(self.lines.readline())
 
-    def call(self, call, **args):
+    def call(self, call, unless=(), **args):
+        """Returns the call's result, or None if it's refused with one of the codes in `unless`."""
         self.send((0, call, args))
         reply = self.receive()
+        if reply.get("id") == 0 and "error" in reply and reply["error"]["code"] in unless:
+            return None
         assert reply["id"] == 0 and "result" in reply, reply
         return reply["result"]
 
 
 @contextmanager
-def server():
+def server(memory=None):
     command = [os.environ["PROGRAM"], "--listen", f"127.0.0.1:{PORT}", "--data", "data"]
-    process = subprocess.Popen(command, stdout=subprocess.PIPE)
+    env = {**os.environ, "STET_MEMORY": memory} if memory else None
+    process = subprocess.Popen(command, stdout=subprocess.PIPE, env=env)
     try:
         assert process.stdout.readline().startswith(b"listening"), "the server didn't start"
         yield process
