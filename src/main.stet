@@ -3,6 +3,7 @@
 // Chooses a stop-motion puppet's mouth for every frame of dialogue. README.md has the protocol.
 import cli
 import net
+import shared_state
 import system
 import tasks
 import server/listener
@@ -18,6 +19,9 @@ import ./talk
 claim never uses saved_state.Database.write
 claim never uses saved_state.Database.change except [talk.save, talk.save_unpin]
 claim never uses talk.save_unpin except [talk.respond]
+
+// Its changes panic when memory is nearly full, even one that only records that something failed.
+claim never uses shared_state.change
 
 data Options is cli.Cli {
   listen: net.Address,  // where clients connect

@@ -1,5 +1,6 @@
 // These tests run the real main on a simulated network, disk and clock.
 import json
+import runtime
 import sim
 import tasks
 import server/scenarios {
@@ -304,6 +305,28 @@ test "charts are still planned while the disk is full" {
     set_disk_fault(:full)
     start([])
     expect mouths_in(send("after", call_line(1, "chart", only("s1")))) == "wide shut round round"
+  })
+}
+
+test "with memory full, what doesn't fit is refused, and shots can still be removed" {
+  with_server(() => {
+    set_up(["s1", "s2"])
+    chart = call("chart", only("s1"))
+    runtime.simulate_memory_shortage(true)
+    expect is_refused(call("put_shot", ah_moo("s3")), "not_saved")
+    expect call("chart", only("s1")) == chart
+
+    close("ann")
+    power_loss()
+    start([])
+    expect is_refused(call("chart", only("s1")), "internal_error")
+    expect is_refused(call("bring", `{"shots":["s1","s2"]}`), "internal_error")
+    expect call("remove_shot", only("s2")) == done
+    expect call("list", "\{}").contains(`"shots":[{"shot":"s1","puppet":"fox","revision":1}]`)
+
+    runtime.simulate_memory_shortage(false)
+    expect is_result(call("pin", placing("s1", [(1, "wide")])))
+    expect mouths_in(call("chart", only("s1"))) == mouths_in(chart)
   })
 }
 

@@ -1,5 +1,9 @@
 #!/usr/bin/env python3
 """Fills the built server's memory, which a simulated test can't do."""
+import shutil
+from concurrent.futures import ThreadPoolExecutor
+from contextlib import contextmanager
+
 from harness import FOX, Client, server, speech, timed
 
 ORDINARY = speech(240, 100)
@@ -44,9 +48,65 @@ def try_shots(memory, dialogue, kept):
         check_shots(client, shots[:kept] + ["new"], chart)
 
 
+def try_puppets():
+    """Three clients at once fill the memory with what's stored, so that no chart fits."""
+    mouths = [{"name": f"m{n}", "sounds": [f"{k:060}" for k in range(20)]} for n in range(100)]
+    shots = [f"s{n}" for n in range(200)]
+
+    def put_puppets(owner):
+        client, puppets = Client(), []
+        while client.call("put_puppet", ["not_saved"], puppet=f"{owner}{len(puppets)}", mouths=mouths) == {}:
+            puppets.append(f"{owner}{len(puppets)}")
+        return puppets
+
+    with server("128M"), ThreadPoolExecutor(3) as pool:
+        client = Client()
+        client.call("put_puppet", puppet="fox", mouths=FOX)
+        for shot in shots:
+            client.call("put_shot", shot=shot, puppet="fox", dialogue=ORDINARY)
+        chart = client.call("chart", shot="s0")["chart"]
+        puppets = sum(pool.map(put_puppets, "abc"), [])
+
+    with server("128M"):
+        client = Client()
+        puppets += put_puppets("d")
+        assert client.call("list")["puppets"] == sorted(puppets + ["fox"])
+        check_shots(client, shots, chart, ["internal_error"])
+
+        # This makes room with no restart.
+        for puppet in puppets:
+            client.call("remove_puppet", puppet=puppet)
+        client.call("put_shot", shot="new", puppet="fox", dialogue=ORDINARY)
+        assert client.call("chart", shot="new")["chart"] == chart
+
+
+def try_edit_too_large_to_read():
+    """The line fits in memory, but its names don't."""
+    with server("32M"):
+        client = Client()
+        mouths = [{"name": "a", "sounds": ["A"] * 600_000}]
+        assert client.call("put_puppet", ["not_saved"], puppet="fox", mouths=mouths) is None
+        assert client.call("list")["puppets"] == []
+
+
+@contextmanager
+def trial(what):
+    with timed(what):
+        yield
+    shutil.rmtree("data")
+
+
 def main():
-    with timed("ordinary shots"):
+    with trial("ordinary shots"):
         try_shots("128M", ORDINARY, kept=100)
+    with trial("shots with large charts"):
+        try_shots("128M", speech(20_000, 8_000), kept=5)
+    with trial("shots with dense dialogue"):
+        try_shots("64M", speech(24, 1_000, ms=1), kept=100)
+    with trial("puppets"):
+        try_puppets()
+    with trial("an edit that's too large to read"):
+        try_edit_too_large_to_read()
 
 
 if __name__ == "__main__":
