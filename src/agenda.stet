@@ -2,7 +2,7 @@
 // one plan to the next. An edit sends its shot to the back, so edits only matter once it's used up.
 import sorted { SortedMap }
 import ./attention { Audience }
-import ./plans { Due }
+import ./plans { Due, Shelf }
 import ./puppets { Name }
 import ./studio { Revision, Studio }
 
@@ -29,11 +29,11 @@ pub fn Agenda.first(edit self, studio: Studio) -> Name? {
 }
 
 fn Agenda.add(edit self, studio: Studio, shots: [Name]) {
-  for due in plans.due(studio, shots) {
+  for due in Shelf.due(studio, shots) {
     if due.revision <= @listed_up_to { _ = @shots.put(due.revision, due.shot) }
   }
 }
 
 fn is_still_wanted(studio: Studio, due: Due) -> Bool {
-  Audience.is_awaited(due.shot) and plans.due(studio, [due.shot]) == [due]
+  Audience.is_awaited(due.shot) and Shelf.due(studio, [due.shot]) == [due]
 }

@@ -1,10 +1,9 @@
-import shared_state
 import ./attention { Seats, Ticket }
 import ./dialogue { Dialogue }
-import ./plans { Shelf }
+import ./plans { Plans }
 import ./puppets { Mouth, Puppet }
 
-with Audience = Seats(), Shelf = plans.new()
+with Audience = Seats(), Shelf = Plans()
 
 type Take = s1 | s2 | s3 | s4
 type Takes = List<Take> where it.size <= 4
@@ -29,7 +28,7 @@ test "the first shot is always the awaited one that's due and was edited longest
       }
       :remove(shot) => if studio.shots.has(shot.name) { studio.remove_shot(shot.name) }
       :plan(shot) => if studio.shots.get(shot.name) is some(row) {
-        shared_state.change(Shelf, (kept, _) => kept.keep(shot.name, row.revision, :failed))
+        Shelf.keep(shot.name, row.revision, :failed)
       }
       :ask(takes) => {
         shots = takes.map(shot => Name(shot.name))

@@ -1,8 +1,8 @@
 // The background task, which plans the shots that have no chart, one at a time. A plan that has
 // begun isn't interrupted for a more urgent one, since even the largest takes only a moment.
 import cores
-import shared_state
 import tasks
+import server/config
 import ./agenda { Agenda }
 import ./attention { Audience }
 import ./charts { Chart, Scene }
@@ -15,34 +15,59 @@ pub fn plan_aside(scene: Scene) -> Chart? { cores.compute(() => scene.chart()) }
 
 // Runs until it's canceled. Tests pass a `plan` that takes time.
 pub fn run(plan: concurrent fn(Scene) -> Chart?) {
+  // Any step can be stopped for lack of memory, and in this task itself that would end the server.
+  loop {
+    tasks.isolated(() => keep_planning(plan)) catch tasks.StopReport(report) {
+      Log.line("the planner was stopped: {report}")
+    }
+
+    if tasks.sleep(1s) is not :woke { return }
+  }
+}
+
+fn keep_planning(plan: concurrent fn(Scene) -> Chart?) {
+  // It holds no studio while it waits, since that would keep a removed puppet in memory.
+  while plan_due_shots(plan) is some(seen) { wait_for_edit(seen) }
+}
+
+// Returns the revision at which no shot was due, or none if it's canceled.
+fn plan_due_shots(plan: concurrent fn(Scene) -> Chart?) -> Revision? {
   var agenda = Agenda()
   while tasks.yield_now() {
     studio = database.state()
-    shared_state.change(Shelf, (kept, _) => kept.drop_removed_shots(studio))
+    Shelf.drop_old_plans(studio)
 
     // If no awaited shot is due, any call that's still asleep has missed the removal of its shot.
     awaited = agenda.first(studio)
     if awaited is none { Audience.wake_all() }
 
-    viewed = Audience.viewed()
-    match shared_state.read(Shelf, kept => kept.next_shot(studio, viewed, awaited)) {
-      some(shot) => plan_shot(studio, shot, plan)
-      none => wait_for_edit(studio.last_revision)
-    }
+    shot = Shelf.next_shot(studio, Audience.viewed(), awaited) else return studio.last_revision
+    Shelf.keep(shot, studio.revision(shot), try plan_shot(studio, shot, plan))
+    if Shelf.due(database.state(), [shot]).is_empty() { Audience.wake(shot) }
   }
+
+  none
 }
 
-fn plan_shot(studio: Studio, shot: Name, plan: concurrent fn(Scene) -> Chart?) {
-  // One shot's panic mustn't end the server, or it would end it again after each restart.
-  outcome: Plan = {
-    :ready(Frozen.of(tasks.isolated(() => plan(studio.scene(shot))) else return))
-  } catch tasks.StopReport(report) {
+// Returns none if it's canceled.
+fn plan_shot(studio: Studio, shot: Name, plan: concurrent fn(Scene) -> Chart?) -> Plan? {
+  // This gives out a little before the store does, so charts leave some room for edits.
+  if not config.has_memory_for_growth() { return no_room_for(shot) }
+
+  // A shot that panics or runs out of memory mustn't keep the others from being planned.
+  chart = tasks.isolated(() => {
+    some(Frozen.of(try plan(studio.scene(shot))))
+  }) catch tasks.StopReport(report) {
     Log.line("planning {shot} was stopped: {report}")
-    :failed
+    return :failed
   }
 
-  shared_state.change(Shelf, (kept, _) => kept.keep(shot, studio.revision(shot), outcome))
-  if plans.due(database.state(), [shot]).is_empty() { Audience.wake(shot) }
+  if config.has_memory_for_growth() { :ready(try chart) } else { no_room_for(shot) }
+}
+
+fn no_room_for(shot: Name) -> Plan {
+  Log.line("there's no memory for the chart of {shot}")
+  :failed
 }
 
 fn wait_for_edit(seen: Revision) {

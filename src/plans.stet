@@ -1,6 +1,5 @@
 // The latest plan of each shot. These are kept in memory and not in the store, so that charts can
 // still be made when nothing can be saved. A plan only counts while its revision is the shot's.
-import shared_state { SharedState, Table, Visitor }
 import ./charts { Chart }
 import ./puppets { Name }
 import ./refusals { refuse }
@@ -10,21 +9,31 @@ pub type Plan = ready(Frozen<Chart>) | failed
 
 data Kept { revision: Revision, plan: Plan }
 
-pub type Plans { kept: Table<Name, Kept> = Table() }
+pub type Plans { kept: Map<Name, Kept> = Map(), tidied_at: Revision = 0 }
 
-pub shared port Shelf = SharedState<Plans>
+// This isn't a shared_state, whose changes panic when memory is full, even to record a failed plan.
+pub shared port Shelf = Plans { keep, drop_old_plans, due, next_shot, of_shots }
 
-fn Plans.visit_tables(edit self, edit visitor: Visitor) { @kept.visit(edit visitor) }
+pub fn Plans.new() -> Plans { Plans {} }
 
-pub fn new() -> SharedState<Plans> { shared_state.new(Plans {}, Plans.visit_tables) }
-
-pub fn Plans.keep(edit self, shot: Name, revision: Revision, take plan: Plan) {
-  @kept.put(shot, Kept { revision, plan })
+fn Plans.keep(edit self, shot: Name, revision: Revision, take plan: Plan) {
+  @kept[shot] = Kept { revision, plan }
 }
 
-// Once every shot has a plan, the counts differ exactly when some shot has been removed.
-pub fn Plans.drop_removed_shots(edit self, studio: Studio) {
-  if @kept.size() > studio.shots.size() { @kept.retain((shot, _) => studio.shots.has(shot)) }
+// Frees the plans of the shots that have been edited or removed.
+fn Plans.drop_old_plans(edit self, studio: Studio) {
+  if @tidied_at == studio.last_revision { return }
+  @kept.retain((shot, kept) => studio.shots.get(shot)?.revision == kept.revision)
+  @tidied_at = studio.last_revision
+}
+
+// Returns the plans that a reply about these shots is made from.
+fn Plans.of_shots(self, shots: [Name]) -> Plans {
+  claim every shot in shots { result.kept.get(shot) == @kept.get(shot) }
+
+  var kept = Map<Name, Kept>()
+  for shot in shots { kept[shot] = @kept.get(shot) else continue }
+  Plans { kept }
 }
 
 fn Plans.has_revision(self, shot: Name, revision: Revision) -> Bool {
@@ -37,10 +46,6 @@ fn Plans.is_due(self, studio: Studio, name: Name) -> Bool {
 
 // A shot that has no plan for its current revision.
 pub data Due { shot: Name, revision: Revision }
-
-pub fn due(studio: Studio, shots: [Name]) -> List<Due> {
-  shared_state.read(Shelf, plans => plans.due(studio, shots))
-}
 
 fn Plans.due(self, studio: Studio, shots: [Name]) -> List<Due> {
   shots.filter_map(shot => {
@@ -82,7 +87,8 @@ pub spec fn Plans.current_chart(self, studio: Studio, shot: Name) -> Frozen<Char
 pub fn Plans.chart(self, shot: Name, revision: Revision) -> Frozen<Chart> {
   require @has_revision(shot, revision)
 
-  match @kept.at(shot).plan {
+  kept = @kept.get(shot) else panic("that revision has a plan")
+  match kept.plan {
     :ready(chart) => chart
     :failed => refuse(:internal_error, "{shot} couldn't be planned, and the server's log says why")
   }

@@ -1,5 +1,6 @@
 import ./dialogue { Dialogue }
 import ./puppets { Mouth, Puppet }
+import ./sample_steps { stepping }
 
 fn add_shot(edit studio: Studio, name: Name) -> Revision {
   studio.put_puppet("fox", Puppet { mouths: [Mouth { name: "a" }] })
@@ -17,10 +18,12 @@ test "a plan of a removed shot doesn't count for a new one with its name" {
   expect plans.is_due(studio, "s1") and plans.first_due(studio) == "s1"
 }
 
-test "the plans of removed shots are dropped" {
+test "the plans of removed and edited shots are dropped, even if other shots have been added" {
   var studio = Studio.new(), plans = Plans {}
-  for name in ["s1", "s2"] { plans.keep(name, add_shot(edit studio, name), :failed) }
+  for name in ["s1", "s2", "s3"] { plans.keep(name, add_shot(edit studio, name), :failed) }
   studio.remove_shot("s1")
-  plans.drop_removed_shots(studio)
+  _ = studio.put_steps("s3", stepping([(1, 2)]))
+  if each(false, true) { _ = add_shot(edit studio, "s4") }
+  plans.drop_old_plans(studio)
   expect plans.kept.keys() == ["s2"]
 }

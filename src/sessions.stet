@@ -1,5 +1,4 @@
 // The shot that one client is viewing, and its calls that are waiting for the planner.
-import shared_state
 import tasks
 import ./attention { Audience, Seat, Ticket }
 import ./plans { Plans, Shelf }
@@ -54,7 +53,7 @@ pub fn Session.may_have_reply(self) -> Bool { Audience.next_awake(@seat.number) 
 // Returns the reply to a call that has nothing more to wait for.
 pub fn Session.next_reply(edit self, studio: Studio) -> Text? {
   call = @waiting.remove(try @find_ready(studio))
-  shared_state.read(Shelf, plans => call.answer(plans, studio)) catch refusal {
+  call.answer(Shelf.of_shots(call.question.shots()), studio) catch refusal {
     error_line(call.id, refusal)
   }
 }
@@ -65,7 +64,7 @@ fn Session.find_ready(self, studio: Studio) -> Size? {
     ticket = try Audience.next_awake(@seat.number)
     at = @waiting.find_where(call => call.ticket.number == ticket)
       else panic("a seat's tickets belong to its session")
-    due = plans.due(studio, @waiting[at].question.shots())
+    due = Shelf.due(studio, @waiting[at].question.shots())
     last = due.max_by(shot => shot.revision) else return at
     Audience.sleep_on(ticket, last.shot)
   }
