@@ -18,7 +18,7 @@ import ./talk
 // Only an `unpin` call can save anything without the rule that keeps pins in place.
 claim never uses saved_state.Database.write
 claim never uses saved_state.Database.change except [talk.save, talk.save_unpin]
-claim never uses talk.save_unpin except [talk.respond]
+claim never uses talk.save_unpin except [talk.carry_out_edit]
 
 // Its changes panic when memory is nearly full, even one that only records that something failed.
 claim never uses shared_state.change

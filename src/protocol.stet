@@ -49,7 +49,10 @@ pub fn Question.shot_count(self) -> Size {
   if self is :bring(shots) { shots.size } else { 1 }
 }
 
-pub type Call =
+// A call that saves nothing.
+pub type Query = list(NoArgs) | view(View) | ask(Question) | cancel(Cancel)
+
+pub type Edit =
   | put_puppet(PutPuppet)
   | put_shot(PutShot)
   | put_steps(PutSteps)
@@ -57,17 +60,28 @@ pub type Call =
   | unpin(Unpin)
   | remove_puppet(OnePuppet)
   | remove_shot(OneShot)
-  | list(NoArgs)
-  | view(View)
-  | ask(Question)
-  | cancel(Cancel)
 
 pub fn parse_envelope(line: [u8]) -> Envelope {
   json.decode_strict<Envelope>(line) catch e { refuse(:bad_request, e.public_message()) }
 }
 
-pub fn parse_call(envelope: Envelope) -> Call {
-  args = envelope.args?.text() else "\{}"
+fn Envelope.args_text(self) -> Str { @args?.text() else "\{}" }
+
+// Returns none if it's some other call.
+pub fn parse_query(envelope: Envelope) -> Query? {
+  args = envelope.args_text()
+  match envelope.call {
+    "list" => :list(parse_args<NoArgs>(args))
+    "view" => :view(parse_args<View>(args))
+    "chart" => :ask(:chart(parse_args<OneShot>(args).shot))
+    "bring" => :ask(:bring(parse_args<Bring>(args).shots))
+    "cancel" => :cancel(parse_args<Cancel>(args))
+    else => none
+  }
+}
+
+pub fn parse_edit(envelope: Envelope) -> Edit {
+  args = envelope.args_text()
   match envelope.call {
     "put_puppet" => :put_puppet(parse_args<PutPuppet>(args))
     // allow(mass-assignment): a dialogue is all the client's to set
@@ -79,11 +93,6 @@ pub fn parse_call(envelope: Envelope) -> Call {
     "unpin" => :unpin(parse_args<Unpin>(args))
     "remove_puppet" => :remove_puppet(parse_args<OnePuppet>(args))
     "remove_shot" => :remove_shot(parse_args<OneShot>(args))
-    "list" => :list(parse_args<NoArgs>(args))
-    "view" => :view(parse_args<View>(args))
-    "chart" => :ask(:chart(parse_args<OneShot>(args).shot))
-    "bring" => :ask(:bring(parse_args<Bring>(args).shots))
-    "cancel" => :cancel(parse_args<Cancel>(args))
     else => refuse(:bad_request, "there's no such call")
   }
 }
@@ -97,7 +106,7 @@ fn parse_args<T: Json + Owned>(args: Str) -> T {
 pub data Done is Json {}
 
 pub data Revised is Json { revision: Revision }
-pub data Charted is Json { shot: Name, puppet: Name, revision: Revision, chart: Chart }
+pub data Charted is Json { shot: Name, puppet: Name, revision: Revision, chart: Frozen<Chart> }
 pub data ListedShot { shot: Name, puppet: Name, revision: Revision }
 pub data Listing is Json { puppets: List<Name>, shots: List<ListedShot> }
 pub data Kit { puppet: Name, mouths: List<Name>, unavailable: List<Name> }

@@ -1,4 +1,5 @@
 // Why a call wasn't carried out.
+import tasks
 
 pub type Code =
   | bad_request  // The line isn't a call, or its arguments are malformed or out of range.
@@ -19,3 +20,12 @@ pub type Code =
 pub data Refusal { code: Code, message: Text }
 
 pub fn refuse(code: Code, take message: Text) -> never { fail Refusal { code, message } }
+
+// Makes a reply that may be large. If memory runs out, that refuses the call, where it would
+// otherwise end the connection.
+pub fn reply_if_it_fits(make_reply: concurrent fn() -> Text fails Refusal) -> Text {
+  tasks.isolated(() => make_reply()) catch tasks.StopReport(report) {
+    Log.line("a reply was stopped: {report}")
+    refuse(:internal_error, "the reply couldn't be made, and the server's log says why")
+  }
+}

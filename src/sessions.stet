@@ -4,7 +4,7 @@ import ./attention { Audience, Seat, Ticket }
 import ./plans { Plans, Shelf }
 import ./protocol { CallId, Charted, error_line, Kit, PackingList, Question, result_line }
 import ./puppets { Name }
-import ./refusals { refuse }
+import ./refusals { refuse, reply_if_it_fits }
 import ./studio { Studio }
 
 // A shot counts once for each call that's waiting for it.
@@ -53,9 +53,8 @@ pub fn Session.may_have_reply(self) -> Bool { Audience.next_awake(@seat.number) 
 // Returns the reply to a call that has nothing more to wait for.
 pub fn Session.next_reply(edit self, studio: Studio) -> Text? {
   call = @waiting.remove(try @find_ready(studio))
-  call.answer(Shelf.of_shots(call.question.shots()), studio) catch refusal {
-    error_line(call.id, refusal)
-  }
+  kept = Shelf.of_shots(call.question.shots())
+  reply_if_it_fits(() => call.answer(kept, studio)) catch refusal { error_line(call.id, refusal) }
 }
 
 // A call that's awake too soon goes back to sleep, on whichever shot is furthest back in line.

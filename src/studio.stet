@@ -208,8 +208,8 @@ pub fn Studio.new() -> Studio { Studio {} }
 
 // ## Reading
 
-fn Studio.puppet(self, name: Name) -> Puppet {
-  @puppets.get(name) else refuse(:no_such_puppet, "there's no puppet named {name}")
+fn Studio.check_puppet(self, name: Name) {
+  if not @puppets.has(name) { refuse(:no_such_puppet, "there's no puppet named {name}") }
 }
 
 pub fn Studio.shot(self, name: Name) -> Shot {
@@ -233,6 +233,11 @@ fn Studio.shots_of(self, puppet: Name) -> List<Name> {
 
 fn Studio.dialogue(self, shot: Name) -> Dialogue {
   @dialogues.get(shot) else panic("every shot has a dialogue")
+}
+
+// This doesn't copy the dialogue, so that a large shot can still be removed when memory is full.
+fn Studio.frames_of(self, shot: Name) -> Frame {
+  @dialogues.read(shot, lines => lines.frames) else panic("every shot has a dialogue")
 }
 
 fn Studio.steps_of(self, shot: Name) -> Steps { @steps.get(shot) else [] }
@@ -347,7 +352,7 @@ pub fn Studio.put_shot(
     }
   }
 
-  _ = @puppet(puppet)
+  @check_puppet(puppet)
   if @shots.get(name) is some(shot) {
     old_lines = @dialogue(name)
     if shot.puppet == puppet
@@ -384,7 +389,7 @@ pub fn Studio.put_steps(edit self, name: Name, steps: Steps) -> Revision {
 
   shot = @shot(name)
   if @steps_of(name) == steps { return shot.revision }
-  if steps.last() is some(last) { check_frame(name, last.frame, @dialogue(name).frames) }
+  if steps.last() is some(last) { check_frame(name, last.frame, @frames_of(name)) }
   if find_clash(steps, @fixed_frames(name)) is some((frame, fix)) {
     refuse_to_share(name, frame, fix)
   }
@@ -394,7 +399,7 @@ pub fn Studio.put_steps(edit self, name: Name, steps: Steps) -> Revision {
 }
 
 pub fn Studio.remove_puppet(edit self, name: Name) {
-  _ = @puppet(name)
+  @check_puppet(name)
   if @shots_of(name).first() is some(shot) { refuse(:puppet_in_use, "{name} is in {shot}") }
   @puppets.remove(name)
 }
@@ -402,7 +407,7 @@ pub fn Studio.remove_puppet(edit self, name: Name) {
 pub fn Studio.remove_shot(edit self, name: Name) {
   _ = @shot(name)
   @keep_fixed_frames(name, (_, _) => false)
-  @total_frames -= @dialogue(name).frames
+  @total_frames -= @frames_of(name)
   @shots.remove(name)
   @dialogues.remove(name)
   @steps.remove(name)
@@ -458,8 +463,9 @@ pub fn Studio.fix_frames(edit self, name: Name, by: Fixing, placements: [Placeme
   }
 
   shot = @shot(name)
-  mouths = @puppet(shot.puppet).positions()
-  frames = @dialogue(name).frames
+  mouths =
+    @puppets.read(shot.puppet, puppet => puppet.positions()) else panic("every shot has a puppet")
+  frames = @frames_of(name)
   steps = @steps_of(name)
   var has_changed = false
   for placement in placements {
@@ -497,7 +503,7 @@ pub fn Studio.unpin(edit self, name: Name, to_unpin: [Frame]) -> Revision {
   }
 
   shot = @shot(name)
-  frames = @dialogue(name).frames
+  frames = @frames_of(name)
   var has_changed = false
   for frame in to_unpin {
     check_frame(name, frame, frames)

@@ -11,7 +11,7 @@ import ./protocol {
   CallId, Done, Envelope, error_line, ListedShot, Listing, max_line_size, result_line, Revised,
 }
 import ./puppets
-import ./refusals { Refusal, refuse }
+import ./refusals { Refusal, refuse, reply_if_it_fits }
 import ./sessions { Session }
 import ./studio { database, Revision, Studio }
 
@@ -58,12 +58,46 @@ pub fn handle_connection(edit connection: listener.Connection) {
 
 // Returns none if the call has joined those that are waiting.
 fn respond(edit session: Session, envelope: Envelope) -> Text? {
+  id = envelope.id
+  query = protocol.parse_query(envelope) else return edit_if_it_fits(envelope)
+  match query {
+    :list(_) => reply_if_it_fits(() => result_line(id, listing(database.state())))
+    :view(args) => {
+      session.view(database.state(), args.shot)
+      result_line(id, Done {})
+    }
+    :ask(question) => {
+      session.ask(database.state(), id, question)
+      none
+    }
+    :cancel(args) => {
+      if not session.cancel(args.id) { return result_line(id, Done {}) }
+      canceled = Refusal { code: :canceled, message: "the call was canceled" }
+      error_line(args.id, canceled) + result_line(id, Done {})
+    }
+  }
+}
+
+// An edit that runs out of memory is refused, where it would otherwise end the connection.
+fn edit_if_it_fits(envelope: Envelope) -> Text {
+  tasks.isolated(() => carry_out_edit(envelope)) catch tasks.StopReport(report) {
+    Log.line("an edit was stopped: {report}")
+    refuse_edit(is_unsaved: not report.had_side_effect)
+  }
+}
+
+fn refuse_edit(is_unsaved: Bool) -> never {
+  if is_unsaved { refuse(:not_saved, "the server can't save edits just now") }
+  refuse(:maybe_saved, "the edit may not have been saved, so send it again")
+}
+
+fn carry_out_edit(envelope: Envelope) -> Text {
   claim before save_unpin(args) {
-    any protocol.parse_call(_) returned call { call is :unpin(asked) and asked == args }
+    any protocol.parse_edit(_) returned call { call is :unpin(asked) and asked == args }
   }
 
   id = envelope.id
-  match protocol.parse_call(envelope) {
+  match protocol.parse_edit(envelope) {
     :put_puppet(args) => {
       save(studio => studio.put_puppet(args.puppet, puppets.Puppet { mouths: args.mouths }))
       result_line(id, Done {})
@@ -83,27 +117,15 @@ fn respond(edit session: Session, envelope: Envelope) -> Text? {
       Audience.wake(args.shot)
       result_line(id, Done {})
     }
-    :list(_) => result_line(id, listing(database.state()))
-    :view(args) => {
-      session.view(database.state(), args.shot)
-      result_line(id, Done {})
-    }
-    :ask(question) => {
-      session.ask(database.state(), id, question)
-      none
-    }
-    :cancel(args) => {
-      if not session.cancel(args.id) { return result_line(id, Done {}) }
-      canceled = Refusal { code: :canceled, message: "the call was canceled" }
-      error_line(args.id, canceled) + result_line(id, Done {})
-    }
   }
 }
 
 fn listing(studio: Studio) -> Listing {
-  shots = studio.shots.all().to_list().map(((name, shot)) => {
-    ListedShot { shot: name, puppet: shot.puppet, revision: shot.revision }
-  })
+  var shots = List<ListedShot>()
+  for row in studio.shots.all() {
+    shot = row.value()
+    shots.push(ListedShot { shot: row.key(), puppet: shot.puppet, revision: shot.revision })
+  }
 
   Listing { puppets: studio.puppets.all().keys(), shots }
 }
@@ -161,8 +183,7 @@ fn commit<T: Copy + Owned>(apply: Change<T>) -> T {
     apply(edit studio, edit tx)
   }) catch error.Error(failure) {
     Log.line("can't save an edit: {failure}")
-    if failure.had_no_effect() { refuse(:not_saved, "the server can't save edits just now") }
-    refuse(:maybe_saved, "the edit may not have been saved, so send it again")
+    refuse_edit(is_unsaved: failure.had_no_effect())
   }
 }
 
