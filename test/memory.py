@@ -80,6 +80,21 @@ def try_puppets():
         assert client.call("chart", shot="new")["chart"] == chart
 
 
+def try_largest_rows():
+    """Each dialogue is over 1 MB when it's saved, and has just too many sounds for a list of 2^14."""
+    sounds = [{"name": "A" * 56, "start_ms": n, "end_ms": n + 1} for n in range(2**14 + 1)]
+    shots = []
+    with server("256M"):
+        client = Client()
+        client.call("put_puppet", puppet="fox", mouths=FOX)
+        fill(client, shots, {"fps": 1, "frames": 20, "sounds": sounds})
+
+    with server("256M"):
+        client = Client()
+        client.call("remove_shot", shot=shots.pop())
+        assert [row["shot"] for row in client.call("list")["shots"]] == sorted(shots)
+
+
 def try_edit_too_large_to_read():
     """The line fits in memory, but its names don't."""
     with server("32M"):
@@ -105,6 +120,8 @@ def main():
         try_shots("64M", speech(24, 1_000, ms=1), kept=100)
     with trial("puppets"):
         try_puppets()
+    with trial("the largest rows"):
+        try_largest_rows()
     with trial("an edit that's too large to read"):
         try_edit_too_large_to_read()
 
