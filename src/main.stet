@@ -10,6 +10,7 @@ import server/listener
 import server/saved_state
 import ./attention { Audience, Seats }
 import ./charts { Chart, Scene }
+import ./opening { open_store }
 import ./planner
 import ./plans { Plans, Shelf }
 import ./studio { database }
@@ -45,7 +46,7 @@ fn serve(plan: concurrent fn(Scene) -> Chart?) {
   system.private_file_modes()  // so that this machine's other users can't read what it saves
   options = cli.read<Options>("mouth-charts")
   folder: Path = options.data?.path() else "data"
-  with saved_state.Store = database.open_in(folder), Audience = Seats(), Shelf = Plans() {
+  with saved_state.Store = open_store(folder), Audience = Seats(), Shelf = Plans() {
     database.upkeep().run(() => listen(options.listen, plan))
   }
 }
