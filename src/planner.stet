@@ -35,7 +35,7 @@ fn plan_due_shots(plan: concurrent fn(Scene) -> Chart?) -> Revision? {
   var agenda = Agenda()
   while tasks.yield_now() {
     studio = database.state()
-    Shelf.drop_old_plans(studio)
+    Shelf.drop_removed_shots(studio)
 
     // If no awaited shot is due, any call that's still asleep has missed the removal of its shot.
     awaited = agenda.first(studio)
@@ -51,8 +51,7 @@ fn plan_due_shots(plan: concurrent fn(Scene) -> Chart?) -> Revision? {
 
 // Returns none if it's canceled.
 fn plan_shot(studio: Studio, shot: Name, plan: concurrent fn(Scene) -> Chart?) -> Plan? {
-  // This gives out a little before the store does, so charts leave some room for edits.
-  if not config.has_memory_for_growth() { return no_room_for(shot) }
+  if not find_room(studio) { return no_room_for(shot) }
 
   // A shot that panics or runs out of memory mustn't keep the others from being planned.
   chart = tasks.isolated(() => {
@@ -62,7 +61,14 @@ fn plan_shot(studio: Studio, shot: Name, plan: concurrent fn(Scene) -> Chart?) -
     return :failed
   }
 
-  if config.has_memory_for_growth() { :ready(try chart) } else { no_room_for(shot) }
+  if find_room(studio) { :ready(try chart) } else { no_room_for(shot) }
+}
+
+// Returns whether there's memory for charts. It gives out a little before the store's does, so
+// charts leave some room for edits.
+fn find_room(studio: Studio) -> Bool {
+  if not config.has_memory_for_growth() { Shelf.drop_old_plans(studio) }
+  config.has_memory_for_growth()
 }
 
 fn no_room_for(shot: Name) -> Plan {

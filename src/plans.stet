@@ -12,7 +12,7 @@ data Kept { revision: Revision, plan: Plan }
 pub type Plans { kept: Map<Name, Kept> = Map(), tidied_at: Revision = 0 }
 
 // This isn't a shared_state, whose changes panic when memory is full, even to record a failed plan.
-pub shared port Shelf = Plans { keep, drop_old_plans, due, next_shot, of_shots }
+pub shared port Shelf = Plans { keep, drop_removed_shots, drop_old_plans, due, next_shot, of_shots }
 
 pub fn Plans.new() -> Plans { Plans {} }
 
@@ -20,7 +20,12 @@ fn Plans.keep(edit self, shot: Name, revision: Revision, take plan: Plan) {
   @kept[shot] = Kept { revision, plan }
 }
 
-// Frees the plans of the shots that have been edited or removed.
+// Once every shot has a plan, the counts differ exactly when some shot has been removed.
+fn Plans.drop_removed_shots(edit self, studio: Studio) {
+  if @kept.size > studio.shots.size() { @drop_old_plans(studio) }
+}
+
+// Frees the plans of the shots that have been edited or removed, which means looking at them all.
 fn Plans.drop_old_plans(edit self, studio: Studio) {
   if @tidied_at == studio.last_revision { return }
   @kept.retain((shot, kept) => studio.shots.get(shot)?.revision == kept.revision)

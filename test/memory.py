@@ -80,6 +80,19 @@ def try_puppets():
         assert client.call("chart", shot="new")["chart"] == chart
 
 
+def try_replanning():
+    """Charts that are out of date don't keep the viewed shot's new one from fitting."""
+    shots = []
+    with server("128M"):
+        client = Client()
+        client.call("put_puppet", puppet="fox", mouths=FOX)
+        fill(client, shots, speech(20_000, 100))
+        assert client.call("bring", ["internal_error"], shots=shots) is None
+        client.call("view", shot=shots[-1])
+        client.call("put_puppet", puppet="fox", mouths=FOX[::-1])
+        client.call("chart", shot=shots[-1])
+
+
 def try_largest_rows():
     """Each dialogue is over 1 MB when it's saved, and has just too many sounds for a list of 2^14."""
     sounds = [{"name": "A" * 56, "start_ms": n, "end_ms": n + 1} for n in range(2**14 + 1)]
@@ -120,6 +133,8 @@ def main():
         try_shots("64M", speech(24, 1_000, ms=1), kept=100)
     with trial("puppets"):
         try_puppets()
+    with trial("replanning"):
+        try_replanning()
     with trial("the largest rows"):
         try_largest_rows()
     with trial("an edit that's too large to read"):
