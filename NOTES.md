@@ -9,7 +9,8 @@
 4. If I bring the listed mouths to the set, I have every one that I need, and no spare ones.
 5. The chart follows the sounds with few swaps. Shooting to the chart, even half a pose, is accepted
    and changes none of its mouths.
-6. I'm never sent a chart from before an edit that the server has confirmed to me.
+6. I'm never sent a chart from before an edit that the server has confirmed to me, so no revision is
+   ever used twice.
 7. The shot that I'm viewing is planned before background shots, and waiting for one chart doesn't
    hold up my other calls.
 8. A sound that reaches the cut is held to it, and how far it runs past never changes my chart.
@@ -20,6 +21,7 @@
     the lips where needed and possible, is cheaper than mine.
 12. A lead moves only sounds. My frame numbers, poses, and pinned and shot frames stay where they are.
 13. With a lead of 0, every reply is as it was before there were leads.
+14. A full memory never ends the server, keeps it from starting again, or loses a confirmed edit.
 
 ## Other rules
 - The rules for where a sound falls go by what the lead leaves of it. One that needs closed lips
@@ -61,8 +63,9 @@
 - A plan that has begun is finished, even if a more urgent shot turns up.
 - A waiting call gets the chart as of its reply, with any edits that were made meanwhile. So it goes
   on waiting for as long as its shot is edited faster than it can be planned.
-- If planning a shot panics or runs out of memory, calls for it get `internal_error` until it's
-  edited or the server restarts.
+- If planning a shot panics, or its chart doesn't fit in memory, calls for it get `internal_error`
+  until it's edited or the server restarts, even if there's room before then.
+- A current chart is never dropped to make room, not even for an edit or a viewed shot.
 - The quotas count puppets, shots and frames, and not bytes.
 - Each film gets a data folder of its own, so finished shots needn't be cleared away.
 - Charts are still planned and sent while the disk is full.

@@ -96,17 +96,18 @@ Each line is a JSON object with an `id` (a signed 64-bit integer), a `call` and 
 call gets one reply with that `id`, and either a `result` or an `error` with a `code` and a `message`.
 src/refusals.stet lists the codes. Send as many calls as you like, but keep reading. They're carried
 out in order, except that `chart` and `bring` wait for the planner without holding up later calls.
+A connection may be reset if its replies go unread, or if its line doesn't fit in memory.
 
 | Call | Arguments | What it does |
 |-|-|-|
-| `put_puppet` | `puppet`, `mouths` | Adds a puppet, or replaces its mouths |
+| `put_puppet` | `puppet`, `mouths` | Adds a puppet, or replaces all of its mouths. The last one wins, even if it's from an older copy |
 | `put_shot` | `shot`, `puppet`, `dialogue`, optional `swap_ms` and `lead_frames` | Adds a shot, or replaces its dialogue and keeps its fixed frames |
 | `put_steps` | `shot`, `steps`: a list of `{frame, on}` | Replaces a shot's steps |
 | `pin`, `shoot` | `shot`, `frames`: a list of `{frame, mouth}` | Pins frames, or records for good that they've been shot |
 | `unpin` | `shot`, `frames`: a list of numbers | Gives pinned frames back to the planner |
 | `view` | optional `shot` | Says which shot this connection is viewing, if any |
 | `chart` | `shot` | Returns the chart, as above |
-| `bring` | `shots` | Returns `puppets`, a list of `{puppet, mouths, unavailable}`, for those shots' unshot frames |
+| `bring` | `shots` | Returns `puppets`, a list of `{puppet, mouths, unavailable}`, for those shots' unshot frames. One call covers 1,000 shots at most |
 | `cancel` | `id` | Ends a waiting call, whose reply is then the error `canceled` |
 | `list` | | Returns `puppets`, and `shots` as a list of `{shot, puppet, revision}` |
 | `remove_shot` | `shot` | Removes a shot that has no pinned or shot frames |
@@ -150,16 +151,26 @@ repeats.
   `unavailable` repeats those that aren't available, in the same order, and is `[]` if they all are.
 - **Swaps.** The planner takes the cheapest sequence. A frame with the wrong mouth costs its length
   in milliseconds, one with a near mouth a third of that, and a swap `swap_ms`. That's 35 by
-  default, and from 1 to 10,000. Raise it for fewer swaps.
+  default, and from 1 to 10,000. Raise it for fewer swaps, and send it with every `put_shot` of that
+  shot, since leaving it out resets it.
 
 A name can have 64 bytes, a line 4 MiB, a puppet 1,000 mouths, and a shot 20,000 frames and 20,000
 sounds. The largest takes about 0.15 s to plan. The server holds 1,000 puppets, 10,000 shots and a
 million frames in all, which took 300 MB of memory with 30 mouths. A connection's waiting calls can
 name 1,000 shots in all.
 
-These quotas don't count bytes, so valid calls can still fill the memory. A plan that fails, as it
-may then, waits for an edit or a restart: `chart` and `bring` calls for its shot get
-`internal_error` until the shot or its puppet is changed, or the server is restarted.
+## When memory is full
+The quotas don't count bytes, so valid calls can still fill the memory. Its limit is `STET_MEMORY`,
+as in `STET_MEMORY=512M`, or else the container's or the machine's. Give it at least 64M. The server
+stays up when it's full, and starts again with the same folder and limit.
+
+- An edit that doesn't fit gets `not_saved`, and changes nothing. If memory runs out just as it's
+  being written, it gets `maybe_saved`, so send it again.
+- If a shot's chart doesn't fit, `chart` and `bring` calls for it get `internal_error` until the shot
+  or its puppet is changed, or the server is restarted. Charts stop fitting a little before edits
+  do, so an edit can be accepted and leave its shot with no chart.
+- A call whose reply can't be made just then also gets `internal_error`.
+- To make room, remove shots or puppets. Then restart, to get the charts that were missing.
 
 ## What's proved
 Of every chart that the planner makes:
@@ -236,4 +247,5 @@ Only tested:
 - That the planner knows which shots are viewed, which are waited for and which need planning, and
   the order of the shots that aren't being viewed.
 - That a waiting call is answered once its shots are planned, and doesn't slow the planning.
+- What happens when memory is full.
 - That confirmed edits survive crashes, and that animators can work at the same time.

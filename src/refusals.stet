@@ -13,8 +13,8 @@ pub type Code =
   | canceled        // The client canceled the call.
   | full            // One of the server's quotas is used up.
   | not_saved       // The disk or memory is full, and nothing has changed.
-  | maybe_saved     // The disk failed, and the edit may or may not have been saved.
-  | internal_error  // Planning was stopped by a bug or for lack of memory.
+  | maybe_saved     // Saving was cut short, and the edit may or may not have been saved.
+  | internal_error  // Planning or replying was stopped by a bug or for lack of memory.
 
 // The code is for the client's software, and the message for its user.
 pub data Refusal { code: Code, message: Text }
