@@ -48,17 +48,18 @@ def try_shots(memory, dialogue, kept):
         check_shots(client, shots[:kept] + ["new"], chart)
 
 
+def put_puppets(owner):
+    """Puts puppets until one is refused, and returns the confirmed ones."""
+    mouths = [{"name": f"m{n}", "sounds": [f"{k:060}" for k in range(20)]} for n in range(100)]
+    client, puppets = Client(), []
+    while client.call("put_puppet", ["not_saved"], puppet=f"{owner}{len(puppets)}", mouths=mouths) == {}:
+        puppets.append(f"{owner}{len(puppets)}")
+    return puppets
+
+
 def try_puppets():
     """Three clients at once fill the memory with what's stored, so that no chart fits."""
-    mouths = [{"name": f"m{n}", "sounds": [f"{k:060}" for k in range(20)]} for n in range(100)]
     shots = [f"s{n}" for n in range(200)]
-
-    def put_puppets(owner):
-        client, puppets = Client(), []
-        while client.call("put_puppet", ["not_saved"], puppet=f"{owner}{len(puppets)}", mouths=mouths) == {}:
-            puppets.append(f"{owner}{len(puppets)}")
-        return puppets
-
     with server("128M"), ThreadPoolExecutor(3) as pool:
         client = Client()
         client.call("put_puppet", puppet="fox", mouths=FOX)
@@ -78,6 +79,26 @@ def try_puppets():
             client.call("remove_puppet", puppet=puppet)
         client.call("put_shot", shot="new", puppet="fox", dialogue=ORDINARY)
         assert client.call("chart", shot="new")["chart"] == chart
+
+
+def try_crowd():
+    """Calls that name many shots are still answered."""
+    shots = [f"{n:064}" for n in range(7_000)]
+    with server("128M"):
+        client = Client()
+        client.call("put_puppet", puppet="fox", mouths=FOX)
+        for shot in shots:
+            client.call("put_shot", shot=shot, puppet="fox", dialogue=speech(1, 1))
+        put_puppets("a")
+    with server("128M"):
+        put_puppets("b")
+
+    # How much a restart takes varies a little, so this makes sure that it's full again.
+    with server("124M"):
+        clients = [Client() for _ in range(7)]
+        for n, client in enumerate(clients):
+            client.send((1, "bring", {"shots": shots[n::7]}))
+        assert all(client.receive()["error"]["code"] == "internal_error" for client in clients)
 
 
 def try_replanning():
@@ -133,6 +154,8 @@ def main():
         try_shots("64M", speech(24, 1_000, ms=1), kept=100)
     with trial("puppets"):
         try_puppets()
+    with trial("a crowd"):
+        try_crowd()
     with trial("replanning"):
         try_replanning()
     with trial("the largest rows"):
