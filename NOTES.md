@@ -65,6 +65,7 @@
   on waiting for as long as its shot is edited faster than it can be planned.
 - If planning a shot panics, or its chart doesn't fit in memory, calls for it get `internal_error`
   until it's edited or the server restarts, even if there's room before then.
+- Whenever there's no room for any chart, all the shots that need planning fail at once.
 - A current chart is never dropped to make room, not even for an edit or a viewed shot.
 - The quotas count puppets, shots and frames, and not bytes.
 - Each film gets a data folder of its own, so finished shots needn't be cleared away.

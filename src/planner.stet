@@ -36,6 +36,10 @@ fn plan_due_shots(plan: concurrent fn(Scene) -> Chart?) -> Revision? {
   while tasks.yield_now() {
     studio = database.state()
     Shelf.drop_removed_shots(studio)
+    if not find_room(studio) {
+      give_up_on_due_shots(studio)
+      return studio.last_revision
+    }
 
     // If no awaited shot is due, any call that's still asleep has missed the removal of its shot.
     awaited = agenda.first(studio)
@@ -51,8 +55,6 @@ fn plan_due_shots(plan: concurrent fn(Scene) -> Chart?) -> Revision? {
 
 // Returns none if it's canceled.
 fn plan_shot(studio: Studio, shot: Name, plan: concurrent fn(Scene) -> Chart?) -> Plan? {
-  if not find_room(studio) { return no_room_for(shot) }
-
   // A shot that panics or runs out of memory mustn't keep the others from being planned.
   chart = tasks.isolated(() => {
     some(Frozen.of(try plan(studio.scene(shot))))
@@ -61,7 +63,9 @@ fn plan_shot(studio: Studio, shot: Name, plan: concurrent fn(Scene) -> Chart?) -
     return :failed
   }
 
-  if find_room(studio) { :ready(try chart) } else { no_room_for(shot) }
+  if find_room(studio) { return :ready(try chart) }
+  Log.line("there's no memory for the chart of {shot}")
+  :failed
 }
 
 // Returns whether there's memory for charts. It gives out a little before the store's does, so
@@ -71,9 +75,14 @@ fn find_room(studio: Studio) -> Bool {
   config.has_memory_for_growth()
 }
 
-fn no_room_for(shot: Name) -> Plan {
-  Log.line("there's no memory for the chart of {shot}")
-  :failed
+// They fail all at once, since there may not even be the memory to put them in order.
+fn give_up_on_due_shots(studio: Studio) {
+  count = Shelf.fail_due_shots(studio)
+  if count > 0 {
+    Log.line("there's no memory for charts, so {count} can't be planned")
+  }
+
+  Audience.wake_all()
 }
 
 fn wait_for_edit(seen: Revision) {

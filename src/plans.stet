@@ -12,12 +12,32 @@ data Kept { revision: Revision, plan: Plan }
 pub type Plans { kept: Map<Name, Kept> = Map(), tidied_at: Revision = 0 }
 
 // This isn't a shared_state, whose changes panic when memory is full, even to record a failed plan.
-pub shared port Shelf = Plans { keep, drop_removed_shots, drop_old_plans, due, next_shot, of_shots }
+pub shared port Shelf = Plans {
+  keep,
+  fail_due_shots,
+  drop_removed_shots,
+  drop_old_plans,
+  due,
+  next_shot,
+  of_shots,
+}
 
 pub fn Plans.new() -> Plans { Plans {} }
 
 fn Plans.keep(edit self, shot: Name, revision: Revision, take plan: Plan) {
   @kept[shot] = Kept { revision, plan }
+}
+
+// Returns how many there were.
+fn Plans.fail_due_shots(edit self, studio: Studio) -> Int {
+  var count = 0
+  for row in studio.shots.all() {
+    if @has_revision(row.key(), row.value().revision) { continue }
+    @keep(row.key(), row.value().revision, :failed)
+    count += 1
+  }
+
+  count
 }
 
 // Once every shot has a plan, the counts differ exactly when some shot has been removed.
