@@ -3,16 +3,19 @@ import json
 import runtime
 import sim
 import tasks
-import server/scenarios {
-  checkpoint, close, power_loss, send_sigterm, set_disk_fault, start, wait, write_bytes,
-  write_bytes_until,
-}
+import server/scenarios { checkpoint, close, send_sigterm, set_disk_fault, wait, write_bytes }
 import ./dialogue { LeadFrames }
 import ./poses { PoseLength }
+import ./scenarios/helpers/arguments { only, placing, steps_args }
+import ./scenarios/helpers/client {
+  call, call_line, chart_of, exchange, restart_after_power_cut, send,
+}
+import ./scenarios/helpers/replies {
+  bring_reply, done, has_conflicts, ids, is_refused, is_result, m_conflict, mouths_in, poses_in,
+  sounds_in,
+}
 
 with scenarios
-
-const done = `{"id":1,"result":{}}`
 
 const fox = `{"puppet":"fox","mouths":[{"name":"shut","closed":true,"sounds":["rest","M"]},`
   + `{"name":"wide","sounds":["AA"],"near":["EH"]},{"name":"round","sounds":["OO"]}]}`
@@ -20,19 +23,6 @@ const fox = `{"puppet":"fox","mouths":[{"name":"shut","closed":true,"sounds":["r
 fn with_server(scenario: fn()) {
   scenarios.run(main, settings: ["--listen", "127.0.0.1:8090"], scenario)
 }
-
-fn call_line(id: Int, name: Str, args: Str) -> Text {
-  "\{\"id\":{id},\"call\":\"{name}\",\"args\":{args}}\n"
-}
-
-// Sends text on the named connection, which stays open, and returns what comes back.
-fn send(connection: Str, text: Str) -> Text {
-  write_bytes(connection, text, 10s).bytes().utf8_lossy().trim_end()
-}
-
-fn call(name: Str, args: Str) -> Text { send("ann", call_line(1, name, args)) }
-
-fn is_refused(reply: Str, code: Str) -> Bool { reply.contains("\"error\":\{\"code\":\"{code}\"") }
 
 // "Ah-moo", in four frames.
 fn ah_moo(shot: Str) -> Text {
@@ -46,37 +36,15 @@ fn shot_with(shot: Str, dialogue: Str) -> Text {
   "\{\"shot\":\"{shot}\",\"puppet\":\"fox\",\"dialogue\":{dialogue}}"
 }
 
-fn only(shot: Str) -> Text { "\{\"shot\":\"{shot}\"}" }
-
-fn placing(shot: Str, placements: [(Int, Str)]) -> Text {
-  frames = placements.map(((frame, mouth)) => "\{\"frame\":{frame},\"mouth\":\"{mouth}\"}")
-  "\{\"shot\":\"{shot}\",\"frames\":[{frames.join(",")}]}"
-}
-
-fn is_result(reply: Str) -> Bool { reply.contains(`,"result":`) }
-
 fn set_up(shots: [Str]) {
   expect call("put_puppet", fox) == done
   for shot in shots { expect is_result(call("put_shot", ah_moo(shot))) }
 }
 
-// Returns one field of each row in a reply to `chart`, or the reply itself if it has no rows.
-fn column_in(reply: Str, field: Str) -> Text {
-  {
-    rows = json.parse(reply).at("result").at("chart").at("frames").items()
-    rows.map(row => row.at(field).text()).join(" ")
-  } catch _ {
-    reply
-  }
-}
-
-fn mouths_in(reply: Str) -> Text { column_in(reply, "mouth") }
-fn sounds_in(reply: Str) -> Text { column_in(reply, "sound") }
-
 test "a chart has a row for each frame, and survives a power failure" {
   with_server(() => {
     expect call("put_puppet", fox) == done
-    expect is_refused(call("chart", only("s1")), "no_such_shot")
+    expect is_refused(chart_of("s1"), "no_such_shot")
     expect call("put_shot", ah_moo("s1")) == `{"id":1,"result":{"revision":1}}`
 
     chart = `{"id":1,"result":{"shot":"s1","puppet":"fox","revision":1,"chart":{"frames":[`
@@ -84,20 +52,19 @@ test "a chart has a row for each frame, and survives a power failure" {
       + `{"frame":3,"sound":"OO","mouth":"round"},{"frame":4,"sound":"OO","mouth":"round"}],`
       + `"swaps":2,"conflicts":[],"bring":["wide","shut","round"],"unmatched":[],`
       + `"unavailable":[]}}}`
-    expect call("chart", only("s1")) == chart
+    expect chart_of("s1") == chart
 
-    power_loss()
-    start([])
-    expect send("after", call_line(1, "chart", only("s1"))) == chart
+    restart_after_power_cut()
+    expect chart_of("s1") == chart
   })
 }
 
 test "a chart is planned again when its puppet changes" {
   with_server(() => {
     set_up(["s1"])
-    expect mouths_in(call("chart", only("s1"))) == "wide shut round round"
+    expect mouths_in(chart_of("s1")) == "wide shut round round"
     expect call("put_puppet", fox.replace("round", "pucker")) == done
-    expect mouths_in(call("chart", only("s1"))) == "wide shut pucker pucker"
+    expect mouths_in(chart_of("s1")) == "wide shut pucker pucker"
   })
 }
 
@@ -108,8 +75,8 @@ fn ah_oo(fps: Int, frames: Int, settings: Str) -> Text {
   "\{\"shot\":\"s1\",\"puppet\":\"fox\",\"dialogue\":{dialogue}{settings}}"
 }
 
-fn swaps_for_oo(connection: Str) -> Bool {
-  reply = send(connection, call_line(1, "chart", only("s1")))
+fn swaps_for_oo() -> Bool {
+  reply = chart_of("s1")
   expect is_result(reply)
   mouths_in(reply).ends_with("round")
 }
@@ -128,7 +95,7 @@ test "a swap is made only if it saves more than the shot's swap_ms, at the shot'
       (29, 30, "", false),  // and over 34.5 ms.
     ] {
       expect is_result(call("put_shot", ah_oo(fps, frames, settings)))
-      expect swaps_for_oo("ann") == is_swapped
+      expect swaps_for_oo() == is_swapped
     }
   })
 }
@@ -144,9 +111,8 @@ test "a shot keeps its swap_ms through other edits, refused values and a power f
       expect is_refused(reply, "bad_request") and reply.contains("swap_ms")
     }
 
-    power_loss()
-    start([])
-    expect not swaps_for_oo("after")
+    restart_after_power_cut()
+    expect not swaps_for_oo()
   })
 }
 
@@ -154,14 +120,14 @@ test "a pin that opens the lips on an M is a conflict until it's taken out" {
   with_server(() => {
     set_up(["s1"])
     expect is_result(call("pin", placing("s1", [(2, "wide")])))
-    chart = call("chart", only("s1"))
+    chart = chart_of("s1")
     expect chart.contains(`{"frame":2,"sound":"M","mouth":"wide","fixed":"pinned"}`)
     expect chart.contains(
       `[{"frame":2,"sound":"M","start_ms":125,"mouth":"wide","cause":"pinned"}]`
     )
 
     expect is_result(call("unpin", `{"shot":"s1","frames":[2]}`))
-    expect mouths_in(call("chart", only("s1"))) == "wide shut round round"
+    expect mouths_in(chart_of("s1")) == "wide shut round round"
   })
 }
 
@@ -169,7 +135,7 @@ test "a call that's refused partway changes nothing" {
   with_server(() => {
     set_up(["s1"])
     expect is_refused(call("shoot", placing("s1", [(1, "round"), (1, "shut")])), "frame_shot")
-    expect mouths_in(call("chart", only("s1"))) == "wide shut round round"
+    expect mouths_in(chart_of("s1")) == "wide shut round round"
   })
 }
 
@@ -178,12 +144,12 @@ test "when animators shoot one frame at once with different mouths, just one suc
     set_up(["s1"])
     mouths = ["shut", "wide", "round"]
     replies = simulate(only: [], () => tasks.map(mouths, mouth => {
-      send(mouth, call_line(1, "shoot", placing("s1", [(1, mouth)])))
+      call("shoot", placing("s1", [(1, mouth)]), from: mouth)
     }))
 
     winner = replies.find_where(reply => is_result(reply)) else panic("nobody succeeded")
     expect replies.count(reply => is_refused(reply, "frame_shot")) == 2
-    expect mouths_in(call("chart", only("s1"))) == "{mouths[winner]} shut round round"
+    expect mouths_in(chart_of("s1")) == "{mouths[winner]} shut round round"
   })
 }
 
@@ -192,7 +158,7 @@ test "whatever fails, frames are shot all together or not at all, and confirmed 
     set_up(["s1"])
     reply = simulate(() => call("shoot", placing("s1", [(1, "shut"), (4, "wide")])))
 
-    mouths = mouths_in(send("after", call_line(1, "chart", only("s1"))))
+    mouths = mouths_in(chart_of("s1", from: "after"))
     was_saved = mouths == "shut shut round wide"
     was_dropped = mouths == "wide shut round round"
     expect (was_saved and not is_refused(reply, "not_saved"))
@@ -274,7 +240,7 @@ test "a call whose line is never ended is refused, and isn't just dropped" {
     set_up(["s1"])
     reply = write_bytes("bo", call_line(1, "shoot", placing("s1", [(1, "shut")])).trim_end(), 1m)
     expect is_refused(reply.bytes().utf8_lossy(), "bad_request") and reply.is_closed()
-    expect mouths_in(call("chart", only("s1"))) == "wide shut round round"
+    expect mouths_in(chart_of("s1")) == "wide shut round round"
   })
 }
 
@@ -301,32 +267,30 @@ test "a chart isn't held back while the edits that were sent after it are saved"
 test "charts are still planned while the disk is full" {
   with_server(() => {
     set_up(["s1"])
-    power_loss()
     set_disk_fault(:full)
-    start([])
-    expect mouths_in(send("after", call_line(1, "chart", only("s1")))) == "wide shut round round"
+    restart_after_power_cut()
+    expect mouths_in(chart_of("s1")) == "wide shut round round"
+    expect is_refused(call("remove_shot", only("s1")), "not_saved")  // The disk is still full.
   })
 }
 
 test "with memory full, what doesn't fit is refused, and shots can still be removed" {
   with_server(() => {
     set_up(["s1", "s2"])
-    chart = call("chart", only("s1"))
+    chart = chart_of("s1")
     runtime.simulate_memory_shortage(true)
     expect is_refused(call("put_shot", ah_moo("s3")), "not_saved")
-    expect call("chart", only("s1")) == chart
+    expect chart_of("s1") == chart
 
-    close("ann")
-    power_loss()
-    start([])
-    expect is_refused(call("chart", only("s1")), "internal_error")
+    restart_after_power_cut()
+    expect is_refused(chart_of("s1"), "internal_error")
     expect is_refused(call("bring", `{"shots":["s1","s2"]}`), "internal_error")
     expect call("remove_shot", only("s2")) == done
     expect call("list", "\{}").contains(`"shots":[{"shot":"s1","puppet":"fox","revision":1}]`)
 
     runtime.simulate_memory_shortage(false)
     expect is_result(call("pin", placing("s1", [(1, "wide")])))
-    expect mouths_in(call("chart", only("s1"))) == mouths_in(chart)
+    expect mouths_in(chart_of("s1")) == mouths_in(chart)
   })
 }
 
@@ -367,7 +331,7 @@ fn saying(shot: Str, sounds: [(Str, Int, Int)], fps: Int = 10, frames: Int = 4) 
 fn chart_for(sounds: [(Str, Int, Int)], fps: Int = 10, frames: Int = 4) -> Text {
   expect call("put_puppet", toothy_fox) == done
   expect is_result(call("put_shot", saying("s1", sounds, fps, frames)))
-  call("chart", only("s1"))
+  chart_of("s1")
 }
 
 test "speech after the cut doesn't take the last frame" {
@@ -433,22 +397,20 @@ fn pin_and_lose_wide() {
 
 const kit_with_lost_wide = `{"puppet":"fox","mouths":["teeth","wide"],"unavailable":["wide"]}`
 
-fn bring_reply(kits: [Text]) -> Text { "\{\"id\":1,\"result\":\{\"puppets\":[{kits.join(",")}]}}" }
-
 test "a pin to a lost mouth is warned of until it's shot or taken out" {
   with_server(() => {
     pin_and_lose_wide()
-    pinned = call("chart", only("s1"))
+    pinned = chart_of("s1")
     expect mouths_in(pinned) == "teeth wide wide teeth"
     expect pinned.contains(`"conflicts":[],"bring":["teeth","wide"]`)
     expect pinned.contains(`"unavailable":[{"frame":2,"mouth":"wide"},{"frame":3,"mouth":"wide"}]`)
     expect call("bring", `{"shots":["s1"]}`) == bring_reply([kit_with_lost_wide])
 
     expect is_result(call("shoot", placing("s1", [(2, "wide")])))
-    expect call("chart", only("s1")).contains(`"unavailable":[{"frame":3,"mouth":"wide"}]`)
+    expect chart_of("s1").contains(`"unavailable":[{"frame":3,"mouth":"wide"}]`)
 
     expect is_result(call("unpin", `{"shot":"s1","frames":[3]}`))
-    unpinned = call("chart", only("s1"))
+    unpinned = chart_of("s1")
     expect mouths_in(unpinned) == "teeth wide teeth teeth"
     expect unpinned.contains(`"bring":["teeth"]`) and unpinned.contains(`"unavailable":[]`)
     expect call("bring", `{"shots":["s1"]}`)
@@ -472,40 +434,27 @@ test "a pin can be both a conflict and unavailable, and finding its mouth leaves
     expect call("put_puppet", with_lost(toothy_fox, "wide")) == done
     expect is_result(call("pin", placing("s1", [(1, "wide")])))
     conflicts = `"conflicts":[{"frame":1,"sound":"M","start_ms":0,"mouth":"wide","cause":"pinned"}]`
-    lost = call("chart", only("s1"))
+    lost = chart_of("s1")
     expect lost.contains(conflicts) and lost.contains(`"unavailable":[{"frame":1,"mouth":"wide"}]`)
 
-    close("ann")
-    power_loss()
-    start([])
-    expect call("chart", only("s1")) == lost
+    restart_after_power_cut()
+    expect chart_of("s1") == lost
 
     expect call("put_puppet", toothy_fox) == done
-    found = call("chart", only("s1"))
+    found = chart_of("s1")
     expect found.contains(conflicts) and found.contains(`"unavailable":[]`)
   })
 }
 
 // ## Steps and poses
 
-fn steps_args(steps: [(Int, Int)], shot: Str = "s1") -> Text {
-  listed = steps.map(((frame, on)) => "\{\"frame\":{frame},\"on\":{on}}")
-  "\{\"shot\":\"{shot}\",\"steps\":[{listed.join(",")}]}"
-}
-
 fn put_steps(steps: [(Int, Int)]) -> Text { call("put_steps", steps_args(steps)) }
-
-fn poses_in(reply: Str) -> Text {
-  document = json.parse(reply)
-  rows = document.at("result").at("chart").at("frames").items()
-  rows.map(row => "{row.at("pose").int()}").join(" ")
-}
 
 // Puts the shot s1 on twos, and returns its chart.
 fn chart_on_twos(sounds: [(Str, Int, Int)], fps: Int = 10, frames: Int = 6) -> Text {
   _ = chart_for(sounds, fps, frames)
   expect is_result(put_steps([(1, 2)]))
-  call("chart", only("s1"))
+  chart_of("s1")
 }
 
 const f_ah: List<(Str, Int, Int)> = [("F", 0, 280), ("AA", 280, 600)]
@@ -521,7 +470,7 @@ test "a shot on twos swaps between poses, and with no steps its chart is as it w
     expect put_steps([(1, 2)]) == `{"id":1,"result":{"revision":2}}`
 
     expect put_steps([]) == `{"id":1,"result":{"revision":3}}`
-    ones = call("chart", only("s1"))
+    ones = chart_of("s1")
     expect sounds_in(ones) == "F F F AA AA AA"
     expect mouths_in(ones) == "teeth teeth teeth wide wide wide"
     expect not ones.contains("steps") and not ones.contains("pose")
@@ -533,7 +482,7 @@ test "mixed steps are kept through refused ones and a power failure" {
   with_server(() => {
     _ = chart_on_twos([("F", 0, 1000)], frames: 10)
     expect is_result(put_steps([(2, 2), (5, 1), (7, 3)]))
-    chart = call("chart", only("s1"))
+    chart = chart_of("s1")
     expect poses_in(chart) == "1 2 2 3 4 5 6 6 6 7"
 
     for step in [(1, 5), (1, 0), (0, 2), (20_001, 2)] {
@@ -546,21 +495,11 @@ test "mixed steps are kept through refused ones and a power failure" {
     expect is_refused(call("put_steps", steps_args([(3, 2), (2, 1)], "s9")), "bad_request")
     expect is_refused(call("put_steps", steps_args([(11, 1)], "s9")), "no_such_shot")
     expect is_refused(call("put_steps", steps_args([], "s9")), "no_such_shot")
-    expect call("chart", only("s1")) == chart
+    expect chart_of("s1") == chart
 
-    power_loss()
-    start([])
-    expect send("after", call_line(1, "chart", only("s1"))) == chart
+    restart_after_power_cut()
+    expect chart_of("s1") == chart
   })
-}
-
-fn m_conflict(frame: Int, start_ms: Int, mouth: Str, cause: Str) -> Text {
-  "\{\"frame\":{frame},\"sound\":\"M\",\"start_ms\":{start_ms},"
-    + "\"mouth\":\"{mouth}\",\"cause\":\"{cause}\"}"
-}
-
-fn has_conflicts(chart: Str, conflicts: [Text]) -> Bool {
-  chart.contains("\"conflicts\":[{conflicts.join(",")}]")
 }
 
 test "a short M closes a whole pose, and one open frame makes a conflict on both" {
@@ -570,13 +509,13 @@ test "a short M closes a whole pose, and one open frame makes a conflict on both
     expect mouths_in(free) == "wide wide shut shut wide wide" and has_conflicts(free, [])
 
     expect is_result(call("pin", placing("s1", [(4, "wide")])))
-    pinned = call("chart", only("s1"))
+    pinned = chart_of("s1")
     expect mouths_in(pinned) == "wide wide wide wide wide wide" and pinned.count(`"fixed"`) == 1
     expect pinned.contains(`{"frame":4,"pose":2,"sound":"M","mouth":"wide","fixed":"pinned"}`)
     expect has_conflicts(pinned, [3, 4].map(frame => m_conflict(frame, 180, "wide", "pinned")))
 
     expect is_result(call("shoot", placing("s1", [(3, "wide")])))
-    shot = call("chart", only("s1"))
+    shot = chart_of("s1")
     expect has_conflicts(shot, [3, 4].map(frame => m_conflict(frame, 180, "wide", "shot")))
   })
 }
@@ -585,18 +524,18 @@ test "steps can change over shot frames, unless a pose would have two mouths" {
   with_server(() => {
     _ = chart_on_twos(f_ah)
     expect is_result(call("shoot", placing("s1", [(1, "wide")])))
-    expect mouths_in(call("chart", only("s1"))) == "wide wide wide wide wide wide"
+    expect mouths_in(chart_of("s1")) == "wide wide wide wide wide wide"
     expect is_refused(call("shoot", placing("s1", [(2, "teeth")])), "frame_shot")
 
     expect is_result(put_steps([(1, 2), (2, 2)]))
-    shifted = call("chart", only("s1"))
+    shifted = chart_of("s1")
     expect poses_in(shifted) == "1 2 2 3 3 4" and sounds_in(shifted) == "F F F AA AA AA"
     expect mouths_in(shifted) == "wide teeth teeth wide wide wide"
     expect is_result(call("shoot", placing("s1", [(2, "teeth")])))
 
-    before = call("chart", only("s1"))
+    before = chart_of("s1")
     expect is_refused(put_steps([(1, 2)]), "frame_shot")
-    expect call("chart", only("s1")) == before
+    expect chart_of("s1") == before
   })
 }
 
@@ -604,16 +543,16 @@ test "a pose can't be pinned to two mouths, and a lost one is warned of on its u
   with_server(() => {
     free = chart_on_twos([("F", 0, 600)])
     expect is_refused(call("pin", placing("s1", [(3, "wide"), (4, "shut")])), "frame_pinned")
-    expect call("chart", only("s1")) == free
+    expect chart_of("s1") == free
 
     expect is_result(call("pin", placing("s1", [(3, "wide")])))
     expect call("put_puppet", with_lost(toothy_fox, "wide")) == done
-    pinned = call("chart", only("s1"))
+    pinned = chart_of("s1")
     expect mouths_in(pinned) == "teeth teeth wide wide teeth teeth"
     expect pinned.contains(`"unavailable":[{"frame":3,"mouth":"wide"},{"frame":4,"mouth":"wide"}]`)
 
     expect is_result(call("shoot", placing("s1", [(3, "wide")])))
-    expect call("chart", only("s1")).contains(`"unavailable":[{"frame":4,"mouth":"wide"}]`)
+    expect chart_of("s1").contains(`"unavailable":[{"frame":4,"mouth":"wide"}]`)
     expect call("bring", `{"shots":["s1"]}`) == bring_reply([kit_with_lost_wide])
   })
 }
@@ -624,10 +563,10 @@ test "a wrong mouth costs each frame of its pose" {
     _ = chart_on_twos(sounds)
     costly = saying("s1", sounds, frames: 6).replace(`"dialogue"`, `"swap_ms":80,"dialogue"`)
     expect is_result(call("put_shot", costly))
-    expect mouths_in(call("chart", only("s1"))) == "wide wide teeth teeth wide wide"
+    expect mouths_in(chart_of("s1")) == "wide wide teeth teeth wide wide"
 
     expect is_result(put_steps([(1, 2), (4, 3)]))
-    chart = call("chart", only("s1"))
+    chart = chart_of("s1")
     expect poses_in(chart) == "1 1 2 3 3 3" and sounds_in(chart) == "AA AA F AA AA AA"
     expect mouths_in(chart) == "wide wide wide wide wide wide"
   })
@@ -637,7 +576,7 @@ test "steps that are cut off are gone for good, and the rest go with their shot"
   with_server(() => {
     twos = chart_on_twos(f_ah)
     expect is_result(put_steps([(1, 2), (5, 1)]))
-    expect poses_in(call("chart", only("s1"))) == "1 1 2 2 3 4"
+    expect poses_in(chart_of("s1")) == "1 1 2 2 3 4"
 
     short = chart_for(f_ah, frames: 3)
     expect short.contains(`"steps":[{"frame":1,"on":2}]`) and poses_in(short) == "1 1 2"
@@ -654,7 +593,7 @@ test "sounds that share a pose each get a conflict on each of its frames" {
   with_server(() => {
     _ = chart_on_twos([("M", 0, 30), ("M", 30, 80)], fps: 24, frames: 2)
     expect call("put_puppet", with_lost(toothy_fox, "shut")) == done
-    chart = call("chart", only("s1"))
+    chart = chart_of("s1")
     conflicts = [(1, 0), (2, 0), (1, 30), (2, 30)].map(((frame, start_ms)) => {
       m_conflict(frame, start_ms, "teeth", "no_closed_mouth")
     })
@@ -676,7 +615,7 @@ test "when steps race with two shoots that they'd put in one pose, just one call
     loser =
       replies.find_where(reply => is_refused(reply, "frame_shot")) else panic("none was refused")
     expect replies.count(reply => is_result(reply)) == 2
-    expect mouths_in(call("chart", only("s1"))) == ["wide shut", "shut shut", "wide wide"][loser]
+    expect mouths_in(chart_of("s1")) == ["wide shut", "shut shut", "wide wide"][loser]
   })
 }
 
@@ -685,7 +624,7 @@ test "whatever fails, steps are replaced whole or not at all, and confirmed ones
     _ = chart_on_twos(f_ah)
     reply = simulate(() => put_steps([(1, 3), (4, 1)]))
 
-    poses = poses_in(send("after", call_line(1, "chart", only("s1"))))
+    poses = poses_in(chart_of("s1", from: "after"))
     expect (poses == "1 1 1 2 3 4" and not is_refused(reply, "not_saved"))
       or (poses == "1 1 2 2 3 3" and not is_result(reply))
   })
@@ -701,7 +640,7 @@ fn with_lead(shot: Str, lead: Str) -> Text {
 fn chart_with_lead(lead: Int, sounds: [(Str, Int, Int)], fps: Int = 10) -> Text {
   expect call("put_puppet", toothy_fox) == done
   expect is_result(call("put_shot", with_lead(saying("s1", sounds, fps, frames: 8), "{lead}")))
-  call("chart", only("s1"))
+  chart_of("s1")
 }
 
 const late_f_ah: List<(Str, Int, Int)> = [("F", 200, 400), ("AA", 400, 700)]
@@ -717,13 +656,11 @@ test "a lead is saved with its shot, and leaving it out is the same as a lead of
 
     shot = saying("s1", late_f_ah, frames: 8)
     expect call("put_shot", with_lead(shot, "2")) == `{"id":1,"result":{"revision":1}}`
-    close("ann")
-    power_loss()
-    start([])
-    expect call("chart", only("s1")) == led
+    restart_after_power_cut()
+    expect chart_of("s1") == led
 
     expect call("put_shot", shot) == `{"id":1,"result":{"revision":2}}`
-    plain = call("chart", only("s1"))
+    plain = chart_of("s1")
     expect sounds_in(plain) == "rest rest F F AA AA AA rest" and not plain.contains("lead")
     expect chart_with_lead(0, late_f_ah) == plain
   })
@@ -757,7 +694,7 @@ test "closed lips that a lead moves out of the shot fall on frame 1" {
     expect mouths_in(free) == "shut wide wide shut shut shut shut shut" and has_conflicts(free, [])
 
     expect is_result(call("pin", placing("s1", [(1, "wide")])))
-    expect has_conflicts(call("chart", only("s1")), [m_conflict(1, 0, "wide", "pinned")])
+    expect has_conflicts(chart_of("s1"), [m_conflict(1, 0, "wide", "pinned")])
   })
 }
 
@@ -765,12 +702,12 @@ test "closed lips that a lead moves out of the shot get all of the first pose" {
   with_server(() => {
     _ = chart_with_lead(2, [("M", 0, 80), ("AA", 80, 600)])
     expect is_result(put_steps([(1, 2)]))
-    free = call("chart", only("s1"))
+    free = chart_of("s1")
     expect sounds_in(free) == "M M AA AA rest rest rest rest"
     expect mouths_in(free) == "shut shut wide wide shut shut shut shut"
 
     expect is_result(call("shoot", placing("s1", [(2, "wide")])))
-    shot = call("chart", only("s1"))
+    shot = chart_of("s1")
     expect mouths_in(shot) == "wide wide wide wide shut shut shut shut"
     expect has_conflicts(shot, [1, 2].map(frame => m_conflict(frame, 0, "wide", "shot")))
   })
@@ -781,7 +718,7 @@ test "closed lips that a lead moves out of the shot have no length, and each get
   with_server(() => {
     _ = chart_with_lead(2, [("B", 0, 50), ("M", 100, m_end), ("AA", m_end, 500)])
     expect is_result(call("pin", placing("s1", [(1, "wide")])))
-    chart = call("chart", only("s1"))
+    chart = chart_of("s1")
     expect sounds_in(chart) == "{winner} AA AA rest rest rest rest rest"
     b_conflict = `{"frame":1,"sound":"B","start_ms":0,"mouth":"wide","cause":"pinned"}`
     expect has_conflicts(chart, [b_conflict, m_conflict(1, 100, "wide", "pinned")])
@@ -804,7 +741,7 @@ test "a lead can change over fixed frames, and a conflict has the start that was
     _ = chart_for(sounds, frames: 8)
     expect is_result(call("shoot", placing("s1", [(3, "wide")])))
     expect is_result(call("pin", placing("s1", [(5, "shut")])))
-    expect has_conflicts(call("chart", only("s1")), [])
+    expect has_conflicts(chart_of("s1"), [])
 
     led = chart_with_lead(2, sounds)
     expect sounds_in(led) == "AA AA M AA AA rest rest rest"
@@ -825,7 +762,7 @@ test "a lead is a whole number up to 12, and the dialogue is checked as it was s
 
     too_late = saying("s1", late_f_ah + [("AA", 800, 900)], frames: 8)
     expect is_refused(call("put_shot", with_lead(too_late, "2")), "bad_request")
-    expect call("chart", only("s1")) == led
+    expect chart_of("s1") == led
 
     silent = chart_with_lead(12, late_f_ah)
     expect sounds_in(silent) == "rest rest rest rest rest rest rest rest"
@@ -862,7 +799,7 @@ test "closed lips that are held to the cut get a conflict there" {
     expect sounds_in(chart_with_lead(2, [("AA", 400, 700), ("M", 700, 1000)]))
       == "rest rest AA AA AA M M M"
     expect is_result(call("pin", placing("s1", [(8, "wide")])))
-    expect has_conflicts(call("chart", only("s1")), [m_conflict(8, 700, "wide", "pinned")])
+    expect has_conflicts(chart_of("s1"), [m_conflict(8, 700, "wide", "pinned")])
   })
 }
 
@@ -879,7 +816,7 @@ test "when leads race with a shoot, all are accepted and the later lead stays" {
 
     revisions = replies.map(reply => json.parse(reply).at("result").at("revision").int())
     expect revisions.sorted() == [2, 3, 4]
-    expect mouths_in(call("chart", only("s1")))
+    expect mouths_in(chart_of("s1"))
       == if revisions[0] > revisions[1] {
         "wide teeth teeth wide wide wide shut shut"
       } else {
@@ -908,17 +845,6 @@ fn with_slow_server(scenario: fn()) {
   )
 }
 
-// Sends the lines together, and returns the next `count` replies.
-fn exchange(connection: Str, lines: [Text], count: Int) -> List<Text> {
-  reply = write_bytes_until(connection, lines.join(""), 5m, reply => {
-    reply.bytes().count(byte => byte == '\n') >= count
-  })
-
-  reply.bytes().utf8_lossy().lines().map(line => Text(line))
-}
-
-fn ids(replies: [Text]) -> List<Int> { replies.map(reply => json.parse(reply).at("id").int()) }
-
 test "a call that waits for a chart doesn't hold up later calls, and gets their edits" {
   with_slow_server(() => {
     set_up(["s1"])
@@ -941,7 +867,7 @@ test "shots are planned before anyone asks for them" {
     set_up(["s1", "s2"])
     wait(25s)
     since = checkpoint()
-    for shot in ["s2", "s1"] { expect is_result(call("chart", only(shot))) }
+    for shot in ["s2", "s1"] { expect is_result(chart_of(shot)) }
     expect checkpoint().at - since.at < 1000
   })
 }
@@ -982,9 +908,9 @@ test "one animator's viewed shot comes before another's background shots, while 
   ending = each("still viewing", "stops viewing", "disconnects")
   with_slow_server(() => {
     set_up(["s1", "s2", "s3"])
-    expect is_refused(send("bo", call_line(1, "view", only("s9"))), "no_such_shot")
-    expect send("bo", call_line(1, "view", only("s3"))) == done
-    if ending == "stops viewing" { expect send("bo", call_line(1, "view", "\{}")) == done }
+    expect is_refused(call("view", only("s9"), from: "bo"), "no_such_shot")
+    expect call("view", only("s3"), from: "bo") == done
+    if ending == "stops viewing" { expect call("view", "\{}", from: "bo") == done }
     if ending == "disconnects" { close("bo") }
     expect ids(exchange("ann", ask_for([2, 3]), 2))
       == if ending == "still viewing" { [3, 2] } else { [2, 3] }
@@ -1123,7 +1049,7 @@ test "a chart that's asked for after a shoot has that frame, whatever else is be
     }))
 
     for at, chart in charts { expect mouths_in(chart).words().get(at) == "wide" }
-    expect mouths_in(call("chart", only("s1"))) == "wide wide wide round"
+    expect mouths_in(chart_of("s1")) == "wide wide wide round"
   })
 }
 
@@ -1251,9 +1177,7 @@ fn Model.perform(self, action: Action) -> Bool {
     :clear_steps => put_steps([])
     :lead_by(lead) => call("put_shot", with_lead(m_ah(@frames), "{lead}"))
     :power_cut => {
-      close("ann")
-      power_loss()
-      start([])
+      restart_after_power_cut()
       return true
     }
   })
@@ -1315,7 +1239,7 @@ test "whatever is done to a shot, its chart keeps the rules" (actions: Actions) 
       next = model.after(action)
       expect model.perform(action) == (next is not none)
       if next is some(changed) { model = changed }
-      model.check_chart(call("chart", only("s1")))
+      model.check_chart(chart_of("s1"))
     }
   })
 }
@@ -1338,7 +1262,7 @@ type Takes = List<Take> where it.size <= 5
 fn list_from_charts(shots: [Take], lost: [Text]) -> Text {
   var needed = Map<Text, List<Text>>()
   for shot in shots {
-    reply = json.parse(call("chart", only(shot.name)))
+    reply = json.parse(chart_of(shot.name))
     for row in reply.at("result").at("chart").at("frames").items() {
       if row.at("fixed").has_value() and row.at("fixed").text() == "shot" { continue }
       needed.get_or_insert(shot.puppet, []).push_unique(row.at("mouth").text())

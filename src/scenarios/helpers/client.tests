@@ -1,0 +1,41 @@
+// Talks to the server. A connection opens when its name is first used, and then stays open.
+import server/scenarios { close, power_loss, start, write_bytes, write_bytes_until }
+import ./arguments { only }
+
+// ## One call at a time
+
+// Makes a call with the id 1, and returns its reply.
+pub fn call(name: Str, args: Str, from: Str = "ann") -> Text {
+  send(from, call_line(1, name, args))
+}
+
+pub fn chart_of(shot: Str, from: Str = "ann") -> Text { call("chart", only(shot), from) }
+
+// ## Several lines at once
+
+pub fn call_line(id: Int, name: Str, args: Str) -> Text {
+  "\{\"id\":{id},\"call\":\"{name}\",\"args\":{args}}\n"
+}
+
+// Sends the lines together, and returns the next `count` replies.
+pub fn exchange(connection: Str, lines: [Text], count: Int) -> List<Text> {
+  reply = write_bytes_until(connection, lines.join(""), 5m, reply => {
+    reply.bytes().count(byte => byte == '\n') >= count
+  })
+
+  reply.bytes().utf8_lossy().lines().map(line => Text(line))
+}
+
+// Sends any text, and returns what comes back.
+pub fn send(connection: Str, text: Str) -> Text {
+  write_bytes(connection, text, 10s).bytes().utf8_lossy().trim_end()
+}
+
+// ## Restarting
+
+// Ann's next call opens a new connection.
+pub fn restart_after_power_cut() {
+  power_loss()
+  close("ann")
+  start([])
+}
