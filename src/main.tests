@@ -6,9 +6,12 @@ import tasks
 import server/scenarios { checkpoint, close, send_sigterm, set_disk_fault, wait, write_bytes }
 import ./dialogue { LeadFrames }
 import ./poses { PoseLength }
-import ./scenarios/helpers/arguments { only, placing, steps_args }
+import ./scenarios/helpers/arguments {
+  fox, Mouth, only, owl, placing, Puppet, shut, steps_args, teeth, wide,
+}
 import ./scenarios/helpers/client {
-  call, call_line, chart_of, exchange, restart_after_power_cut, send,
+  call, call_line, chart_of, exchange, pin, put_puppet, put_steps, restart_after_power_cut, send,
+  shoot,
 }
 import ./scenarios/helpers/replies {
   bring_reply, done, has_conflicts, ids, is_refused, is_result, m_conflict, mouths_in, poses_in,
@@ -17,18 +20,15 @@ import ./scenarios/helpers/replies {
 
 with scenarios
 
-const fox = `{"puppet":"fox","mouths":[{"name":"shut","closed":true,"sounds":["rest","M"]},`
-  + `{"name":"wide","sounds":["AA"],"near":["EH"]},{"name":"round","sounds":["OO"]}]}`
-
 fn with_server(scenario: fn()) {
   scenarios.run(main, settings: ["--listen", "127.0.0.1:8090"], scenario)
 }
 
-// "Ah-moo", in four frames.
-fn ah_moo(shot: Str) -> Text {
+// "Amph", in four frames.
+fn amph(shot: Str) -> Text {
   sounds = `[{"name":"AA","start_ms":0,"end_ms":125},`
     + `{"name":"M","start_ms":125,"end_ms":135,"closed":true},`
-    + `{"name":"OO","start_ms":200,"end_ms":400}]`
+    + `{"name":"F","start_ms":200,"end_ms":400}]`
   shot_with(shot, "\{\"fps\":10,\"frames\":4,\"sounds\":{sounds}}")
 }
 
@@ -37,20 +37,20 @@ fn shot_with(shot: Str, dialogue: Str) -> Text {
 }
 
 fn set_up(shots: [Str]) {
-  expect call("put_puppet", fox) == done
-  for shot in shots { expect is_result(call("put_shot", ah_moo(shot))) }
+  put_puppet(fox)
+  for shot in shots { expect is_result(call("put_shot", amph(shot))) }
 }
 
 test "a chart has a row for each frame, and survives a power failure" {
   with_server(() => {
-    expect call("put_puppet", fox) == done
+    put_puppet(fox)
     expect is_refused(chart_of("s1"), "no_such_shot")
-    expect call("put_shot", ah_moo("s1")) == `{"id":1,"result":{"revision":1}}`
+    expect call("put_shot", amph("s1")) == `{"id":1,"result":{"revision":1}}`
 
     chart = `{"id":1,"result":{"shot":"s1","puppet":"fox","revision":1,"chart":{"frames":[`
       + `{"frame":1,"sound":"AA","mouth":"wide"},{"frame":2,"sound":"M","mouth":"shut"},`
-      + `{"frame":3,"sound":"OO","mouth":"round"},{"frame":4,"sound":"OO","mouth":"round"}],`
-      + `"swaps":2,"conflicts":[],"bring":["wide","shut","round"],"unmatched":[],`
+      + `{"frame":3,"sound":"F","mouth":"teeth"},{"frame":4,"sound":"F","mouth":"teeth"}],`
+      + `"swaps":2,"conflicts":[],"bring":["wide","shut","teeth"],"unmatched":[],`
       + `"unavailable":[]}}}`
     expect chart_of("s1") == chart
 
@@ -62,30 +62,30 @@ test "a chart has a row for each frame, and survives a power failure" {
 test "a chart is planned again when its puppet changes" {
   with_server(() => {
     set_up(["s1"])
-    expect mouths_in(chart_of("s1")) == "wide shut round round"
-    expect call("put_puppet", fox.replace("round", "pucker")) == done
-    expect mouths_in(chart_of("s1")) == "wide shut pucker pucker"
+    expect mouths_in(chart_of("s1")) == "wide shut teeth teeth"
+    put_puppet(Puppet { ..fox, mouths: [shut, Mouth { ..teeth, name: "bite" }, wide] })
+    expect mouths_in(chart_of("s1")) == "wide shut bite bite"
   })
 }
 
-// An AA for a second, and then an OO up to the cut. `settings` has any further arguments.
-fn ah_oo(fps: Int, frames: Int, settings: Str) -> Text {
-  sounds = `[{"name":"AA","start_ms":0,"end_ms":1000},{"name":"OO","start_ms":1000,"end_ms":9000}]`
+// An AA for a second, and then an F up to the cut. `settings` has any further arguments.
+fn ah_f(fps: Int, frames: Int, settings: Str) -> Text {
+  sounds = `[{"name":"AA","start_ms":0,"end_ms":1000},{"name":"F","start_ms":1000,"end_ms":9000}]`
   dialogue = "\{\"fps\":{fps},\"frames\":{frames},\"sounds\":{sounds}}"
   "\{\"shot\":\"s1\",\"puppet\":\"fox\",\"dialogue\":{dialogue}{settings}}"
 }
 
-fn swaps_for_oo() -> Bool {
+fn swaps_for_f() -> Bool {
   reply = chart_of("s1")
   expect is_result(reply)
-  mouths_in(reply).ends_with("round")
+  mouths_in(reply).ends_with("teeth")
 }
 
 test "a swap is made only if it saves more than the shot's swap_ms, at the shot's frame rate" {
   with_server(() => {
     set_up([])
     for (fps, frames, settings, is_swapped) in [
-      (10, 11, `,"swap_ms":99`, true),  // The OO lasts 100 ms.
+      (10, 11, `,"swap_ms":99`, true),  // The F lasts 100 ms.
       (10, 11, `,"swap_ms":101`, false),
       (50, 55, `,"swap_ms":101`, false),
       (50, 55, `,"swap_ms":99`, true),
@@ -94,8 +94,8 @@ test "a swap is made only if it saves more than the shot's swap_ms, at the shot'
       (28, 29, "", true),   // The default is under 35.7 ms,
       (29, 30, "", false),  // and over 34.5 ms.
     ] {
-      expect is_result(call("put_shot", ah_oo(fps, frames, settings)))
-      expect swaps_for_oo() == is_swapped
+      expect is_result(call("put_shot", ah_f(fps, frames, settings)))
+      expect swaps_for_f() == is_swapped
     }
   })
 }
@@ -103,23 +103,23 @@ test "a swap is made only if it saves more than the shot's swap_ms, at the shot'
 test "a shot keeps its swap_ms through other edits, refused values and a power failure" {
   with_server(() => {
     set_up([])
-    expect is_result(call("put_shot", ah_oo(10, 11, `,"swap_ms":101`)))
-    expect is_result(call("shoot", placing("s1", [(1, "wide")])))
-    expect call("put_puppet", fox.replace("EH", "AE")) == done
+    expect is_result(call("put_shot", ah_f(10, 11, `,"swap_ms":101`)))
+    shoot("s1", [(1, "wide")])
+    put_puppet(Puppet { ..fox, mouths: [shut, teeth, Mouth { ..wide, near: ["AE"] }] })
     for bad in ["0", "10001", "35.5"] {
-      reply = call("put_shot", ah_oo(10, 11, ",\"swap_ms\":{bad}"))
+      reply = call("put_shot", ah_f(10, 11, ",\"swap_ms\":{bad}"))
       expect is_refused(reply, "bad_request") and reply.contains("swap_ms")
     }
 
     restart_after_power_cut()
-    expect not swaps_for_oo()
+    expect not swaps_for_f()
   })
 }
 
 test "a pin that opens the lips on an M is a conflict until it's taken out" {
   with_server(() => {
     set_up(["s1"])
-    expect is_result(call("pin", placing("s1", [(2, "wide")])))
+    pin("s1", [(2, "wide")])
     chart = chart_of("s1")
     expect chart.contains(`{"frame":2,"sound":"M","mouth":"wide","fixed":"pinned"}`)
     expect chart.contains(
@@ -127,29 +127,29 @@ test "a pin that opens the lips on an M is a conflict until it's taken out" {
     )
 
     expect is_result(call("unpin", `{"shot":"s1","frames":[2]}`))
-    expect mouths_in(chart_of("s1")) == "wide shut round round"
+    expect mouths_in(chart_of("s1")) == "wide shut teeth teeth"
   })
 }
 
 test "a call that's refused partway changes nothing" {
   with_server(() => {
     set_up(["s1"])
-    expect is_refused(call("shoot", placing("s1", [(1, "round"), (1, "shut")])), "frame_shot")
-    expect mouths_in(chart_of("s1")) == "wide shut round round"
+    expect is_refused(call("shoot", placing("s1", [(1, "teeth"), (1, "shut")])), "frame_shot")
+    expect mouths_in(chart_of("s1")) == "wide shut teeth teeth"
   })
 }
 
 test "when animators shoot one frame at once with different mouths, just one succeeds" {
   with_server(() => {
     set_up(["s1"])
-    mouths = ["shut", "wide", "round"]
+    mouths = ["shut", "wide", "teeth"]
     replies = simulate(only: [], () => tasks.map(mouths, mouth => {
       call("shoot", placing("s1", [(1, mouth)]), from: mouth)
     }))
 
     winner = replies.find_where(reply => is_result(reply)) else panic("nobody succeeded")
     expect replies.count(reply => is_refused(reply, "frame_shot")) == 2
-    expect mouths_in(chart_of("s1")) == "{mouths[winner]} shut round round"
+    expect mouths_in(chart_of("s1")) == "{mouths[winner]} shut teeth teeth"
   })
 }
 
@@ -159,8 +159,8 @@ test "whatever fails, frames are shot all together or not at all, and confirmed 
     reply = simulate(() => call("shoot", placing("s1", [(1, "shut"), (4, "wide")])))
 
     mouths = mouths_in(chart_of("s1", from: "after"))
-    was_saved = mouths == "shut shut round wide"
-    was_dropped = mouths == "wide shut round round"
+    was_saved = mouths == "shut shut teeth wide"
+    was_dropped = mouths == "wide shut teeth teeth"
     expect (was_saved and not is_refused(reply, "not_saved"))
       or (was_dropped and not is_result(reply))
   })
@@ -215,7 +215,7 @@ test "a call with bad arguments is told why, and the connection stays open" {
     }
 
     expect is_refused(call("dance", "\{}"), "bad_request")
-    expect call("put_puppet", fox) == done
+    put_puppet(fox)
   })
 }
 
@@ -229,7 +229,7 @@ test "a call with no arguments can leave them out" {
 
 test "a line that isn't a call closes the connection, and the lines after it aren't run" {
   with_server(() => {
-    reply = write_bytes("stranger", "HELLO\n" + call_line(1, "put_puppet", fox), 1s)
+    reply = write_bytes("stranger", "HELLO\n" + call_line(1, "put_puppet", fox.args()), 1s)
     lines = reply.bytes().utf8_lossy().lines().map(line => is_refused(line, "bad_request"))
     expect lines == [true] and reply.is_closed()
   })
@@ -240,16 +240,16 @@ test "a call whose line is never ended is refused, and isn't just dropped" {
     set_up(["s1"])
     reply = write_bytes("bo", call_line(1, "shoot", placing("s1", [(1, "shut")])).trim_end(), 1m)
     expect is_refused(reply.bytes().utf8_lossy(), "bad_request") and reply.is_closed()
-    expect mouths_in(chart_of("s1")) == "wide shut round round"
+    expect mouths_in(chart_of("s1")) == "wide shut teeth teeth"
   })
 }
 
 test "an edit that can't be saved is refused, and works once there's room" {
   with_server(() => {
     set_disk_fault(:full)
-    expect is_refused(call("put_puppet", fox), "not_saved")
+    expect is_refused(call("put_puppet", fox.args()), "not_saved")
     set_disk_fault(:ok)
-    expect call("put_puppet", fox) == done
+    put_puppet(fox)
   })
 }
 
@@ -257,7 +257,7 @@ test "a chart isn't held back while the edits that were sent after it are saved"
   with_server(() => {
     set_up(["s1"])
     set_disk_fault(:slow(500ms))
-    edits = ["s2", "s3", "s4"].map(shot => call_line(2, "put_shot", ah_moo(shot)))
+    edits = ["s2", "s3", "s4"].map(shot => call_line(2, "put_shot", amph(shot)))
     since = checkpoint()
     expect ids(exchange("ann", [call_line(1, "chart", only("s1"))] + edits, 1)) == [1]
     expect checkpoint().at - since.at < 500
@@ -269,7 +269,7 @@ test "charts are still planned while the disk is full" {
     set_up(["s1"])
     set_disk_fault(:full)
     restart_after_power_cut()
-    expect mouths_in(chart_of("s1")) == "wide shut round round"
+    expect mouths_in(chart_of("s1")) == "wide shut teeth teeth"
     expect is_refused(call("remove_shot", only("s1")), "not_saved")  // The disk is still full.
   })
 }
@@ -279,7 +279,7 @@ test "with memory full, what doesn't fit is refused, and shots can still be remo
     set_up(["s1", "s2"])
     chart = chart_of("s1")
     runtime.simulate_memory_shortage(true)
-    expect is_refused(call("put_shot", ah_moo("s3")), "not_saved")
+    expect is_refused(call("put_shot", amph("s3")), "not_saved")
     expect chart_of("s1") == chart
 
     restart_after_power_cut()
@@ -289,22 +289,22 @@ test "with memory full, what doesn't fit is refused, and shots can still be remo
     expect call("list", "\{}").contains(`"shots":[{"shot":"s1","puppet":"fox","revision":1}]`)
 
     runtime.simulate_memory_shortage(false)
-    expect is_result(call("pin", placing("s1", [(1, "wide")])))
+    pin("s1", [(1, "wide")])
     expect mouths_in(chart_of("s1")) == mouths_in(chart)
   })
 }
 
 test "an idle connection stays open" {
   with_server(() => {
-    expect call("put_puppet", fox) == done
+    put_puppet(fox)
     wait(2h)
-    expect call("put_puppet", fox) == done
+    put_puppet(fox)
   })
 }
 
 test "a shutdown doesn't wait for an idle client" {
   with_server(() => {
-    expect call("put_puppet", fox) == done
+    put_puppet(fox)
     since = checkpoint()
     send_sigterm()
     expect since.exit_codes() == [0]
@@ -313,9 +313,6 @@ test "a shutdown doesn't wait for an idle client" {
 }
 
 // ## Speech that runs past the cut
-
-const toothy_fox = `{"puppet":"fox","mouths":[{"name":"shut","closed":true,"sounds":["rest","M"]},`
-  + `{"name":"teeth","sounds":["F"]},{"name":"wide","sounds":["AA"]}]}`
 
 // Each sound is a name, a start and an end. Only M and B need closed lips.
 fn saying(shot: Str, sounds: [(Str, Int, Int)], fps: Int = 10, frames: Int = 4) -> Text {
@@ -329,7 +326,7 @@ fn saying(shot: Str, sounds: [(Str, Int, Int)], fps: Int = 10, frames: Int = 4) 
 
 // Puts the shot s1, and returns its chart.
 fn chart_for(sounds: [(Str, Int, Int)], fps: Int = 10, frames: Int = 4) -> Text {
-  expect call("put_puppet", toothy_fox) == done
+  put_puppet(fox)
   expect is_result(call("put_shot", saying("s1", sounds, fps, frames)))
   chart_of("s1")
 }
@@ -373,7 +370,7 @@ test "the time of the cut isn't rounded" {
 test "a shot's revision still rises after a puppet is removed, so its old chart isn't sent" {
   with_server(() => {
     expect chart_for([("F", 0, 800)], frames: 8).contains(`"revision":1,`)
-    expect call("put_puppet", fox.replace("fox", "owl")) == done
+    put_puppet(owl)
     expect call("remove_puppet", `{"puppet":"owl"}`) == done
 
     again = chart_for([("AA", 0, 800)], frames: 8)
@@ -384,15 +381,11 @@ test "a shot's revision still rises after a puppet is removed, so its old chart 
 
 // ## Pins to lost mouths
 
-fn with_lost(puppet: Str, mouth: Str) -> Text {
-  puppet.replace("\"name\":\"{mouth}\"", "\"name\":\"{mouth}\",\"available\":false")
-}
-
 // The shot s1 is all F. Frames 3 and 2 are pinned to wide, which then breaks.
 fn pin_and_lose_wide() {
   _ = chart_for([("F", 0, 400)])
-  expect is_result(call("pin", placing("s1", [(3, "wide"), (2, "wide")])))
-  expect call("put_puppet", with_lost(toothy_fox, "wide")) == done
+  pin("s1", [(3, "wide"), (2, "wide")])
+  put_puppet(fox.with_lost("wide"))
 }
 
 const kit_with_lost_wide = `{"puppet":"fox","mouths":["teeth","wide"],"unavailable":["wide"]}`
@@ -406,7 +399,7 @@ test "a pin to a lost mouth is warned of until it's shot or taken out" {
     expect pinned.contains(`"unavailable":[{"frame":2,"mouth":"wide"},{"frame":3,"mouth":"wide"}]`)
     expect call("bring", `{"shots":["s1"]}`) == bring_reply([kit_with_lost_wide])
 
-    expect is_result(call("shoot", placing("s1", [(2, "wide")])))
+    shoot("s1", [(2, "wide")])
     expect chart_of("s1").contains(`"unavailable":[{"frame":3,"mouth":"wide"}]`)
 
     expect is_result(call("unpin", `{"shot":"s1","frames":[3]}`))
@@ -421,18 +414,18 @@ test "a pin to a lost mouth is warned of until it's shot or taken out" {
 test "one puppet's lost mouth isn't confused with another's of the same name" {
   with_server(() => {
     pin_and_lose_wide()
-    expect call("put_puppet", toothy_fox.replace("fox", "hen")) == done
-    expect is_result(call("put_shot", saying("s2", [("AA", 0, 400)]).replace("fox", "hen")))
+    put_puppet(owl)
+    expect is_result(call("put_shot", saying("s2", [("AA", 0, 400)]).replace("fox", "owl")))
     expect call("bring", `{"shots":["s1","s2"]}`)
-      == bring_reply([kit_with_lost_wide, `{"puppet":"hen","mouths":["wide"],"unavailable":[]}`])
+      == bring_reply([kit_with_lost_wide, `{"puppet":"owl","mouths":["wide"],"unavailable":[]}`])
   })
 }
 
 test "a pin can be both a conflict and unavailable, and finding its mouth leaves the conflict" {
   with_server(() => {
     _ = chart_for([("M", 0, 100), ("F", 100, 400)])
-    expect call("put_puppet", with_lost(toothy_fox, "wide")) == done
-    expect is_result(call("pin", placing("s1", [(1, "wide")])))
+    put_puppet(fox.with_lost("wide"))
+    pin("s1", [(1, "wide")])
     conflicts = `"conflicts":[{"frame":1,"sound":"M","start_ms":0,"mouth":"wide","cause":"pinned"}]`
     lost = chart_of("s1")
     expect lost.contains(conflicts) and lost.contains(`"unavailable":[{"frame":1,"mouth":"wide"}]`)
@@ -440,7 +433,7 @@ test "a pin can be both a conflict and unavailable, and finding its mouth leaves
     restart_after_power_cut()
     expect chart_of("s1") == lost
 
-    expect call("put_puppet", toothy_fox) == done
+    put_puppet(fox)
     found = chart_of("s1")
     expect found.contains(conflicts) and found.contains(`"unavailable":[]`)
   })
@@ -448,12 +441,10 @@ test "a pin can be both a conflict and unavailable, and finding its mouth leaves
 
 // ## Steps and poses
 
-fn put_steps(steps: [(Int, Int)]) -> Text { call("put_steps", steps_args(steps)) }
-
 // Puts the shot s1 on twos, and returns its chart.
 fn chart_on_twos(sounds: [(Str, Int, Int)], fps: Int = 10, frames: Int = 6) -> Text {
   _ = chart_for(sounds, fps, frames)
-  expect is_result(put_steps([(1, 2)]))
+  put_steps("s1", [(1, 2)])
   chart_of("s1")
 }
 
@@ -467,9 +458,9 @@ test "a shot on twos swaps between poses, and with no steps its chart is as it w
     expect mouths_in(twos) == "teeth teeth wide wide wide wide"
     expect twos.contains(`"swaps":1,`) and twos.contains(`"steps":[{"frame":1,"on":2}]`)
     expect twos.contains(`"revision":2,`)
-    expect put_steps([(1, 2)]) == `{"id":1,"result":{"revision":2}}`
+    expect call("put_steps", steps_args("s1", [(1, 2)])) == `{"id":1,"result":{"revision":2}}`
 
-    expect put_steps([]) == `{"id":1,"result":{"revision":3}}`
+    expect call("put_steps", steps_args("s1", [])) == `{"id":1,"result":{"revision":3}}`
     ones = chart_of("s1")
     expect sounds_in(ones) == "F F F AA AA AA"
     expect mouths_in(ones) == "teeth teeth teeth wide wide wide"
@@ -481,20 +472,20 @@ test "a shot on twos swaps between poses, and with no steps its chart is as it w
 test "mixed steps are kept through refused ones and a power failure" {
   with_server(() => {
     _ = chart_on_twos([("F", 0, 1000)], frames: 10)
-    expect is_result(put_steps([(2, 2), (5, 1), (7, 3)]))
+    put_steps("s1", [(2, 2), (5, 1), (7, 3)])
     chart = chart_of("s1")
     expect poses_in(chart) == "1 2 2 3 4 5 6 6 6 7"
 
     for step in [(1, 5), (1, 0), (0, 2), (20_001, 2)] {
-      expect is_refused(put_steps([step]), "bad_request")
+      expect is_refused(call("put_steps", steps_args("s1", [step])), "bad_request")
     }
 
-    expect is_refused(put_steps([(3, 2), (3, 1)]), "bad_request")
-    expect is_refused(put_steps([(1, 2), (11, 1)]), "no_such_frame")
+    expect is_refused(call("put_steps", steps_args("s1", [(3, 2), (3, 1)])), "bad_request")
+    expect is_refused(call("put_steps", steps_args("s1", [(1, 2), (11, 1)])), "no_such_frame")
     expect is_refused(call("put_steps", only("s1")), "bad_request")
-    expect is_refused(call("put_steps", steps_args([(3, 2), (2, 1)], "s9")), "bad_request")
-    expect is_refused(call("put_steps", steps_args([(11, 1)], "s9")), "no_such_shot")
-    expect is_refused(call("put_steps", steps_args([], "s9")), "no_such_shot")
+    expect is_refused(call("put_steps", steps_args("s9", [(3, 2), (2, 1)])), "bad_request")
+    expect is_refused(call("put_steps", steps_args("s9", [(11, 1)])), "no_such_shot")
+    expect is_refused(call("put_steps", steps_args("s9", [])), "no_such_shot")
     expect chart_of("s1") == chart
 
     restart_after_power_cut()
@@ -508,13 +499,13 @@ test "a short M closes a whole pose, and one open frame makes a conflict on both
     expect sounds_in(free) == "AA AA M M AA AA"
     expect mouths_in(free) == "wide wide shut shut wide wide" and has_conflicts(free, [])
 
-    expect is_result(call("pin", placing("s1", [(4, "wide")])))
+    pin("s1", [(4, "wide")])
     pinned = chart_of("s1")
     expect mouths_in(pinned) == "wide wide wide wide wide wide" and pinned.count(`"fixed"`) == 1
     expect pinned.contains(`{"frame":4,"pose":2,"sound":"M","mouth":"wide","fixed":"pinned"}`)
     expect has_conflicts(pinned, [3, 4].map(frame => m_conflict(frame, 180, "wide", "pinned")))
 
-    expect is_result(call("shoot", placing("s1", [(3, "wide")])))
+    shoot("s1", [(3, "wide")])
     shot = chart_of("s1")
     expect has_conflicts(shot, [3, 4].map(frame => m_conflict(frame, 180, "wide", "shot")))
   })
@@ -523,18 +514,18 @@ test "a short M closes a whole pose, and one open frame makes a conflict on both
 test "steps can change over shot frames, unless a pose would have two mouths" {
   with_server(() => {
     _ = chart_on_twos(f_ah)
-    expect is_result(call("shoot", placing("s1", [(1, "wide")])))
+    shoot("s1", [(1, "wide")])
     expect mouths_in(chart_of("s1")) == "wide wide wide wide wide wide"
     expect is_refused(call("shoot", placing("s1", [(2, "teeth")])), "frame_shot")
 
-    expect is_result(put_steps([(1, 2), (2, 2)]))
+    put_steps("s1", [(1, 2), (2, 2)])
     shifted = chart_of("s1")
     expect poses_in(shifted) == "1 2 2 3 3 4" and sounds_in(shifted) == "F F F AA AA AA"
     expect mouths_in(shifted) == "wide teeth teeth wide wide wide"
-    expect is_result(call("shoot", placing("s1", [(2, "teeth")])))
+    shoot("s1", [(2, "teeth")])
 
     before = chart_of("s1")
-    expect is_refused(put_steps([(1, 2)]), "frame_shot")
+    expect is_refused(call("put_steps", steps_args("s1", [(1, 2)])), "frame_shot")
     expect chart_of("s1") == before
   })
 }
@@ -545,13 +536,13 @@ test "a pose can't be pinned to two mouths, and a lost one is warned of on its u
     expect is_refused(call("pin", placing("s1", [(3, "wide"), (4, "shut")])), "frame_pinned")
     expect chart_of("s1") == free
 
-    expect is_result(call("pin", placing("s1", [(3, "wide")])))
-    expect call("put_puppet", with_lost(toothy_fox, "wide")) == done
+    pin("s1", [(3, "wide")])
+    put_puppet(fox.with_lost("wide"))
     pinned = chart_of("s1")
     expect mouths_in(pinned) == "teeth teeth wide wide teeth teeth"
     expect pinned.contains(`"unavailable":[{"frame":3,"mouth":"wide"},{"frame":4,"mouth":"wide"}]`)
 
-    expect is_result(call("shoot", placing("s1", [(3, "wide")])))
+    shoot("s1", [(3, "wide")])
     expect chart_of("s1").contains(`"unavailable":[{"frame":4,"mouth":"wide"}]`)
     expect call("bring", `{"shots":["s1"]}`) == bring_reply([kit_with_lost_wide])
   })
@@ -565,7 +556,7 @@ test "a wrong mouth costs each frame of its pose" {
     expect is_result(call("put_shot", costly))
     expect mouths_in(chart_of("s1")) == "wide wide teeth teeth wide wide"
 
-    expect is_result(put_steps([(1, 2), (4, 3)]))
+    put_steps("s1", [(1, 2), (4, 3)])
     chart = chart_of("s1")
     expect poses_in(chart) == "1 1 2 3 3 3" and sounds_in(chart) == "AA AA F AA AA AA"
     expect mouths_in(chart) == "wide wide wide wide wide wide"
@@ -575,7 +566,7 @@ test "a wrong mouth costs each frame of its pose" {
 test "steps that are cut off are gone for good, and the rest go with their shot" {
   with_server(() => {
     twos = chart_on_twos(f_ah)
-    expect is_result(put_steps([(1, 2), (5, 1)]))
+    put_steps("s1", [(1, 2), (5, 1)])
     expect poses_in(chart_of("s1")) == "1 1 2 2 3 4"
 
     short = chart_for(f_ah, frames: 3)
@@ -592,7 +583,7 @@ test "steps that are cut off are gone for good, and the rest go with their shot"
 test "sounds that share a pose each get a conflict on each of its frames" {
   with_server(() => {
     _ = chart_on_twos([("M", 0, 30), ("M", 30, 80)], fps: 24, frames: 2)
-    expect call("put_puppet", with_lost(toothy_fox, "shut")) == done
+    put_puppet(fox.with_lost("shut"))
     chart = chart_of("s1")
     conflicts = [(1, 0), (2, 0), (1, 30), (2, 30)].map(((frame, start_ms)) => {
       m_conflict(frame, start_ms, "teeth", "no_closed_mouth")
@@ -606,7 +597,7 @@ test "when steps race with two shoots that they'd put in one pose, just one call
   with_server(() => {
     _ = chart_for([("F", 0, 200)], frames: 2)
     lines = [
-      call_line(1, "put_steps", steps_args([(1, 2)])),
+      call_line(1, "put_steps", steps_args("s1", [(1, 2)])),
       call_line(1, "shoot", placing("s1", [(1, "wide")])),
       call_line(1, "shoot", placing("s1", [(2, "shut")])),
     ]
@@ -622,7 +613,7 @@ test "when steps race with two shoots that they'd put in one pose, just one call
 test "whatever fails, steps are replaced whole or not at all, and confirmed ones are kept" {
   with_server(() => {
     _ = chart_on_twos(f_ah)
-    reply = simulate(() => put_steps([(1, 3), (4, 1)]))
+    reply = simulate(() => call("put_steps", steps_args("s1", [(1, 3), (4, 1)])))
 
     poses = poses_in(chart_of("s1", from: "after"))
     expect (poses == "1 1 1 2 3 4" and not is_refused(reply, "not_saved"))
@@ -638,7 +629,7 @@ fn with_lead(shot: Str, lead: Str) -> Text {
 
 // Puts the shot s1 with 8 frames and that lead, and returns its chart.
 fn chart_with_lead(lead: Int, sounds: [(Str, Int, Int)], fps: Int = 10) -> Text {
-  expect call("put_puppet", toothy_fox) == done
+  put_puppet(fox)
   expect is_result(call("put_shot", with_lead(saying("s1", sounds, fps, frames: 8), "{lead}")))
   chart_of("s1")
 }
@@ -693,7 +684,7 @@ test "closed lips that a lead moves out of the shot fall on frame 1" {
     expect sounds_in(free) == "M AA AA rest rest rest rest rest"
     expect mouths_in(free) == "shut wide wide shut shut shut shut shut" and has_conflicts(free, [])
 
-    expect is_result(call("pin", placing("s1", [(1, "wide")])))
+    pin("s1", [(1, "wide")])
     expect has_conflicts(chart_of("s1"), [m_conflict(1, 0, "wide", "pinned")])
   })
 }
@@ -701,12 +692,12 @@ test "closed lips that a lead moves out of the shot fall on frame 1" {
 test "closed lips that a lead moves out of the shot get all of the first pose" {
   with_server(() => {
     _ = chart_with_lead(2, [("M", 0, 80), ("AA", 80, 600)])
-    expect is_result(put_steps([(1, 2)]))
+    put_steps("s1", [(1, 2)])
     free = chart_of("s1")
     expect sounds_in(free) == "M M AA AA rest rest rest rest"
     expect mouths_in(free) == "shut shut wide wide shut shut shut shut"
 
-    expect is_result(call("shoot", placing("s1", [(2, "wide")])))
+    shoot("s1", [(2, "wide")])
     shot = chart_of("s1")
     expect mouths_in(shot) == "wide wide wide wide shut shut shut shut"
     expect has_conflicts(shot, [1, 2].map(frame => m_conflict(frame, 0, "wide", "shot")))
@@ -717,7 +708,7 @@ test "closed lips that a lead moves out of the shot have no length, and each get
   (m_end, winner) = each((180, "B"), (230, "M"))
   with_server(() => {
     _ = chart_with_lead(2, [("B", 0, 50), ("M", 100, m_end), ("AA", m_end, 500)])
-    expect is_result(call("pin", placing("s1", [(1, "wide")])))
+    pin("s1", [(1, "wide")])
     chart = chart_of("s1")
     expect sounds_in(chart) == "{winner} AA AA rest rest rest rest rest"
     b_conflict = `{"frame":1,"sound":"B","start_ms":0,"mouth":"wide","cause":"pinned"}`
@@ -739,8 +730,8 @@ test "a lead can change over fixed frames, and a conflict has the start that was
   with_server(() => {
     sounds: List<(Str, Int, Int)> = [("AA", 200, 400), ("M", 400, 500), ("AA", 500, 700)]
     _ = chart_for(sounds, frames: 8)
-    expect is_result(call("shoot", placing("s1", [(3, "wide")])))
-    expect is_result(call("pin", placing("s1", [(5, "shut")])))
+    shoot("s1", [(3, "wide")])
+    pin("s1", [(5, "shut")])
     expect has_conflicts(chart_of("s1"), [])
 
     led = chart_with_lead(2, sounds)
@@ -798,7 +789,7 @@ test "closed lips that are held to the cut get a conflict there" {
   with_server(() => {
     expect sounds_in(chart_with_lead(2, [("AA", 400, 700), ("M", 700, 1000)]))
       == "rest rest AA AA AA M M M"
-    expect is_result(call("pin", placing("s1", [(8, "wide")])))
+    pin("s1", [(8, "wide")])
     expect has_conflicts(chart_of("s1"), [m_conflict(8, 700, "wide", "pinned")])
   })
 }
@@ -858,7 +849,7 @@ test "a call that waits for a chart doesn't hold up later calls, and gets their 
       3,
     )
     expect ids(replies) == [2, 3, 1]
-    expect mouths_in(replies[2]) == "shut shut round round"
+    expect mouths_in(replies[2]) == "shut shut teeth teeth"
   })
 }
 
@@ -936,7 +927,7 @@ test "a call that has been answered stops being urgent" {
     expect is_result(exchange("bo", [call_line(1, "bring", `{"shots":["s2","s3"]}`)], 1)[0])
     wait(1m)
 
-    expect call("put_puppet", fox.replace("round", "pucker")) == done
+    put_puppet(Puppet { ..fox, mouths: [shut, Mouth { ..teeth, name: "bite" }, wide] })
     since = checkpoint()
     expect ids(exchange("ann", ask_for([4]), 1)) == [4]
     expect checkpoint().at - since.at < 21_000  // That's s1, which had begun, and then s4.
@@ -946,14 +937,14 @@ test "a call that has been answered stops being urgent" {
 test "the list to bring waits for all of its shots, and leaves out what's been shot" {
   with_slow_server(() => {
     set_up(["s1", "s2"])
-    expect call("put_puppet", fox.replace("fox", "owl")) == done
-    expect is_result(call("put_shot", ah_moo("s3").replace("fox", "owl")))
-    expect is_result(call("shoot", placing("s1", [(1, "wide"), (2, "shut")])))
-    expect is_result(call("shoot", placing("s2", [(1, "wide")])))
+    put_puppet(owl)
+    expect is_result(call("put_shot", amph("s3").replace("fox", "owl")))
+    shoot("s1", [(1, "wide"), (2, "shut")])
+    shoot("s2", [(1, "wide")])
 
     expect exchange("ann", [call_line(1, "bring", `{"shots":["s1","s3","s2","s1"]}`)], 1) == [
-      `{"id":1,"result":{"puppets":[{"puppet":"fox","mouths":["round","shut"],"unavailable":[]},`
-        + `{"puppet":"owl","mouths":["wide","shut","round"],"unavailable":[]}]}}`,
+      `{"id":1,"result":{"puppets":[{"puppet":"fox","mouths":["teeth","shut"],"unavailable":[]},`
+        + `{"puppet":"owl","mouths":["wide","shut","teeth"],"unavailable":[]}]}}`,
     ]
     expect call("bring", `{"shots":[]}`) == `{"id":1,"result":{"puppets":[]}}`
     expect is_refused(call("bring", `{"shots":["s1","s9"]}`), "no_such_shot")
@@ -1020,7 +1011,7 @@ test "a panic in planning fails just that shot, until it's edited" {
     expect is_result(replies[0]) and is_refused(replies[1], "internal_error")
     expect is_refused(call("bring", `{"shots":["s1","s2"]}`), "internal_error")
 
-    expect is_result(call("put_shot", ah_moo("s2")))
+    expect is_result(call("put_shot", amph("s2")))
     expect is_result(exchange("ann", [call_line(1, "chart", only("s2"))], 1)[0])
   })
 }
@@ -1049,13 +1040,13 @@ test "a chart that's asked for after a shoot has that frame, whatever else is be
     }))
 
     for at, chart in charts { expect mouths_in(chart).words().get(at) == "wide" }
-    expect mouths_in(chart_of("s1")) == "wide wide wide round"
+    expect mouths_in(chart_of("s1")) == "wide wide wide teeth"
   })
 }
 
 // ## The server against a model of the spec's rules
 
-type Shape = shut | wide | round
+type Shape = shut | wide | teeth
 type SmallFrame = Int where 1 <= it <= 4
 
 type Action =
@@ -1075,7 +1066,7 @@ type Actions = List<Action> where it.size <= 12
 
 // One shot, which is an M on its first pose and then an AA, whatever its lead.
 data Model {
-  owned: List<Shape> = [:shut, :wide, :round],
+  owned: List<Shape> = [:shut, :wide, :teeth],
   has_lost_shut: Bool = false,
   frames: Int = 4,
   pinned: Map<Int, Shape> = Map(),
@@ -1117,7 +1108,7 @@ fn Model.after(self, action: Action) -> Model? {
       if frame > @frames or @shot.has(frame) { return none }
       next.pinned.swap_remove(frame)
     }
-    :own_all => next = Model { ..next, owned: [:shut, :wide, :round], has_lost_shut: false }
+    :own_all => next = Model { ..next, owned: [:shut, :wide, :teeth], has_lost_shut: false }
     :give_away(shape) => next.owned = Shape.all.filter(other => other != shape)
     :lose_shut => next.has_lost_shut = true
     :cut_to(frames) => next = Model {
@@ -1144,14 +1135,14 @@ fn Model.after(self, action: Action) -> Model? {
   next
 }
 
-fn Model.puppet_args(self) -> Text {
-  mouths = @owned.map(shape => Text(match shape {
-    :shut => "\{\"name\":\"shut\",\"closed\":true,\"available\":{not @has_lost_shut}}"
-    :wide => `{"name":"wide","sounds":["AA","M"]}`
-    :round => `{"name":"round"}`
-  }))
+fn Model.puppet(self) -> Puppet {
+  mouths = @owned.map(shape => match shape {
+    :shut => Mouth { name: "shut", closed: true, available: not @has_lost_shut }
+    :wide => Mouth { name: "wide", sounds: ["AA", "M"] }
+    :teeth => Mouth { name: "teeth" }
+  })
 
-  "\{\"puppet\":\"fox\",\"mouths\":[{mouths.join(",")}]}"
+  Puppet { ..fox, mouths }
 }
 
 fn m_ah(frames: Int) -> Text {
@@ -1166,15 +1157,15 @@ fn Model.perform(self, action: Action) -> Bool {
     :pin(frame, shape) => call("pin", placing("s1", [(frame, shape.name)]))
     :shoot(frame, shape) => call("shoot", placing("s1", [(frame, shape.name)]))
     :unpin(frame) => call("unpin", "\{\"shot\":\"s1\",\"frames\":[{frame}]}")
-    :own_all => call("put_puppet", Model {}.puppet_args())
+    :own_all => call("put_puppet", Model {}.puppet().args())
     :give_away(shape) => call(
       "put_puppet",
-      Model { ..self, owned: Shape.all.filter(other => other != shape) }.puppet_args(),
+      Model { ..self, owned: Shape.all.filter(other => other != shape) }.puppet().args(),
     )
-    :lose_shut => call("put_puppet", Model { ..self, has_lost_shut: true }.puppet_args())
+    :lose_shut => call("put_puppet", Model { ..self, has_lost_shut: true }.puppet().args())
     :cut_to(frames) => call("put_shot", with_lead(m_ah(frames), "{@lead}"))
-    :step_from(frame, on) => put_steps(@steps_ending_with(frame, on))
-    :clear_steps => put_steps([])
+    :step_from(frame, on) => call("put_steps", steps_args("s1", @steps_ending_with(frame, on)))
+    :clear_steps => call("put_steps", steps_args("s1", []))
     :lead_by(lead) => call("put_shot", with_lead(m_ah(@frames), "{lead}"))
     :power_cut => {
       restart_after_power_cut()
@@ -1233,7 +1224,7 @@ fn Model.check_chart(self, reply: Str) {
 test "whatever is done to a shot, its chart keeps the rules" (actions: Actions) {
   with_server(() => {
     var model = Model {}
-    expect call("put_puppet", model.puppet_args()) == done
+    put_puppet(model.puppet())
     expect is_result(call("put_shot", m_ah(4)))
     for action in actions {
       next = model.after(action)
@@ -1292,8 +1283,8 @@ test "the list to bring has just the mouths of the shots' unshot frames, and nam
 ) {
   with_server(() => {
     for shot in Take.all {
-      expect call("put_puppet", fox.replace("fox", shot.puppet)) == done
-      expect is_result(call("put_shot", ah_moo(shot.name).replace("fox", shot.puppet)))
+      put_puppet(Puppet { ..fox, name: shot.puppet })
+      expect is_result(call("put_shot", amph(shot.name).replace("fox", shot.puppet)))
     }
 
     for step in day {
@@ -1303,11 +1294,11 @@ test "the list to bring has just the mouths of the shots' unshot frames, and nam
       check_lists(asked, [])
     }
 
-    var lost = List<Text>(), puppet = Text(fox)
-    for mouth in ["round", "shut"] {
+    var lost = List<Text>(), puppet = fox
+    for mouth in ["teeth", "shut"] {
       lost.push(mouth)
-      puppet = with_lost(puppet, mouth)
-      expect call("put_puppet", puppet) == done
+      puppet = puppet.with_lost(mouth)
+      put_puppet(puppet)
       check_lists(asked, lost)
     }
   })

@@ -1,6 +1,7 @@
 // Talks to the server. A connection opens when its name is first used, and then stays open.
 import server/scenarios { close, power_loss, start, write_bytes, write_bytes_until }
-import ./arguments { only }
+import ./arguments { only, placing, Puppet, steps_args }
+import ./replies { done, is_result }
 
 // ## One call at a time
 
@@ -10,6 +11,22 @@ pub fn call(name: Str, args: Str, from: Str = "ann") -> Text {
 }
 
 pub fn chart_of(shot: Str, from: Str = "ann") -> Text { call("chart", only(shot), from) }
+
+// ## Edits that have to be accepted
+
+pub fn put_puppet(puppet: Puppet) { expect call("put_puppet", puppet.args()) == done }
+
+pub fn put_steps(shot: Str, steps: [(Int, Int)]) {
+  expect is_result(call("put_steps", steps_args(shot, steps)))
+}
+
+pub fn pin(shot: Str, placements: [(Int, Str)]) {
+  expect is_result(call("pin", placing(shot, placements)))
+}
+
+pub fn shoot(shot: Str, placements: [(Int, Str)]) {
+  expect is_result(call("shoot", placing(shot, placements)))
+}
 
 // ## Several lines at once
 
