@@ -7,15 +7,15 @@ import server/scenarios { checkpoint, close, send_sigterm, set_disk_fault, wait,
 import ./dialogue { LeadFrames }
 import ./poses { PoseLength }
 import ./scenarios/helpers/arguments {
-  fox, Mouth, only, owl, placing, Puppet, shut, steps_args, teeth, wide,
+  amph, fox, Mouth, only, owl, placing, Puppet, Shot, shut, Sounds, steps_args, teeth, twos, wide,
 }
 import ./scenarios/helpers/client {
   call, call_line, chart_of, exchange, pin, put_puppet, put_steps, restart_after_power_cut, send,
-  shoot,
+  shoot, put_shot, set_up,
 }
 import ./scenarios/helpers/replies {
   bring_reply, done, has_conflicts, ids, is_refused, is_result, m_conflict, mouths_in, poses_in,
-  sounds_in,
+  revised, sounds_in,
 }
 
 with scenarios
@@ -24,28 +24,11 @@ fn with_server(scenario: fn()) {
   scenarios.run(main, settings: ["--listen", "127.0.0.1:8090"], scenario)
 }
 
-// "Amph", in four frames.
-fn amph(shot: Str) -> Text {
-  sounds = `[{"name":"AA","start_ms":0,"end_ms":125},`
-    + `{"name":"M","start_ms":125,"end_ms":135,"closed":true},`
-    + `{"name":"F","start_ms":200,"end_ms":400}]`
-  shot_with(shot, "\{\"fps\":10,\"frames\":4,\"sounds\":{sounds}}")
-}
-
-fn shot_with(shot: Str, dialogue: Str) -> Text {
-  "\{\"shot\":\"{shot}\",\"puppet\":\"fox\",\"dialogue\":{dialogue}}"
-}
-
-fn set_up(shots: [Str]) {
-  put_puppet(fox)
-  for shot in shots { expect is_result(call("put_shot", amph(shot))) }
-}
-
 test "a chart has a row for each frame, and survives a power failure" {
   with_server(() => {
     put_puppet(fox)
     expect is_refused(chart_of("s1"), "no_such_shot")
-    expect call("put_shot", amph("s1")) == `{"id":1,"result":{"revision":1}}`
+    expect call("put_shot", Shot { name: "s1", sounds: amph }.args()) == revised(1)
 
     chart = `{"id":1,"result":{"shot":"s1","puppet":"fox","revision":1,"chart":{"frames":[`
       + `{"frame":1,"sound":"AA","mouth":"wide"},{"frame":2,"sound":"M","mouth":"shut"},`
@@ -68,12 +51,8 @@ test "a chart is planned again when its puppet changes" {
   })
 }
 
-// An AA for a second, and then an F up to the cut. `settings` has any further arguments.
-fn ah_f(fps: Int, frames: Int, settings: Str) -> Text {
-  sounds = `[{"name":"AA","start_ms":0,"end_ms":1000},{"name":"F","start_ms":1000,"end_ms":9000}]`
-  dialogue = "\{\"fps\":{fps},\"frames\":{frames},\"sounds\":{sounds}}"
-  "\{\"shot\":\"s1\",\"puppet\":\"fox\",\"dialogue\":{dialogue}{settings}}"
-}
+// An AA for a second, and then an F up to the cut.
+const ah_f = Shot { sounds: [("AA", 0, 1000), ("F", 1000, 9000)], frames: 11 }
 
 fn swaps_for_f() -> Bool {
   reply = chart_of("s1")
@@ -83,18 +62,18 @@ fn swaps_for_f() -> Bool {
 
 test "a swap is made only if it saves more than the shot's swap_ms, at the shot's frame rate" {
   with_server(() => {
-    set_up([])
-    for (fps, frames, settings, is_swapped) in [
-      (10, 11, `,"swap_ms":99`, true),  // The F lasts 100 ms.
-      (10, 11, `,"swap_ms":101`, false),
-      (50, 55, `,"swap_ms":101`, false),
-      (50, 55, `,"swap_ms":99`, true),
-      (240, 241, `,"swap_ms":1`, true),
-      (28, 29, `,"swap_ms":10000`, false),
-      (28, 29, "", true),   // The default is under 35.7 ms,
-      (29, 30, "", false),  // and over 34.5 ms.
+    put_puppet(fox)
+    for (shot, is_swapped) in [
+      (Shot { ..ah_f, swap_ms: 99 }, true),  // The F lasts 100 ms.
+      (Shot { ..ah_f, swap_ms: 101 }, false),
+      (Shot { ..ah_f, fps: 50, frames: 55, swap_ms: 101 }, false),
+      (Shot { ..ah_f, fps: 50, frames: 55, swap_ms: 99 }, true),
+      (Shot { ..ah_f, fps: 240, frames: 241, swap_ms: 1 }, true),
+      (Shot { ..ah_f, fps: 28, frames: 29, swap_ms: 10_000 }, false),
+      (Shot { ..ah_f, fps: 28, frames: 29 }, true),   // The default is under 35.7 ms,
+      (Shot { ..ah_f, fps: 29, frames: 30 }, false),  // and over 34.5 ms.
     ] {
-      expect is_result(call("put_shot", ah_f(fps, frames, settings)))
+      put_shot(shot)
       expect swaps_for_f() == is_swapped
     }
   })
@@ -102,12 +81,12 @@ test "a swap is made only if it saves more than the shot's swap_ms, at the shot'
 
 test "a shot keeps its swap_ms through other edits, refused values and a power failure" {
   with_server(() => {
-    set_up([])
-    expect is_result(call("put_shot", ah_f(10, 11, `,"swap_ms":101`)))
+    put_puppet(fox)
+    put_shot(Shot { ..ah_f, swap_ms: 101 })
     shoot("s1", [(1, "wide")])
     put_puppet(Puppet { ..fox, mouths: [shut, teeth, Mouth { ..wide, near: ["AE"] }] })
     for bad in ["0", "10001", "35.5"] {
-      reply = call("put_shot", ah_f(10, 11, ",\"swap_ms\":{bad}"))
+      reply = call("put_shot", ah_f.args_with("swap_ms", bad))
       expect is_refused(reply, "bad_request") and reply.contains("swap_ms")
     }
 
@@ -180,21 +159,18 @@ test "puppets and shots are listed until they're removed" {
 
 test "dialogue that can't be timed is refused" {
   with_server(() => {
-    set_up([])
-    early = `{"name":"A","start_ms":0,"end_ms":100}`
-    late = `{"name":"A","start_ms":99,"end_ms":200}`
-    for (fps, frames, sounds, reason) in [
-      ("0", 4, "", "fps"),
-      ("24", 0, "", "frames"),
-      ("24", 20_001, "", "frames"),
-      ("24", 4, "{early},{late}", "no overlaps"),
-      ("24", 4, "{late},{early}", "in order"),
-      ("24", 2, "{late}", "after its last frame"),
-      ("24", 4, `{"name":"A","start_ms":5,"end_ms":5}`, "end after it starts"),
-      ("24", 4, `{"name":"A","start_ms":-1,"end_ms":5}`, "start_ms"),
+    put_puppet(fox)
+    for (shot, reason) in [
+      (Shot { sounds: [], fps: 0 }, "fps"),
+      (Shot { sounds: [], frames: 0 }, "frames"),
+      (Shot { sounds: [], frames: 20_001 }, "frames"),
+      (Shot { sounds: [("A", 0, 100), ("A", 99, 200)] }, "no overlaps"),
+      (Shot { sounds: [("A", 99, 200), ("A", 0, 100)] }, "in order"),
+      (Shot { sounds: [("A", 99, 200)], fps: 24, frames: 2 }, "after its last frame"),
+      (Shot { sounds: [("A", 5, 5)] }, "end after it starts"),
+      (Shot { sounds: [("A", -1, 5)] }, "start_ms"),
     ] {
-      dialogue = "\{\"fps\":{fps},\"frames\":{frames},\"sounds\":[{sounds}]}"
-      reply = call("put_shot", shot_with("s1", dialogue))
+      reply = call("put_shot", shot.args())
       expect is_refused(reply, "bad_request") and reply.contains(reason)
     }
   })
@@ -257,7 +233,10 @@ test "a chart isn't held back while the edits that were sent after it are saved"
   with_server(() => {
     set_up(["s1"])
     set_disk_fault(:slow(500ms))
-    edits = ["s2", "s3", "s4"].map(shot => call_line(2, "put_shot", amph(shot)))
+    edits = ["s2", "s3", "s4"].map(name => {
+      call_line(2, "put_shot", Shot { name, sounds: amph }.args())
+    })
+
     since = checkpoint()
     expect ids(exchange("ann", [call_line(1, "chart", only("s1"))] + edits, 1)) == [1]
     expect checkpoint().at - since.at < 500
@@ -279,7 +258,7 @@ test "with memory full, what doesn't fit is refused, and shots can still be remo
     set_up(["s1", "s2"])
     chart = chart_of("s1")
     runtime.simulate_memory_shortage(true)
-    expect is_refused(call("put_shot", amph("s3")), "not_saved")
+    expect is_refused(call("put_shot", Shot { name: "s3", sounds: amph }.args()), "not_saved")
     expect chart_of("s1") == chart
 
     restart_after_power_cut()
@@ -314,26 +293,11 @@ test "a shutdown doesn't wait for an idle client" {
 
 // ## Speech that runs past the cut
 
-// Each sound is a name, a start and an end. Only M and B need closed lips.
-fn saying(shot: Str, sounds: [(Str, Int, Int)], fps: Int = 10, frames: Int = 4) -> Text {
-  listed = sounds.map(((name, from, to)) => {
-    closed = name is "M" | "B"
-    "\{\"name\":\"{name}\",\"start_ms\":{from},\"end_ms\":{to},\"closed\":{closed}}"
-  })
-
-  shot_with(shot, "\{\"fps\":{fps},\"frames\":{frames},\"sounds\":[{listed.join(",")}]}")
-}
-
-// Puts the shot s1, and returns its chart.
-fn chart_for(sounds: [(Str, Int, Int)], fps: Int = 10, frames: Int = 4) -> Text {
-  put_puppet(fox)
-  expect is_result(call("put_shot", saying("s1", sounds, fps, frames)))
-  chart_of("s1")
-}
-
 test "speech after the cut doesn't take the last frame" {
   with_server(() => {
-    chart = chart_for([("F", 0, 399), ("AA", 399, 1000)])
+    put_puppet(fox)
+    put_shot(Shot { sounds: [("F", 0, 399), ("AA", 399, 1000)] })
+    chart = chart_of("s1")
     expect sounds_in(chart) == "F F F F" and mouths_in(chart) == "teeth teeth teeth teeth"
     expect chart.contains(`"swaps":0,"conflicts":[],"bring":["teeth"]`)
     expect chart.contains(`"unavailable":[]`)
@@ -342,7 +306,9 @@ test "speech after the cut doesn't take the last frame" {
 
 test "closed lips take the last frame, however little of their sound is before the cut" {
   with_server(() => {
-    chart = chart_for([("F", 0, 399), ("M", 399, 1000)])
+    put_puppet(fox)
+    put_shot(Shot { sounds: [("F", 0, 399), ("M", 399, 1000)] })
+    chart = chart_of("s1")
     expect sounds_in(chart) == "F F F M" and mouths_in(chart) == "teeth teeth teeth shut"
     expect chart.contains(`"conflicts":[]`)
   })
@@ -350,7 +316,9 @@ test "closed lips take the last frame, however little of their sound is before t
 
 test "of two sounds that are as long before the cut, the first wins" {
   with_server(() => {
-    chart = chart_for([("F", 320, 360), ("AA", 360, 900)])
+    put_puppet(fox)
+    put_shot(Shot { sounds: [("F", 320, 360), ("AA", 360, 900)] })
+    chart = chart_of("s1")
     expect sounds_in(chart) == "rest rest rest F" and mouths_in(chart) == "shut shut shut teeth"
   })
 }
@@ -358,9 +326,12 @@ test "of two sounds that are as long before the cut, the first wins" {
 // The cut is at 83⅓ ms, so the AA has 13⅓ ms.
 test "the time of the cut isn't rounded" {
   with_server(() => {
-    shorter = chart_for([("F", 57, 70), ("AA", 70, 500)], fps: 24, frames: 2)
+    put_puppet(fox)
+    put_shot(Shot { sounds: [("F", 57, 70), ("AA", 70, 500)], fps: 24, frames: 2 })
+    shorter = chart_of("s1")
     expect sounds_in(shorter) == "rest AA" and mouths_in(shorter) == "shut wide"
-    longer = chart_for([("F", 56, 70), ("AA", 70, 500)], fps: 24, frames: 2)
+    put_shot(Shot { sounds: [("F", 56, 70), ("AA", 70, 500)], fps: 24, frames: 2 })
+    longer = chart_of("s1")
     expect sounds_in(longer) == "rest F" and mouths_in(longer) == "shut teeth"
   })
 }
@@ -369,11 +340,14 @@ test "the time of the cut isn't rounded" {
 
 test "a shot's revision still rises after a puppet is removed, so its old chart isn't sent" {
   with_server(() => {
-    expect chart_for([("F", 0, 800)], frames: 8).contains(`"revision":1,`)
+    put_puppet(fox)
+    put_shot(Shot { sounds: [("F", 0, 800)], frames: 8 })
+    expect chart_of("s1").contains(`"revision":1,`)
     put_puppet(owl)
     expect call("remove_puppet", `{"puppet":"owl"}`) == done
 
-    again = chart_for([("AA", 0, 800)], frames: 8)
+    put_shot(Shot { sounds: [("AA", 0, 800)], frames: 8 })
+    again = chart_of("s1")
     expect again.contains(`"revision":2,`)
     expect mouths_in(again) == "wide wide wide wide wide wide wide wide"
   })
@@ -383,7 +357,8 @@ test "a shot's revision still rises after a puppet is removed, so its old chart 
 
 // The shot s1 is all F. Frames 3 and 2 are pinned to wide, which then breaks.
 fn pin_and_lose_wide() {
-  _ = chart_for([("F", 0, 400)])
+  put_puppet(fox)
+  put_shot(Shot { sounds: [("F", 0, 400)] })
   pin("s1", [(3, "wide"), (2, "wide")])
   put_puppet(fox.with_lost("wide"))
 }
@@ -415,7 +390,7 @@ test "one puppet's lost mouth isn't confused with another's of the same name" {
   with_server(() => {
     pin_and_lose_wide()
     put_puppet(owl)
-    expect is_result(call("put_shot", saying("s2", [("AA", 0, 400)]).replace("fox", "owl")))
+    put_shot(Shot { name: "s2", puppet: "owl", sounds: [("AA", 0, 400)] })
     expect call("bring", `{"shots":["s1","s2"]}`)
       == bring_reply([kit_with_lost_wide, `{"puppet":"owl","mouths":["wide"],"unavailable":[]}`])
   })
@@ -423,7 +398,8 @@ test "one puppet's lost mouth isn't confused with another's of the same name" {
 
 test "a pin can be both a conflict and unavailable, and finding its mouth leaves the conflict" {
   with_server(() => {
-    _ = chart_for([("M", 0, 100), ("F", 100, 400)])
+    put_puppet(fox)
+    put_shot(Shot { sounds: [("M", 0, 100), ("F", 100, 400)] })
     put_puppet(fox.with_lost("wide"))
     pin("s1", [(1, "wide")])
     conflicts = `"conflicts":[{"frame":1,"sound":"M","start_ms":0,"mouth":"wide","cause":"pinned"}]`
@@ -441,26 +417,22 @@ test "a pin can be both a conflict and unavailable, and finding its mouth leaves
 
 // ## Steps and poses
 
-// Puts the shot s1 on twos, and returns its chart.
-fn chart_on_twos(sounds: [(Str, Int, Int)], fps: Int = 10, frames: Int = 6) -> Text {
-  _ = chart_for(sounds, fps, frames)
-  put_steps("s1", [(1, 2)])
-  chart_of("s1")
-}
-
-const f_ah: List<(Str, Int, Int)> = [("F", 0, 280), ("AA", 280, 600)]
+const f_ah = Shot { sounds: [("F", 0, 280), ("AA", 280, 600)], frames: 6 }
 
 test "a shot on twos swaps between poses, and with no steps its chart is as it was" {
   with_server(() => {
-    plain = chart_for(f_ah, frames: 6)
-    twos = chart_on_twos(f_ah)
-    expect poses_in(twos) == "1 1 2 2 3 3" and sounds_in(twos) == "F F AA AA AA AA"
-    expect mouths_in(twos) == "teeth teeth wide wide wide wide"
-    expect twos.contains(`"swaps":1,`) and twos.contains(`"steps":[{"frame":1,"on":2}]`)
-    expect twos.contains(`"revision":2,`)
-    expect call("put_steps", steps_args("s1", [(1, 2)])) == `{"id":1,"result":{"revision":2}}`
+    put_puppet(fox)
+    put_shot(f_ah)
+    plain = chart_of("s1")
+    put_steps("s1", twos)
+    on_twos = chart_of("s1")
+    expect poses_in(on_twos) == "1 1 2 2 3 3" and sounds_in(on_twos) == "F F AA AA AA AA"
+    expect mouths_in(on_twos) == "teeth teeth wide wide wide wide"
+    expect on_twos.contains(`"swaps":1,`) and on_twos.contains(`"steps":[{"frame":1,"on":2}]`)
+    expect on_twos.contains(`"revision":2,`)
+    expect call("put_steps", steps_args("s1", twos)) == revised(2)
 
-    expect call("put_steps", steps_args("s1", [])) == `{"id":1,"result":{"revision":3}}`
+    expect call("put_steps", steps_args("s1", [])) == revised(3)
     ones = chart_of("s1")
     expect sounds_in(ones) == "F F F AA AA AA"
     expect mouths_in(ones) == "teeth teeth teeth wide wide wide"
@@ -471,7 +443,9 @@ test "a shot on twos swaps between poses, and with no steps its chart is as it w
 
 test "mixed steps are kept through refused ones and a power failure" {
   with_server(() => {
-    _ = chart_on_twos([("F", 0, 1000)], frames: 10)
+    put_puppet(fox)
+    put_shot(Shot { sounds: [("F", 0, 1000)], frames: 10 })
+    put_steps("s1", twos)
     put_steps("s1", [(2, 2), (5, 1), (7, 3)])
     chart = chart_of("s1")
     expect poses_in(chart) == "1 2 2 3 4 5 6 6 6 7"
@@ -495,7 +469,10 @@ test "mixed steps are kept through refused ones and a power failure" {
 
 test "a short M closes a whole pose, and one open frame makes a conflict on both" {
   with_server(() => {
-    free = chart_on_twos([("AA", 0, 180), ("M", 180, 220), ("AA", 220, 600)])
+    put_puppet(fox)
+    put_shot(Shot { sounds: [("AA", 0, 180), ("M", 180, 220), ("AA", 220, 600)], frames: 6 })
+    put_steps("s1", twos)
+    free = chart_of("s1")
     expect sounds_in(free) == "AA AA M M AA AA"
     expect mouths_in(free) == "wide wide shut shut wide wide" and has_conflicts(free, [])
 
@@ -513,7 +490,9 @@ test "a short M closes a whole pose, and one open frame makes a conflict on both
 
 test "steps can change over shot frames, unless a pose would have two mouths" {
   with_server(() => {
-    _ = chart_on_twos(f_ah)
+    put_puppet(fox)
+    put_shot(f_ah)
+    put_steps("s1", twos)
     shoot("s1", [(1, "wide")])
     expect mouths_in(chart_of("s1")) == "wide wide wide wide wide wide"
     expect is_refused(call("shoot", placing("s1", [(2, "teeth")])), "frame_shot")
@@ -525,14 +504,17 @@ test "steps can change over shot frames, unless a pose would have two mouths" {
     shoot("s1", [(2, "teeth")])
 
     before = chart_of("s1")
-    expect is_refused(call("put_steps", steps_args("s1", [(1, 2)])), "frame_shot")
+    expect is_refused(call("put_steps", steps_args("s1", twos)), "frame_shot")
     expect chart_of("s1") == before
   })
 }
 
 test "a pose can't be pinned to two mouths, and a lost one is warned of on its unshot frames" {
   with_server(() => {
-    free = chart_on_twos([("F", 0, 600)])
+    put_puppet(fox)
+    put_shot(Shot { sounds: [("F", 0, 600)], frames: 6 })
+    put_steps("s1", twos)
+    free = chart_of("s1")
     expect is_refused(call("pin", placing("s1", [(3, "wide"), (4, "shut")])), "frame_pinned")
     expect chart_of("s1") == free
 
@@ -550,10 +532,11 @@ test "a pose can't be pinned to two mouths, and a lost one is warned of on its u
 
 test "a wrong mouth costs each frame of its pose" {
   with_server(() => {
-    sounds: List<(Str, Int, Int)> = [("AA", 0, 200), ("F", 200, 400), ("AA", 400, 600)]
-    _ = chart_on_twos(sounds)
-    costly = saying("s1", sounds, frames: 6).replace(`"dialogue"`, `"swap_ms":80,"dialogue"`)
-    expect is_result(call("put_shot", costly))
+    put_puppet(fox)
+    shot = Shot { sounds: [("AA", 0, 200), ("F", 200, 400), ("AA", 400, 600)], frames: 6 }
+    put_shot(shot)
+    put_steps("s1", twos)
+    put_shot(Shot { ..shot, swap_ms: 80 })
     expect mouths_in(chart_of("s1")) == "wide wide teeth teeth wide wide"
 
     put_steps("s1", [(1, 2), (4, 3)])
@@ -565,24 +548,32 @@ test "a wrong mouth costs each frame of its pose" {
 
 test "steps that are cut off are gone for good, and the rest go with their shot" {
   with_server(() => {
-    twos = chart_on_twos(f_ah)
+    put_puppet(fox)
+    put_shot(f_ah)
+    put_steps("s1", twos)
+    on_twos = chart_of("s1")
     put_steps("s1", [(1, 2), (5, 1)])
     expect poses_in(chart_of("s1")) == "1 1 2 2 3 4"
 
-    short = chart_for(f_ah, frames: 3)
+    put_shot(Shot { ..f_ah, frames: 3 })
+    short = chart_of("s1")
     expect short.contains(`"steps":[{"frame":1,"on":2}]`) and poses_in(short) == "1 1 2"
     expect sounds_in(short) == "F F F" and mouths_in(short) == "teeth teeth teeth"
-    expect chart_for(f_ah, frames: 6) == twos.replace(`"revision":2`, `"revision":5`)
+    put_shot(f_ah)
+    expect chart_of("s1") == on_twos.replace(`"revision":2`, `"revision":5`)
 
     expect call("remove_shot", only("s1")) == done
-    again = chart_for(f_ah, frames: 6)
+    put_shot(f_ah)
+    again = chart_of("s1")
     expect sounds_in(again) == "F F F AA AA AA" and not again.contains("steps")
   })
 }
 
 test "sounds that share a pose each get a conflict on each of its frames" {
   with_server(() => {
-    _ = chart_on_twos([("M", 0, 30), ("M", 30, 80)], fps: 24, frames: 2)
+    put_puppet(fox)
+    put_shot(Shot { sounds: [("M", 0, 30), ("M", 30, 80)], fps: 24, frames: 2 })
+    put_steps("s1", twos)
     put_puppet(fox.with_lost("shut"))
     chart = chart_of("s1")
     conflicts = [(1, 0), (2, 0), (1, 30), (2, 30)].map(((frame, start_ms)) => {
@@ -595,9 +586,10 @@ test "sounds that share a pose each get a conflict on each of its frames" {
 
 test "when steps race with two shoots that they'd put in one pose, just one call is refused" {
   with_server(() => {
-    _ = chart_for([("F", 0, 200)], frames: 2)
+    put_puppet(fox)
+    put_shot(Shot { sounds: [("F", 0, 200)], frames: 2 })
     lines = [
-      call_line(1, "put_steps", steps_args("s1", [(1, 2)])),
+      call_line(1, "put_steps", steps_args("s1", twos)),
       call_line(1, "shoot", placing("s1", [(1, "wide")])),
       call_line(1, "shoot", placing("s1", [(2, "shut")])),
     ]
@@ -612,7 +604,9 @@ test "when steps race with two shoots that they'd put in one pose, just one call
 
 test "whatever fails, steps are replaced whole or not at all, and confirmed ones are kept" {
   with_server(() => {
-    _ = chart_on_twos(f_ah)
+    put_puppet(fox)
+    put_shot(f_ah)
+    put_steps("s1", twos)
     reply = simulate(() => call("put_steps", steps_args("s1", [(1, 3), (4, 1)])))
 
     poses = poses_in(chart_of("s1", from: "after"))
@@ -623,45 +617,39 @@ test "whatever fails, steps are replaced whole or not at all, and confirmed ones
 
 // ## Mouths that lead the sound
 
-fn with_lead(shot: Str, lead: Str) -> Text {
-  shot.replace(`"dialogue"`, "\"lead_frames\":{lead},\"dialogue\"")
-}
-
-// Puts the shot s1 with 8 frames and that lead, and returns its chart.
-fn chart_with_lead(lead: Int, sounds: [(Str, Int, Int)], fps: Int = 10) -> Text {
-  put_puppet(fox)
-  expect is_result(call("put_shot", with_lead(saying("s1", sounds, fps, frames: 8), "{lead}")))
-  chart_of("s1")
-}
-
-const late_f_ah: List<(Str, Int, Int)> = [("F", 200, 400), ("AA", 400, 700)]
+const late_f_ah = Shot { sounds: [("F", 200, 400), ("AA", 400, 700)], frames: 8 }
 
 test "a lead is saved with its shot, and leaving it out is the same as a lead of 0" {
   with_server(() => {
-    led = chart_with_lead(2, late_f_ah)
+    put_puppet(fox)
+    put_shot(Shot { ..late_f_ah, lead: 2 })
+    led = chart_of("s1")
     expect sounds_in(led) == "F F AA AA AA rest rest rest"
     expect mouths_in(led) == "teeth teeth wide wide wide shut shut shut"
     expect led.contains(`"swaps":2,`) and led.ends_with(`"lead_frames":2}}}`)
     expect call("bring", `{"shots":["s1"]}`)
       == bring_reply([`{"puppet":"fox","mouths":["teeth","wide","shut"],"unavailable":[]}`])
 
-    shot = saying("s1", late_f_ah, frames: 8)
-    expect call("put_shot", with_lead(shot, "2")) == `{"id":1,"result":{"revision":1}}`
+    expect call("put_shot", Shot { ..late_f_ah, lead: 2 }.args()) == revised(1)
     restart_after_power_cut()
     expect chart_of("s1") == led
 
-    expect call("put_shot", shot) == `{"id":1,"result":{"revision":2}}`
+    expect call("put_shot", late_f_ah.args()) == revised(2)
     plain = chart_of("s1")
     expect sounds_in(plain) == "rest rest F F AA AA AA rest" and not plain.contains("lead")
-    expect chart_with_lead(0, late_f_ah) == plain
+    put_shot(Shot { ..late_f_ah, lead: 0 })
+    expect chart_of("s1") == plain
   })
 }
 
 test "a lead needn't be a whole number of milliseconds" {
   with_server(() => {
-    sounds: List<(Str, Int, Int)> = [("F", 104, 146), ("AA", 146, 250)]
-    expect sounds_in(chart_for(sounds, fps: 24, frames: 8)) == "rest rest F F AA AA rest rest"
-    led = chart_with_lead(1, sounds, fps: 24)
+    put_puppet(fox)
+    sounds: Sounds = [("F", 104, 146), ("AA", 146, 250)]
+    put_shot(Shot { sounds, fps: 24, frames: 8 })
+    expect sounds_in(chart_of("s1")) == "rest rest F F AA AA rest rest"
+    put_shot(Shot { sounds, fps: 24, frames: 8, lead: 1 })
+    led = chart_of("s1")
     expect sounds_in(led) == "rest F F AA AA rest rest rest"
     expect mouths_in(led) == "shut teeth teeth wide wide shut shut shut"
   })
@@ -669,18 +657,21 @@ test "a lead needn't be a whole number of milliseconds" {
 
 test "what moves before the first frame is cut off" {
   with_server(() => {
-    expect sounds_in(chart_with_lead(2, [("F", 0, 230), ("AA", 300, 500)]))
-      == "F AA AA rest rest rest rest rest"
+    put_puppet(fox)
+    put_shot(Shot { sounds: [("F", 0, 230), ("AA", 300, 500)], frames: 8, lead: 2 })
+    expect sounds_in(chart_of("s1")) == "F AA AA rest rest rest rest rest"
     for change in [230, 200] {
-      expect sounds_in(chart_with_lead(2, [("F", 0, change), ("AA", change, 400)]))
-        == "AA AA rest rest rest rest rest rest"
+      put_shot(Shot { sounds: [("F", 0, change), ("AA", change, 400)], frames: 8, lead: 2 })
+      expect sounds_in(chart_of("s1")) == "AA AA rest rest rest rest rest rest"
     }
   })
 }
 
 test "closed lips that a lead moves out of the shot fall on frame 1" {
   with_server(() => {
-    free = chart_with_lead(2, [("M", 0, 80), ("AA", 80, 500)])
+    put_puppet(fox)
+    put_shot(Shot { sounds: [("M", 0, 80), ("AA", 80, 500)], frames: 8, lead: 2 })
+    free = chart_of("s1")
     expect sounds_in(free) == "M AA AA rest rest rest rest rest"
     expect mouths_in(free) == "shut wide wide shut shut shut shut shut" and has_conflicts(free, [])
 
@@ -691,8 +682,9 @@ test "closed lips that a lead moves out of the shot fall on frame 1" {
 
 test "closed lips that a lead moves out of the shot get all of the first pose" {
   with_server(() => {
-    _ = chart_with_lead(2, [("M", 0, 80), ("AA", 80, 600)])
-    put_steps("s1", [(1, 2)])
+    put_puppet(fox)
+    put_shot(Shot { sounds: [("M", 0, 80), ("AA", 80, 600)], frames: 8, lead: 2 })
+    put_steps("s1", twos)
     free = chart_of("s1")
     expect sounds_in(free) == "M M AA AA rest rest rest rest"
     expect mouths_in(free) == "shut shut wide wide shut shut shut shut"
@@ -707,7 +699,13 @@ test "closed lips that a lead moves out of the shot get all of the first pose" {
 test "closed lips that a lead moves out of the shot have no length, and each get a conflict" {
   (m_end, winner) = each((180, "B"), (230, "M"))
   with_server(() => {
-    _ = chart_with_lead(2, [("B", 0, 50), ("M", 100, m_end), ("AA", m_end, 500)])
+    put_puppet(fox)
+    put_shot(Shot {
+      sounds: [("B", 0, 50), ("M", 100, m_end), ("AA", m_end, 500)],
+      frames: 8,
+      lead: 2,
+    })
+
     pin("s1", [(1, "wide")])
     chart = chart_of("s1")
     expect sounds_in(chart) == "{winner} AA AA rest rest rest rest rest"
@@ -718,9 +716,13 @@ test "closed lips that a lead moves out of the shot have no length, and each get
 
 test "a lead moves the sounds over poses that stay where they are" {
   with_server(() => {
-    sounds: List<(Str, Int, Int)> = [("AA", 100, 380), ("M", 380, 420), ("AA", 420, 700)]
-    expect sounds_in(chart_on_twos(sounds, frames: 8)) == "AA AA AA AA M M rest rest"
-    led = chart_with_lead(1, sounds)
+    put_puppet(fox)
+    sounds: Sounds = [("AA", 100, 380), ("M", 380, 420), ("AA", 420, 700)]
+    put_shot(Shot { sounds, frames: 8 })
+    put_steps("s1", twos)
+    expect sounds_in(chart_of("s1")) == "AA AA AA AA M M rest rest"
+    put_shot(Shot { sounds, frames: 8, lead: 1 })
+    led = chart_of("s1")
     expect poses_in(led) == "1 1 2 2 3 3 4 4" and sounds_in(led) == "AA AA M M AA AA rest rest"
     expect mouths_in(led) == "wide wide shut shut wide wide shut shut" and has_conflicts(led, [])
   })
@@ -728,13 +730,15 @@ test "a lead moves the sounds over poses that stay where they are" {
 
 test "a lead can change over fixed frames, and a conflict has the start that was sent" {
   with_server(() => {
-    sounds: List<(Str, Int, Int)> = [("AA", 200, 400), ("M", 400, 500), ("AA", 500, 700)]
-    _ = chart_for(sounds, frames: 8)
+    put_puppet(fox)
+    sounds: Sounds = [("AA", 200, 400), ("M", 400, 500), ("AA", 500, 700)]
+    put_shot(Shot { sounds, frames: 8 })
     shoot("s1", [(3, "wide")])
     pin("s1", [(5, "shut")])
     expect has_conflicts(chart_of("s1"), [])
 
-    led = chart_with_lead(2, sounds)
+    put_shot(Shot { sounds, frames: 8, lead: 2 })
+    led = chart_of("s1")
     expect sounds_in(led) == "AA AA M AA AA rest rest rest"
     expect mouths_in(led) == "wide wide wide wide shut shut shut shut"
     expect led.contains(`{"frame":3,"sound":"M","mouth":"wide","fixed":"shot"}`)
@@ -745,17 +749,20 @@ test "a lead can change over fixed frames, and a conflict has the start that was
 
 test "a lead is a whole number up to 12, and the dialogue is checked as it was sent" {
   with_server(() => {
-    led = chart_with_lead(2, late_f_ah)
+    put_puppet(fox)
+    put_shot(Shot { ..late_f_ah, lead: 2 })
+    led = chart_of("s1")
     for bad in ["-1", "13", "1.5", `"2"`, "true", "null"] {
-      reply = call("put_shot", with_lead(saying("s1", late_f_ah, frames: 8), bad))
+      reply = call("put_shot", late_f_ah.args_with("lead_frames", bad))
       expect is_refused(reply, "bad_request") and reply.contains("lead_frames")
     }
 
-    too_late = saying("s1", late_f_ah + [("AA", 800, 900)], frames: 8)
-    expect is_refused(call("put_shot", with_lead(too_late, "2")), "bad_request")
+    too_late = Shot { ..late_f_ah, sounds: late_f_ah.sounds + [("AA", 800, 900)], lead: 2 }
+    expect is_refused(call("put_shot", too_late.args()), "bad_request")
     expect chart_of("s1") == led
 
-    silent = chart_with_lead(12, late_f_ah)
+    put_shot(Shot { ..late_f_ah, lead: 12 })
+    silent = chart_of("s1")
     expect sounds_in(silent) == "rest rest rest rest rest rest rest rest"
     expect mouths_in(silent) == "shut shut shut shut shut shut shut shut"
   })
@@ -763,12 +770,14 @@ test "a lead is a whole number up to 12, and the dialogue is checked as it was s
 
 test "a sound that reaches the cut is held to it, however far it runs past" {
   with_server(() => {
+    put_puppet(fox)
     for end_ms in [800, 810, 1000] {
-      held = chart_with_lead(2, [("AA", 400, end_ms)])
+      put_shot(Shot { sounds: [("AA", 400, end_ms)], frames: 8, lead: 2 })
+      held = chart_of("s1")
       expect sounds_in(held) == "rest rest AA AA AA AA AA AA"
       expect mouths_in(held) == "shut shut wide wide wide wide wide wide"
-      expect mouths_in(chart_with_lead(12, [("AA", 400, end_ms)]))
-        == "wide wide wide wide wide wide wide wide"
+      put_shot(Shot { sounds: [("AA", 400, end_ms)], frames: 8, lead: 12 })
+      expect mouths_in(chart_of("s1")) == "wide wide wide wide wide wide wide wide"
     }
   })
 }
@@ -776,19 +785,21 @@ test "a sound that reaches the cut is held to it, however far it runs past" {
 // At 24 frames a second, the cut is at 333⅓ ms.
 test "a sound that ends just short of the cut isn't held" {
   with_server(() => {
-    expect mouths_in(chart_with_lead(2, [("AA", 400, 799)]))
-      == "shut shut wide wide wide wide shut shut"
-    expect mouths_in(chart_with_lead(2, [("AA", 125, 334)], fps: 24))
-      == "shut wide wide wide wide wide wide wide"
-    expect mouths_in(chart_with_lead(2, [("AA", 125, 333)], fps: 24))
-      == "shut wide wide wide wide wide shut shut"
+    put_puppet(fox)
+    put_shot(Shot { sounds: [("AA", 400, 799)], frames: 8, lead: 2 })
+    expect mouths_in(chart_of("s1")) == "shut shut wide wide wide wide shut shut"
+    put_shot(Shot { sounds: [("AA", 125, 334)], fps: 24, frames: 8, lead: 2 })
+    expect mouths_in(chart_of("s1")) == "shut wide wide wide wide wide wide wide"
+    put_shot(Shot { sounds: [("AA", 125, 333)], fps: 24, frames: 8, lead: 2 })
+    expect mouths_in(chart_of("s1")) == "shut wide wide wide wide wide shut shut"
   })
 }
 
 test "closed lips that are held to the cut get a conflict there" {
   with_server(() => {
-    expect sounds_in(chart_with_lead(2, [("AA", 400, 700), ("M", 700, 1000)]))
-      == "rest rest AA AA AA M M M"
+    put_puppet(fox)
+    put_shot(Shot { sounds: [("AA", 400, 700), ("M", 700, 1000)], frames: 8, lead: 2 })
+    expect sounds_in(chart_of("s1")) == "rest rest AA AA AA M M M"
     pin("s1", [(8, "wide")])
     expect has_conflicts(chart_of("s1"), [m_conflict(8, 700, "wide", "pinned")])
   })
@@ -796,11 +807,11 @@ test "closed lips that are held to the cut get a conflict there" {
 
 test "when leads race with a shoot, all are accepted and the later lead stays" {
   with_server(() => {
-    _ = chart_with_lead(0, late_f_ah)
-    shot = saying("s1", late_f_ah, frames: 8)
+    put_puppet(fox)
+    put_shot(Shot { ..late_f_ah, lead: 0 })
     lines = [
-      call_line(1, "put_shot", with_lead(shot, "1")),
-      call_line(1, "put_shot", with_lead(shot, "2")),
+      call_line(1, "put_shot", Shot { ..late_f_ah, lead: 1 }.args()),
+      call_line(1, "put_shot", Shot { ..late_f_ah, lead: 2 }.args()),
       call_line(1, "shoot", placing("s1", [(1, "wide")])),
     ]
     replies = simulate(only: [], () => tasks.map_index(3, at => send("client-{at}", lines[at])))
@@ -818,10 +829,13 @@ test "when leads race with a shoot, all are accepted and the later lead stays" {
 
 // ## Waiting for the planner
 
+// The slow server panics when it plans a shot of this length.
+const unlucky_frames = 13
+
 // Planning takes no time in a scene, so these tests make each plan take ten seconds.
 fn plan_slowly(scene: Scene) -> Chart? {
   if tasks.sleep(10s) is not :woke { return none }
-  if scene.dialogue.frames == 13 { panic("this shot is unlucky") }
+  if scene.dialogue.frames == unlucky_frames { panic("this shot is unlucky") }
   scene.chart()
 }
 
@@ -938,7 +952,7 @@ test "the list to bring waits for all of its shots, and leaves out what's been s
   with_slow_server(() => {
     set_up(["s1", "s2"])
     put_puppet(owl)
-    expect is_result(call("put_shot", amph("s3").replace("fox", "owl")))
+    put_shot(Shot { name: "s3", puppet: "owl", sounds: amph })
     shoot("s1", [(1, "wide"), (2, "shut")])
     shoot("s2", [(1, "wide")])
 
@@ -1005,13 +1019,13 @@ test "a panic in planning fails just that shot, until it's edited" {
   sim.allow_panics(1)
   with_slow_server(() => {
     set_up(["s1"])
-    expect is_result(call("put_shot", shot_with("s2", `{"fps":24,"frames":13,"sounds":[]}`)))
+    put_shot(Shot { name: "s2", sounds: [], frames: unlucky_frames })
     replies =
       exchange("ann", [call_line(1, "chart", only("s1")), call_line(2, "chart", only("s2"))], 2)
     expect is_result(replies[0]) and is_refused(replies[1], "internal_error")
     expect is_refused(call("bring", `{"shots":["s1","s2"]}`), "internal_error")
 
-    expect is_result(call("put_shot", amph("s2")))
+    put_shot(Shot { name: "s2", sounds: amph })
     expect is_result(exchange("ann", [call_line(1, "chart", only("s2"))], 1)[0])
   })
 }
@@ -1145,10 +1159,8 @@ fn Model.puppet(self) -> Puppet {
   Puppet { ..fox, mouths }
 }
 
-fn m_ah(frames: Int) -> Text {
-  sounds =
-    `[{"name":"M","start_ms":0,"end_ms":9,"closed":true},{"name":"AA","start_ms":9,"end_ms":900}]`
-  shot_with("s1", "\{\"fps\":24,\"frames\":{frames},\"sounds\":{sounds}}")
+fn Model.shot_to_put(self) -> Shot {
+  Shot { sounds: [("M", 0, 9), ("AA", 9, 900)], fps: 24, frames: @frames, lead: @lead }
 }
 
 // Returns whether the server accepted the action.
@@ -1163,10 +1175,10 @@ fn Model.perform(self, action: Action) -> Bool {
       Model { ..self, owned: Shape.all.filter(other => other != shape) }.puppet().args(),
     )
     :lose_shut => call("put_puppet", Model { ..self, has_lost_shut: true }.puppet().args())
-    :cut_to(frames) => call("put_shot", with_lead(m_ah(frames), "{@lead}"))
+    :cut_to(frames) => call("put_shot", Shot { ..@shot_to_put(), frames }.args())
     :step_from(frame, on) => call("put_steps", steps_args("s1", @steps_ending_with(frame, on)))
     :clear_steps => call("put_steps", steps_args("s1", []))
-    :lead_by(lead) => call("put_shot", with_lead(m_ah(@frames), "{lead}"))
+    :lead_by(lead) => call("put_shot", Shot { ..@shot_to_put(), lead }.args())
     :power_cut => {
       restart_after_power_cut()
       return true
@@ -1225,7 +1237,7 @@ test "whatever is done to a shot, its chart keeps the rules" (actions: Actions) 
   with_server(() => {
     var model = Model {}
     put_puppet(model.puppet())
-    expect is_result(call("put_shot", m_ah(4)))
+    put_shot(model.shot_to_put())
     for action in actions {
       next = model.after(action)
       expect model.perform(action) == (next is not none)
@@ -1284,7 +1296,7 @@ test "the list to bring has just the mouths of the shots' unshot frames, and nam
   with_server(() => {
     for shot in Take.all {
       put_puppet(Puppet { ..fox, name: shot.puppet })
-      expect is_result(call("put_shot", amph(shot.name).replace("fox", shot.puppet)))
+      put_shot(Shot { name: shot.name, puppet: shot.puppet, sounds: amph })
     }
 
     for step in day {

@@ -1,6 +1,6 @@
 // Talks to the server. A connection opens when its name is first used, and then stays open.
 import server/scenarios { close, power_loss, start, write_bytes, write_bytes_until }
-import ./arguments { only, placing, Puppet, steps_args }
+import ./arguments { amph, fox, only, placing, Puppet, Shot, steps_args }
 import ./replies { done, is_result }
 
 // ## One call at a time
@@ -16,6 +16,8 @@ pub fn chart_of(shot: Str, from: Str = "ann") -> Text { call("chart", only(shot)
 
 pub fn put_puppet(puppet: Puppet) { expect call("put_puppet", puppet.args()) == done }
 
+pub fn put_shot(shot: Shot) { expect is_result(call("put_shot", shot.args())) }
+
 pub fn put_steps(shot: Str, steps: [(Int, Int)]) {
   expect is_result(call("put_steps", steps_args(shot, steps)))
 }
@@ -26,6 +28,12 @@ pub fn pin(shot: Str, placements: [(Int, Str)]) {
 
 pub fn shoot(shot: Str, placements: [(Int, Str)]) {
   expect is_result(call("shoot", placing(shot, placements)))
+}
+
+// For a test in which the sounds don't matter. It puts the fox, and these shots, which say `amph`.
+pub fn set_up(shots: [Str]) {
+  put_puppet(fox)
+  for name in shots { put_shot(Shot { name, sounds: amph }) }
 }
 
 // ## Several lines at once

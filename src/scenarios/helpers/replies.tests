@@ -3,6 +3,8 @@ import json
 
 pub const done = `{"id":1,"result":{}}`
 
+pub fn revised(revision: Int) -> Text { "\{\"id\":1,\"result\":\{\"revision\":{revision}}}" }
+
 pub fn is_result(reply: Str) -> Bool { reply.contains(`,"result":`) }
 
 pub fn is_refused(reply: Str, code: Str) -> Bool {
