@@ -88,3 +88,7 @@ pub fn steps_args(shot: Str, steps: [(Int, Int)]) -> Text {
   listed = steps.map(((frame, on)) => "\{\"frame\":{frame},\"on\":{on}}")
   "\{\"shot\":\"{shot}\",\"steps\":[{listed.join(",")}]}"
 }
+
+// For generated tests: one of the fox's mouths, and a frame of a shot of four.
+pub type Shape = shut | wide | teeth
+pub type SmallFrame = Int where 1 <= it <= 4
