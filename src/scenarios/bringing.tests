@@ -2,11 +2,11 @@
 import json
 import server/scenarios
 import ../main { with_server }
-import ./helpers/arguments { amph, fox, owl, placing, Puppet, Shape, Shot, SmallFrame }
+import ./helpers/arguments { amph, bring_args, fox, owl, placing, Puppet, Shape, Shot, SmallFrame }
 import ./helpers/client {
   call, chart_of, pin, put_puppet, put_shot, restart_after_power_cut, shoot,
 }
-import ./helpers/replies { bring_reply, is_result, mouths_in }
+import ./helpers/replies { bring_reply, is_refused, is_result, mouths_in }
 
 with scenarios
 
@@ -27,7 +27,7 @@ test "a pin to a lost mouth is warned of until it's shot or taken out" {
     expect mouths_in(pinned) == "teeth wide wide teeth"
     expect pinned.contains(`"conflicts":[],"bring":["teeth","wide"]`)
     expect pinned.contains(`"unavailable":[{"frame":2,"mouth":"wide"},{"frame":3,"mouth":"wide"}]`)
-    expect call("bring", `{"shots":["s1"]}`) == bring_reply([kit_with_lost_wide])
+    expect call("bring", bring_args(["s1"])) == bring_reply([kit_with_lost_wide])
 
     shoot("s1", [(2, "wide")])
     expect chart_of("s1").contains(`"unavailable":[{"frame":3,"mouth":"wide"}]`)
@@ -36,7 +36,7 @@ test "a pin to a lost mouth is warned of until it's shot or taken out" {
     unpinned = chart_of("s1")
     expect mouths_in(unpinned) == "teeth wide teeth teeth"
     expect unpinned.contains(`"bring":["teeth"]`) and unpinned.contains(`"unavailable":[]`)
-    expect call("bring", `{"shots":["s1"]}`)
+    expect call("bring", bring_args(["s1"]))
       == bring_reply([`{"puppet":"fox","mouths":["teeth"],"unavailable":[]}`])
   })
 }
@@ -46,7 +46,7 @@ test "one puppet's lost mouth isn't confused with another's of the same name" {
     pin_and_lose_wide()
     put_puppet(owl)
     put_shot(Shot { name: "s2", puppet: "owl", sounds: [("AA", 0, 400)] })
-    expect call("bring", `{"shots":["s1","s2"]}`)
+    expect call("bring", bring_args(["s1", "s2"]))
       == bring_reply([kit_with_lost_wide, `{"puppet":"owl","mouths":["wide"],"unavailable":[]}`])
   })
 }
@@ -67,6 +67,20 @@ test "a pin can be both a conflict and unavailable, and finding its mouth leaves
     put_puppet(fox)
     found = chart_of("s1")
     expect found.contains(conflicts) and found.contains(`"unavailable":[]`)
+  })
+}
+
+test "one call can name 1,000 shots even if they're ready, and an unknown shot is refused first" {
+  with_server(() => {
+    put_puppet(fox)
+    put_shot(Shot { sounds: [("F", 0, 400)] })
+    expect is_result(chart_of("s1"))
+
+    most = List<Text>.filled(1_000, "s1")
+    expect call("bring", bring_args(most))
+      == bring_reply([`{"puppet":"fox","mouths":["teeth"],"unavailable":[]}`])
+    expect is_refused(call("bring", bring_args(most + ["s1"])), "full")
+    expect is_refused(call("bring", bring_args(most + ["s9"])), "no_such_shot")
   })
 }
 
@@ -107,8 +121,8 @@ fn list_from_charts(shots: [Take], lost: [Text]) -> Text {
 
 fn check_lists(asked: [Take], lost: [Text]) {
   for shots in [asked, Take.all[..]] {
-    names = json.encode(shots.map(shot => Text(shot.name)))
-    expect call("bring", "\{\"shots\":{names}}") == list_from_charts(shots, lost)
+    names = shots.map(shot => Text(shot.name))
+    expect call("bring", bring_args(names)) == list_from_charts(shots, lost)
   }
 }
 

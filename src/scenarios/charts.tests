@@ -1,11 +1,13 @@
 // What a chart says, and how it follows its shot's settings, pins and puppet.
 import server/scenarios
 import ../main { with_server }
-import ./helpers/arguments { amph, fox, Mouth, Puppet, Shot, shut, teeth, wide }
+import ./helpers/arguments { amph, fox, Mouth, Puppet, Shot, shut, Sounds, teeth, wide }
 import ./helpers/client {
   call, chart_of, pin, put_puppet, put_shot, restart_after_power_cut, set_up, shoot,
 }
-import ./helpers/replies { is_refused, is_result, mouths_in, revised, sounds_in }
+import ./helpers/replies {
+  has_conflicts, is_refused, is_result, m_conflict, mouths_in, revised, sounds_in,
+}
 
 with scenarios
 
@@ -48,6 +50,34 @@ test "a pin that opens the lips on an M is a conflict until it's taken out" {
 
     expect is_result(call("unpin", `{"shot":"s1","frames":[2]}`))
     expect mouths_in(chart_of("s1")) == "wide shut teeth teeth"
+  })
+}
+
+test "whether a mouth is closed goes by the latest put_puppet, even on a frame that's shot" {
+  with_server(() => {
+    put_puppet(fox)
+    put_shot(Shot { sounds: [("M", 0, 200), ("AA", 200, 400)] })
+    shoot("s1", [(1, "shut")])
+    closed = chart_of("s1")
+    expect mouths_in(closed) == "shut shut wide wide" and has_conflicts(closed, [])
+
+    put_puppet(Puppet { ..fox, mouths: [Mouth { ..shut, closed: false }, teeth, wide] })
+    open = chart_of("s1")
+    conflicts = [m_conflict(1, 0, "shut", "shot"), m_conflict(2, 0, "shut", "no_closed_mouth")]
+    expect mouths_in(open) == "shut shut wide wide" and has_conflicts(open, conflicts)
+
+    put_puppet(fox)
+    expect has_conflicts(chart_of("s1"), [])
+  })
+}
+
+test "sounds that no mouth shows cause no swaps, and are each listed once" {
+  with_server(() => {
+    put_puppet(fox)
+    put_shot(Shot { sounds: [("ZH", 0, 100), ("AA", 100, 200), ("K", 200, 300), ("ZH", 300, 400)] })
+    chart = chart_of("s1")
+    expect mouths_in(chart) == "wide wide wide wide"
+    expect chart.contains(`"swaps":0,`) and chart.contains(`"unmatched":["ZH","K"]`)
   })
 }
 
@@ -94,6 +124,18 @@ test "a shot keeps its swap_ms through other edits, refused values and a power f
 
     restart_after_power_cut()
     expect not swaps_for_f()
+  })
+}
+
+// Two frames with a near mouth cost 66⅔ ms.
+test "a near mouth costs a third of a wrong one" {
+  with_server(() => {
+    put_puppet(Puppet { ..fox, mouths: [shut, teeth, Mouth { ..wide, near: ["F"] }] })
+    sounds: Sounds = [("AA", 0, 200), ("F", 200, 400)]
+    put_shot(Shot { sounds, swap_ms: 66 })
+    expect mouths_in(chart_of("s1")) == "wide wide teeth teeth"
+    put_shot(Shot { sounds, swap_ms: 67 })
+    expect mouths_in(chart_of("s1")) == "wide wide wide wide"
   })
 }
 

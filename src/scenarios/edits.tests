@@ -4,7 +4,7 @@ import server/scenarios
 import ../main { with_server }
 import ./helpers/arguments { fox, only, owl, placing, Shot }
 import ./helpers/client { call, call_line, chart_of, exchange, put_puppet, put_shot, set_up, shoot }
-import ./helpers/replies { done, is_refused, is_result, mouths_in }
+import ./helpers/replies { done, is_refused, is_result, mouths_in, revised }
 
 with scenarios
 
@@ -67,5 +67,16 @@ test "a shot's revision still rises after a puppet is removed, so its old chart 
     again = chart_of("s1")
     expect again.contains(`"revision":2,`)
     expect mouths_in(again) == "wide wide wide wide wide wide wide wide"
+  })
+}
+
+test "a shot that's removed and put again gets a later revision" {
+  with_server(() => {
+    put_puppet(fox)
+    silent = Shot { sounds: [] }
+    expect call("put_shot", silent.args()) == revised(1)
+    expect call("remove_shot", only("s1")) == done
+    expect is_refused(call("remove_shot", only("s1")), "no_such_shot")
+    expect call("put_shot", silent.args()) == revised(3)
   })
 }

@@ -2,7 +2,7 @@
 import runtime
 import server/scenarios { checkpoint, set_disk_fault }
 import ../main { with_server }
-import ./helpers/arguments { amph, fox, only, placing, Shot }
+import ./helpers/arguments { amph, bring_args, fox, only, placing, Shot }
 import ./helpers/client {
   call, call_line, chart_of, exchange, pin, put_puppet, restart_after_power_cut, set_up,
 }
@@ -66,7 +66,7 @@ test "with memory full, what doesn't fit is refused, and shots can still be remo
 
     restart_after_power_cut()
     expect is_refused(chart_of("s1"), "internal_error")
-    expect is_refused(call("bring", `{"shots":["s1","s2"]}`), "internal_error")
+    expect is_refused(call("bring", bring_args(["s1", "s2"])), "internal_error")
     expect call("remove_shot", only("s2")) == done
     expect call("list", "\{}").contains(`"shots":[{"shot":"s1","puppet":"fox","revision":1}]`)
 

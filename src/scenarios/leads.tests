@@ -3,7 +3,7 @@ import json
 import tasks
 import server/scenarios
 import ../main { with_server }
-import ./helpers/arguments { fox, placing, Shot, Sounds, twos }
+import ./helpers/arguments { bring_args, fox, placing, Shot, Sounds, twos }
 import ./helpers/client {
   call, call_line, chart_of, pin, put_puppet, put_shot, put_steps, restart_after_power_cut, send,
   shoot,
@@ -24,7 +24,7 @@ test "a lead is saved with its shot, and leaving it out is the same as a lead of
     expect sounds_in(led) == "F F AA AA AA rest rest rest"
     expect mouths_in(led) == "teeth teeth wide wide wide shut shut shut"
     expect led.contains(`"swaps":2,`) and led.ends_with(`"lead_frames":2}}}`)
-    expect call("bring", `{"shots":["s1"]}`)
+    expect call("bring", bring_args(["s1"]))
       == bring_reply([`{"puppet":"fox","mouths":["teeth","wide","shut"],"unavailable":[]}`])
 
     expect call("put_shot", Shot { ..late_f_ah, lead: 2 }.args()) == revised(1)

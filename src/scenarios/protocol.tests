@@ -2,7 +2,7 @@
 import server/scenarios { checkpoint, send_sigterm, wait, write_bytes }
 import ../main { with_server }
 import ./helpers/arguments { fox, placing, Shot }
-import ./helpers/client { call, call_line, chart_of, put_puppet, send, set_up }
+import ./helpers/client { call, call_line, chart_of, put_puppet, put_shot, send, set_up }
 import ./helpers/replies { done, is_refused, mouths_in }
 
 with scenarios
@@ -55,6 +55,24 @@ test "a call with no arguments can leave them out" {
   })
 }
 
+test "a name can have 64 bytes, however few characters that is" {
+  with_server(() => {
+    put_puppet(fox)
+    longest = "é".repeat(32)
+    put_shot(Shot { name: longest, sounds: [] })
+    too_long = Shot { name: longest + "a", sounds: [] }
+    expect is_refused(call("put_shot", too_long.args()), "bad_request")
+  })
+}
+
+test "names that differ only in case are different names" {
+  with_server(() => {
+    set_up(["s1"])
+    expect is_refused(call("put_shot", Shot { puppet: "Fox", sounds: [] }.args()), "no_such_puppet")
+    expect is_refused(chart_of("S1"), "no_such_shot")
+  })
+}
+
 // ## Lines and connections
 
 test "a line that isn't a call closes the connection, and the lines after it aren't run" {
@@ -62,6 +80,20 @@ test "a line that isn't a call closes the connection, and the lines after it are
     reply = write_bytes("stranger", "HELLO\n" + call_line(1, "put_puppet", fox.args()), 1s)
     lines = reply.bytes().utf8_lossy().lines().map(line => is_refused(line, "bad_request"))
     expect lines == [true] and reply.is_closed()
+  })
+}
+
+test "the lowest and highest ids are repeated exactly, and a blank line closes the connection" {
+  with_server(() => {
+    put_puppet(fox)
+    expect send("ann", call_line(Int.min_value(), "list", "\{}"))
+      .starts_with(`{"id":-9223372036854775808,"result":`)
+    expect send("ann", call_line(Int.max_value(), "list", "\{}"))
+      .starts_with(`{"id":9223372036854775807,"result":`)
+
+    reply = write_bytes("ann", "\n", 1s)
+    refusal = reply.bytes().utf8_lossy()
+    expect is_refused(refusal, "bad_request") and not refusal.contains(`"id"`) and reply.is_closed()
   })
 }
 

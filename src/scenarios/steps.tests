@@ -2,7 +2,7 @@
 import tasks
 import server/scenarios
 import ../main { with_server }
-import ./helpers/arguments { fox, only, placing, Shot, steps_args, twos }
+import ./helpers/arguments { bring_args, fox, only, placing, Shot, steps_args, twos }
 import ./helpers/client {
   call, call_line, chart_of, pin, put_puppet, put_shot, put_steps, restart_after_power_cut, send,
   shoot,
@@ -35,6 +35,17 @@ test "a shot on twos swaps between poses, and with no steps its chart is as it w
     expect mouths_in(ones) == "teeth teeth teeth wide wide wide"
     expect not ones.contains("steps") and not ones.contains("pose")
     expect ones == plain.replace(`"revision":1`, `"revision":3`)
+  })
+}
+
+test "a step that changes no pose is still kept and repeated" {
+  with_server(() => {
+    put_puppet(fox)
+    put_shot(Shot { sounds: [("F", 0, 400)] })
+    expect call("put_steps", steps_args("s1", [(1, 1)])) == revised(2)
+    chart = chart_of("s1")
+    expect chart.contains(`"steps":[{"frame":1,"on":1}]`) and poses_in(chart) == "1 2 3 4"
+    expect mouths_in(chart) == "teeth teeth teeth teeth"
   })
 }
 
@@ -123,7 +134,7 @@ test "a pose can't be pinned to two mouths, and a lost one is warned of on its u
 
     shoot("s1", [(3, "wide")])
     expect chart_of("s1").contains(`"unavailable":[{"frame":4,"mouth":"wide"}]`)
-    expect call("bring", `{"shots":["s1"]}`)
+    expect call("bring", bring_args(["s1"]))
       == bring_reply([`{"puppet":"fox","mouths":["teeth","wide"],"unavailable":["wide"]}`])
   })
 }

@@ -1,9 +1,10 @@
 // The order in which shots are planned, and the calls that wait for them.
-import json
 import sim
 import server/scenarios { checkpoint, close, send_sigterm, wait, write_bytes }
 import ../main { unlucky_frames, with_slow_server }
-import ./helpers/arguments { amph, fox, Mouth, only, owl, placing, Puppet, Shot, shut, teeth, wide }
+import ./helpers/arguments {
+  amph, bring_args, fox, Mouth, only, owl, placing, Puppet, Shot, shut, teeth, wide,
+}
 import ./helpers/client {
   call, call_line, chart_of, exchange, put_puppet, put_shot, send, set_up, shoot,
 }
@@ -99,7 +100,7 @@ test "a canceled call gets one reply, and stops being urgent" {
 test "a call that has been answered stops being urgent" {
   with_slow_server(() => {
     set_up(["s1", "s2", "s3", "s4"])
-    expect is_result(exchange("bo", [call_line(1, "bring", `{"shots":["s2","s3"]}`)], 1)[0])
+    expect is_result(exchange("bo", [call_line(1, "bring", bring_args(["s2", "s3"]))], 1)[0])
     wait(1m)
 
     put_puppet(Puppet { ..fox, mouths: [shut, Mouth { ..teeth, name: "bite" }, wide] })
@@ -117,12 +118,12 @@ test "the list to bring waits for all of its shots, and leaves out what's been s
     shoot("s1", [(1, "wide"), (2, "shut")])
     shoot("s2", [(1, "wide")])
 
-    expect exchange("ann", [call_line(1, "bring", `{"shots":["s1","s3","s2","s1"]}`)], 1) == [
+    expect exchange("ann", [call_line(1, "bring", bring_args(["s1", "s3", "s2", "s1"]))], 1) == [
       `{"id":1,"result":{"puppets":[{"puppet":"fox","mouths":["teeth","shut"],"unavailable":[]},`
         + `{"puppet":"owl","mouths":["wide","shut","teeth"],"unavailable":[]}]}}`,
     ]
-    expect call("bring", `{"shots":[]}`) == `{"id":1,"result":{"puppets":[]}}`
-    expect is_refused(call("bring", `{"shots":["s1","s9"]}`), "no_such_shot")
+    expect call("bring", bring_args([])) == `{"id":1,"result":{"puppets":[]}}`
+    expect is_refused(call("bring", bring_args(["s1", "s9"])), "no_such_shot")
   })
 }
 
@@ -136,7 +137,7 @@ test "a list to bring comes as soon as its last shot is planned, whichever that 
     set_up(["s1", "s2", "s3", "s4"])
     since = checkpoint()
     for client in ["bo", "cy"] {
-      bring = call_line(1, "bring", `{"shots":["s3","s1","s2"]}`)
+      bring = call_line(1, "bring", bring_args(["s3", "s1", "s2"]))
       expect write_bytes(client, bring, 1s).bytes() == ""
     }
 
@@ -151,7 +152,7 @@ test "a list to bring comes as soon as its last shot is planned, whichever that 
 test "a connection can wait for 1,000 shots at a time" {
   with_slow_server(() => {
     set_up(["s1"])
-    bring = call_line(7, "bring", "\{\"shots\":{json.encode(List<Text>.filled(999, "s1"))}}")
+    bring = call_line(7, "bring", bring_args(List.filled(999, "s1")))
     replies = exchange("ann", [bring] + ask_for([1, 1]), 3)
     expect is_refused(replies[0], "full") and is_result(replies[1]) and is_result(replies[2])
   })
@@ -184,7 +185,7 @@ test "a panic in planning fails just that shot, until it's edited" {
     replies =
       exchange("ann", [call_line(1, "chart", only("s1")), call_line(2, "chart", only("s2"))], 2)
     expect is_result(replies[0]) and is_refused(replies[1], "internal_error")
-    expect is_refused(call("bring", `{"shots":["s1","s2"]}`), "internal_error")
+    expect is_refused(call("bring", bring_args(["s1", "s2"])), "internal_error")
 
     put_shot(Shot { name: "s2", sounds: amph })
     expect is_result(exchange("ann", [call_line(1, "chart", only("s2"))], 1)[0])

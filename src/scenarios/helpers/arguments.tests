@@ -76,6 +76,9 @@ fn Shot.fields(self) -> json.Writer {
 
 pub fn only(shot: Str) -> Text { "\{\"shot\":\"{shot}\"}" }
 
+pub fn bring_args(shots: List<Text>) -> Text { json.object().put("shots", shots).finish() }
+
+// Each placement is a frame and its mouth.
 pub fn placing(shot: Str, placements: [(Int, Str)]) -> Text {
   frames = placements.map(((frame, mouth)) => "\{\"frame\":{frame},\"mouth\":\"{mouth}\"}")
   "\{\"shot\":\"{shot}\",\"frames\":[{frames.join(",")}]}"
