@@ -97,6 +97,28 @@ test "a canceled call gets one reply, and stops being urgent" {
   })
 }
 
+test "a cancel ends just the oldest call with that id, and never another connection's" {
+  with_slow_server(() => {
+    set_up(["s1", "s2", "s3"])
+    expect write_bytes("bo", call_line(7, "chart", only("s1")), 1s).bytes() == ""
+    asks = ask_for([1]) + ["s2", "s3"].map(shot => call_line(7, "chart", only(shot)))
+    cancels = [`{"id":1}`, `{"id":7}`].map(args => call_line(0, "cancel", args))
+    replies = exchange("ann", asks + cancels, 5)
+    expect ids(replies) == [1, 0, 7, 0, 7] and replies[4].contains(`"shot":"s3"`)
+    expect is_result(exchange("bo", [], 1)[0])
+  })
+}
+
+test "a call stops being urgent when a bad line closes its connection" {
+  with_slow_server(() => {
+    set_up(["s1", "s2", "s3"])
+    since = checkpoint()
+    expect write_bytes("bo", call_line(1, "chart", only("s2")) + "HELLO\n", 1s).is_closed()
+    expect ids(exchange("ann", ask_for([3]), 1)) == [3]
+    expect checkpoint().at - since.at < 21_000  // That's s1, which had begun, and then s3.
+  })
+}
+
 test "a call that has been answered stops being urgent" {
   with_slow_server(() => {
     set_up(["s1", "s2", "s3", "s4"])
@@ -155,6 +177,17 @@ test "a connection can wait for 1,000 shots at a time" {
     bring = call_line(7, "bring", bring_args(List.filled(999, "s1")))
     replies = exchange("ann", [bring] + ask_for([1, 1]), 3)
     expect is_refused(replies[0], "full") and is_result(replies[1]) and is_result(replies[2])
+  })
+}
+
+test "calls that are answered or canceled leave room for others" {
+  with_slow_server(() => {
+    set_up(["s1", "s2"])
+    bring = call_line(7, "bring", bring_args(List.filled(999, "s1")))
+    cancel = call_line(0, "cancel", `{"id":7}`)
+    replies = exchange("ann", ask_for([2]) + [bring, cancel, bring], 3)
+    expect ids(replies) == [7, 0, 7] and is_result(replies[2])
+    expect exchange("ann", [bring], 2).all(reply => is_result(reply))
   })
 }
 
