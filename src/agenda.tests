@@ -28,14 +28,14 @@ test "the first shot is always the awaited one that's due and was edited longest
       }
       :remove(shot) => if studio.shots.has(shot.name) { studio.remove_shot(shot.name) }
       :plan(shot) => if studio.shots.get(shot.name) is some(row) {
-        Shelf.keep(shot.name, row.revision, :failed)
+        Shelf.keep(Due { shot: shot.name, revision: row.revision }, :failed)
       }
       :ask(takes) => {
         shots = takes.map(shot => Name(shot.name))
         calls.push(Call { shots, ticket: Audience.take_ticket(1, shots) })
       }
       :cancel(place) => if place < calls.size { _ = calls.remove(place) }
-      :look => expect agenda.first(studio)
+      :look => expect agenda.first_awaited(studio)?.shot
         == due.first_where(shot => calls.any(call => call.shots.has(shot)))
     }
   }

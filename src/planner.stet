@@ -35,19 +35,20 @@ fn plan_due_shots(plan: concurrent fn(Scene) -> Chart?) -> Revision? {
   var agenda = Agenda()
   while tasks.yield_now() {
     studio = database.state()
-    Shelf.drop_removed_shots(studio)
-    if not find_room(studio) {
+    Shelf.drop_old_plans_if_more_than_shots(studio)
+    if not drop_old_plans_for_room(studio) {
       give_up_on_due_shots(studio)
       return studio.last_revision
     }
 
     // If no awaited shot is due, any call that's still asleep has missed the removal of its shot.
-    awaited = agenda.first(studio)
-    if awaited is none { Audience.wake_all() }
+    if agenda.first_awaited(studio) is none { Audience.wake_all() }
 
-    shot = Shelf.next_shot(studio, Audience.viewed(), awaited) else return studio.last_revision
-    Shelf.keep(shot, studio.revision(shot), try plan_shot(studio, shot, plan))
-    if Shelf.due(database.state(), [shot]).is_empty() { Audience.wake(shot) }
+    due = agenda.next_shot(studio, Audience.viewed()) else return studio.last_revision
+    Shelf.keep(due, try plan_shot(studio, due.shot, plan))
+
+    // It's due again if it was edited while it was being planned.
+    if Shelf.due(database.state(), due.shot) is none { Audience.wake(due.shot) }
   }
 
   none
@@ -63,14 +64,14 @@ fn plan_shot(studio: Studio, shot: Name, plan: concurrent fn(Scene) -> Chart?) -
     return :failed
   }
 
-  if find_room(studio) { return :ready(try chart) }
+  if drop_old_plans_for_room(studio) { return :ready(try chart) }
   Log.line("there's no memory for the chart of {shot}")
   :failed
 }
 
-// Returns whether there's memory for charts. It gives out a little before the store's does, so
-// charts leave some room for edits.
-fn find_room(studio: Studio) -> Bool {
+// Drops them only if there's no room for charts, and returns whether there is now. That room gives
+// out a little before the store's does, so charts leave some for edits.
+fn drop_old_plans_for_room(studio: Studio) -> Bool {
   if not config.has_memory_for_growth() { Shelf.drop_old_plans(studio) }
   config.has_memory_for_growth()
 }

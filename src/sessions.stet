@@ -63,7 +63,7 @@ fn Session.find_ready(self, studio: Studio) -> Size? {
     ticket = try Audience.next_awake(@seat.number)
     at = @waiting.find_where(call => call.ticket.number == ticket)
       else panic("a seat's tickets belong to its session")
-    due = Shelf.due(studio, @waiting[at].question.shots())
+    due = Shelf.due_among(studio, @waiting[at].question.shots())
     last = due.max_by(shot => shot.revision) else return at
     Audience.sleep_on(ticket, last.shot)
   }

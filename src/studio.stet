@@ -216,10 +216,6 @@ pub fn Studio.shot(self, name: Name) -> Shot {
   @shots.get(name) else refuse(:no_such_shot, "there's no shot named {name}")
 }
 
-pub fn Studio.revision(self, shot: Name) -> Revision {
-  @shots.get(shot)?.revision else panic("only a shot that exists is planned")
-}
-
 fn Studio.shots_of(self, puppet: Name) -> List<Name> {
   claim every name: Name { result.has(name) == (@shots.row(name)?.puppet == puppet) }
 
