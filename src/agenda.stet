@@ -1,8 +1,8 @@
 // The order in which due shots are planned.
 import sorted { SortedMap }
-import ./attention { Audience }
 import ./plans { Due, Shelf }
 import ./puppets { Name }
+import ./sessions { Audience }
 import ./studio { Revision, Studio }
 
 // `awaited` has every due shot that a call is waiting for, up to the revision `listed_up_to`. It

@@ -6,7 +6,7 @@ import ./studio { Studio }
 
 pub fn answer(plans: Plans, studio: Studio, id: CallId, question: Question) -> Text {
   match question {
-    :chart(name) => {
+    :chart([name]) => {
       shot = studio.shot(name)
       chart = plans.chart(name, shot.revision)
       result_line(id, Charted { shot: name, puppet: shot.puppet, revision: shot.revision, chart })

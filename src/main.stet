@@ -8,11 +8,11 @@ import system
 import tasks
 import server/listener
 import server/saved_state
-import ./attention { Audience, Seats }
 import ./charts { Chart, Scene }
 import ./opening { open_store }
 import ./planner
 import ./plans { Plans, Shelf }
+import ./sessions { Audience, Sessions }
 import ./studio { database }
 import ./talk
 
@@ -46,7 +46,7 @@ fn serve(plan: concurrent fn(Scene) -> Chart?) {
   system.private_file_modes()  // so that this machine's other users can't read what it saves
   options = cli.read<Options>("mouth-charts")
   folder: Path = options.data?.path() else "data"
-  with saved_state.Store = open_store(folder), Audience = Seats(), Shelf = Plans() {
+  with saved_state.Store = open_store(folder), Audience = Sessions(), Shelf = Plans() {
     database.upkeep().run(() => listen(options.listen, plan))
   }
 }

@@ -4,10 +4,10 @@ import cores
 import tasks
 import server/config
 import ./agenda { Agenda }
-import ./attention { Audience }
 import ./charts { Chart, Scene }
 import ./plans { Plan, Shelf }
 import ./puppets { Name }
+import ./sessions { Audience }
 import ./studio { database, Revision, Studio }
 
 // Plans on another thread, so that calls are answered meanwhile. Returns none if it's canceled.

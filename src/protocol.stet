@@ -35,18 +35,15 @@ pub data NoArgs is Json {}
 pub data Bring is Json { shots: List<Name> }
 pub data Cancel is Json { id: CallId }
 
-// A call whose answer needs the plans of some shots.
-pub type Question = chart(Name) | bring(List<Name>)
+// A call whose answer needs the plans of some shots. A chart's one shot is in an array so that
+// `shots` can lend either kind's without copying them.
+pub type Question = chart([Name; 1]) | bring(List<Name>)
 
-pub fn Question.shots(self) -> List<Name> {
+pub fn Question.shots(self) -> [Name] {
   match self {
-    :chart(shot) => [shot]
+    :chart(shots) => shots
     :bring(shots) => shots
   }
-}
-
-pub fn Question.shot_count(self) -> Size {
-  if self is :bring(shots) { shots.size } else { 1 }
 }
 
 // A call that saves nothing.
@@ -73,7 +70,7 @@ pub fn parse_query(envelope: Envelope) -> Query? {
   match envelope.call {
     "list" => :list(parse_args<NoArgs>(args))
     "view" => :view(parse_args<View>(args))
-    "chart" => :ask(:chart(parse_args<OneShot>(args).shot))
+    "chart" => :ask(:chart([parse_args<OneShot>(args).shot]))
     "bring" => :ask(:bring(parse_args<Bring>(args).shots))
     "cancel" => :cancel(parse_args<Cancel>(args))
     else => none

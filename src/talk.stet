@@ -6,13 +6,12 @@ import tasks
 import server/listener
 import server/rules
 import server/saved_state
-import ./attention { Audience }
 import ./protocol {
   CallId, Done, Envelope, error_line, ListedShot, Listing, max_line_size, result_line, Revised,
 }
 import ./puppets
 import ./refusals { Refusal, refuse, reply_if_it_fits }
-import ./sessions { Session }
+import ./sessions { Audience, Session }
 import ./studio { database, Revision, Studio }
 
 pub const options: listener.Options = listener.Options {
@@ -30,9 +29,9 @@ const unfinished_line = Refusal { code: :bad_request, message: "a line wasn't en
 pub fn handle_connection(edit connection: listener.Connection) {
   claim never uses Session.next_reply except [send_replies]
 
-  var session = Session()
+  session = Session()
   loop {
-    send_replies(edit connection, edit session)
+    send_replies(edit connection, session)
 
     // A shutdown doesn't wait for charts, since the client can just ask again.
     connection.mark_idle()
@@ -41,7 +40,7 @@ pub fn handle_connection(edit connection: listener.Connection) {
       session.bell(),
       () => session.may_have_reply(),
     ) catch :closed {
-      send_last_replies(edit connection, edit session)
+      send_last_replies(edit connection, session)
       if connection.buffered_size() > 0 { connection.send(error_line(none, unfinished_line)) }
       return
     }
@@ -51,13 +50,13 @@ pub fn handle_connection(edit connection: listener.Connection) {
       return connection.send(error_line(none, refusal))
     }
 
-    reply = respond(edit session, envelope) catch refusal { error_line(envelope.id, refusal) }
+    reply = respond(session, envelope) catch refusal { error_line(envelope.id, refusal) }
     connection.send(reply else continue)
   }
 }
 
 // Returns none if the call has joined those that are waiting.
-fn respond(edit session: Session, envelope: Envelope) -> Text? {
+fn respond(session: Session, envelope: Envelope) -> Text? {
   id = envelope.id
   query = protocol.parse_query(envelope) else return edit_if_it_fits(envelope)
   match query {
@@ -131,7 +130,7 @@ fn listing(studio: Studio) -> Listing {
 }
 
 // A send can take a while, so each reply reads the studio afresh.
-fn send_replies(edit connection: listener.Connection, edit session: Session) {
+fn send_replies(edit connection: listener.Connection, session: Session) {
   // No chart is left in the connection's buffer, where it would wait for later edits.
   claim if succeeds {
     after listener.Connection.send(_) returned _ { listener.Connection.flush returned _ }
@@ -144,14 +143,14 @@ fn send_replies(edit connection: listener.Connection, edit session: Session) {
 }
 
 // A client that has closed its sending side may still be reading.
-fn send_last_replies(edit connection: listener.Connection, edit session: Session) {
+fn send_last_replies(edit connection: listener.Connection, session: Session) {
   while session.is_waiting() {
     connection.flush()
     if not session.bell().wait_until(forever, () => session.may_have_reply()) {
       fail listener.EndReason.aborted
     }
 
-    send_replies(edit connection, edit session)
+    send_replies(edit connection, session)
   }
 }
 
