@@ -1,4 +1,9 @@
 // The wire format: one JSON object on each line. README.md lists the calls.
+//
+// A line is read as an Envelope first, and then its arguments are read by `parse_query` or else by
+// `parse_edit`. Those are apart because they run in different tasks. A query is carried out in its
+// connection's task. An edit's arguments can take many times the memory of their line, so they're
+// read in the edit's own task, where running out refuses the edit and keeps the connection.
 import json { Json }
 import ./charts { Chart, default_swap_ms, Fixing, SwapMs }
 import ./dialogue { Dialogue, Frame, LeadFrames }
@@ -8,6 +13,8 @@ import ./refusals { Refusal, refuse }
 import ./studio { Placement, Revision }
 
 pub const max_line_size = 4 << 20
+
+// ## Calls
 
 // The client chooses each call's id, and the reply repeats it.
 pub type CallId = Int
@@ -49,6 +56,7 @@ pub fn Question.shots(self) -> [Name] {
 // A call that saves nothing.
 pub type Query = list(NoArgs) | view(View) | ask(Question) | cancel(Cancel)
 
+// A call that changes what's saved.
 pub type Edit =
   | put_puppet(PutPuppet)
   | put_shot(PutShot)
@@ -98,6 +106,8 @@ pub fn parse_edit(envelope: Envelope) -> Edit {
 fn parse_args<T: Json + Owned>(args: Str) -> T {
   json.decode_strict<T>(args) catch e { refuse(:bad_request, e.public_message()) }
 }
+
+// ## Replies
 
 // The result of a call that has nothing more to say.
 pub data Done is Json {}

@@ -1,5 +1,4 @@
 // Why a call wasn't carried out.
-import tasks
 
 pub type Code =
   | bad_request  // The line isn't a call, or its arguments are malformed or out of range.
@@ -21,11 +20,8 @@ pub data Refusal { code: Code, message: Text }
 
 pub fn refuse(code: Code, take message: Text) -> never { fail Refusal { code, message } }
 
-// Makes a reply that may be large. If memory runs out, that refuses the call, where it would
-// otherwise end the connection.
-pub fn reply_if_it_fits(make_reply: concurrent fn() -> Text fails Refusal) -> Text {
-  tasks.isolated(() => make_reply()) catch tasks.StopReport(report) {
-    Log.line("a reply was stopped: {report}")
-    refuse(:internal_error, "the reply couldn't be made, and the server's log says why")
-  }
+// Refuses an edit whose saving failed or was stopped.
+pub fn refuse_edit(is_unsaved: Bool) -> never {
+  if is_unsaved { refuse(:not_saved, "the server can't save edits just now") }
+  refuse(:maybe_saved, "the edit may not have been saved, so send it again")
 }

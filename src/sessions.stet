@@ -6,10 +6,11 @@
 // nothing. It's woken when that shot is planned or removed, and is answered once none is due.
 import tasks
 import ./answers { answer }
+import ./memory { if_it_fits }
 import ./plans { Shelf }
 import ./protocol { CallId, error_line, Question }
 import ./puppets { Name }
-import ./refusals { refuse, reply_if_it_fits }
+import ./refusals { refuse }
 import ./studio { Studio }
 
 // A shot counts once for each call that's waiting for it.
@@ -75,7 +76,7 @@ fn bell_of(session: SessionId) -> tasks.Notify { bells.derive(Int(session)) }
 pub fn Session.next_reply(self, studio: Studio) -> Text? {
   call = try @take_ready_call(studio)
   plans = Shelf.of_shots(call.question.shots())
-  reply_if_it_fits(() => answer(plans, studio, call.id, call.question)) catch refusal {
+  if_it_fits(:replying, () => answer(plans, studio, call.id, call.question)) catch refusal {
     error_line(call.id, refusal)
   }
 }

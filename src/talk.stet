@@ -6,11 +6,12 @@ import tasks
 import server/listener
 import server/rules
 import server/saved_state
+import ./memory { if_it_fits }
 import ./protocol {
   CallId, Done, Envelope, error_line, ListedShot, Listing, max_line_size, result_line, Revised,
 }
 import ./puppets
-import ./refusals { Refusal, refuse, reply_if_it_fits }
+import ./refusals { Refusal, refuse_edit }
 import ./sessions { Audience, Session }
 import ./studio { database, Revision, Studio }
 
@@ -58,9 +59,10 @@ pub fn handle_connection(edit connection: listener.Connection) {
 // Returns none if the call has joined those that are waiting.
 fn respond(session: Session, envelope: Envelope) -> Text? {
   id = envelope.id
-  query = protocol.parse_query(envelope) else return edit_if_it_fits(envelope)
+  query =
+    protocol.parse_query(envelope) else return if_it_fits(:editing, () => carry_out_edit(envelope))
   match query {
-    :list(_) => reply_if_it_fits(() => result_line(id, listing(database.state())))
+    :list(_) => if_it_fits(:replying, () => result_line(id, listing(database.state())))
     :view(args) => {
       session.view(database.state(), args.shot)
       result_line(id, Done {})
@@ -75,19 +77,6 @@ fn respond(session: Session, envelope: Envelope) -> Text? {
       error_line(args.id, canceled) + result_line(id, Done {})
     }
   }
-}
-
-// An edit that runs out of memory is refused, where it would otherwise end the connection.
-fn edit_if_it_fits(envelope: Envelope) -> Text {
-  tasks.isolated(() => carry_out_edit(envelope)) catch tasks.StopReport(report) {
-    Log.line("an edit was stopped: {report}")
-    refuse_edit(is_unsaved: not report.had_side_effect)
-  }
-}
-
-fn refuse_edit(is_unsaved: Bool) -> never {
-  if is_unsaved { refuse(:not_saved, "the server can't save edits just now") }
-  refuse(:maybe_saved, "the edit may not have been saved, so send it again")
 }
 
 fn carry_out_edit(envelope: Envelope) -> Text {
