@@ -8,18 +8,20 @@ import system
 import tasks
 import server/listener
 import server/saved_state
+import ./calls
 import ./charts { Chart, Scene }
 import ./opening { open_store }
 import ./planner
 import ./plans { Plans, Shelf }
+import ./saving
 import ./sessions { Audience, Sessions }
 import ./studio { database }
 import ./talk
 
 // Only an `unpin` call can save anything without the rule that keeps pins in place.
 claim never uses saved_state.Database.write
-claim never uses saved_state.Database.change except [talk.save, talk.save_unpin]
-claim never uses talk.save_unpin except [talk.carry_out_edit]
+claim never uses saved_state.Database.change except [saving.save, saving.save_unpin]
+claim never uses saving.save_unpin except [calls.carry_out_edit]
 
 // Its changes panic when memory is nearly full, even one that only records that something failed.
 claim never uses shared_state.change

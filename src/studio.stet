@@ -156,7 +156,7 @@ pub proof fn new_studio_is_whole() {
   claim Studio {}.has_steps_within_shots() and Studio {}.has_one_mouth_per_pose()
 }
 
-// `rules` can't tell which call made a change, so talk's `save` adds this rule to all but `unpin`.
+// `rules` can't tell which call made a change, so `saving.save` adds this rule to all but `unpin`.
 pub fn Studio.keep_pins(self, before: Studio, edit tx: saved_state.Tx) {
   pins_stay = @fixed.all_changes(before.fixed, (_, _, new_fix) => new_fix is not none)
   kept_pins = tx.keeps_rule("only an unpin call takes out a pin", pins_stay)
