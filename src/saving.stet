@@ -13,7 +13,7 @@ pub fn save<T: Copy + Owned>(apply: Change<T>) -> T {
   commit((studio, tx) => {
     before = copy studio
     outcome = apply(edit studio)
-    studio.keep_pins(before, edit tx)
+    studio.guard_pins(before, edit tx)
     outcome
   })
 }

@@ -1,6 +1,8 @@
 // The stored data, and the edits that clients can make to it. An edit runs on a draft, which is
-// discarded if the edit is refused.
-import server/saved_state
+// discarded if the edit is refused. studio_rules has the rules that every edit has to keep.
+part studio_rules, specs/studio, proofs/studio
+
+import server/saved_state { Tx }
 import server/store
 import ./charts { find_clash, Fixed, Fixing, Scene, SwapMs }
 import ./dialogue { Dialogue, Frame, LeadFrames, Span }
@@ -31,176 +33,6 @@ pub type Studio {
 }
 
 pub Studio is store.Tables
-
-pub Studio is saved_state.Stored {
-  // This runs after every change, and nothing is saved if a rule is broken.
-  fn rules(before: Studio, after: Studio, edit tx: saved_state.Tx) {
-    shot_frames_stay = after.fixed.all_old_rows(before.fixed, fix => fix.by is :pinned)
-    kept_shot_frames = tx.keeps_rule("a shot frame is never changed or removed", shot_frames_stay)
-    proved require kept_shot_frames
-
-    pins_stay = after.fixed.all_changes(before.fixed, (_, old_fix, new_fix) => {
-      old_fix is none or new_fix is none or old_fix?.mouth == new_fix?.mouth
-    })
-
-    kept_pins = tx.keeps_rule("a pinned frame keeps its mouth until it's unpinned", pins_stay)
-    proved require kept_pins
-
-    // A fixed frame's row only means something along with its shot, dialogue and puppet.
-    puppets_stay = after.shots.all_changes(before.shots, (shot, old_shot, new_shot) => {
-      old_shot is none
-        or old_shot?.puppet == new_shot?.puppet
-        or after.all_fixed(shot, (_, _) => false)
-    })
-
-    kept_puppets = tx.keeps_rule("a fixed frame keeps its shot and its puppet", puppets_stay)
-    proved require kept_puppets
-
-    times_stay = after.dialogues.all_changes(before.dialogues, (shot, old_lines, new_lines) => {
-      not before.shots.has(shot) or after.all_fixed(shot, (frame, _) => {
-        new_lines is some(lines) and lines.fps == old_lines?.fps and frame <= lines.frames
-      })
-    })
-
-    kept_times = tx.keeps_rule("a fixed frame keeps its place and its frame rate", times_stay)
-    proved require kept_times
-
-    mouths_stay = after.puppets.all_changes(before.puppets, (puppet, old_puppet, new_puppet) => {
-      after.can_spare(puppet, lost_mouths(old_puppet, new_puppet))
-    })
-
-    kept_mouths = tx.keeps_rule("a puppet keeps the mouths of its fixed frames", mouths_stay)
-    proved require kept_mouths
-
-    edits_are_revisions = after.shots.all_changes(
-      before.shots,
-      (shot, _, _) => after.is_revised(before, shot),
-    )
-      and after.dialogues.all_changes(
-        before.dialogues,
-        (shot, _, _) => after.is_revised(before, shot),
-      )
-      and after.fixed.all_changes(before.fixed, (key, _, _) => after.is_revised(before, key.0))
-      and after.steps.all_changes(before.steps, (shot, _, _) => after.is_revised(before, shot))
-      and after.puppets.all_changes(before.puppets, (puppet, _, _) => {
-        after.shots_of(puppet).all(shot => after.is_revised(before, shot))
-      })
-
-    kept_revisions = tx.keeps_rule(
-      "an edit to a shot or its puppet gives the shot a new revision",
-      edits_are_revisions,
-    )
-    proved require kept_revisions
-
-    // If a revision were used twice, an old chart could pass for a new one.
-    counter_holds = after.last_revision >= before.last_revision
-    kept_counter = tx.keeps_rule("the revision counter never goes back", counter_holds)
-    proved require kept_counter
-
-    // These are only proved, since testing them would look through every shot and fixed frame.
-    if not tx.skips_proof {
-      proved require if before.is_whole() { after.is_whole() }
-      proved require if before.has_steps_within_shots() { after.has_steps_within_shots() }
-      proved require if before.is_whole() and before.has_one_mouth_per_pose() {
-        after.has_one_mouth_per_pose()
-      }
-    }
-  }
-}
-
-// Whether every shot has a dialogue and a puppet, and every fixed frame is within a shot and has
-// one of its puppet's mouths. That's what `scene` needs.
-spec fn Studio.is_whole(self) -> Bool {
-  (every name: Name {
-    if @shots.row(name) is some(shot) {
-      @dialogues.row(name) is not none and @puppets.row(shot.puppet) is not none
-    }
-  })
-    and every name: Name, frame: Frame {
-      if @fixed.row((name, frame)) is some(fix) { @has_place_for(name, frame, fix.mouth) }
-    }
-}
-
-spec fn Studio.has_place_for(self, name: Name, frame: Frame, mouth: Name) -> Bool {
-  @shots.row(name) is some(shot)
-    and @puppets.row(shot.puppet) is some(puppet)
-    and puppet.owns(mouth)
-    and @dialogues.row(name) is some(lines)
-    and frame <= lines.frames
-}
-
-spec fn Studio.has_steps_within_shots(self) -> Bool {
-  every name: Name {
-    if @steps.row(name) is some(steps) {
-      @shots.row(name) is not none
-        and @dialogues.row(name) is some(lines)
-        and every step in steps { step.frame <= lines.frames }
-    }
-  }
-}
-
-// Whether no pose has two different mouths fixed in it, which `scene` needs too.
-spec fn Studio.has_one_mouth_per_pose(self) -> Bool {
-  every name: Name, frame: Frame, other: Frame {
-    if @steps.row(name) is some(steps)
-        and @fixed.row((name, frame)) is some(fix)
-        and @fixed.row((name, other)) is some(other_fix)
-        and share_pose(steps, frame, other) {
-      fix.mouth == other_fix.mouth
-    }
-  }
-}
-
-pub proof fn new_studio_is_whole() {
-  claim Studio {}.is_whole()
-  claim Studio {}.has_steps_within_shots() and Studio {}.has_one_mouth_per_pose()
-}
-
-// `rules` can't tell which call made a change, so `saving.save` adds this rule to all but `unpin`.
-pub fn Studio.keep_pins(self, before: Studio, edit tx: saved_state.Tx) {
-  pins_stay = @fixed.all_changes(before.fixed, (_, _, new_fix) => new_fix is not none)
-  kept_pins = tx.keeps_rule("only an unpin call takes out a pin", pins_stay)
-  proved require kept_pins
-}
-
-fn Studio.all_fixed(self, shot: Name, passes: pure fn(Frame, Fixed) -> Bool) -> Bool {
-  claim result == every frame: Frame {
-    if @fixed.row((shot, frame)) is some(fix) { passes(frame, fix) }
-  }
-
-  @fixed_frames(shot).all((frame, fix) => passes(frame, fix))
-}
-
-// Whether none of the puppet's fixed frames has one of these mouths.
-fn Studio.can_spare(self, puppet: Name, mouths: Set<Name>) -> Bool {
-  claim result == every shot: Name, frame: Frame {
-    if @shots.row(shot)?.puppet == puppet and @fixed.row((shot, frame)) is some(fix) {
-      not mouths.has(fix.mouth)
-    }
-  }
-
-  mouths.is_empty()
-    or @shots_of(puppet).all(shot => @all_fixed(shot, (_, fix) => not mouths.has(fix.mouth)))
-}
-
-fn lost_mouths(before: Puppet?, after: Puppet?) -> Set<Name> {
-  claim every mouth: Name {
-    result.has(mouth)
-      == (before is some(was) and was.owns(mouth) and not (after is some(now) and now.owns(mouth)))
-  }
-
-  mouth_names(before).difference(mouth_names(after))
-}
-
-fn mouth_names(puppet: Puppet?) -> Set<Name> {
-  owner = puppet else return Set()
-  Set.of(owner.mouths.map(mouth => mouth.name))
-}
-
-fn Studio.is_revised(self, before: Studio, name: Name) -> Bool {
-  shot = @shots.get(name) else return @last_revision > before.last_revision
-  before.last_revision < shot.revision <= @last_revision
-}
 
 pub const database = saved_state.Database<Studio>.new()
 
@@ -418,31 +250,6 @@ fn Studio.revise(edit self, name: Name) -> Revision {
 }
 
 // ## Pinned and shot frames
-
-// Whether each frame that was shot is as it was, and each that was pinned still has its mouth. With
-// `may_unpin`, a pinned frame may have been freed instead.
-spec fn Studio.has_kept_frames(self, before: Studio, may_unpin: Bool) -> Bool {
-  every key: (Name, Frame) {
-    if before.fixed.row(key) is some(was) {
-      match @fixed.row(key) {
-        some(fix) => fix.mouth == was.mouth and (was.by is :pinned or fix.by is :shot)
-        none => may_unpin and was.by is :pinned
-      }
-    }
-  }
-}
-
-spec fn Studio.has_placed(
-  self,
-  before: Studio,
-  shot: Name,
-  by: Fixing,
-  placement: Placement,
-) -> Bool {
-  key = (shot, placement.frame)
-  was_shot = before.fixed.row(key)?.by is some(:shot)
-  @fixed.row(key) == Fixed { mouth: placement.mouth, by: if was_shot { :shot } else { by } }
-}
 
 // Pins frames, or records that they've been shot. A pinned frame can be shot with its own mouth.
 pub fn Studio.fix_frames(edit self, name: Name, by: Fixing, placements: [Placement]) -> Revision {

@@ -215,7 +215,7 @@ fn keeps_pins(make_edit: fn(edit Studio) fails Refusal) -> Bool {
   var after = copy before, tx = saved_state.fake_tx("", Moment.epoch())
   tx.skip_proof()  // The test breaks the rule on purpose.
   make_edit(edit after)
-  after.keep_pins(before, edit tx)
+  after.guard_pins(before, edit tx)
   tx.broken_rule is none
 }
 
