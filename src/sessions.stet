@@ -38,7 +38,7 @@ pub fn Session.new() -> Session { Session { id: Audience.new_session_id() } }
 pub fn Session.view(self, studio: Studio, shot: Name?) {
   claim if succeeds { last Audience.view(@id, shot) returned _ }
 
-  if shot is some(name) { _ = studio.shot(name) }
+  if shot is some(name) { studio.check_shot(name) }
   Audience.view(@id, shot)
 }
 
@@ -46,7 +46,7 @@ pub fn Session.ask(self, studio: Studio, id: CallId, question: Question) {
   claim if succeeds { last Audience.add_call(@id, id, question) returned _ }
 
   shots = question.shots()
-  for shot in shots { _ = studio.shot(shot) }
+  for shot in shots { studio.check_shot(shot) }
   if Audience.shot_count(@id) + shots.size > max_awaited_shots {
     refuse(:full, "a connection can wait for {max_awaited_shots} shots at a time")
   }

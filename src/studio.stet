@@ -40,13 +40,7 @@ pub fn Studio.new() -> Studio { Studio {} }
 
 // ## Reading
 
-fn Studio.check_puppet(self, name: Name) {
-  if not @puppets.has(name) { refuse(:no_such_puppet, "there's no puppet named {name}") }
-}
-
-pub fn Studio.shot(self, name: Name) -> Shot {
-  @shots.get(name) else refuse(:no_such_shot, "there's no shot named {name}")
-}
+pub fn Studio.shot(self, name: Name) -> Shot { @shots.get(name) else refuse_unknown_shot(name) }
 
 fn Studio.shots_of(self, puppet: Name) -> List<Name> {
   claim every name: Name { result.has(name) == (@shots.row(name)?.puppet == puppet) }
@@ -65,7 +59,7 @@ fn Studio.dialogue(self, shot: Name) -> Dialogue {
 
 // This doesn't copy the dialogue, so that a large shot can still be removed when memory is full.
 fn Studio.frames_of(self, shot: Name) -> Frame {
-  @dialogues.read(shot, lines => lines.frames) else panic("every shot has a dialogue")
+  @dialogues.read(shot, dialogue => dialogue.frames) else panic("every shot has a dialogue")
 }
 
 fn Studio.steps_of(self, shot: Name) -> Steps { @steps.get(shot) else [] }
@@ -135,7 +129,7 @@ pub fn Studio.put_puppet(edit self, name: Name, puppet: Puppet) {
         }
       }
 
-      @keep_fixed_frames(shot, (_, fix) => kept.has(fix.mouth))
+      @check_fixed_frames_survive(shot, (_, fix) => kept.has(fix.mouth))
     }
   }
 
@@ -161,12 +155,12 @@ pub fn Studio.put_shot(
   name: Name,
   puppet: Name,
   swap_ms: SwapMs,
-  lines: Dialogue,
+  dialogue: Dialogue,
   lead: LeadFrames = 0,
 ) -> Revision {
   claim if succeeds {
     @shots.row(name) == Shot { puppet, swap_ms, revision: result, lead }
-      and @dialogues.row(name) == lines
+      and @dialogues.row(name) == dialogue
   }
 
   // Whatever the lead, no pinned or shot frame moves.
@@ -176,36 +170,36 @@ pub fn Studio.put_shot(
   claim if succeeds and (old self).has_steps_within_shots() {
     every step: poses.Step {
       @steps_of(name).has(step)
-        == ((old self).steps_of(name).has(step) and step.frame <= lines.frames)
+        == ((old self).steps_of(name).has(step) and step.frame <= dialogue.frames)
     }
   }
 
   @check_puppet(puppet)
   if @shots.get(name) is some(shot) {
-    old_lines = @dialogue(name)
+    old_dialogue = @dialogue(name)
     if shot.puppet == puppet
         and shot.swap_ms == swap_ms
         and shot.lead == lead
-        and old_lines == lines {
+        and old_dialogue == dialogue {
       return shot.revision
     }
 
     // With another puppet or frame rate, a fixed frame would be a different picture or moment.
-    is_same_take = shot.puppet == puppet and old_lines.fps == lines.fps
-    @keep_fixed_frames(name, (frame, _) => is_same_take and frame <= lines.frames)
-    @total_frames -= old_lines.frames
+    is_same_take = shot.puppet == puppet and old_dialogue.fps == dialogue.fps
+    @check_fixed_frames_survive(name, (frame, _) => is_same_take and frame <= dialogue.frames)
+    @total_frames -= old_dialogue.frames
   } else if @shots.size() >= max_shots {
     refuse(:full, "the server has room for {max_shots} shots")
   }
 
-  @total_frames += lines.frames
+  @total_frames += dialogue.frames
   if @total_frames > max_total_frames {
     refuse(:full, "the server has room for {max_total_frames} frames in all")
   }
 
   @shots.put(name, Shot { puppet, swap_ms, revision: 0, lead })
-  @dialogues.put(name, lines)
-  if @steps.get(name) is some(steps) { @steps.put(name, steps_until(steps, lines.frames)) }
+  @dialogues.put(name, dialogue)
+  if @steps.get(name) is some(steps) { @steps.put(name, steps_until(steps, dialogue.frames)) }
   @revise(name)
 }
 
@@ -233,8 +227,8 @@ pub fn Studio.remove_puppet(edit self, name: Name) {
 }
 
 pub fn Studio.remove_shot(edit self, name: Name) {
-  _ = @shot(name)
-  @keep_fixed_frames(name, (_, _) => false)
+  @check_shot(name)
+  @check_no_fixed_frames(name)
   @total_frames -= @frames_of(name)
   @shots.remove(name)
   @dialogues.remove(name)
@@ -319,6 +313,16 @@ pub fn Studio.unpin(edit self, name: Name, to_unpin: [Frame]) -> Revision {
   if has_changed { @revise(name) } else { shot.revision }
 }
 
+// ## Checks, which refuse the call or else do nothing
+
+fn Studio.check_puppet(self, name: Name) {
+  if not @puppets.has(name) { refuse(:no_such_puppet, "there's no puppet named {name}") }
+}
+
+pub fn Studio.check_shot(self, name: Name) {
+  if not @shots.has(name) { refuse_unknown_shot(name) }
+}
+
 fn check_frame(shot: Name, frame: Frame, frames: Frame) {
   if frame > frames {
     refuse(:no_such_frame, "{shot} ends at frame {frames}, before frame {frame}")
@@ -337,8 +341,16 @@ fn Studio.check_pose(self, shot: Name, pose: Span, mouth: Name) {
   }
 }
 
+fn Studio.check_no_fixed_frames(self, shot: Name) {
+  claim succeeds == every frame: Frame { @fixed.row((shot, frame)) is none }
+
+  if @fixed.all().under(shot).first() is some(row) {
+    refuse_to_change(shot, row.key().1, row.value())
+  }
+}
+
 // Refuses the edit unless all of the shot's fixed frames survive it.
-fn Studio.keep_fixed_frames(self, shot: Name, survives: pure fn(Frame, Fixed) -> Bool) {
+fn Studio.check_fixed_frames_survive(self, shot: Name, survives: pure fn(Frame, Fixed) -> Bool) {
   claim succeeds == every frame: Frame {
     if @fixed.row((shot, frame)) is some(fix) { survives(frame, fix) }
   }
@@ -349,6 +361,10 @@ fn Studio.keep_fixed_frames(self, shot: Name, survives: pure fn(Frame, Fixed) ->
   }
 
   prove every frame, fix in fixed { survives(frame, fix) }
+}
+
+fn refuse_unknown_shot(name: Name) -> never {
+  refuse(:no_such_shot, "there's no shot named {name}")
 }
 
 fn refuse_to_share(shot: Name, frame: Frame, fix: Fixed) -> never {

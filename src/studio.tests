@@ -1,10 +1,11 @@
+import ./dialogue { Sound }
 import ./puppets { Mouth }
 import ./refusals { Refusal }
 import ./sample_steps { Gaits, stepping, steps_of }
 
 fn puppet_with(mouths: [Name]) -> Puppet { Puppet { mouths: mouths.map(name => Mouth { name }) } }
 
-fn silent(frames: dialogue.Frame) -> Dialogue { Dialogue { fps: 24, frames, sounds: [] } }
+fn silent(frames: Frame) -> Dialogue { Dialogue { fps: 24, frames, sounds: [] } }
 
 // A fox with the mouths a and b, who is in a shot of ten frames.
 fn small_studio() -> Studio {
@@ -301,7 +302,7 @@ test "shooting to the chart, in any order, is accepted and changes none of its m
     Mouth { name: "c", closed: true },
     Mouth { name: "lost", sounds: ["a"], available: false },
   ]
-  sounds = List.filled_by(phones.size, at => dialogue.Sound {
+  sounds = List.filled_by(phones.size, at => Sound {
     name: phones[at].name,
     start_ms: 60 * at,
     end_ms: 60 * at + 50,
@@ -310,8 +311,8 @@ test "shooting to the chart, in any order, is accepted and changes none of its m
 
   var studio = Studio {}
   studio.put_puppet("fox", Puppet { mouths })
-  lines = Dialogue { fps: 25, frames: 28, sounds }
-  _ = studio.put_shot("s1", "fox", 20 * swap, lines, each(0, lead))
+  dialogue = Dialogue { fps: 25, frames: 28, sounds }
+  _ = studio.put_shot("s1", "fox", 20 * swap, dialogue, each(0, lead))
   _ = studio.put_steps("s1", steps_of(gaits))
   _ = studio.fix_frames("s1", :pinned, [Placement { frame: pinned, mouth: "lost" }])
   planned = studio.scene("s1").chart().frames.map(row => row.mouth)

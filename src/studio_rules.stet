@@ -77,16 +77,16 @@ fn pinned_mouths_stay(before: Studio, after: Studio) -> Bool {
 
 fn shots_and_puppets_stay(before: Studio, after: Studio) -> Bool {
   after.shots.all_changes(before.shots, (shot, old_shot, new_shot) => {
-    old_shot is none
-      or old_shot?.puppet == new_shot?.puppet
-      or after.all_fixed(shot, (_, _) => false)
+    old_shot is none or old_shot?.puppet == new_shot?.puppet or not after.has_fixed_frames(shot)
   })
 }
 
 fn times_stay(before: Studio, after: Studio) -> Bool {
-  after.dialogues.all_changes(before.dialogues, (shot, old_lines, new_lines) => {
+  after.dialogues.all_changes(before.dialogues, (shot, old_dialogue, new_dialogue) => {
     not before.shots.has(shot) or after.all_fixed(shot, (frame, _) => {
-      new_lines is some(lines) and lines.fps == old_lines?.fps and frame <= lines.frames
+      new_dialogue is some(dialogue)
+        and dialogue.fps == old_dialogue?.fps
+        and frame <= dialogue.frames
     })
   })
 }
@@ -95,6 +95,12 @@ fn owned_mouths_stay(before: Studio, after: Studio) -> Bool {
   after.puppets.all_changes(before.puppets, (puppet, old_puppet, new_puppet) => {
     after.can_spare(puppet, lost_mouths(old_puppet, new_puppet))
   })
+}
+
+fn Studio.has_fixed_frames(self, shot: Name) -> Bool {
+  claim result == any frame: Frame { @fixed.row((shot, frame)) is not none }
+
+  not @fixed_frames(shot).is_empty()
 }
 
 fn Studio.all_fixed(self, shot: Name, passes: pure fn(Frame, Fixed) -> Bool) -> Bool {

@@ -20,16 +20,16 @@ spec fn Studio.has_place_for(self, name: Name, frame: Frame, mouth: Name) -> Boo
   @shots.row(name) is some(shot)
     and @puppets.row(shot.puppet) is some(puppet)
     and puppet.owns(mouth)
-    and @dialogues.row(name) is some(lines)
-    and frame <= lines.frames
+    and @dialogues.row(name) is some(dialogue)
+    and frame <= dialogue.frames
 }
 
 spec fn Studio.has_steps_within_shots(self) -> Bool {
   every name: Name {
     if @steps.row(name) is some(steps) {
       @shots.row(name) is not none
-        and @dialogues.row(name) is some(lines)
-        and every step in steps { step.frame <= lines.frames }
+        and @dialogues.row(name) is some(dialogue)
+        and every step in steps { step.frame <= dialogue.frames }
     }
   }
 }
