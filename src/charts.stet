@@ -1,11 +1,13 @@
 // Plans one shot's chart.
-part proofs/charts, proofs/conflicts
+part specs/charts, proofs/charts, proofs/overrun
 
 import json { Json }
 import ./dialogue { Cue, Dialogue, Frame, LeadFrames, max_frames, Milliseconds, Sound }
 import ./poses { pose_number, pose_numbers, pose_of, share_pose, Steps }
 import ./puppets { Mouth, Name, Puppet }
 import ./search { Choice, Search, Slot, wrong_frame_cost }
+
+// ## What goes in
 
 // Why the planner may not choose a frame's mouth.
 pub type Fixing = pinned | shot
@@ -69,6 +71,8 @@ fn suits_pose(steps: Steps, fixed: Map<Frame, Fixed>, frame: Frame, mouth: Name)
   true
 }
 
+// ## What comes out
+
 // There's no `pose` in a shot that has no steps.
 pub data Row { frame: Frame, pose: Size? = none, sound: Name, mouth: Name, fixed: Fixing? }
 
@@ -91,136 +95,7 @@ pub data Chart is Json {
   lead_frames: LeadFrames?,  // This is none rather than 0.
 }
 
-// Whether some frame of this one's pose is fixed in that way.
-spec fn Scene.pose_has(self, frame: Int, by: Fixing) -> Bool {
-  any other, fix in @fixed { share_pose(@steps, frame, other) and fix.by == by }
-}
-
-spec fn Scene.is_in_fixed_pose(self, frame: Int) -> Bool {
-  any other, _ in @fixed { share_pose(@steps, frame, other) }
-}
-
-// Whether the row says how its own frame is fixed, and has the mouth of each fixed frame in its
-// pose, or an available mouth if there are none.
-spec fn Scene.permits(self, row: Row) -> Bool {
-  row.fixed == @fixed.get(row.frame)?.by
-    and (@is_in_fixed_pose(row.frame) or @puppet.is_available(row.mouth))
-    and every frame, fix in @fixed {
-      if share_pose(@steps, row.frame, frame) { row.mouth == fix.mouth }
-    }
-}
-
-spec fn Scene.keeps_to_poses(self, frames: [Row]) -> Bool {
-  every at in 1..frames.size {
-    if share_pose(@steps, frames[at - 1].frame, frames[at].frame) {
-      frames[at - 1].mouth == frames[at].mouth
-    }
-  }
-}
-
-// Whether the sound at `at` has frames, and each has closed lips or a conflict that names it.
-spec fn Scene.closes_or_reports(self, at: Size, frames: [Row], conflicts: [Conflict]) -> Bool {
-  sound = @dialogue.sounds[at]
-  span = @dialogue.span(@steps, @lead, at) else return false
-  every frame in span.first..span.last + 1 {
-    @puppet.is_closed(frames[frame - 1].mouth)
-      or any conflict in conflicts { conflict.is_for(sound, frame) }
-  }
-}
-
-spec fn Conflict.is_for(self, sound: Sound, frame: Int) -> Bool {
-  @frame == frame and @sound == sound.name and @start_ms == sound.start_ms
-}
-
-// Whether the sound that the conflict names is on its frame, and needs closed lips.
-spec fn Scene.has_sound_for(self, conflict: Conflict) -> Bool {
-  any at, sound in @dialogue.sounds {
-    sound.closed
-      and @dialogue.falls_on(@steps, @lead, at, conflict.frame)
-      and conflict.is_for(sound, conflict.frame)
-  }
-}
-
-// Whether the lips really are needed and open there, and the cause really prevents closing them.
-spec fn Scene.is_real(self, conflict: Conflict, frames: [Row]) -> Bool {
-  @has_sound_for(conflict)
-    and conflict.frame <= frames.size
-    and frames[conflict.frame - 1].mouth == conflict.mouth
-    and not @puppet.is_closed(conflict.mouth)
-    and match conflict.cause {
-      :pinned => @pose_has(conflict.frame, :pinned) and not @pose_has(conflict.frame, :shot)
-      :shot => @pose_has(conflict.frame, :shot)
-      :no_closed_mouth => not @is_in_fixed_pose(conflict.frame) and not @has_closed_mouth()
-    }
-}
-
-spec fn Scene.has_closed_mouth(self) -> Bool {
-  any mouth in @puppet.mouths { mouth.closed and mouth.available }
-}
-
-// Whether they're in order of sound and then of frame, with no two for the same sound and frame.
-spec fn are_listed_once(conflicts: [Conflict]) -> Bool {
-  every later in 0..conflicts.size {
-    every earlier in 0..later { conflicts[earlier].comes_before(conflicts[later]) }
-  }
-}
-
-spec fn Conflict.comes_before(self, other: Conflict) -> Bool {
-  @start_ms < other.start_ms or (@start_ms == other.start_ms and @frame < other.frame)
-}
-
-spec fn is_still_needed(mouth: Name, frames: [Row]) -> Bool {
-  any row in frames { row.mouth == mouth and row.fixed is not some(:shot) }
-}
-
-spec fn Scene.needs_warning(self, warning: UnavailableFrame, frames: [Row]) -> Bool {
-  frames.get(warning.frame - 1) is some(row)
-    and row.fixed is not some(:shot)
-    and row.mouth == warning.mouth
-    and not @puppet.is_available(warning.mouth)
-}
-
-spec fn are_in_frame_order(warnings: [UnavailableFrame]) -> Bool {
-  every at in 1..warnings.size { warnings[at - 1].frame < warnings[at].frame }
-}
-
-// Whether the planner could have made `other`, which differs from `frames` only in its mouths.
-spec fn Scene.could_replace(self, frames: [Row], other: [Row]) -> Bool {
-  other.size == frames.size and @keeps_to_poses(other) and every at, row in other {
-    must_close = not @is_in_fixed_pose(row.frame)
-      and @dialogue.needs_closed_lips(@steps, @lead, row.frame)
-      and @has_closed_mouth()
-    row.frame == frames[at].frame
-      and row.sound == frames[at].sound
-      and @permits(row)
-      and (@puppet.is_closed(row.mouth) or not must_close)
-  }
-}
-
-// README.md's cost in milliseconds, multiplied by 3,000 × fps to make it a whole number. It's
-// written apart from the search's costs, so that a slip in those can't change it too.
-spec fn Scene.cost(self, frames: [Row]) -> Int {
-  millisecond = 3 * @dialogue.fps.units
-  frames.sum(row => @misfit(row)) + swaps_in(frames) * (@swap_ms * millisecond)
-}
-
-spec fn Scene.misfit(self, row: Row) -> Int {
-  frame_length = 3_000 * 1_000  // A frame lasts 1,000 / fps milliseconds.
-  if @puppet.shows(row.mouth, row.sound) { return 0 }
-  if @puppet.passes_for(row.mouth, row.sound) { frame_length / 3 } else { frame_length }
-}
-
-spec fn swaps_in(frames: [Row]) -> Int {
-  if frames.size < 2 { return 0 }
-  last = frames.size - 1
-  swaps_in(frames[..last]) + if frames[last].mouth == frames[last - 1].mouth { 0 } else { 1 }
-}
-
-spec fn has_match(mouths: [Mouth], sound: Name) -> Bool {
-  any mouth in mouths {
-    mouth.available and (mouth.sounds.has(sound) or mouth.near.has(sound))
-  }
-}
+// ## Choosing the mouths
 
 pub fn Scene.chart(self) -> Chart {
   // Every frame gets exactly one mouth that the puppet owns.
@@ -331,39 +206,13 @@ pub fn Scene.chart(self) -> Chart {
   }
 }
 
-// How far a sound runs past the cut never changes the chart.
-pub proof fn overrun_changes_no_chart(a: Scene, b: Scene) {
-  require a.puppet == b.puppet, a.swap_ms == b.swap_ms, identical(a.fixed, b.fixed)
-  require a.steps == b.steps, a.lead == b.lead, a.dialogue.is_same_until_cut(b.dialogue)
-  claim if a.chart() returns ours and b.chart() returns theirs { ours == theirs }
-
-  dialogue.overrun_changes_no_cue(a.dialogue, b.dialogue, a.steps, a.lead)
-  prove a.search(a.dialogue.cues(a.steps, a.lead)) == b.search(b.dialogue.cues(b.steps, b.lead))
-  if a.chart() returns ours and b.chart() returns theirs {
-    prove ours.frames == theirs.frames
-
-    // Each has all of the other's conflicts, and both list them in order.
-    prove every conflict in ours.conflicts { theirs.conflicts.has(conflict) } by {
-      // The same reason holds in both directions.
-      conflict_carries_over(a, b, conflict, theirs.frames, theirs.conflicts)
-    }
-
-    prove every conflict in theirs.conflicts { ours.conflicts.has(conflict) } by {
-      conflict_carries_over(b, a, conflict, ours.frames, ours.conflicts)
-    }
-
-    listed_alike(ours.conflicts, theirs.conflicts)
-    prove ours == theirs
-  }
-}
-
 fn Scene.search(self, cues: [Cue]) -> Search {
   proved require cues.size == @dialogue.frames
   proved require every at, cue in cues {
     cue.closed == @dialogue.needs_closed_lips(@steps, @lead, at + 1)
   }
 
-  claim result.slots.size == cues.size and @is_posed_by(result)
+  claim result.slots.size == cues.size and @allows_same_charts_as(result)
 
   can_close = @puppet.can_close()
   positions = @puppet.positions()
@@ -414,6 +263,8 @@ fn choose(fixed: Fixed?, positions: Map<Name, Size>, should_close: Bool) -> Choi
   if should_close { :any_closed } else { :any_available }
 }
 
+// ## What the chart reports
+
 fn Scene.conflicts(self, sequence: [Size]) -> List<Conflict> {
   claim every at, sound in @dialogue.sounds {
     if sound.closed { @reports_open_frames(at, sequence, result) }
@@ -461,27 +312,6 @@ fn Scene.conflicts_of(self, at: Size, sequence: [Size]) -> List<Conflict> {
   conflicts
 }
 
-spec fn Scene.mouth_on(self, frame: Int, sequence: [Size]) -> Mouth? {
-  @puppet.mouths.get(try sequence.get(frame - 1))
-}
-
-spec fn Scene.reports_open_frames(self, at: Size, sequence: [Size], conflicts: [Conflict]) -> Bool {
-  span = @dialogue.span(@steps, @lead, at) else return false
-  every frame in span.first..span.last + 1 {
-    @mouth_on(frame, sequence)?.closed == true
-      or any conflict in conflicts { conflict.is_for(@dialogue.sounds[at], frame) }
-  }
-}
-
-spec fn Scene.was_found(self, conflict: Conflict, sequence: [Size]) -> Bool {
-  @has_sound_for(conflict)
-    and (conflict.cause is :shot) == @pose_has(conflict.frame, :shot)
-    and (conflict.cause is not :no_closed_mouth) == @is_in_fixed_pose(conflict.frame)
-    and @mouth_on(conflict.frame, sequence) is some(mouth)
-    and mouth.name == conflict.mouth
-    and not mouth.closed
-}
-
 table cause_of(fixing: Fixing?) -> Cause {
   some(:pinned) => :pinned
   some(:shot)   => :shot
@@ -524,21 +354,6 @@ fn Scene.unavailable_frames(self, frames: [Row]) -> List<UnavailableFrame> {
   }
 
   warnings
-}
-
-proof fn warnings_match_rows(scene: Scene, frames: [Row], warnings: [UnavailableFrame]) {
-  require every at, row in frames { row.frame == at + 1 }
-  require every warning: UnavailableFrame {
-    warnings.has(warning) == scene.needs_warning(warning, frames)
-  }
-
-  claim every row in frames {
-    row.fixed is some(:shot)
-      or scene.puppet.is_available(row.mouth)
-      or warnings.has(UnavailableFrame { frame: row.frame, mouth: row.mouth })
-  }
-
-  claim every warning in warnings { is_still_needed(warning.mouth, frames) }
 }
 
 fn Scene.unmatched_sounds(self, cues: [Cue]) -> List<Name> {

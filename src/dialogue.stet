@@ -47,7 +47,7 @@ fn are_in_order(sounds: [Sound]) -> Bool {
 pub data Span { first: Frame, last: Frame } where first <= last
 
 // Whether the sound, as it was sent, ends at or after the end of the last frame.
-spec fn Dialogue.reaches_cut(self, sound: Sound) -> Bool {
+pub spec fn Dialogue.reaches_cut(self, sound: Sound) -> Bool {
   sound.end_ms * @fps.units >= @frames * ticks_per_frame
 }
 
@@ -178,7 +178,7 @@ pub spec fn Dialogue.needs_closed_lips(self, steps: Steps, lead: LeadFrames, fra
 }
 
 // How much of the sound the shot's poses hear between them, in ticks.
-spec fn Dialogue.time_in_shot(self, lead: LeadFrames, sound: Sound) -> Int {
+pub spec fn Dialogue.time_in_shot(self, lead: LeadFrames, sound: Sound) -> Int {
   max(@share(lead, sound, Span { first: 1, last: @frames }), 0)
 }
 
@@ -264,64 +264,4 @@ fn Dialogue.outranks(self, lead: LeadFrames, sound: Sound, other: Sound) -> Bool
 fn Dialogue.ticks_left(self, lead: LeadFrames, sound: Sound) -> Int {
   (start, end) = @moved(lead, sound)
   end - start
-}
-
-// Whether they're the same, apart from how far a sound runs past the cut.
-pub spec fn Dialogue.is_same_until_cut(self, other: Dialogue) -> Bool {
-  @fps == other.fps
-    and @frames == other.frames
-    and @sounds.size == other.sounds.size
-    and every at, sound in @sounds {
-      twin = other.sounds[at]
-      both_reach_cut = min(sound.end_ms, twin.end_ms) * @fps.units >= @frames * ticks_per_frame
-      sound.name == twin.name
-        and sound.closed == twin.closed
-        and sound.start_ms == twin.start_ms
-        and (sound.end_ms == twin.end_ms or both_reach_cut)
-    }
-}
-
-pub proof fn overrun_changes_no_cue(a: Dialogue, b: Dialogue, steps: Steps, lead: LeadFrames) {
-  require a.is_same_until_cut(b)
-  claim every at in 0..a.sounds.size { a.span(steps, lead, at) == b.span(steps, lead, at) }
-  claim a.cues(steps, lead) == b.cues(steps, lead)
-
-  prove every at in 0..a.sounds.size { a.span(steps, lead, at) == b.span(steps, lead, at) }
-  prove every index in 0..a.frames {
-    a.cues(steps, lead)[index].sound == b.cues(steps, lead)[index].sound
-  } by {
-    winners_agree(
-      a,
-      b,
-      steps,
-      lead,
-      index + 1,
-      a.cues(steps, lead)[index].sound,
-      b.cues(steps, lead)[index].sound,
-    )
-  }
-
-  prove every index in 0..a.frames {
-    a.cues(steps, lead)[index].closed == b.cues(steps, lead)[index].closed
-  }
-}
-
-proof fn winners_agree(
-  a: Dialogue,
-  b: Dialogue,
-  steps: Steps,
-  lead: LeadFrames,
-  frame: Int,
-  in_a: Name,
-  in_b: Name,
-) {
-  require a.is_same_until_cut(b),
-    a.is_sound_of(steps, lead, frame, in_a),
-    b.is_sound_of(steps, lead, frame, in_b)
-  require every at in 0..a.sounds.size { a.span(steps, lead, at) == b.span(steps, lead, at) }
-  claim in_a == in_b
-
-  prove every at in 0..a.sounds.size {
-    a.time_in_shot(lead, a.sounds[at]) == b.time_in_shot(lead, b.sounds[at])
-  }
 }

@@ -1,5 +1,5 @@
-// Why the search's cheapest sequence makes the cheapest chart. Any other chart is also a solution
-// of the search, which costs one swap more there than it does as a chart.
+// Why the search's cheapest sequence makes a chart that keeps the rules, and is the cheapest. Any
+// other chart is also a solution of the search, which costs one swap more there than as a chart.
 part of charts
 
 // Whether the rows have the mouths at these positions in the puppet's list.
@@ -18,7 +18,7 @@ spec fn Scene.is_priced_by(self, problem: Search, frames: [Row]) -> Bool {
 }
 
 // Whether the search has the scene's poses, and allows just the mouths that a chart could have.
-spec fn Scene.is_posed_by(self, problem: Search) -> Bool {
+spec fn Scene.allows_same_charts_as(self, problem: Search) -> Bool {
   problem.mouths == @puppet.mouths
     and problem.slots.size == @dialogue.frames
     and every at, slot in problem.slots {
@@ -41,12 +41,14 @@ spec fn Scene.should_close(self, frame: Int) -> Bool {
 }
 
 proof fn poses_have_one_choice(scene: Scene, problem: Search) {
-  require scene.is_posed_by(problem)
+  require scene.allows_same_charts_as(problem)
   claim problem.has_one_choice_per_pose()
 }
 
 proof fn solution_keeps_rules(scene: Scene, problem: Search, frames: [Row], sequence: [Size]) {
-  require scene.is_posed_by(problem), problem.is_solution(sequence), scene.spells(frames, sequence)
+  require scene.allows_same_charts_as(problem),
+    problem.is_solution(sequence),
+    scene.spells(frames, sequence)
   require every at, row in frames {
     row.frame == at + 1 and row.fixed == scene.fixed.get(row.frame)?.by
   }
@@ -93,7 +95,7 @@ proof fn costs_no_more(
   sequence: [Size],
   other: [Row],
 ) {
-  require scene.is_posed_by(problem), scene.is_priced_by(problem, frames)
+  require scene.allows_same_charts_as(problem), scene.is_priced_by(problem, frames)
   require every at, row in frames { row.frame == at + 1 }
   require frames.size > 0, scene.spells(frames, sequence)
   require every rival: List<Size> {
@@ -110,4 +112,19 @@ proof fn costs_no_more(
   prove problem.is_solution(rival)
   costs_agree(scene, problem, frames, sequence, frames.size)
   costs_agree(scene, problem, other, rival, frames.size)
+}
+
+proof fn warnings_match_rows(scene: Scene, frames: [Row], warnings: [UnavailableFrame]) {
+  require every at, row in frames { row.frame == at + 1 }
+  require every warning: UnavailableFrame {
+    warnings.has(warning) == scene.needs_warning(warning, frames)
+  }
+
+  claim every row in frames {
+    row.fixed is some(:shot)
+      or scene.puppet.is_available(row.mouth)
+      or warnings.has(UnavailableFrame { frame: row.frame, mouth: row.mouth })
+  }
+
+  claim every warning in warnings { is_still_needed(warning.mouth, frames) }
 }

@@ -1,0 +1,123 @@
+// Why it doesn't matter how far a sound runs past the cut. Two scenes that differ only in that have
+// the same cues, and so the same rows. They also have the same conflicts, in the same order.
+part of charts
+
+// How far a sound runs past the cut never changes the chart.
+pub proof fn overrun_changes_no_chart(a: Scene, b: Scene) {
+  require a.puppet == b.puppet, a.swap_ms == b.swap_ms, identical(a.fixed, b.fixed)
+  require a.steps == b.steps, a.lead == b.lead, are_same_until_cut(a.dialogue, b.dialogue)
+  claim if a.chart() returns ours and b.chart() returns theirs { ours == theirs }
+
+  overrun_changes_no_cue(a.dialogue, b.dialogue, a.steps, a.lead)
+  prove a.search(a.dialogue.cues(a.steps, a.lead)) == b.search(b.dialogue.cues(b.steps, b.lead))
+  if a.chart() returns ours and b.chart() returns theirs {
+    prove ours.frames == theirs.frames
+
+    // Each has all of the other's conflicts, and both list them in order.
+    prove every conflict in ours.conflicts { theirs.conflicts.has(conflict) } by {
+      // The same reason holds in both directions.
+      conflict_carries_over(a, b, conflict, theirs.frames, theirs.conflicts)
+    }
+
+    prove every conflict in theirs.conflicts { ours.conflicts.has(conflict) } by {
+      conflict_carries_over(b, a, conflict, ours.frames, ours.conflicts)
+    }
+
+    listed_alike(ours.conflicts, theirs.conflicts)
+    prove ours == theirs
+  }
+}
+
+// Whether they're the same, apart from how far a sound runs past the cut.
+pub spec fn are_same_until_cut(a: Dialogue, b: Dialogue) -> Bool {
+  a.fps == b.fps
+    and a.frames == b.frames
+    and a.sounds.size == b.sounds.size
+    and every at, sound in a.sounds {
+      twin = b.sounds[at]
+      sound.name == twin.name
+        and sound.closed == twin.closed
+        and sound.start_ms == twin.start_ms
+        and (sound.end_ms == twin.end_ms or (a.reaches_cut(sound) and b.reaches_cut(twin)))
+    }
+}
+
+// ## The cues
+
+pub proof fn overrun_changes_no_cue(a: Dialogue, b: Dialogue, steps: Steps, lead: LeadFrames) {
+  require are_same_until_cut(a, b)
+  claim every at in 0..a.sounds.size { a.span(steps, lead, at) == b.span(steps, lead, at) }
+  claim a.cues(steps, lead) == b.cues(steps, lead)
+
+  prove every at in 0..a.sounds.size { a.span(steps, lead, at) == b.span(steps, lead, at) }
+  prove every index in 0..a.frames {
+    a.cues(steps, lead)[index].sound == b.cues(steps, lead)[index].sound
+  } by {
+    winners_agree(
+      a,
+      b,
+      steps,
+      lead,
+      index + 1,
+      a.cues(steps, lead)[index].sound,
+      b.cues(steps, lead)[index].sound,
+    )
+  }
+
+  prove every index in 0..a.frames {
+    a.cues(steps, lead)[index].closed == b.cues(steps, lead)[index].closed
+  }
+}
+
+proof fn winners_agree(
+  a: Dialogue,
+  b: Dialogue,
+  steps: Steps,
+  lead: LeadFrames,
+  frame: Int,
+  in_a: Name,
+  in_b: Name,
+) {
+  require are_same_until_cut(a, b),
+    a.is_sound_of(steps, lead, frame, in_a),
+    b.is_sound_of(steps, lead, frame, in_b)
+  require every at in 0..a.sounds.size { a.span(steps, lead, at) == b.span(steps, lead, at) }
+  claim in_a == in_b
+
+  prove every at in 0..a.sounds.size {
+    a.time_in_shot(lead, a.sounds[at]) == b.time_in_shot(lead, b.sounds[at])
+  }
+}
+
+// ## The conflicts
+
+proof fn conflict_carries_over(
+  from: Scene,
+  to: Scene,
+  conflict: Conflict,
+  frames: [Row],
+  reported: [Conflict],
+) {
+  require from.puppet == to.puppet, from.steps == to.steps, from.lead == to.lead
+  require identical(from.fixed, to.fixed)
+  require are_same_until_cut(from.dialogue, to.dialogue), frames.size == to.dialogue.frames
+  require from.is_real(conflict, frames)
+  require every other in reported { to.is_real(other, frames) }
+  require every at, sound in to.dialogue.sounds {
+    if sound.closed { to.closes_or_reports(at, frames, reported) }
+  }
+
+  claim reported.has(conflict)
+
+  overrun_changes_no_cue(from.dialogue, to.dialogue, from.steps, from.lead)
+  prove to.has_sound_for(conflict)
+}
+
+proof fn listed_alike(ours: [Conflict], theirs: [Conflict]) {
+  require are_listed_once(ours), are_listed_once(theirs)
+  require every conflict in ours { theirs.has(conflict) }
+  require every conflict in theirs { ours.has(conflict) }
+  claim ours == theirs
+
+  if ours.size > 0 and theirs.size > 0 { listed_alike(ours[1..], theirs[1..]) }
+}
