@@ -2,10 +2,11 @@
 part specs/charts, proofs/charts, proofs/overrun
 
 import json { Json }
-import ./dialogue { Cue, Dialogue, Frame, LeadFrames, max_frames, Milliseconds, Sound }
+import ./dialogue { Dialogue, Frame, LeadFrames, max_frames, Milliseconds, Sound }
 import ./poses { pose_number, pose_numbers, pose_of, share_pose, Steps }
 import ./puppets { Mouth, Name, Puppet }
 import ./search { Choice, Search, Slot, wrong_frame_cost }
+import ./timing { Cue, Timing }
 
 // ## What goes in
 
@@ -30,6 +31,13 @@ pub data Scene {
   steps: Steps = [],
   lead: LeadFrames = 0,
 } where can_fix(puppet, dialogue.frames, fixed), find_clash(steps, fixed) is none
+
+fn Scene.timing(self) -> Timing {
+  // The chart's claims call this too, so they wouldn't notice a slip here.
+  claim result.dialogue == @dialogue and result.steps == @steps and result.lead == @lead
+
+  Timing { dialogue: @dialogue, steps: @steps, lead: @lead }
+}
 
 fn can_fix(puppet: Puppet, frames: Frame, fixed: Map<Frame, Fixed>) -> Bool {
   claim result == every frame, fix in fixed { frame <= frames and puppet.owns(fix.mouth) }
@@ -118,7 +126,7 @@ pub fn Scene.chart(self) -> Chart {
   claim if @lead == 0 { result.lead_frames is none } else { result.lead_frames == @lead }
 
   // Each row names the sound that has its pose.
-  claim every row in result.frames { @dialogue.is_sound_of(@steps, @lead, row.frame, row.sound) }
+  claim every row in result.frames { @timing().is_sound_of(row.frame, row.sound) }
 
   // Shot and pinned frames never change, and give their mouths to their poses. Other poses never
   // get a mouth that's unavailable.
@@ -168,7 +176,7 @@ pub fn Scene.chart(self) -> Chart {
       == (not has_match(@puppet.mouths, sound) and any row in result.frames { row.sound == sound })
   }
 
-  cues = @dialogue.cues(@steps, @lead)
+  cues = @timing().cues()
   problem = @search(cues)
   proof poses_have_one_choice(self, problem)
   sequence = problem.cheapest()
@@ -208,9 +216,7 @@ pub fn Scene.chart(self) -> Chart {
 
 fn Scene.search(self, cues: [Cue]) -> Search {
   proved require cues.size == @dialogue.frames
-  proved require every at, cue in cues {
-    cue.closed == @dialogue.needs_closed_lips(@steps, @lead, at + 1)
-  }
+  proved require every at, cue in cues { cue.closed == @timing().needs_closed_lips(at + 1) }
 
   claim result.slots.size == cues.size and @allows_same_charts_as(result)
 
@@ -219,7 +225,7 @@ fn Scene.search(self, cues: [Cue]) -> Search {
   slots = List.filled_by(cues.size, at => Slot {
     sound: cues[at].sound,
     choice: choose(@fix_of_pose(at + 1), positions, cues[at].closed and can_close),
-    continues_pose: @dialogue.pose(@steps, at + 1).first != at + 1,
+    continues_pose: @timing().pose(at + 1).first != at + 1,
   })
 
   // An Fps's units, multiplied by milliseconds, are millionths of a frame.
@@ -236,7 +242,7 @@ fn Scene.fix_of_pose(self, frame: Frame) -> Fixed? {
     any other, fix in @fixed { share_pose(@steps, frame, other) and fix == found }
   }
 
-  pose = @dialogue.pose(@steps, frame)
+  pose = @timing().pose(frame)
   prove every other, _ in @fixed {
     share_pose(@steps, frame, other) == (pose.first <= other <= pose.last)
   }
@@ -295,7 +301,7 @@ fn Scene.conflicts_of(self, at: Size, sequence: [Size]) -> List<Conflict> {
   claim are_listed_once(result)
 
   sound = @dialogue.sounds[at]
-  span = @dialogue.span(@steps, @lead, at) else panic("closed lips are never left out")
+  span = @timing().span(at) else panic("closed lips are never left out")
   var conflicts = List<Conflict>()
   for frame in span.first..span.last + 1 {
     mouth = @puppet.mouths[sequence[frame - 1]]

@@ -17,14 +17,8 @@ fn ah_moo(fixed: List<(Frame, Fixed)> = [], puppet: Puppet = fox(), steps: Steps
     Sound { name: "M", start_ms: 125, end_ms: 135, closed: true },
     Sound { name: "OO", start_ms: 135, end_ms: 240 },
   ]
-  lines = Dialogue { fps: 25, frames: 8, sounds }
-  Scene {
-    puppet,
-    dialogue: lines,
-    swap_ms: default_swap_ms,
-    fixed: Map.of_pairs(fixed),
-    steps,
-  }.chart()
+  dialogue = Dialogue { fps: 25, frames: 8, sounds }
+  Scene { puppet, dialogue, swap_ms: default_swap_ms, fixed: Map.of_pairs(fixed), steps }.chart()
 }
 
 fn Chart.mouths(self) -> Text { @frames.map(row => row.mouth).join(" ") }
@@ -201,10 +195,10 @@ test "how far a sound runs past the cut doesn't change the chart" (
   frames = last.start_ms * rate.fps.units / 1_000_000 + 1
   cut_ms = (frames * 1_000_000).ceil_div(rate.fps.units)
   results = [cut_ms, cut_ms + overrun, 20_000_000].map(end_ms => {
-    lines = Dialogue { fps: rate.fps, frames, sounds: sounds + [Sound { ..last, end_ms }] }
+    dialogue = Dialogue { fps: rate.fps, frames, sounds: sounds + [Sound { ..last, end_ms }] }
     Scene {
       puppet: fox(has_shut),
-      dialogue: lines,
+      dialogue,
       swap_ms: default_swap_ms,
       fixed: Map(),
       steps,
@@ -253,7 +247,7 @@ test "a lead gives the chart that moving the sounds by hand would, but with the 
 
   // Each M that was moved out of the shot is put back on the first pose.
   early = sent.dialogue.sounds.filter(sound => sound.closed and sound.end_ms <= 40 * lead)
-  opening = if early.is_empty() { 0 } else { sent.dialogue.pose(sent.steps, 1).last }
+  opening = if early.is_empty() { 0 } else { sent.timing().pose(1).last }
   by_hand = sent.opening_on_m(moved.frames, opening)
   left_open = by_hand.conflicts.filter(conflict => conflict.start_ms == 0)
   var conflicts = early.flat_map(sound => {

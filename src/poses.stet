@@ -1,6 +1,9 @@
 // How a shot's steps group its frames into poses.
 import json { Json }
-import ./dialogue { Frame, Span }
+import ./dialogue { Frame }
+
+// A range of frames, which includes both ends.
+pub data Span { first: Frame, last: Frame } where first <= last
 
 pub type PoseLength = Int where 1 <= it <= 4
 

@@ -5,8 +5,8 @@ part studio_rules, specs/studio, proofs/studio
 import server/saved_state { Tx }
 import server/store
 import ./charts { find_clash, Fixed, Fixing, Scene, SwapMs }
-import ./dialogue { Dialogue, Frame, LeadFrames, Span }
-import ./poses { pose_of, share_pose, Steps, steps_until }
+import ./dialogue { Dialogue, Frame, LeadFrames }
+import ./poses { pose_of, share_pose, Span, Steps, steps_until }
 import ./puppets { Name, Puppet }
 import ./refusals { refuse }
 

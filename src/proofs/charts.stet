@@ -37,7 +37,7 @@ spec fn Scene.calls_for(self, frame: Int, choice: Choice) -> Bool {
 }
 
 spec fn Scene.should_close(self, frame: Int) -> Bool {
-  @dialogue.needs_closed_lips(@steps, @lead, frame) and @has_closed_mouth()
+  @timing().needs_closed_lips(frame) and @has_closed_mouth()
 }
 
 proof fn poses_have_one_choice(scene: Scene, problem: Search) {

@@ -5,11 +5,11 @@ part of charts
 // How far a sound runs past the cut never changes the chart.
 pub proof fn overrun_changes_no_chart(a: Scene, b: Scene) {
   require a.puppet == b.puppet, a.swap_ms == b.swap_ms, identical(a.fixed, b.fixed)
-  require a.steps == b.steps, a.lead == b.lead, are_same_until_cut(a.dialogue, b.dialogue)
+  require are_same_until_cut(a.timing(), b.timing())
   claim if a.chart() returns ours and b.chart() returns theirs { ours == theirs }
 
-  overrun_changes_no_cue(a.dialogue, b.dialogue, a.steps, a.lead)
-  prove a.search(a.dialogue.cues(a.steps, a.lead)) == b.search(b.dialogue.cues(b.steps, b.lead))
+  overrun_changes_no_cue(a.timing(), b.timing())
+  prove a.search(a.timing().cues()) == b.search(b.timing().cues())
   if a.chart() returns ours and b.chart() returns theirs {
     prove ours.frames == theirs.frames
 
@@ -29,12 +29,14 @@ pub proof fn overrun_changes_no_chart(a: Scene, b: Scene) {
 }
 
 // Whether they're the same, apart from how far a sound runs past the cut.
-pub spec fn are_same_until_cut(a: Dialogue, b: Dialogue) -> Bool {
-  a.fps == b.fps
-    and a.frames == b.frames
-    and a.sounds.size == b.sounds.size
-    and every at, sound in a.sounds {
-      twin = b.sounds[at]
+pub spec fn are_same_until_cut(a: Timing, b: Timing) -> Bool {
+  a.steps == b.steps
+    and a.lead == b.lead
+    and a.dialogue.fps == b.dialogue.fps
+    and a.dialogue.frames == b.dialogue.frames
+    and a.dialogue.sounds.size == b.dialogue.sounds.size
+    and every at, sound in a.dialogue.sounds {
+      twin = b.dialogue.sounds[at]
       sound.name == twin.name
         and sound.closed == twin.closed
         and sound.start_ms == twin.start_ms
@@ -44,48 +46,26 @@ pub spec fn are_same_until_cut(a: Dialogue, b: Dialogue) -> Bool {
 
 // ## The cues
 
-pub proof fn overrun_changes_no_cue(a: Dialogue, b: Dialogue, steps: Steps, lead: LeadFrames) {
+pub proof fn overrun_changes_no_cue(a: Timing, b: Timing) {
   require are_same_until_cut(a, b)
-  claim every at in 0..a.sounds.size { a.span(steps, lead, at) == b.span(steps, lead, at) }
-  claim a.cues(steps, lead) == b.cues(steps, lead)
+  claim every at in 0..a.dialogue.sounds.size { a.span(at) == b.span(at) }
+  claim a.cues() == b.cues()
 
-  prove every at in 0..a.sounds.size { a.span(steps, lead, at) == b.span(steps, lead, at) }
-  prove every index in 0..a.frames {
-    a.cues(steps, lead)[index].sound == b.cues(steps, lead)[index].sound
-  } by {
-    winners_agree(
-      a,
-      b,
-      steps,
-      lead,
-      index + 1,
-      a.cues(steps, lead)[index].sound,
-      b.cues(steps, lead)[index].sound,
-    )
+  prove every at in 0..a.dialogue.sounds.size { a.span(at) == b.span(at) }
+  prove every index in 0..a.dialogue.frames { a.cues()[index].sound == b.cues()[index].sound } by {
+    winners_agree(a, b, index + 1, a.cues()[index].sound, b.cues()[index].sound)
   }
 
-  prove every index in 0..a.frames {
-    a.cues(steps, lead)[index].closed == b.cues(steps, lead)[index].closed
-  }
+  prove every index in 0..a.dialogue.frames { a.cues()[index].closed == b.cues()[index].closed }
 }
 
-proof fn winners_agree(
-  a: Dialogue,
-  b: Dialogue,
-  steps: Steps,
-  lead: LeadFrames,
-  frame: Int,
-  in_a: Name,
-  in_b: Name,
-) {
-  require are_same_until_cut(a, b),
-    a.is_sound_of(steps, lead, frame, in_a),
-    b.is_sound_of(steps, lead, frame, in_b)
-  require every at in 0..a.sounds.size { a.span(steps, lead, at) == b.span(steps, lead, at) }
+proof fn winners_agree(a: Timing, b: Timing, frame: Int, in_a: Name, in_b: Name) {
+  require are_same_until_cut(a, b), a.is_sound_of(frame, in_a), b.is_sound_of(frame, in_b)
+  require every at in 0..a.dialogue.sounds.size { a.span(at) == b.span(at) }
   claim in_a == in_b
 
-  prove every at in 0..a.sounds.size {
-    a.time_in_shot(lead, a.sounds[at]) == b.time_in_shot(lead, b.sounds[at])
+  prove every at in 0..a.dialogue.sounds.size {
+    a.time_in_shot(a.dialogue.sounds[at]) == b.time_in_shot(b.dialogue.sounds[at])
   }
 }
 
@@ -98,9 +78,8 @@ proof fn conflict_carries_over(
   frames: [Row],
   reported: [Conflict],
 ) {
-  require from.puppet == to.puppet, from.steps == to.steps, from.lead == to.lead
-  require identical(from.fixed, to.fixed)
-  require are_same_until_cut(from.dialogue, to.dialogue), frames.size == to.dialogue.frames
+  require from.puppet == to.puppet, identical(from.fixed, to.fixed)
+  require are_same_until_cut(from.timing(), to.timing()), frames.size == to.dialogue.frames
   require from.is_real(conflict, frames)
   require every other in reported { to.is_real(other, frames) }
   require every at, sound in to.dialogue.sounds {
@@ -109,7 +88,7 @@ proof fn conflict_carries_over(
 
   claim reported.has(conflict)
 
-  overrun_changes_no_cue(from.dialogue, to.dialogue, from.steps, from.lead)
+  overrun_changes_no_cue(from.timing(), to.timing())
   prove to.has_sound_for(conflict)
 }
 

@@ -35,7 +35,7 @@ spec fn Scene.keeps_to_poses(self, frames: [Row]) -> Bool {
 // Whether the sound at `at` has frames, and each has closed lips or a conflict that names it.
 spec fn Scene.closes_or_reports(self, at: Size, frames: [Row], conflicts: [Conflict]) -> Bool {
   sound = @dialogue.sounds[at]
-  span = @dialogue.span(@steps, @lead, at) else return false
+  span = @timing().span(at) else return false
   every frame in span.first..span.last + 1 {
     @puppet.is_closed(frames[frame - 1].mouth)
       or any conflict in conflicts { conflict.is_for(sound, frame) }
@@ -50,7 +50,7 @@ spec fn Conflict.is_for(self, sound: Sound, frame: Int) -> Bool {
 spec fn Scene.has_sound_for(self, conflict: Conflict) -> Bool {
   any at, sound in @dialogue.sounds {
     sound.closed
-      and @dialogue.falls_on(@steps, @lead, at, conflict.frame)
+      and @timing().falls_on(at, conflict.frame)
       and conflict.is_for(sound, conflict.frame)
   }
 }
@@ -90,7 +90,7 @@ spec fn Scene.mouth_on(self, frame: Int, sequence: [Size]) -> Mouth? {
 }
 
 spec fn Scene.reports_open_frames(self, at: Size, sequence: [Size], conflicts: [Conflict]) -> Bool {
-  span = @dialogue.span(@steps, @lead, at) else return false
+  span = @timing().span(at) else return false
   every frame in span.first..span.last + 1 {
     @mouth_on(frame, sequence)?.closed == true
       or any conflict in conflicts { conflict.is_for(@dialogue.sounds[at], frame) }
@@ -129,7 +129,7 @@ spec fn are_in_frame_order(warnings: [UnavailableFrame]) -> Bool {
 spec fn Scene.could_replace(self, frames: [Row], other: [Row]) -> Bool {
   other.size == frames.size and @keeps_to_poses(other) and every at, row in other {
     must_close = not @is_in_fixed_pose(row.frame)
-      and @dialogue.needs_closed_lips(@steps, @lead, row.frame)
+      and @timing().needs_closed_lips(row.frame)
       and @has_closed_mouth()
     row.frame == frames[at].frame
       and row.sound == frames[at].sound

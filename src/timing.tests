@@ -1,3 +1,4 @@
+import ./dialogue { max_frames, Milliseconds }
 import ./poses { PoseLength }
 import ./sample_steps { stepping }
 
@@ -7,9 +8,13 @@ fn sound(name: Name, start_ms: Milliseconds, end_ms: Milliseconds, closed: Bool 
 
 // At 10 frames a second, the frames' middles are at 50 ms, 150 ms and so on.
 fn sheet(sounds: List<Sound>, steps: List<(Frame, PoseLength)> = [], lead: LeadFrames = 0) -> Text {
-  Dialogue { fps: 10, frames: 4, sounds }.cues(stepping(steps), lead)
-    .map(cue => cue.sound)
-    .join(" ")
+  dialogue = Dialogue { fps: 10, frames: 4, sounds }
+  Timing { dialogue, steps: stepping(steps), lead }.cues().map(cue => cue.sound).join(" ")
+}
+
+// Returns the first frame of the first sound, on ones.
+fn first_frame(dialogue: Dialogue, lead: LeadFrames = 0) -> Frame? {
+  Timing { dialogue, steps: stepping([]), lead }.span(0)?.first
 }
 
 test "a frame has the sound at its middle, and is otherwise at rest" {
@@ -44,8 +49,8 @@ test "a sound may run past the cut" {
 
 test "a fractional frame rate doesn't drift" {
   sounds: List<Sound> = [sound("AA", 600_600, 600_640)]
-  expect Dialogue { fps: 23.976, frames: max_frames, sounds }.span([], 0, 0)?.first == 14_401
-  expect Dialogue { fps: 24, frames: max_frames, sounds }.span([], 0, 0)?.first == 14_415
+  expect first_frame(Dialogue { fps: 23.976, frames: max_frames, sounds }) == 14_401
+  expect first_frame(Dialogue { fps: 24, frames: max_frames, sounds }) == 14_415
 }
 
 // On twos, the poses' middles are at 100 ms and 300 ms.
@@ -84,7 +89,7 @@ test "a lead counts frames, and not poses" {
 test "a lead isn't rounded" {
   for (start_ms, first) in [(62, 1), (63, 2)] {
     sounds: List<Sound> = [sound("AA", start_ms, 160)]
-    expect Dialogue { fps: 24, frames: 4, sounds }.span([], 1, 0)?.first == first
+    expect first_frame(Dialogue { fps: 24, frames: 4, sounds }, lead: 1) == first
   }
 }
 
