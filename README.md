@@ -1,17 +1,47 @@
 # Puppet Mouth Charts
 
-A server that chooses a stop-motion puppet's replacement mouth for every frame of dialogue. Your
-software sends it mouths, timed sounds, and the frames that are pinned or already shot. It plans the
-other frames to follow the sounds with few swaps, and replans after every edit, starting with the
-shot that you're viewing.
+Stop-motion animators make a puppet speak by swapping sculpted mouths between photographs. This
+server chooses the mouth for every frame of dialogue. Your software sends it a puppet's mouths, a
+shot's timed sounds, and the frames that are already shot or that you've pinned to a mouth. It plans
+the other frames to follow the sounds with few swaps, and returns a chart of them and a list of the
+mouths to bring to the set. It replans after every edit, starting with the shot that you're viewing.
+
+## How sure its promises are
+What's proved holds for every input, and what's tested has been tried on many. The
+[end of this page](#whats-proved) has both in full.
+
+- **Every frame gets exactly one mouth that the puppet owns.** This is proved.
+- **Shot and pinned frames never change,** unless you take out the pin. This is proved of every
+  chart and every edit. That they survive a crash is only tested.
+- **A sound that needs closed lips gets them, or the chart names the conflict.** This is proved.
+- **The mouths follow the sounds with few swaps.** It's proved that no allowed chart is cheaper, when
+  each swap and each ill-fitting frame has a cost.
+- **The list to bring has just the mouths that you still need.** This is proved.
+- **The viewed shot is planned before background shots.** It's proved that the planner picks a viewed
+  shot first. That it knows which shots are being viewed is only tested.
+
+Reading your calls, writing the replies and coping with a full disk or memory are only tested.
+
+## Running it
+In the project's folder, build the server and start it:
 
     stet build
     tmp/main --listen 127.0.0.1:7400 --data data
 
-Give each film a data folder of its own. Finished shots then needn't be cleared away: they stay in
-that folder, and count only against its quotas.
+It says that it's listening, and then holds that terminal until you press Ctrl-C. It saves your work
+in the folder `data`. The first time, it also warns that it's starting with no data and no backup.
 
-There's no sign-in and no TLS, so listen only where you trust everyone. To try it, in bash:
+There's no sign-in and no TLS, so whoever can reach the port can edit every shot. Listen only where
+you trust everyone.
+
+Give each film a data folder of its own. Finished shots then needn't be cleared away: they stay in
+that folder, and count only against its quotas. Don't edit its files, or swap it for a copy while
+the server is running, since that can lose shot frames.
+
+## A first chart
+Leave the server running, open a second terminal, and run these examples there in bash. They share
+one connection, and the replies shown are those of a new data folder. This one adds a puppet and a
+shot, records that frame 1 has been shot, and asks for the chart:
 
 ```bash
 exec 3<> /dev/tcp/127.0.0.1/7400
@@ -173,7 +203,7 @@ stays up when it's full, and starts again with the same folder and limit.
 - To make room, remove shots or puppets. Then restart, to get the charts that were missing.
 
 ## What's proved
-Of every chart that the planner makes:
+These are proved of every chart that the planner makes:
 - Every frame has exactly one mouth, which the puppet owns, and the mouth never changes within a
   pose. A pose with a pinned or shot frame has that frame's mouth, and the others have available
   ones. Only the rows of the pinned and shot frames say `fixed`.
@@ -184,7 +214,8 @@ Of every chart that the planner makes:
 - A sound with nothing left in the shot gets the first pose if it needs closed lips, and is
   otherwise left out.
 - Any other sound gets the poses whose middles it covers, with all of their frames. If it covers
-  no middle, it gets the pose that has most of it, or the later of two that have as much.
+  no middle, it gets the pose that has most of it, or the later of two that have as much. Times are
+  compared exactly, without rounding.
 - Where sounds share a frame, its row names one that needs closed lips, then the one with the most
   time left in the shot, and then the first. A frame with no sound has `rest`.
 - How far a sound runs past the cut changes nothing in the chart, whatever the lead.
@@ -200,13 +231,13 @@ Of every chart that the planner makes:
 - Its `unavailable` has each unshot frame whose mouth isn't available, once and in frame order, and
   no other frames. So each mouth in its `bring` is available or is named there, and never both.
 
-Of the `bring` call's list:
+These are proved of the `bring` call's list:
 - It has each mouth in the `bring` of the shots' charts, once, under its own puppet, and nothing
   else. Each chart is the one that's kept for its shot's current revision, and no shot is skipped.
 - Each puppet's `unavailable` has just those of its listed mouths that aren't available as the
   puppet is now stored, in the same order.
 
-Of what any call can save:
+These are proved of what any call can save:
 - A shot frame is never changed or removed, and a pinned frame never gets another mouth.
 - Only `unpin` takes out a pin, and it frees just the frames that it names.
 - A pinned or shot frame keeps its shot, and that shot keeps its puppet and its frame rate. The shot
@@ -219,7 +250,7 @@ Of what any call can save:
   counter, and gives the shot a revision from it. No call lowers the counter, so a shot never gets a
   revision that an earlier edit gave out.
 
-Of the rest:
+These are proved too:
 - If `put_puppet`, `put_shot`, `put_steps`, `pin` or `shoot` is accepted, it stores what it was
   given, except that pinning a shot frame leaves it shot. `put_shot` keeps just the steps that are
   within the shot, and changes no pinned or shot frame. Reading a shot for planning gives just
@@ -228,16 +259,15 @@ Of the rest:
   one.
 - Once the reply to a `chart` or `bring` call is made, it's sent without waiting for later calls.
 
-The rules about sounds rely on turning your milliseconds into frames, which is only tested. The
-proofs cover calls that return, and take the store's library on trust.
+The proofs cover calls that return, and take the store's library on trust.
 
 ## What's checked or tested
-Checked as it runs: a chart is only sent for its shot's current revision, and a shot is only planned
-if its fixed frames are within it, its puppet owns their mouths, and no pose has two of those mouths.
-The rules about what a call can save are also checked at each edit, apart from the two that start
-from an empty server.
+As it runs, the server checks that a chart is only sent for its shot's current revision. Before it
+plans a shot, it checks that the fixed frames are within it, that its puppet owns their mouths, and
+that no pose has two of those mouths. The rules about what a call can save are also checked at each
+edit, apart from the two that start from an empty server.
 
-Only tested:
+These are only tested:
 - Reading a call, passing its arguments to the right edit, and writing the reply as JSON.
 - That fair edits are accepted, which code a refusal has, and the quotas.
 - That a shot keeps its sounds, `swap_ms`, lead and steps through edits that aren't about them.
