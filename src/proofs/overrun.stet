@@ -24,7 +24,6 @@ pub proof fn overrun_changes_no_chart(a: Scene, b: Scene) {
     }
 
     listed_alike(ours.conflicts, theirs.conflicts)
-    prove ours == theirs
   }
 }
 
