@@ -20,7 +20,8 @@ What's proved holds for every input, and what's tested has been tried on many. T
 - **The viewed shot is planned before background shots.** It's proved that the planner picks a viewed
   shot first. That it knows which shots are being viewed is only tested.
 
-Reading your calls, writing the replies and coping with a full disk or memory are only tested.
+Reading your calls, keeping each chart under the right shot, writing the replies and coping with a
+full disk or memory are only tested.
 
 ## Running it
 In the project's folder, build the server and start it:
